@@ -1,0 +1,93 @@
+import ./input { Kind }
+
+// In these tests, ^ stands for Escape.
+fn feed(edit decoder: Decoder, text: Str) -> List<Kind> {
+  var kinds = List<Kind>()
+  for byte in text.replace("^", "\u{1b}").bytes {
+    for each in decoder.push(byte) { kinds.push(each.kind) }
+  }
+
+  kinds
+}
+
+fn kinds(text: Str) -> List<Kind> {
+  var decoder = Decoder()
+  feed(edit decoder, text)
+}
+
+expect kinds("a\r\u{7f}\u{8} é")
+  == [:character('a'), :control(13), :backspace, :backspace, :other, :other, :other]
+
+test "the letters in a key's sequence aren't keystrokes" {
+  key = each(
+    "^[A",
+    "^OP",
+    "^[1;5C",
+    "^[15~",
+    "^[[A",
+    "^[3$",
+    "^[23$",
+    "^[c",
+    "^O2P",
+    "^[1;2R",
+    "^[O",
+  )
+  expect kinds("{key}k") == [:other, :character('k')]
+}
+
+test "nor are those in a click" {
+  expect kinds("{each("^[M rk", "^[<0;10;5M", "^[<0;10;5m", "^[<32;1;1M", "^[<99;1;1M")}k")
+    == [:other, :character('k')]
+}
+
+test "a report isn't a key" {
+  report = each(
+    "^[12;40R",
+    "^[1;1R",
+    "^[?62;4c",
+    "^[>0;95;0c",
+    "^[?2026;2$y",
+    "^[4;2$y",
+    "^[0n",
+    "^[8;24;80t",
+    "^[I",
+    "^[<35;3;4M",
+    "^[MCrk",
+    "^]11;rgb:ffff/ffff/dddd\u{7}",
+    "^]10;rgb:0/0/0^\\",
+    "^P>|tmux 3.3a^\\",
+    "^_Gi=1;OK^\\",
+  )
+  expect kinds("{report}k") == [:report, :character('k')]
+}
+
+test "Alt with a key is one input" {
+  expect kinds("^bk") == [:escape, :character('k')]
+  expect kinds("^\u{7f}") == [:escape]
+  expect kinds("^Pk") == [:escape, :character('k')]
+  expect kinds("^^[A") == [:escape, :other]
+}
+
+test "a sequence that's cut off doesn't swallow the next key" {
+  expect kinds("^[1;\r") == [:other, :control(13)]
+  expect kinds("^]11;rgb\u{3}") == [:other, :control(3)]
+  expect kinds("^[1^[A") == [:other, :other]
+}
+
+test "Escape by itself is a key after a short wait" {
+  var decoder = Decoder()
+  expect decoder.patience() is none
+  expect feed(edit decoder, "^") == []
+  expect decoder.patience() == 50ms
+  expect decoder.flush() == [Input { kind: :escape, bytes: [escape] }]
+  expect feed(edit decoder, "k^[20") == [:character('k')]
+  expect decoder.patience() == 1s
+}
+
+test "a paste lasts until its end marker, however long that takes" {
+  var decoder = Decoder()
+  expect feed(edit decoder, "^[200~r\u{7f}^[20") == [:paste_start, :pasted, :pasted]
+  expect decoder.patience() is none
+  expect feed(edit decoder, "0~^^[201~k")
+    == [:pasted, :pasted, :pasted, :pasted, :paste_end, :character('k')]
+}

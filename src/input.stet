@@ -1,0 +1,68 @@
+// What the terminal can send, and what each sequence of bytes means.
+
+pub const escape: u8 = 0x1b
+pub const paste_start: Str = "\u{1b}[200~"
+pub const paste_end: Str = "\u{1b}[201~"
+
+pub type Kind =
+  | character(Char)  // a visible ASCII character
+  | backspace
+  | escape       // Escape, or a key with Alt, which is sent as Escape and then that key
+  | control(u8)  // any other key that's an ASCII control code, such as Enter or Ctrl-S
+  | other        // any other key, a click, or a byte of text that isn't ASCII
+  | report       // what nobody pressed, such as the answer to a question of the editor's
+  | paste_start
+  | pasted
+  | paste_end
+
+// One key, report or piece of a paste, with the bytes that it came as.
+pub data Input { kind: Kind, bytes: List<u8> }
+
+// Returns the meaning of a whole sequence, or a single byte, that isn't inside a paste.
+pub fn kind_of(bytes: [u8]) -> Kind {
+  match bytes {
+    [byte] => kind_of_byte(byte)
+    [_, _] => :escape
+    [_, '[', ..] => kind_of_control_sequence(bytes)
+    [_, ']' | 'P' | '_', ..] => :report
+    else => :other
+  }
+}
+
+fn kind_of_byte(byte: u8) -> Kind {
+  match byte {
+    0x08 | 0x7f => :backspace
+    0x1b => :escape
+    0x00..=0x1f => :control(byte)
+    '!'..='~' => :character(Char(byte))
+    else => :other
+  }
+}
+
+// What isn't known to be a report counts as a key, since a key must never overtake a syllable.
+fn kind_of_control_sequence(bytes: [u8]) -> Kind {
+  if bytes == paste_start.bytes { return :paste_start }
+  if bytes.size < 3 { return :other }
+  body = bytes[2..bytes.size - 1]
+  numbers = body.trim_chars(markers).split(';').map(field => field.parse_digits(10))
+  is_report = match (body.first(), bytes[bytes.size - 1]) {
+    (some('M'), _) => body.get(1) is some(button) and is_hover(Int(button) - 32)
+    (some('<'), _) => numbers.first() is some(some(button)) and is_hover(button)
+    (some('?' | '>'), _) => true
+    (some(_), 'n' | 't' | 'y') => true
+
+    // A cursor position. Those near the start of row 1 can't be told from F3 with modifiers.
+    (_, 'R') => numbers is [some(row), some(column)] and (row != 1 or column == 1 or column > 16)
+
+    // The window has gained the focus. Losing it counts as a key, since an editor may save then.
+    (none, 'I') => true
+    else => false
+  }
+
+  if is_report { :report } else { :other }
+}
+
+const markers = ascii_set("<?>")
+
+// Whether a mouse event is a move with no button held.
+fn is_hover(button: Int) -> Bool { (button & 0b1110_0011) == 0b0010_0011 }
