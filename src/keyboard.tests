@@ -1,0 +1,72 @@
+import ./decoder { Decoder }
+
+// Types the keys, in which ^ is Escape, < is Backspace and _ is Ctrl-Space. Returns what the
+// editor gets, and then a bar and the unfinished syllable, if there is one.
+fn sent(keys: Str, wants_markers: Bool = false, is_modal: Bool = false) -> Text {
+  var keyboard = Keyboard(Settings { tables: tables.dubeolsik, is_modal })
+  var decoder = Decoder(), bytes = List<u8>()
+  for byte in keys.replace("^", "\u{1b}").replace("<", "\u{7f}").replace("_", "\u{0}").bytes {
+    for each in decoder.push(byte) { bytes.append(keyboard.press(each, wants_markers)) }
+  }
+
+  for each in decoder.flush() { bytes.append(keyboard.press(each, wants_markers)) }
+  text = bytes.utf8_lossy().replace("\u{1b}", "^").replace("\u{7f}", "<")
+  if keyboard.pending() is some(pending) { "{text}|{pending.char()}" } else { text }
+}
+
+expect sent("dkssud, tptkd 2!") == "안녕, 세상 2!"
+expect sent("gksrmf") == "한|글"
+expect sent("gks…") == "한…"
+
+test "Backspace touches finished text only when the syllable is gone" {
+  expect sent("gksrmf<") == "한|그"
+  expect sent("gksrmf<<<") == "한"
+  expect sent("gksrmf<<<<") == "한<"
+}
+
+test "a command key sends the syllable first, and once" {
+  key = each("\r", "\t", "\u{13}", "\u{3}", "^", "^[D", "^OP", "^x", "^[3~", "^[M rk")
+  expect sent("gks{key}{key}") == "한{key}{key}"
+}
+
+test "a vowel can't pull a consonant from a syllable that was sent" {
+  expect sent("gks\u{13}k") == "한\u{13}|ㅏ"
+}
+
+test "a report leaves the syllable unfinished" { expect sent("gk^[5;9Rs") == "^[5;9R|한" }
+
+test "the toggle sends the syllable, and switches between Korean and Latin" {
+  expect sent("gks_gks<_rmf") == "한gks<|글"
+}
+
+test "for a modal editor, typing starts in Latin, and Escape goes back to it" {
+  expect sent("i_gks^:wq", is_modal: true) == "i한^:wq"
+  expect sent("_gks^[Drmf", is_modal: true) == "한^[D|글"
+  expect sent("gks^:wq") == "한^:ㅈ|ㅂ"
+}
+
+test "a paste bypasses composition, and keeps its markers only for an editor that wants them" {
+  expect sent("gks^[200~rmf<_글^[A^[201~k") == "한rmf<\u{0}글^[A|ㅏ"
+  expect sent("gks^[200~rmf^[201~k", wants_markers: true) == "한^[200~rmf^[201~|ㅏ"
+}
+
+test "the editor gets a paste's end marker if it got its start" (wanted_at_start: Bool) {
+  var keyboard = Keyboard(Settings { tables: tables.dubeolsik })
+  start = keyboard.press(Input { kind: :paste_start, bytes: [1] }, wanted_at_start)
+  end = keyboard.press(Input { kind: :paste_end, bytes: [2] }, not wanted_at_start)
+  expect start + end == if wanted_at_start { [1, 2] } else { [] }
+}
+
+test "any pasted bytes arrive as they were" (pieces: List<(List<u8>, u8)>) {
+  // Each piece ends in a part of the end marker, since that's what the decoder has to hold back.
+  text = pieces.flat_map(((bytes, cut)) => concat([bytes, input.paste_end[..cut % 6]]))
+  if text.contains(input.paste_end) { return }
+
+  var keyboard = Keyboard(Settings { tables: tables.dubeolsik })
+  var decoder = Decoder(), got = List<u8>()
+  for byte in concat(["gks", input.paste_start, text, input.paste_end, "rmf "]) {
+    for each in decoder.push(byte) { got.append(keyboard.press(each, false)) }
+  }
+
+  expect got == concat(["한", text, "글 "])
+}
