@@ -1,0 +1,96 @@
+// The editor, which runs on a pseudo-terminal. Reading and sending never wait, so that an editor
+// that prints while it's sent a long paste can't deadlock with the relay.
+import exec
+import net
+import system
+import tasks
+
+const read_size = 16 << 10
+
+pub type Editor {
+  child: exec.Child,
+  terminal: net.ConnId,
+  pub readonly unsent: List<u8> = [],  // what the pseudo-terminal hasn't had room for
+  is_open: Bool = true,                // whether any process still has the other side
+}
+
+pub type Status = running | stopped | ended(u8)
+
+pub type NotStarted = not_runnable | failed(system.FsError)
+
+pub fn Editor.start(command: Command, columns: Int, rows: Int) -> Editor {
+  options = exec.Start {
+    input: :terminal,
+    output: :terminal,
+    error: :terminal,
+    columns,
+    rows,
+    terminal_modes: own_terminal_modes(),
+
+    // If the relay is killed, the editor still gets to write its recovery file.
+    parent_death_signal: :hup,
+  }
+
+  child = match exec.start(command, options) {
+    :started(started) => started
+    :not_runnable => fail NotStarted.not_runnable
+    :failed(cause) => fail NotStarted.failed(cause)
+  }
+
+  terminal = Exec.stream(child, :input) else panic("the editor's input is a terminal")
+  Editor { child, terminal }
+}
+
+// Returns the user's settings, such as the erase key, or none if they can't be read.
+fn own_terminal_modes() -> exec.TerminalModes? {
+  :ok(terminal) = Exec.standard_stream(:input) else return none
+  :ok(found) = Exec.modes(terminal) else return none
+  var modes = found
+  modes.set([:iutf8], true)  // so that erasing takes a whole syllable, and not a byte of it
+  modes
+}
+
+// Waits until `read` or `send` may have something to do.
+pub fn Editor.wait_for_terminal(self) {
+  if not @is_open {
+    _ = tasks.sleep(forever)
+    return
+  }
+
+  var targets: List<exec.Awaited> = [:readable(@terminal)]
+  if not @unsent.is_empty() { targets.push(:writable(@terminal)) }
+  if Exec.wait_for_any(targets) is :unknown { _ = tasks.sleep(5ms) }
+}
+
+// Queues the bytes, and writes as much of the queue as there's room for.
+pub fn Editor.send(edit self, bytes: [u8]) {
+  @unsent.extend(bytes)
+  if @unsent.is_empty() { return }
+  match Net.write_some(@terminal, @unsent) {
+    :sent(count) => @unsent.remove_range(0, count)
+    :closed => @unsent.clear()  // Nobody is left to read it.
+    :secured => panic("a terminal has no TLS")
+  }
+}
+
+// Returns some of what the editor has printed, which is empty if there's nothing new.
+pub fn Editor.read(edit self) -> List<u8> {
+  var bytes = List<u8>()
+  if @is_open and Net.read_some(@terminal, edit bytes, read_size) is :closed | :broken {
+    @is_open = false
+  }
+
+  bytes
+}
+
+// Waits for the editor to stop or end, or for a cancel. The code is the one that a shell would
+// give.
+pub fn Editor.wait_for_status(self) -> Status {
+  match Exec.wait(@child) {
+    :exited(code) => :ended(u8.of(code) else panic("an exit code is a byte"))
+    :killed(signal) => :ended(u8.of(128 + signal) else panic("a signal's number is below 128"))
+    :stopped(_) => :stopped
+    :closed => panic("the editor's end is asked for only once")
+    :timed_out | :canceled | :malformed => :running
+  }
+}

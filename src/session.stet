@@ -1,0 +1,29 @@
+// All that the relay knows between the terminal and the editor. It does no input or output.
+import ./decoder { Decoder }
+import ./input { Input }
+import ./keyboard { Keyboard, Settings }
+
+pub type Session { decoder: Decoder, keyboard: Keyboard }
+
+pub fn Session.new(take settings: Settings) -> Session {
+  Session { decoder: Decoder(), keyboard: Keyboard(settings) }
+}
+
+// Takes what the terminal sent, and returns the bytes for the editor.
+pub fn Session.type_bytes(edit self, bytes: [u8]) -> List<u8> {
+  var sent = List<u8>()
+  for byte in bytes { sent.append(@press_all(@decoder.push(byte))) }
+  sent
+}
+
+// Returns how long after the terminal's last bytes `time_out` is due, if it is.
+pub fn Session.patience(self) -> Duration? { @decoder.patience() }
+
+// Stops waiting for the rest of an escape sequence, and returns the bytes for the editor.
+pub fn Session.time_out(edit self) -> List<u8> { @press_all(@decoder.flush()) }
+
+fn Session.press_all(edit self, inputs: [Input]) -> List<u8> {
+  var sent = List<u8>()
+  for each in inputs { sent.append(@keyboard.press(each, wants_markers: true)) }
+  sent
+}

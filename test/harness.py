@@ -1,0 +1,100 @@
+"""Runs the built program on a pseudo-terminal, with the test as the user's terminal."""
+import fcntl
+import os
+import select
+import struct
+import subprocess
+import termios
+import time
+
+PROGRAM = os.environ["PROGRAM"]
+PATIENCE = 30  # seconds
+
+
+def raw(script):
+    """Returns an editor that runs a shell script on a raw terminal, once it has printed "ready"."""
+    return ["sh", "-c", "stty raw -echo; printf ready; " + script]
+
+
+def contents(path):
+    try:
+        with open(path, "rb") as file:
+            return file.read()
+    except FileNotFoundError:
+        return b""
+
+
+def expect(got, expected):
+    assert got == expected, f"expected {expected!r:.300}, but got {got!r:.300}"
+
+
+def run_all(tests):
+    for name, test in list(tests.items()):
+        if name.startswith("test_"):
+            print(name, flush=True)
+            test()
+
+
+class Terminal:
+    def __init__(self, *arguments, program=PROGRAM):
+        self.master, self.slave = os.openpty()
+        os.set_blocking(self.master, False)
+        self.resize(80, 24)
+        self.first_modes = self.modes()
+        self.output = bytearray()
+        self.process = subprocess.Popen(
+            [program, *arguments],
+            stdin=self.slave,
+            stdout=self.slave,
+            stderr=self.slave,
+            start_new_session=True,
+            preexec_fn=lambda: fcntl.ioctl(0, termios.TIOCSCTTY, 0),
+        )
+
+    def __enter__(self):
+        return self
+
+    def __exit__(self, *_):
+        self.process.kill()
+        self.process.wait()
+
+    def modes(self):
+        return termios.tcgetattr(self.slave)
+
+    def resize(self, columns, rows):
+        fcntl.ioctl(self.master, termios.TIOCSWINSZ, struct.pack("4H", rows, columns, 0, 0))
+
+    def read(self, wait):
+        if not select.select([self.master], [], [], wait)[0]:
+            return False
+        self.output += os.read(self.master, 1 << 16)
+        return True
+
+    def type(self, keys):
+        rest = memoryview(keys.encode() if isinstance(keys, str) else keys)
+
+        def is_written():
+            nonlocal rest
+            try:
+                while rest:
+                    rest = rest[os.write(self.master, rest) :]
+            except BlockingIOError:
+                select.select([self.master], [self.master], [], 0.1)
+            return not rest
+
+        self.wait_until(is_written, pause=0)
+
+    def wait_until(self, condition, pause=0.01):
+        deadline = time.monotonic() + PATIENCE
+        while not condition():
+            assert time.monotonic() < deadline, f"timed out, after {bytes(self.output[-300:])!r}"
+            self.read(pause)
+
+    def wait_for(self, text):
+        self.wait_until(lambda: text.encode() in self.output)
+
+    def exit_code(self):
+        self.wait_until(lambda: self.process.poll() is not None)
+        while self.read(0):
+            pass
+        return self.process.returncode

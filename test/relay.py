@@ -1,0 +1,76 @@
+#!/usr/bin/env python3
+"""Checks what the editor gets through a real pseudo-terminal, and how the relay ends."""
+import os
+import subprocess
+import time
+
+from harness import PROGRAM, Terminal, contents, expect, raw, run_all
+
+
+def test_syllables_reach_the_editor():
+    expected = "한글 달가\x03\x1b[Dok\r".encode()
+    with Terminal(*raw(f"head -c {len(expected)} > typed")) as terminal:
+        terminal.wait_for("ready")
+        terminal.type("gksrmfr\x7f ekfrk\x03\x1b[D\0ok\r")
+        expect(terminal.exit_code(), 0)
+        expect(contents("typed"), expected)
+        expect(terminal.modes(), terminal.first_modes)
+
+
+def test_escape_is_sent_with_no_key_after_it():
+    with Terminal(*raw("head -c 4 > escape")) as terminal:
+        terminal.wait_for("ready")
+        terminal.type("gks\x1b")
+        expect(terminal.exit_code(), 0)
+        expect(contents("escape"), "한\x1b".encode())
+
+
+def test_the_terminal_erases_a_whole_finished_syllable():
+    with Terminal("sh", "-c", "echo ready; head -n 1 > line") as terminal:
+        terminal.wait_for("ready")
+        terminal.type("gksrmfd\x7f\x7f\r")
+        expect(terminal.exit_code(), 0)
+        expect(contents("line"), "한\n".encode())
+
+
+def test_arguments_and_exit_codes_pass_through():
+    legacy_name = "1화.txt".encode("euc-kr")
+    with Terminal("sh", "-c", 'printf "%s|" "$@" > words; exit 7', "sh", "--help", "", legacy_name) as terminal:
+        expect(terminal.exit_code(), 7)
+        expect(contents("words"), b"--help||" + legacy_name + b"|")
+    with Terminal("sh", "-c", "kill -9 $$") as terminal:
+        expect(terminal.exit_code(), 137)
+    with Terminal("no-such-editor") as terminal:
+        expect(terminal.exit_code(), 127)
+        expect(terminal.modes(), terminal.first_modes)
+    expect(subprocess.run([PROGRAM, "true"], capture_output=True).returncode, 2)
+
+
+def test_the_editors_last_output_is_shown():
+    with Terminal("seq", "100000") as terminal:
+        expect(terminal.exit_code(), 0)
+        assert "".join(f"{n}\r\n" for n in range(1, 100001)).encode() in terminal.output
+
+
+def test_a_process_that_the_editor_left_doesnt_hold_the_relay():
+    with Terminal("sh", "-c", "trap '' HUP; timeout 60 yes & sleep 0.2") as terminal:
+        expect(terminal.exit_code(), 0)
+
+
+def test_keys_get_through_a_flood_of_output():
+    with Terminal("yes") as terminal:
+        terminal.wait_for("y\r\n" * 1000)
+        terminal.type("\x03")
+        expect(terminal.exit_code(), 130)
+
+
+def test_an_idle_relay_uses_no_processor_time():
+    with Terminal(*raw("cat")) as terminal:
+        terminal.wait_for("ready")
+        terminal.type("gk")
+        time.sleep(1)
+        fields = contents(f"/proc/{terminal.process.pid}/stat").split()
+        assert int(fields[13]) + int(fields[14]) < os.sysconf("SC_CLK_TCK") / 5
+
+
+run_all(globals())
