@@ -3,10 +3,11 @@ import ./composer { Composer, is_handed_on }
 import ./hangul { Letter, Syllable }
 import ./input { Input }
 import ./tables { Tables }
+import ./toggle { Toggle, ctrl_space }
 
 pub data Settings {
   tables: Tables,
-  toggle: u8 = 0,  // the control code that switches between Korean and Latin
+  toggle: Toggle = ctrl_space,
   // whether Escape switches to Latin, for an editor whose commands are letters
   is_modal: Bool = false,
 }
@@ -14,7 +15,7 @@ pub data Settings {
 pub type Keyboard {
   pub readonly composer: Composer,
   pub readonly is_korean: Bool,
-  toggle: u8,
+  toggle: Toggle,
   is_modal: Bool,
 
   // Fixed when a paste starts, so that the editor gets both of its markers or neither.
@@ -53,7 +54,8 @@ pub fn Keyboard.press(edit self, input: Input, wants_markers: Bool) -> List<u8> 
   // Any other key, and a paste's text, goes unchanged, after the syllable.
   claim if letter is none
       and input.kind is :character(_) | :escape | :control(_) | :other | :pasted {
-    result == encoded(unfinished) + if input.kind == :control(@toggle) { [] } else { input.bytes }
+    result
+      == encoded(unfinished) + if input.kind == :control(@toggle.code) { [] } else { input.bytes }
   }
 
   // So does a paste's marker, if the editor wants it.
@@ -77,7 +79,7 @@ pub fn Keyboard.press(edit self, input: Input, wants_markers: Bool) -> List<u8> 
   is_passed_on = match input.kind {
     :report => return input.bytes
     :backspace => return if @composer.remove_letter() { [] } else { input.bytes }
-    :control(code) if code == @toggle => {
+    :control(code) if code == @toggle.code => {
       @is_korean = not @is_korean
       false
     }

@@ -5,24 +5,40 @@ import unix
 import ./editor { NotStarted }
 import ./keyboard { Settings }
 import ./relay { TerminalLost }
-import ./tables
+import ./tables { InvalidTables, Tables }
+import ./toggle { Toggle, ctrl_space }
 
-// Runs a terminal editor, and composes Korean from what you type. Ctrl-Space switches to Latin.
+// Runs a terminal editor, and composes Korean from what you type.
 data Options {
-  editor: cli.Setting,  // the editor, or any other program
-  arguments: cli.Rest,  // passed on to it
+  tables: cli.File?,            // keys and combinations to use in place of Dubeolsik's
+  toggle: Toggle = ctrl_space,  // the key that switches between Korean and Latin
+  vi: Bool,                     // start in Latin, and go back to it at Escape
+  editor: cli.Setting,          // the editor, or any other program
+  arguments: cli.Rest,          // passed on to it
 }
 
-Options is cli.Cli { editor as "EDITOR", arguments as "ARGUMENT" }
+Options is cli.Cli {
+  tables as "--tables FILE", toggle as "--toggle KEY", editor as "EDITOR", arguments as "ARGUMENT"
+}
 
 fn main() -> u8 {
   options = cli.read<Options>("hanrelay") catch e { return cli.report(e) }
+  layout = load_tables(options.tables?.path()) catch e {
+    return match e {
+      io.Error(cause) => io.report(2, "hanrelay: {cause}")
+      InvalidTables(:at_line(number, problem)) =>
+        io.report(2, "hanrelay: line {number} of the tables: {problem.message}")
+      InvalidTables(:no_keys) => io.report(2, "hanrelay: the tables have no keys")
+    }
+  }
+
   if not (Terminal.is_terminal(:input) and Terminal.is_terminal(:output)) {
     return io.report(2, "hanrelay: standard input and output have to be a terminal")
   }
 
   command = exec.any_program(options.editor.setting(), options.arguments.texts())
-  relay.run(command, Settings { tables: tables.dubeolsik }) catch e {
+  settings = Settings { tables: layout, toggle: options.toggle, is_modal: options.vi }
+  relay.run(command, settings) catch e {
     name = options.editor.text()
     match e {
       NotStarted(:failed(:missing)) => io.report(127, "hanrelay: {name}: no such program")
@@ -31,4 +47,8 @@ fn main() -> u8 {
       TerminalLost(_) => unix.SignalKind.hup.exit_code()
     }
   }
+}
+
+fn load_tables(file: Path?) -> Tables {
+  if file is some(path) { tables.parse(io.read_text(path)) } else { tables.dubeolsik }
 }

@@ -1,0 +1,60 @@
+// These tests run the real main on a simulated machine, with a scripted editor.
+import exec { Script }
+import server/scenarios { CommandResult, becomes_true, run_command, start_command }
+
+with scenarios
+
+fn with_files(scene: fn()) {
+  scenarios.run(
+    main,
+    autostart: false,
+    files: [
+      ("doubling", "key g ㄱ\nkey a ㅏ\nopening ㄱ ㄱ ㄲ\n"),
+      ("wrong", "key g ㄱ\nvowel ㅏ ㄱ ㅐ\n"),
+      ("empty", ""),
+    ],
+    scene,
+  )
+}
+
+// Types the keys and Enter at an editor that reads one line, and checks what the editor gets.
+fn expect_sent(options: Str, keys: Str, expected: Str) {
+  with_files(() => {
+    Exec.register("ed", Script { steps: [:stdout("ready"), :read_until("\r")], code: 3 })
+    process = start_command("{options} ed", has_terminal: true)
+    expect becomes_true(1s, () => process.terminal_output().contains("ready"))
+    process.type_text("{keys}\r")
+    expect process.wait_for_exit(5s) == 3
+    expect Exec.stdin_of(0) == "{expected}\r"
+  })
+}
+
+test "typing starts in Korean" { expect_sent("", "gks\u{0}gks", "한gks") }
+
+test "--tables supplies the keys and combinations" {
+  expect_sent("--tables doubling", "ggagark", "까가rk")
+}
+
+test "--toggle frees Ctrl-Space for the editor" {
+  expect_sent("--toggle ctrl-t", "gks\u{0}gks\u{14}gks", "한\u{0}한gks")
+}
+
+test "--vi leaves the editor's commands in Latin" {
+  expect_sent("--vi", "i\u{0}gks\u{1b}:wq", "i한\u{1b}:wq")
+}
+
+fn refusal(message: Str) -> CommandResult {
+  CommandResult { exit_code: 2, stderr: "hanrelay: {message}\n" }
+}
+
+test "a mistake is reported before the editor starts" {
+  with_files(() => {
+    expect run_command("--tables wrong ed") == refusal("line 2 of the tables: expected a vowel")
+    expect run_command("--tables empty ed") == refusal("the tables have no keys")
+    expect run_command("--tables absent ed") == refusal("\"absent\": no such file or folder")
+    expect run_command("ed") == refusal("standard input and output have to be a terminal")
+    expect run_command("--toggle ctrl-m ed").exit_code == 2
+    expect run_command("").exit_code == 2
+    expect Exec.calls.is_empty()
+  })
+}
