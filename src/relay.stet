@@ -27,7 +27,9 @@ pub fn run(command: Command, take settings: Settings) -> u8 {
   }
 
   if Terminal.set_input_mode(:raw) is :failed(_) { fail TerminalLost {} }
+  show(relay.session.enter())
   exit_code = relay.carry()
+  show(relay.session.leave())
   _ = Terminal.set_input_mode(:normal)
   exit_code
 }
@@ -60,7 +62,7 @@ fn Relay.carry(edit self) -> u8 {
       :lost => fail TerminalLost {}
     }
 
-    show(@editor.read())
+    show(@session.draw(@editor.read()))
     if status is :ended(code) {
       @show_the_rest()
       return code
@@ -81,7 +83,7 @@ fn Relay.show_the_rest(edit self) {
   while room > 0 {
     output = @editor.read()
     if output.is_empty() { return }
-    show(output)
+    show(@session.draw(output))
     room -= output.size
   }
 }

@@ -33,6 +33,29 @@ def test_the_terminal_erases_a_whole_finished_syllable():
         expect(contents("line"), "한\n".encode())
 
 
+def test_a_paste_has_markers_only_for_an_editor_that_asks():
+    script = r"head -c 7 > plain; printf '\033[?2004hasked'; head -c 15 > marked"
+    with Terminal(*raw(script)) as terminal:
+        terminal.wait_for("\x1b[?2004hready")
+        terminal.type("gks\x1b[200~rmf\x7f\x1b[201~")
+        terminal.wait_for("asked")
+        terminal.type("\x1b[200~rmf\x1b[201~")
+        expect(terminal.exit_code(), 0)
+        expect(contents("plain"), "한rmf\x7f".encode())
+        expect(contents("marked"), b"\x1b[200~rmf\x1b[201~")
+        assert terminal.output.endswith(b"\x1b[?2004l")
+
+
+def test_a_whole_novel_can_be_pasted_while_the_editor_echoes_it():
+    novel = "그날 밤, the door opened.\r".encode() * 350_000  # about 10 MB
+    with Terminal(*raw(f"sleep 0.3; head -c {len(novel)} | tee novel")) as terminal:
+        terminal.wait_for("ready")
+        terminal.type(b"\x1b[200~" + novel + b"\x1b[201~")
+        expect(terminal.exit_code(), 0)
+        expect(contents("novel"), novel)
+        assert novel in terminal.output
+
+
 def test_arguments_and_exit_codes_pass_through():
     legacy_name = "1화.txt".encode("euc-kr")
     with Terminal("sh", "-c", 'printf "%s|" "$@" > words; exit 7', "sh", "--help", "", legacy_name) as terminal:
