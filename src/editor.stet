@@ -4,6 +4,7 @@ import exec
 import net
 import system
 import tasks
+import unix
 
 const read_size = 16 << 10
 
@@ -62,9 +63,10 @@ pub fn Editor.wait_for_terminal(self) {
   if Exec.wait_for_any(targets) is :unknown { _ = tasks.sleep(5ms) }
 }
 
-// Queues the bytes, and writes as much of the queue as there's room for.
-pub fn Editor.send(edit self, bytes: [u8]) {
-  @unsent.extend(bytes)
+pub fn Editor.queue(edit self, bytes: [u8]) { @unsent.extend(bytes) }
+
+// Writes as much of the queue as there's room for.
+pub fn Editor.send(edit self) {
   if @unsent.is_empty() { return }
   match Net.write_some(@terminal, @unsent) {
     :sent(count) => @unsent.remove_range(0, count)
@@ -94,3 +96,9 @@ pub fn Editor.wait_for_status(self) -> Status {
     :timed_out | :canceled | :malformed => :running
   }
 }
+
+// The system tells the editor of a new size. This can fail only once there's no editor to tell.
+pub fn Editor.resize(self, columns: Int, rows: Int) { _ = Exec.resize(@terminal, rows, columns) }
+
+// Signals the editor's process group, which may have ended already.
+pub fn Editor.signal(self, kind: unix.SignalKind) { _ = Exec.signal(@child, kind, true) }

@@ -2,9 +2,8 @@ import cli
 import exec
 import io
 import unix
-import ./editor { NotStarted }
 import ./keyboard { Settings }
-import ./relay { TerminalLost }
+import ./relay
 import ./tables { InvalidTables, Tables }
 import ./toggle { Toggle, ctrl_space }
 
@@ -41,10 +40,9 @@ fn main() -> u8 {
   relay.run(command, settings) catch e {
     name = options.editor.text()
     match e {
-      NotStarted(:failed(:missing)) => io.report(127, "hanrelay: {name}: no such program")
-      NotStarted(:failed(cause)) => io.report(126, "hanrelay: {name}: {cause}")
-      NotStarted(:not_runnable) => io.report(126, "hanrelay: {name}: not a program")
-      TerminalLost(_) => unix.SignalKind.hup.exit_code()
+      :failed(:missing) => io.report(127, "hanrelay: {name}: no such program")
+      :failed(cause) => io.report(126, "hanrelay: {name}: {cause}")
+      :not_runnable => io.report(126, "hanrelay: {name}: not a program")
     }
   }
 }

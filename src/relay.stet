@@ -1,5 +1,6 @@
 // The loop that carries bytes between the terminal and the editor.
 import io
+import sockets { SignalQueue }
 import system
 import tasks
 import unix
@@ -12,25 +13,43 @@ const read_size = 4 << 10
 // Beyond this, the rest of a paste waits in the terminal until the editor has caught up.
 const max_unsent_bytes = 64 << 10
 
+// When the relay has to end first, the editor gets this long to read the last syllable, and then
+// this long to write its recovery file.
+const time_to_read = 200ms
+const time_to_save = 10s
+
 type Relay { editor: Editor, session: Session, last_typed: MonotonicTime }
 
-// The terminal can't be read or written any more.
-pub data TerminalLost {}
+// The terminal has gone, or a signal has asked the relay to end.
+type Interrupted {}
 
 // Runs the editor to its end, and returns its exit code.
-pub fn run(command: Command, take settings: Settings) -> u8 {
-  (columns, rows) = terminal_size()
-  var relay = Relay {
-    editor: Editor.start(command, columns, rows),
-    session: Session(settings),
-    last_typed: Clock.monotonic(),
-  }
+pub fn run(command: Command, settings: Settings) -> u8 {
+  (exit_code, received) = sockets.until_signal(
+    [:term, :hup, :int, :quit],
+    time_to_save + 2s,
+    () => {
+      sockets.receive_signals([:winch, :cont], signals => {
+        (columns, rows) = terminal_size()
+        var relay = Relay {
+          editor: Editor.start(command, columns, rows),
+          session: Session(settings),
+          last_typed: Clock.monotonic(),
+        }
 
-  if Terminal.set_input_mode(:raw) is :failed(_) { fail TerminalLost {} }
-  show(relay.session.enter())
-  exit_code = relay.carry()
-  show(relay.session.leave())
-  _ = Terminal.set_input_mode(:normal)
+        code = relay.carry(signals) catch Interrupted(_) {
+          relay.hang_up()
+          unix.SignalKind.hup.exit_code()
+        }
+
+        // The runtime restores the terminal's modes.
+        show_if_possible(relay.session.leave())
+        code
+      })
+    },
+  )
+
+  if received is some(signal) { Signals.exit_with_signal(signal) }
   exit_code
 }
 
@@ -38,36 +57,100 @@ fn terminal_size() -> (Int, Int) {
   if Terminal.size(:output) is :ok(columns, rows) { (columns, rows) } else { (80, 24) }
 }
 
-fn Relay.carry(edit self) -> u8 {
+fn Relay.carry(edit self, signals: SignalQueue) -> u8 {
+  @take_terminal()
   loop {
     is_reading = @editor.unsent.size < max_unsent_bytes
-    time_left = if is_reading { @time_left() } else { forever }
-    (_, typed, status) = tasks.race(
+    time_left = @time_left()
+    (_, keys, signal, status) = tasks.race(
       () => @editor.wait_for_terminal(),
       () => if is_reading { read_keys(time_left) } else { idle() },
+      () => signals.next(),
       () => @editor.wait_for_status(),
     )
 
-    var keys = typed
-
-    // Bytes may have come while the relay was busy, so look again before giving up on them.
-    is_due = is_reading and @time_left() <= 0s
-    if is_due and keys is :quiet { keys = read_keys(1ms) }
-    match keys {
-      :bytes(bytes) => {
-        @last_typed = Clock.monotonic()
-        @editor.send(@session.type_bytes(bytes))
-      }
-      :quiet => @editor.send(if is_due { @session.time_out() } else { [] })
-      :lost => fail TerminalLost {}
-    }
-
-    show(@session.draw(@editor.read()))
     if status is :ended(code) {
       @show_the_rest()
       return code
     }
+
+    if is_reading { @type_keys(keys) }
+    if tasks.is_canceled() { fail Interrupted {} }
+    if signal is some(:cont) { @take_terminal() }
+    if signal is some(:winch) { @follow_size() }
+    if status is :stopped { @suspend() }
+    show(@exchange())
   }
+}
+
+fn Relay.type_keys(edit self, keys: Keys) {
+  // Bytes may have come while the relay was busy, so it looks again before it gives up on them.
+  is_due = @time_left() <= 0s
+  match if is_due and keys is :quiet { read_keys(1ms) } else { keys } {
+    :bytes(bytes) => {
+      @last_typed = Clock.monotonic()
+      @editor.queue(@session.type_bytes(bytes))
+    }
+    :quiet => if is_due { @editor.queue(@session.time_out()) }
+    :lost => fail Interrupted {}
+  }
+}
+
+// Writes to the editor and reads from it, and returns the bytes for the terminal.
+fn Relay.exchange(edit self) -> List<u8> {
+  @editor.send()
+  @session.draw(@editor.read())
+}
+
+// Sets the terminal up, at the start and whenever a shell has had it in the meantime.
+fn Relay.take_terminal(edit self) {
+  if Terminal.set_input_mode(:raw) is :failed(_) { fail Interrupted {} }
+  show(@session.enter())
+  @follow_size()
+}
+
+fn Relay.follow_size(edit self) {
+  (columns, rows) = terminal_size()
+  @editor.resize(columns, rows)
+}
+
+// The editor has stopped, as nano does at Ctrl-Z, so the relay stops too until the shell's `fg`.
+// Where there's no shell to go back to, stopping fails, and both carry on.
+fn Relay.suspend(edit self) {
+  @show_the_rest()
+  show(@session.leave())
+  _ = Terminal.set_input_mode(:stopped)
+
+  // After `kill %1` the relay runs in the background, where taking the terminal would stop it
+  // again.
+  if tasks.sleep(10ms) is not :woke { fail Interrupted {} }
+  @take_terminal()
+  @editor.signal(:cont)
+}
+
+// Ends the editor as a closed terminal does, once it has had the unfinished syllable.
+fn Relay.hang_up(edit self) {
+  @editor.queue(@session.finish())
+  @editor.signal(:cont)
+  if @ends_within(time_to_read) { return }
+  @editor.signal(:hup)
+  if not @ends_within(time_to_save) { @editor.signal(:kill) }
+}
+
+// Keeps the editor going, with no more keys, and returns whether it ended in time.
+fn Relay.ends_within(edit self, time: Duration) -> Bool {
+  tasks.uncanceled(time, () => {
+    while not tasks.is_canceled() {
+      show_if_possible(@exchange())
+      (_, status) = tasks.race(() => @editor.wait_for_terminal(), () => @editor.wait_for_status())
+      if status is :ended(_) {
+        @show_the_rest()
+        return true
+      }
+    }
+
+    false
+  })
 }
 
 // Returns the time until an unfinished escape sequence has to be passed on as it is.
@@ -83,7 +166,7 @@ fn Relay.show_the_rest(edit self) {
   while room > 0 {
     output = @editor.read()
     if output.is_empty() { return }
-    show(@session.draw(output))
+    show_if_possible(@session.draw(output))
     room -= output.size
   }
 }
@@ -103,8 +186,13 @@ fn idle() -> Keys {
   :quiet
 }
 
+// A signal doesn't cut this short, since half of an escape sequence would garble the screen.
 fn show(bytes: [u8]) {
-  if not bytes.is_empty() {
-    io.write_stdout(bytes) catch _ { fail TerminalLost {} }
-  }
+  if bytes.is_empty() { return }
+  tasks.uncanceled(forever, () => io.write_stdout(bytes)) catch _ { fail Interrupted {} }
+}
+
+// For the last output, when the terminal may have gone already.
+fn show_if_possible(bytes: [u8]) {
+  show(bytes) catch Interrupted(_) {}
 }

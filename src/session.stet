@@ -32,6 +32,9 @@ pub fn Session.patience(self) -> Duration? { @decoder.patience() }
 // Stops waiting for the rest of an escape sequence, and returns the bytes for the editor.
 pub fn Session.time_out(edit self) -> List<u8> { @press_all(@decoder.flush()) }
 
+// Returns the unfinished syllable's bytes for the editor, when no more keys will come.
+pub fn Session.finish(edit self) -> List<u8> { @keyboard.finish() }
+
 fn Session.press_all(edit self, inputs: [Input]) -> List<u8> {
   var sent = List<u8>()
   for each in inputs { sent.append(@keyboard.press(each, @display.wants_markers)) }

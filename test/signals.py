@@ -1,0 +1,86 @@
+#!/usr/bin/env python3
+"""Checks resizing, job control, and what the editor gets when the relay has to end first."""
+import os
+import signal
+import termios
+
+from harness import PROGRAM, Terminal, contents, expect, raw, run_all
+
+
+def recovering(name):
+    """Returns an editor that echoes its keys, and saves them only when it's hung up on."""
+    save = f"trap 'cp {name}.keys {name}; exit' HUP"
+    return ["sh", "-c", f"{save}; stty raw -echo; printf ready; tee {name}.keys"]
+
+
+def start_typing(terminal):
+    terminal.wait_for("ready")
+    terminal.type("gksrmf")
+    terminal.wait_for("한")
+
+
+def test_the_editor_follows_the_terminals_size():
+    with Terminal(*raw("trap 'stty size' WINCH; stty size; while :; do sleep 0.05; done")) as terminal:
+        terminal.wait_for("24 80")
+        terminal.resize(100, 30)
+        terminal.wait_for("30 100")
+
+
+def test_a_signal_sends_the_syllable_and_lets_the_editor_save():
+    for kind in signal.SIGTERM, signal.SIGHUP, signal.SIGINT:
+        with Terminal(*recovering(kind.name)) as terminal:
+            start_typing(terminal)
+            terminal.process.send_signal(kind)
+            expect(terminal.exit_code(), -kind)
+            expect(contents(kind.name), "한글".encode())
+            expect(terminal.modes(), terminal.first_modes)
+            assert terminal.output.endswith(b"\x1b[?2004l")
+
+
+def test_so_does_closing_the_terminal():
+    with Terminal(*recovering("closed")) as terminal:
+        start_typing(terminal)
+        os.close(terminal.master)
+        terminal.process.wait(30)
+        expect(contents("closed.keys"), "한글".encode())
+        expect(contents("closed"), "한글".encode())
+
+
+def test_the_editor_can_save_even_if_the_relay_is_killed():
+    with Terminal(*recovering("killed")) as terminal:
+        start_typing(terminal)
+        terminal.wait_until(lambda: contents("killed.keys") == "한".encode())
+        terminal.process.kill()
+        terminal.wait_until(lambda: contents("killed") == "한".encode())
+
+
+def shell_with_stopped_editor(script):
+    terminal = Terminal("--norc", "--noediting", "+o", "history", "-i", program="bash")
+    terminal.type(f"'{PROGRAM}' sh -c '{script}'\n")
+    terminal.wait_for("Stopped")
+    return terminal
+
+
+def test_the_relay_stops_with_the_editor_and_resumes_with_it():
+    with shell_with_stopped_editor("kill -STOP 0; echo re$((1+1))sumed; head -n 1 > resumed") as terminal:
+        terminal.type("fg; echo co$?de\n")
+        terminal.wait_for("re2sumed")
+        assert not terminal.modes()[3] & termios.ICANON
+        terminal.type("gks\r")
+        terminal.wait_for("co0de")
+        expect(contents("resumed"), "한\n".encode())
+
+
+def test_a_stopped_relay_can_be_ended():
+    script = 'trap "echo saved > stopped; exit" HUP; kill -STOP 0; sleep 20'
+    with shell_with_stopped_editor(script) as terminal:
+        terminal.type("kill %1\n")
+        terminal.wait_until(lambda: contents("stopped") == b"saved\n")
+
+
+def test_a_stopped_editor_carries_on_where_there_is_no_shell():
+    with Terminal("sh", "-c", "kill -STOP 0; exit 4") as terminal:
+        expect(terminal.exit_code(), 4)
+
+
+run_all(globals())
