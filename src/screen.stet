@@ -1,0 +1,416 @@
+// A copy of the screen as the editor has drawn it. A terminal can't be asked what's under the
+// preview, so this follows the editor's output as xterm would, and ignores what draws nothing.
+import unicode
+import ./grid { Cell, Character, Grid, Place, Span, erased_by }
+import ./lexer { Sequence, Token }
+import ./pen { Pen }
+
+pub type Dimension = Int where 1 <= it <= 0xffff
+
+pub const ascii_charset: u8 = 'B'
+
+// All that ESC 7 saves.
+pub data Cursor {
+  column: Place = 0,
+  row: Place = 0,
+  is_wrap_pending: Bool = false,  // whether it's still on a character that filled the last column
+  counts_from_region: Bool = false,
+  pen: Frozen<Pen> = Frozen.of(Pen.plain()),
+  charsets: [u8; 2] = [ascii_charset; 2],
+  is_shifted: Bool = false,  // whether the second character set is in use
+}
+
+pub fn Cursor.charset(self) -> u8 {
+  if @is_shifted { @charsets[1] } else { @charsets[0] }
+}
+
+pub type Screen {
+  pub readonly columns: Dimension,
+  pub readonly rows: Dimension,
+  pub readonly grid: Grid = Grid(),
+  pub readonly cursor: Cursor = Cursor {},
+  pub readonly inserts: Bool = false,
+
+  // The last token, if it was a character. ESC [ b repeats it.
+  pub readonly just_printed: Char? = none,
+  saved: Cursor = Cursor {},
+  wraps: Bool = true,
+  tab_stops: List<Bool>,
+
+  // The rows and columns that scroll. There are margins only while the editor has enabled them.
+  region: Span,
+  margins: Span? = none,
+
+  // The normal screen while the alternate one is shown, and the other way round.
+  hidden_grid: Grid = Grid(),
+  is_alternate: Bool = false,
+  cursor_before_alternate: Cursor = Cursor {},
+}
+
+pub fn Screen.new(columns: Dimension, rows: Dimension) -> Screen {
+  Screen {
+    columns,
+    rows,
+    tab_stops: List.filled_by(columns, is_usual_tab_stop),
+    region: Span { start: 0, end: rows },
+  }
+}
+
+fn is_usual_tab_stop(column: Int) -> Bool { column % 8 == 0 }
+
+pub fn Screen.apply(edit self, token: Token) {
+  match token {
+    :print(char) => return @print(char)
+    :control(code) => @apply_control(code)
+    :escape(intermediate, final) => @apply_escape(intermediate, final)
+    :sequence(sequence) => @apply_sequence(sequence)
+    :command(text) => @cursor.pen.edit_value(pen => pen.set_link(text))
+  }
+
+  @just_printed = none
+}
+
+// Whether text would wrap at a margin, and not at the screen's edge.
+pub fn Screen.has_narrow_margins(self) -> Bool { @scrolling_columns() != @all_columns() }
+
+// Returns the column of the character that a mark would join, if there's one.
+pub fn Screen.column_before_cursor(self) -> Place? {
+  last = if @cursor.is_wrap_pending { @cursor.column } else { try Place.of(@cursor.column - 1) }
+  @grid.start_of_character(@cursor.row, last)
+}
+
+// Lines aren't wrapped again, since an editor redraws after a resize.
+pub fn Screen.resize(edit self, columns: Dimension, rows: Dimension) {
+  if (columns, rows) == (@columns, @rows) { return }
+  if @cursor.row >= rows {
+    @grid.scroll(
+      Span { start: 0, end: @rows },
+      @all_columns(),
+      i32(rows - 1 - @cursor.row),
+      @blank(),
+    )
+  }
+
+  @grid.crop(columns, rows)
+  @hidden_grid.crop(columns, rows)
+  @tab_stops =
+    List.filled_by(columns, column => @tab_stops.get(column) else is_usual_tab_stop(column))
+  @columns = columns
+  @rows = rows
+  @region = Span { start: 0, end: rows }
+  if @margins is not none { @margins = @all_columns() }
+  @move_to(@cursor.column, @cursor.row)
+  @just_printed = none
+}
+
+// A shell is about to print on the normal screen, and will hand it back at the start of a new line.
+pub fn Screen.lend_to_shell(edit self) {
+  if @is_alternate { return }
+  @grid = Grid()
+  @move_to(0, @cursor.row)
+  @just_printed = none
+}
+
+fn Screen.print(edit self, char: Char) {
+  width = unicode.char_width(char)
+  if width == 0 {
+    is_control = char is '\u{80}'..='\u{9f}'
+    if not is_control and @column_before_cursor() is some(column) {
+      @grid.add_mark(@cursor.row, column, char)
+    }
+
+    return
+  }
+
+  last_start = Place.of(@columns - width) else return
+  if @wraps and (@cursor.is_wrap_pending or @cursor.column > last_start) { @next_line() }
+  column = min(@cursor.column, last_start)
+  if @inserts {
+    @grid.shift(@cursor.row, Span { start: column, end: @columns }, i32(width), @blank())
+  }
+
+  @grid.put(
+    @cursor.row,
+    column,
+    Character { char, charset: @cursor.charset(), is_wide: width == 2 },
+    @cursor.pen,
+  )
+  @move_to(column + width, @cursor.row)
+  @cursor.is_wrap_pending = column == last_start
+  @just_printed = char
+}
+
+fn Screen.apply_control(edit self, code: u8) {
+  match code {
+    0x08 => @move_to(@cursor.column - 1, @cursor.row)
+    '\t' => @tab_forward(1)
+    '\n' | 0x0b | 0x0c => @line_feed()
+    '\r' => @move_to(0, @cursor.row)
+    0x0e => @cursor.is_shifted = true
+    0x0f => @cursor.is_shifted = false
+    else => {}
+  }
+}
+
+fn Screen.apply_escape(edit self, intermediate: u8?, final: u8) {
+  match (intermediate, final) {
+    (some('('), _) => @cursor.charsets[0] = final
+    (some(')'), _) => @cursor.charsets[1] = final
+    (none, '7') => @saved = @cursor
+    (none, '8') => @restore_cursor()
+    (none, 'D') => @line_feed()
+    (none, 'E') => @next_line()
+    (none, 'H') => @set_tab_stop(true)
+    (none, 'M') => @reverse_line_feed()
+    (none, 'c') => self = Screen(@columns, @rows)
+    else => {}
+  }
+}
+
+fn Screen.apply_sequence(edit self, sequence: Sequence) {
+  match (sequence.marker, sequence.intermediate, sequence.final) {
+    (none, none, 'm') => @cursor.pen.edit_value(pen => pen.set_attributes(sequence.parameters))
+    (none, none, 'h' | 'l') => if sequence.numbers().has(4) { @inserts = sequence.final == 'h' }
+    (some('?'), none, 'h' | 'l') => for mode in sequence.numbers() {
+      @set_private_mode(mode, sequence.final == 'h')
+    }
+    (none, none, final) => @apply_plain_sequence(final, sequence.numbers())
+    (none, some('!'), 'p') => @reset_modes()
+    else => {}
+  }
+}
+
+fn Screen.apply_plain_sequence(edit self, final: u8, numbers: [u16]) {
+  // A number that's left out means the same as 0, and a count of 0 means 1.
+  first = numbers.get(0) else 0
+  second = numbers.get(1) else 0
+  count = i32(max(first, 1))
+  column = @cursor.column
+  row = @cursor.row
+  match final {
+    'A' => @move_to(column, @row_above(count))
+    'B' | 'e' => @move_to(column, @row_below(count))
+    'C' | 'a' => @move_to(column + count, row)
+    'D' => @move_to(column - count, row)
+    'E' => @move_to(0, @row_below(count))
+    'F' => @move_to(0, @row_above(count))
+    'G' | '`' => @move_to(count - 1, row)
+    'H' | 'f' => @move_to(Int(second) - 1, @numbered_row(count))
+    'd' => @move_to(column, @numbered_row(count))
+    'I' => @tab_forward(count)
+    'Z' => @tab_back(count)
+    'J' => @erase_in_screen(first)
+    'K' => @erase_in_line(first)
+    'X' => @erase_columns(column, column + count)
+    '@' => @shift_cells(count)
+    'P' => @shift_cells(-count)
+    'L' => @shift_lines(count)
+    'M' => @shift_lines(-count)
+    'S' => @scroll(@region, -count)
+    'T' => @scroll(@region, count)
+    'b' => if @just_printed is some(char) {
+      for _ in 0..count { @print(char) }
+    }
+    'g' if first == 0 => @set_tab_stop(false)
+    'g' if first == 3 => @tab_stops = List.filled(@columns, false)
+    'r' => if span_between(first, second, @rows) is some(region) {
+      @region = region
+      @move_home()
+    }
+    's' if @margins is none => @saved = @cursor
+    's' => if span_between(first, second, @columns) is some(margins) {
+      @margins = margins
+      @move_home()
+    }
+    'u' => @restore_cursor()
+    else => {}
+  }
+}
+
+// Reads two limits that count from 1. A terminal ignores them unless they span two places or more.
+fn span_between(first: u16, last: u16, size: Dimension) -> Span? {
+  start = max(Int(first), 1) - 1
+  end = if last == 0 { size } else { min(Int(last), size) }
+  if start + 2 <= end { Span { start, end } } else { none }
+}
+
+fn Screen.set_private_mode(edit self, mode: u16, is_on: Bool) {
+  match mode {
+    6 => {
+      @cursor.counts_from_region = is_on
+      @move_home()
+    }
+    7 => @wraps = is_on
+    69 => @margins = if is_on { @scrolling_columns() } else { none }
+    47 => @show_alternate(is_on)
+    1047 => {
+      if @is_alternate and not is_on { @erase_rows(0, @rows) }
+      @show_alternate(is_on)
+    }
+    1048 => if is_on { @saved = @cursor } else { @restore_cursor() }
+    1049 if is_on != @is_alternate => {
+      @show_alternate(is_on)
+      if is_on {
+        @cursor_before_alternate = @cursor
+        @erase_rows(0, @rows)
+      } else {
+        @saved = @cursor_before_alternate
+        @restore_cursor()
+      }
+    }
+    else => {}
+  }
+}
+
+fn Screen.reset_modes(edit self) {
+  @cursor = Cursor {
+    column: @cursor.column,
+    row: @cursor.row,
+    is_wrap_pending: @cursor.is_wrap_pending,
+  }
+
+  @saved = Cursor {}
+  @inserts = false
+  @wraps = true
+  @region = Span { start: 0, end: @rows }
+  @margins = none
+}
+
+fn Screen.show_alternate(edit self, is_alternate: Bool) {
+  if is_alternate == @is_alternate { return }
+  swap(edit @grid, edit @hidden_grid)
+  @is_alternate = is_alternate
+}
+
+// Moving the cursor
+
+// The cursor stops at the screen's edges.
+fn Screen.move_to(edit self, column: Int, row: Int) {
+  @cursor.column = column.clamp(0, @columns - 1)
+  @cursor.row = row.clamp(0, @rows - 1)
+  @cursor.is_wrap_pending = false
+}
+
+fn Screen.move_home(edit self) { @move_to(0, @numbered_row(1)) }
+
+// The screen's size or the region may have changed since the cursor was saved.
+fn Screen.restore_cursor(edit self) {
+  @cursor = @saved
+  row = if @saved.counts_from_region {
+    min(max(@saved.row, @region.start), @region.end - 1)
+  } else {
+    @saved.row
+  }
+
+  @move_to(@saved.column, row)
+  @cursor.is_wrap_pending = @saved.is_wrap_pending and @saved.column == @columns - 1
+}
+
+fn Screen.numbered_row(self, number: i32) -> Int {
+  if @cursor.counts_from_region {
+    min(@region.start + number, @region.end) - 1
+  } else {
+    Int(number) - 1
+  }
+}
+
+fn Screen.row_above(self, count: i32) -> Int {
+  max(@cursor.row - count, if @cursor.row >= @region.start { @region.start } else { 0 })
+}
+
+fn Screen.row_below(self, count: i32) -> Int {
+  end = if @cursor.row < @region.end { @region.end } else { @rows }
+  min(@cursor.row + count, end - 1)
+}
+
+fn Screen.line_feed(edit self) {
+  if @cursor.row == @region.end - 1 { @scroll(@region, -1) }
+  @move_to(@cursor.column, @row_below(1))
+}
+
+fn Screen.reverse_line_feed(edit self) {
+  if @cursor.row == @region.start {
+    @scroll(@region, 1)
+  } else {
+    @move_to(@cursor.column, @row_above(1))
+  }
+}
+
+fn Screen.next_line(edit self) {
+  @line_feed()
+  @move_to(0, @cursor.row)
+}
+
+fn Screen.set_tab_stop(edit self, is_stop: Bool) {
+  if edit @tab_stops.get(@cursor.column) is some(stop) { stop = is_stop }
+}
+
+// Unlike other moves, a tab in the last column leaves a wrap pending.
+fn Screen.tab_forward(edit self, count: i32) {
+  var left = count
+  while left > 0 and @cursor.column < @columns - 1 {
+    @move_to(@cursor.column + 1, @cursor.row)
+    if @tab_stops.get(@cursor.column) == true { left -= 1 }
+  }
+}
+
+fn Screen.tab_back(edit self, count: i32) {
+  var left = count
+  while left > 0 and @cursor.column > 0 {
+    @move_to(@cursor.column - 1, @cursor.row)
+    if @tab_stops.get(@cursor.column) == true { left -= 1 }
+  }
+}
+
+// Erasing and scrolling
+
+fn Screen.blank(self) -> Cell { erased_by(@cursor.pen) }
+
+fn Screen.all_columns(self) -> Span { Span { start: 0, end: @columns } }
+
+fn Screen.scrolling_columns(self) -> Span { @margins else @all_columns() }
+
+// Returns those of some rows or columns that are on the screen.
+fn visible(start: Int, end: Int, size: Dimension) -> Span {
+  last = end.clamp(0, size)
+  Span { start: start.clamp(0, last), end: last }
+}
+
+fn Screen.erase_rows(edit self, start: Int, end: Int) {
+  @grid.erase(visible(start, end, @rows), @all_columns(), @blank())
+}
+
+fn Screen.erase_columns(edit self, start: Int, end: Int) {
+  @grid.erase(visible(@cursor.row, @cursor.row + 1, @rows), visible(start, end, @columns), @blank())
+}
+
+fn Screen.erase_in_line(edit self, part: u16) {
+  match part {
+    // Terminals differ here. Like tmux, this spares a character that has just filled the row.
+    0 => if not @cursor.is_wrap_pending { @erase_columns(@cursor.column, @columns) }
+    1 => @erase_columns(0, @cursor.column + 1)
+    2 => @erase_columns(0, @columns)
+    else => {}
+  }
+}
+
+fn Screen.erase_in_screen(edit self, part: u16) {
+  @erase_in_line(part)
+  if part is 0 | 2 { @erase_rows(@cursor.row + 1, @rows) }
+  if part is 1 | 2 { @erase_rows(0, @cursor.row) }
+}
+
+fn Screen.shift_cells(edit self, distance: i32) {
+  columns = visible(@cursor.column, @scrolling_columns().end, @columns)
+  @grid.shift(@cursor.row, columns, distance, @blank())
+}
+
+fn Screen.shift_lines(edit self, distance: i32) {
+  if not @region.start <= @cursor.row < @region.end { return }
+  @scroll(Span { start: @cursor.row, end: @region.end }, distance)
+  @move_to(@scrolling_columns().start, @cursor.row)
+}
+
+fn Screen.scroll(edit self, rows: Span, distance: i32) {
+  @grid.scroll(rows, @scrolling_columns(), distance, @blank())
+}
