@@ -1,5 +1,7 @@
-// Passes the editor's output to the terminal, and adds what the relay needs of its own.
+// Passes the editor's output to the terminal, and shows the unfinished syllable over it.
 import ./lexer { Lexer, Token }
+import ./preview { Preview }
+import ./screen { Dimension, Screen }
 
 // Bracketed paste stays on whatever the editor asks for, since only that tells a paste from typing.
 const bracketed_paste: u16 = 2004
@@ -8,23 +10,64 @@ const stop_marking_pastes: Str = "\u{1b}[?2004l"
 
 pub type Display {
   lexer: Lexer = Lexer(),
+  screen: Screen,
+  pub readonly preview: Preview? = none,     // what the terminal shows over the editor's screen
   pub readonly wants_markers: Bool = false,  // whether the editor has asked for bracketed paste
 }
 
-pub fn Display.new() -> Display { Display {} }
+pub fn Display.new(columns: Dimension, rows: Dimension) -> Display {
+  Display { screen: Screen(columns, rows) }
+}
 
 // Returns the bytes that set the terminal up.
 pub fn Display.enter(self) -> List<u8> { copy mark_pastes.bytes }
 
 // Returns the bytes that undo all that the relay has done to the terminal.
-pub fn Display.leave(self) -> List<u8> { copy stop_marking_pastes.bytes }
+pub fn Display.leave(edit self) -> List<u8> {
+  claim @preview is none
 
-// Takes what the editor printed, and returns the bytes for the terminal.
-pub fn Display.pass_on(edit self, output: [u8]) -> List<u8> {
+  shown = concat([@erase_preview(), stop_marking_pastes])
+  @screen.lend_to_shell()
+  shown
+}
+
+// Returns the bytes that take the preview off a terminal that has just been resized.
+pub fn Display.resize(edit self, columns: Dimension, rows: Dimension) -> List<u8> {
+  @screen.resize(columns, rows)
+  @erase_preview()
+}
+
+// Takes what the editor printed and the unfinished syllable, and returns the bytes for the
+// terminal. The editor's output never meets the preview, so it can't scroll or copy it.
+pub fn Display.update(edit self, output: [u8], unfinished: Char?) -> List<u8> {
+  claim if @preview is some(preview) { preview.char == unfinished }
+
+  if output.is_empty() and @preview?.char == unfinished { return [] }
+  var shown = @erase_preview()
+  shown.append(@pass_on(output))
+  @preview = if unfinished is some(char) and @lexer.is_between_tokens() {
+    Preview.place(@screen, char)
+  } else {
+    none
+  }
+
+  if @preview is some(preview) { shown.append(preview.draw(@screen)) }
+  shown
+}
+
+fn Display.erase_preview(edit self) -> List<u8> {
+  preview = @preview.take() else return []
+  preview.erase(@screen)
+}
+
+fn Display.pass_on(edit self, output: [u8]) -> List<u8> {
+  proved require @preview is none
+
   var shown = List<u8>()
   for byte in output {
     shown.push(byte)
     token = @lexer.push(byte) else continue
+    @screen.apply(token)
     if asks_for_markers(token) is some(is_wanted) {
       @wants_markers = is_wanted
       if not is_wanted { shown.extend(mark_pastes) }

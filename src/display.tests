@@ -1,11 +1,106 @@
+import extra/tui
+import ./drawing { Stroke, columns, output_of, pane_after, rows }
+
 test "bracketed paste stays on, and the editor's wish is remembered" {
-  var display = Display()
+  var display = Display(columns, rows)
   expect not display.wants_markers
-  expect display.pass_on("\u{1b}[?1;2004hone") == "\u{1b}[?1;2004hone".bytes
+  expect display.update("\u{1b}[?1;2004hone", none) == "\u{1b}[?1;2004hone".bytes
   expect display.wants_markers
 
   off = each("\u{1b}[?2004l", "\u{1b}[?2004;1l", "\u{1b}c")
-  expect display.pass_on(off[..1]) + display.pass_on("{off[1..]}two")
+  expect display.update(off[..1], none) + display.update("{off[1..]}two", none)
     == "{off}\u{1b}[?2004htwo".bytes
+
   expect not display.wants_markers
+}
+
+// In these tests, ^ stands for Escape.
+fn Display.show(edit self, output: Str, unfinished: Char?) -> Text {
+  @update(output.replace("^", "\u{1b}"), unfinished).utf8_lossy().replace("\u{1b}", "^")
+}
+
+fn first_row_with_preview(output: Str) -> Text {
+  var display = Display(columns, rows)
+  pane = pane_after(display.update(output.replace("^", "\u{1b}"), '한'))
+  copy pane.frame(0).text().cut('\n').0.trim_end()
+}
+
+test "the preview is at the cursor, or as near as it fits" {
+  expect first_row_with_preview("ab") == "ab한"
+  expect first_row_with_preview("abcde^[2G") == "a한de"
+  expect first_row_with_preview("a글날\r") == "한 날"
+  expect first_row_with_preview("abcde^[2G^[4h") == "a한de"
+  expect first_row_with_preview("abcdef") == "abcde한"
+  expect first_row_with_preview("abcdefg") == "abcde한"
+}
+
+test "the preview is underlined, and what it covered comes back in the editor's own words" {
+  var display = Display(columns, rows)
+  _ = display.show("^[4:3;58:5:9;31mab^[m\r", none)
+  expect display.show("", '한') == "^[0;4;31m^[2X한^[2D^[0m"
+  expect display.show("", '한') == ""
+  expect display.show("", none) == "^[2X^[0;4:3;31;58:5:9mab^[2D^[0m"
+}
+
+test "the preview waits for the end of a sequence or a character" {
+  var display = Display(columns, rows)
+  expect display.show("^[3", '한') == "^[3"
+  expect display.update(['1', 'm', 0xea], '한') == ['1', 'm', 0xea]
+  expect display.update([0xb8, 0x80], '한').contains("한")
+}
+
+test "there's no preview where it would wrap" {
+  var narrow = Display(1, 1)
+  expect narrow.show("", '한') == ""
+  var split = Display(columns, rows)
+  expect split.show("^[?69h^[1;3s", '한') == "^[?69h^[1;3s"
+}
+
+test "a resize or the relay's end takes the preview away" {
+  output = "\u{1b}[?1049habcdef"
+  var display = Display(columns, rows)
+  var pane = pane_after(display.update(output, '한')), alone = pane_after(output)
+  if each(true, false) {
+    pane.resize(20, 3)
+    alone.resize(20, 3)
+    _ = pane.push(display.resize(20, 3))
+  } else {
+    _ = pane.push(display.leave())
+  }
+
+  expect appearance(pane) == appearance(alone)
+}
+
+fn appearance(pane: tui.Pane) -> (List<List<tui.Run>>, (Int, Int)?) {
+  frame = pane.frame(0)
+  (frame.runs(), frame.cursor)
+}
+
+// The editor's output is read in pieces of these sizes, and a syllable may come or go after each.
+type ReadSize = Int where 1 <= it <= 12
+
+test "the preview leaves nothing behind" (strokes: List<Stroke>, reads: List<(ReadSize, Bool)>) {
+  // The ending shows the pen, the modes and the saved cursor that the preview has left.
+  output = output_of(strokes) + "xy\u{1b}8z\u{1b}[?25h"
+  var display = Display(columns, rows), pane = pane_after(""), alone = pane_after("")
+  var at = 0, turn = 0
+  while at < output.size {
+    (size, is_unfinished) = if reads.is_empty() { (1, true) } else { reads[turn % reads.size] }
+    end = min(at + size, output.size)
+    _ = alone.push(output.bytes[at..end])
+    _ = pane.push(display.update(output.bytes[at..end], '하'))
+    _ = pane.push(display.update([], if is_unfinished { '한' } else { none }))
+    if not is_unfinished { expect appearance(pane) == appearance(alone) }
+
+    at = end
+    turn += 1
+  }
+
+  _ = pane.push(display.update([], none))
+  expect appearance(pane) == appearance(alone)
+}
+
+test "with no syllable, the editor's output passes unchanged" (output: List<u8>) {
+  var display = Display(columns, rows)
+  expect display.update(output, none).replace(mark_pastes, "") == output.replace(mark_pastes, "")
 }

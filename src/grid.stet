@@ -1,4 +1,5 @@
-// The cells of a screen. A wide character takes two cells, and losing either erases both.
+// The cells of a screen. A wide character takes two cells, and losing either leaves the other a
+// space.
 import ./pen { Pen }
 
 // A terminal's size has 16 bits.
@@ -14,6 +15,8 @@ pub data Character { char: Char, marks: Text = "", charset: u8, is_wide: Bool }
 pub type Content = erased | character(Character) | right_half
 
 pub data Cell { content: Content, pen: Frozen<Pen> }
+
+pub const ascii_charset: u8 = 'B'
 
 // Terminals keep only a few marks for a character, so there's no use in keeping more.
 const max_mark_bytes = 64
@@ -120,10 +123,11 @@ fn Grid.make_room(edit self, row: Place, start: Size, end: Size) {
   cut(edit line, end)
 }
 
-// Erases a wide character that lies across the left edge of this column.
+// Turns a wide character that lies across this column's left edge into spaces, in the same pen.
 fn cut(edit line: [Cell], column: Size) {
   if 0 < column < line.size and line[column].content is :right_half {
-    blank = erased_by(line[column].pen)
+    space = Character { char: ' ', charset: ascii_charset, is_wide: false }
+    blank = Cell { content: :character(space), pen: line[column].pen }
     line[column - 1] = blank
     line[column] = blank
   }

@@ -38,12 +38,12 @@ fn span(start: Place, end: Place) -> Span { Span { start, end } }
 
 fn blank() -> Cell { erased_by(Pen.plain()) }
 
-test "covering half of a wide character erases the other half" {
+test "covering half of a wide character leaves a space" {
   var grid = grid_of(["한글날"])
   put(edit grid, 0, 1, '말')
-  expect shown(grid) == ".말.날"
+  expect shown(grid) == " 말 날"
   grid.erase(span(0, 1), span(5, 6), blank())
-  expect shown(grid) == ".말..."
+  expect shown(grid) == " 말  ."
 }
 
 test "cells shift within their columns" {
@@ -53,7 +53,7 @@ test "cells shift within their columns" {
   grid.shift(0, span(0, 5), -2, blank())
   expect shown(grid) == "b한..c"
   grid.shift(0, span(0, 3), 1, blank())
-  expect shown(grid) == ".b...c"
+  expect shown(grid) == ".b ..c"
   grid.shift(0, span(1, 6), 999, blank())
   expect shown(grid) == "......"
 }
@@ -78,5 +78,5 @@ test "a mark joins the character that covers its cell" {
 test "cropping leaves no half of a character" {
   var grid = grid_of(["a한글", "b"])
   grid.crop(4, 1)
-  expect shown(grid, 2) == "a한.../......"
+  expect shown(grid, 2) == "a한 ../......"
 }

@@ -91,8 +91,9 @@ pub fn Pen.set_link(edit self, command: [u8]) {
   @link = if address.is_empty() { [] } else { command }
 }
 
-// Returns what a cell is left with when this pen erases it.
-pub fn Pen.as_eraser(self) -> Pen { @only([:background]) }
+// Returns what a cell is left with when this pen erases it. The text color doesn't show there, but
+// a preview takes it, so as to stand out from the background.
+pub fn Pen.as_eraser(self) -> Pen { @only([:color, :background]) }
 
 // Returns a pen that underlines, in this one's colors.
 pub fn Pen.underlined(self) -> Pen {

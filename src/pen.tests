@@ -16,7 +16,7 @@ expect setting("4:3;58:2::255:0:0;8") == "^[0;4:3;8;58:2::255:0:0m"
 expect setting("1;38;2;1") == "^[0;1m"
 expect setting("1;2;3;4;5;7;8;9;53;11;31;41;58;5;1;22;23;24;25;27;28;29;55;10;39;49;59") == ""
 expect change(pen_after("7"), pen_after("")) == "^[0m"
-expect change(Pen.plain(), pen_after("1;31;44").as_eraser()) == "^[0;44m"
+expect change(Pen.plain(), pen_after("1;31;44").as_eraser()) == "^[0;31;44m"
 expect change(Pen.plain(), pen_after("8;4:3;31;44").underlined()) == "^[0;4;31;44m"
 
 test "a hyperlink outlasts a reset of the attributes" {

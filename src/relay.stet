@@ -6,6 +6,7 @@ import tasks
 import unix
 import ./editor { Editor }
 import ./keyboard { Settings }
+import ./screen { Dimension }
 import ./session { Session }
 
 const read_size = 4 << 10
@@ -33,7 +34,7 @@ pub fn run(command: Command, settings: Settings) -> u8 {
         (columns, rows) = terminal_size()
         var relay = Relay {
           editor: Editor.start(command, columns, rows),
-          session: Session(settings),
+          session: Session(settings, columns, rows),
           last_typed: Clock.monotonic(),
         }
 
@@ -53,8 +54,13 @@ pub fn run(command: Command, settings: Settings) -> u8 {
   exit_code
 }
 
-fn terminal_size() -> (Int, Int) {
-  if Terminal.size(:output) is :ok(columns, rows) { (columns, rows) } else { (80, 24) }
+fn terminal_size() -> (Dimension, Dimension) {
+  if Terminal.size(:output) is :ok(columns, rows)
+      and (Dimension.of(columns), Dimension.of(rows)) is (some(width), some(height)) {
+    return (width, height)
+  }
+
+  (80, 24)  // A serial line, say, has no size of its own.
 }
 
 fn Relay.carry(edit self, signals: SignalQueue) -> u8 {
@@ -111,6 +117,7 @@ fn Relay.take_terminal(edit self) {
 
 fn Relay.follow_size(edit self) {
   (columns, rows) = terminal_size()
+  show(@session.resize(columns, rows))
   @editor.resize(columns, rows)
 }
 

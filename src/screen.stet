@@ -1,13 +1,11 @@
 // A copy of the screen as the editor has drawn it. A terminal can't be asked what's under the
 // preview, so this follows the editor's output as xterm would, and ignores what draws nothing.
 import unicode
-import ./grid { Cell, Character, Grid, Place, Span, erased_by }
+import ./grid { Cell, Character, Grid, Place, Span, ascii_charset, erased_by }
 import ./lexer { Sequence, Token }
 import ./pen { Pen }
 
 pub type Dimension = Int where 1 <= it <= 0xffff
-
-pub const ascii_charset: u8 = 'B'
 
 // All that ESC 7 saves.
 pub data Cursor {
@@ -244,7 +242,7 @@ fn Screen.set_private_mode(edit self, mode: u16, is_on: Bool) {
     69 => @margins = if is_on { @scrolling_columns() } else { none }
     47 => @show_alternate(is_on)
     1047 => {
-      if @is_alternate and not is_on { @erase_rows(0, @rows) }
+      if @is_alternate and not is_on { @grid = Grid() }
       @show_alternate(is_on)
     }
     1048 => if is_on { @saved = @cursor } else { @restore_cursor() }
@@ -252,7 +250,7 @@ fn Screen.set_private_mode(edit self, mode: u16, is_on: Bool) {
       @show_alternate(is_on)
       if is_on {
         @cursor_before_alternate = @cursor
-        @erase_rows(0, @rows)
+        @grid = Grid()
       } else {
         @saved = @cursor_before_alternate
         @restore_cursor()

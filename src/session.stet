@@ -3,21 +3,29 @@ import ./decoder { Decoder }
 import ./display { Display }
 import ./input { Input }
 import ./keyboard { Keyboard, Settings }
+import ./screen { Dimension }
 
 pub type Session { decoder: Decoder, keyboard: Keyboard, display: Display }
 
-pub fn Session.new(take settings: Settings) -> Session {
-  Session { decoder: Decoder(), keyboard: Keyboard(settings), display: Display() }
+pub fn Session.new(take settings: Settings, columns: Dimension, rows: Dimension) -> Session {
+  Session { decoder: Decoder(), keyboard: Keyboard(settings), display: Display(columns, rows) }
 }
 
 // Returns the bytes that set the terminal up.
 pub fn Session.enter(self) -> List<u8> { @display.enter() }
 
 // Returns the bytes that leave the terminal as the editor alone would have.
-pub fn Session.leave(self) -> List<u8> { @display.leave() }
+pub fn Session.leave(edit self) -> List<u8> { @display.leave() }
+
+// Follows the terminal to a new size, and returns the bytes for it.
+pub fn Session.resize(edit self, columns: Dimension, rows: Dimension) -> List<u8> {
+  @display.resize(columns, rows)
+}
 
 // Takes what the editor printed, which may be nothing, and returns the bytes for the terminal.
-pub fn Session.draw(edit self, output: [u8]) -> List<u8> { @display.pass_on(output) }
+pub fn Session.draw(edit self, output: [u8]) -> List<u8> {
+  @display.update(output, @keyboard.pending().map(syllable => syllable.char()))
+}
 
 // Takes what the terminal sent, and returns the bytes for the editor.
 pub fn Session.type_bytes(edit self, bytes: [u8]) -> List<u8> {

@@ -1,0 +1,156 @@
+// Draws the unfinished syllable over the editor's screen, and paints those cells back. It stays on
+// the cursor's row, and leaves alone the terminal's saved cursor, which is the editor's to use.
+import ./grid { Cell, Place, Span }
+import ./pen { Pen }
+import ./screen { Screen }
+
+// Every Korean letter and syllable is this wide.
+const width = 2
+
+// `covered` has the two cells from `column`, and the rest of any wide character in them.
+pub data Preview { char: Char, column: Place, covered: Span }
+
+// Puts a preview at the cursor, or as near as it fits. Returns none if it can't be drawn safely.
+pub fn Preview.place(screen: Screen, char: Char) -> Preview? {
+  // It never passes the right edge, where it would wrap or scroll the screen.
+  claim if result is some(preview) {
+    preview.covered.start <= preview.column
+      and preview.column + width <= preview.covered.end <= screen.columns
+  }
+
+  if screen.has_narrow_margins() { return none }
+  row = screen.cursor.row
+  column = try Place.of(min(screen.cursor.column, screen.columns - width))
+  after = column + width
+  is_split = after < screen.columns and screen.grid.cell(row, after).content is :right_half
+  covered = Span {
+    start: screen.grid.start_of_character(row, column),
+    end: if is_split { after + 1 } else { after },
+  }
+
+  Preview { char, column, covered }
+}
+
+pub fn Preview.draw(self, screen: Screen) -> List<u8> {
+  pen = screen.grid.cell(screen.cursor.row, @column).pen.underlined()
+  var brush = Brush(screen)
+  brush.erase(@covered.start, @covered.end - @covered.start, pen)
+  brush.write(@column, "{@char}", width, pen)
+  brush.move_to(screen.cursor.column)
+  brush.finish(screen)
+}
+
+// The screen has to be the one that the preview was drawn on, apart from a resize.
+pub fn Preview.erase(self, screen: Screen) -> List<u8> {
+  cursor = screen.cursor
+  end = min(@covered.end, screen.columns)
+  var brush = Brush(screen)
+
+  // The preview goes first and whole, since terminals differ in what they do with half of it.
+  if @covered.start < end {
+    brush.erase(@covered.start, end - @covered.start, cursor.pen)
+  }
+
+  for column in @covered.start..end { brush.paint(column, screen.grid.cell(cursor.row, column)) }
+
+  // Only printing a character again can leave a wrap pending, or make it the one to be repeated.
+  if (cursor.is_wrap_pending or screen.just_printed is not none)
+      and screen.column_before_cursor() is some(column) {
+    last = screen.grid.cell(cursor.row, column)
+    if last.content is :character(_) {
+      brush.paint(column, last)
+    } else {
+      // It has been erased since, so a space stands in for it, and is erased in the same way.
+      brush.write(column, " ", 1, last.pen)
+      brush.bytes.extend("\u{1b}[X")
+    }
+  } else {
+    brush.move_to(cursor.column)
+  }
+
+  brush.finish(screen)
+}
+
+// Bytes for the terminal, and the state that they leave it in.
+type Brush {
+  bytes: List<u8>,
+  column: Place?,  // none after printing in the last column, from where terminals move differently
+  columns: Place,
+  pen: Pen,
+  charset: u8,
+  is_shifted: Bool,
+}
+
+fn Brush.new(screen: Screen) -> Brush {
+  cursor = screen.cursor
+  Brush {
+    bytes: if screen.inserts { copy "\u{1b}[4l".bytes } else { [] },
+    column: if cursor.is_wrap_pending { none } else { cursor.column },
+    columns: screen.columns,
+    pen: cursor.pen.value,
+    charset: cursor.charset(),
+    is_shifted: cursor.is_shifted,
+  }
+}
+
+// Puts the editor's pen and modes back.
+fn Brush.finish(take self, screen: Screen) -> List<u8> {
+  @use_pen(screen.cursor.pen)
+  @use_charset(screen.cursor.charset())
+  if screen.inserts { @bytes.extend("\u{1b}[4h") }
+  @bytes
+}
+
+fn Brush.paint(edit self, column: Place, cell: Cell) {
+  match cell.content {
+    :erased => @erase(column, 1, cell.pen)
+    :character(character) => {
+      @use_charset(character.charset)
+      @write(
+        column,
+        "{character.char}{character.marks}",
+        if character.is_wide { 2 } else { 1 },
+        cell.pen,
+      )
+    }
+    :right_half => {}
+  }
+}
+
+fn Brush.erase(edit self, column: Place, count: Place, pen: Pen) {
+  @move_to(column)
+  @use_pen(pen)
+  @bytes.extend("\u{1b}[{count}X")
+}
+
+fn Brush.write(edit self, column: Place, text: Str, text_width: u8, pen: Pen) {
+  @move_to(column)
+  @use_pen(pen)
+  @bytes.extend(text)
+  @column = if column + text_width < @columns { column + text_width } else { none }
+}
+
+// Moves are relative where they can be. So the cursor comes back to its place even if the terminal
+// counts columns differently, as it may after an emoji.
+fn Brush.move_to(edit self, column: Place) {
+  match @column {
+    none => @bytes.extend("\u{1b}[{column + 1}G")
+    some(from) if from < column => @bytes.extend("\u{1b}[{column - from}C")
+    some(from) if from > column => @bytes.extend("\u{1b}[{from - column}D")
+    some(_) => {}
+  }
+
+  @column = column
+}
+
+fn Brush.use_pen(edit self, pen: Pen) {
+  @bytes.append(@pen.change_to(pen))
+  @pen = pen
+}
+
+fn Brush.use_charset(edit self, charset: u8) {
+  if charset == @charset { return }
+  @bytes.extend(if @is_shifted { "\u{1b})" } else { "\u{1b}(" })
+  @bytes.push(charset)
+  @charset = charset
+}
