@@ -1,0 +1,80 @@
+#!/usr/bin/env python3
+"""Fixes a chapter in a real vim, on a real terminal (tmux), and looks at the screen."""
+import os
+import shutil
+import subprocess
+import sys
+import time
+
+from harness import PATIENCE, PROGRAM, contents
+
+if not (shutil.which("tmux") and shutil.which("vim")):
+    with open(os.environ["SKIP_FILE"], "w") as file:
+        file.write("it needs tmux and vim")
+    sys.exit()
+
+FIRST_LINE = "그는 door를 열었다."
+FULL_LINE = "가나다라마바사아자차카타파하" + "x" * 11  # The cursor after it is in the last column.
+
+
+def tmux(*words):
+    command = ["tmux", "-u", "-S", "socket", "-f", os.devnull, *words]
+    return subprocess.run(command, check=True, capture_output=True, encoding="utf-8").stdout
+
+
+def screen():
+    """Returns the text with its colors, and the cursor's place."""
+    return tmux("capture-pane", "-e", "-p", ";", "display", "-p", "#{cursor_x},#{cursor_y}")
+
+
+def wait_until(condition):
+    deadline = time.monotonic() + PATIENCE
+    while not condition():
+        assert time.monotonic() < deadline, "timed out, at\n" + screen()
+        time.sleep(0.02)
+
+
+def press(keys, shown):
+    """Presses keys by their names in tmux, and waits until the screen shows the text."""
+    tmux("send-keys", *keys.split())
+    wait_until(lambda: shown in tmux("capture-pane", "-p"))
+
+
+def check_preview_leaves_nothing(shown):
+    """Types 한, which has to look like `shown`, and erases it."""
+    before = None
+    while before != screen():
+        before = screen()
+        time.sleep(0.3)
+    press("C-Space g k s", shown)
+    press("BSpace BSpace", shown.replace("한", "ㅎ"))
+    tmux("send-keys", "BSpace", "C-Space")
+    wait_until(lambda: screen() == before)
+
+
+with open("chapter.txt", "w", encoding="utf-8") as file:
+    file.write(f"{FIRST_LINE}\n{FULL_LINE}\n")
+
+vim = ["vim", "-u", "NONE", "-N", "-i", "NONE", "-n", "--cmd", "set encoding=utf-8 showmode backspace=2"]
+colors = "hi Door cterm=bold,underline ctermfg=1 ctermbg=11 | match Door /door/"
+tmux("new-session", "-d", "-x", "40", "-y", "8", PROGRAM, "--vi", *vim, "-c", colors, "chapter.txt")
+try:
+    wait_until(lambda: FULL_LINE in screen())
+
+    # Over colored text, over half of a wide character, and at the right edge.
+    press("f d i", "INSERT")
+    check_preview_leaves_nothing("그는 한or를")
+    press("Right Right Right", "INSERT")
+    check_preview_leaves_nothing("그는 doo한  열었다.")
+    press("Down End", "INSERT")
+    check_preview_leaves_nothing("하" + "x" * 10 + "한")
+
+    press("Enter C-Space e k f r k r k s", "달가간")
+    press("BSpace BSpace BSpace BSpace f k", "달라")
+    tmux("set-buffer", "pasted 글", ";", "paste-buffer", "-p")
+    press("R m x", "pasted 글끝")
+    tmux("send-keys", "Escape", ":w", "Enter")
+    expected = f"{FIRST_LINE}\n{FULL_LINE}\n달라pasted 글끝\n".encode()
+    wait_until(lambda: contents("chapter.txt") == expected)
+finally:
+    tmux("kill-server")
