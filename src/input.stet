@@ -44,6 +44,7 @@ fn kind_of_control_sequence(bytes: [u8]) -> Kind {
   if bytes == paste_start.bytes { return :paste_start }
   if bytes.size < 3 { return :other }
   body = bytes[2..bytes.size - 1]
+  if kind_of_extended_key(body, bytes[bytes.size - 1]) is some(kind) { return kind }
   numbers = body.trim_chars(markers).split(';').map(field => field.parse_digits(10))
   is_report = match (body.first(), bytes[bytes.size - 1]) {
     (some('M'), _) => body.get(1) is some(button) and is_hover(Int(button) - 32)
@@ -66,3 +67,37 @@ const markers = ascii_set("<?>")
 
 // Whether a mouse event is a move with no button held.
 fn is_hover(button: Int) -> Bool { (button & 0b1110_0011) == 0b0010_0011 }
+
+// Editors such as vim, Neovim and Helix ask the terminal to send some ordinary keys as sequences.
+// xterm's form is 27;MODIFIERS;KEY~ and kitty's is KEY:SHIFTED;MODIFIERS:EVENT u. Returns none if
+// the sequence is in neither form.
+fn kind_of_extended_key(body: [u8], final: u8) -> Kind? {
+  if body.first() is not some('0'..='9') { return none }
+  fields = body.split(';').map(field => field.split(':').map(part => part.parse_digits(10)))
+  if fields is [_, [_, some(3)], ..] { return :report }  // A key was released.
+  modifiers = if fields is [_, [some(number), ..], ..] { number } else { 1 }
+  match (fields[..], final) {
+    ([[some(27)], _, [some(key)]], '~') => kind_of_key(key, none, modifiers)
+    ([[some(key)], ..], 'u') => kind_of_key(key, none, modifiers)
+    ([[some(key), shifted, ..], ..], 'u') => kind_of_key(key, shifted, modifiers)
+    else => none
+  }
+}
+
+// `modifiers` is one more than the sum of 1 for Shift, 2 for Alt, 4 for Ctrl and so on.
+fn kind_of_key(key: Int, shifted: Int?, modifiers: Int) -> Kind {
+  // These are Shift, Ctrl, Caps Lock and their like, pressed by themselves.
+  if key is 57358..=57360 | 57441..=57454 { return :report }
+  byte = u8.of(key) else return :other
+  if modifiers < 1 { return :other }
+
+  // The two bits that this leaves out are Caps Lock and Num Lock.
+  match ((modifiers - 1) & 0b11_1111, byte.upper_ascii()) {
+    (0, _) => kind_of_byte(byte)
+    (1, upper) => kind_of_byte(u8.of(shifted else upper) else return :other)
+    (2 | 3, _) => :escape
+    (4, ' ') => :control(0)
+    (4, upper) if upper is '@'..='_' => kind_of_byte(upper - 0x40)
+    else => :other
+  }
+}

@@ -70,3 +70,7 @@ test "any pasted bytes arrive as they were" (pieces: List<(List<u8>, u8)>) {
 
   expect got == concat(["한", text, "글 "])
 }
+
+test "a syllable survives the key releases and extended keys of a modern terminal" {
+  expect sent("^[114;2u^[114;2:3uhc^[32;5uok") == "^[114;2:3u꽃ok"
+}

@@ -1,0 +1,25 @@
+fn kind_of_sequence(rest: Str) -> Kind { kind_of("\u{1b}[{rest}") }
+
+test "xterm's extended keys are the keys that they stand for" {
+  expect kind_of_sequence("27;2;82~") == :character('R')
+  expect kind_of_sequence("27;5;32~") == :control(0)
+  expect kind_of_sequence("27;5;115~") == :control(19)
+  expect kind_of_sequence("27;5;91~") == :escape
+  expect kind_of_sequence("27;3;120~") == :escape
+  expect kind_of_sequence("27;2;127~") == :backspace
+}
+
+test "so are kitty's" {
+  expect kind_of_sequence("114u") == :character('r')
+  expect kind_of_sequence("114;65:2u") == :character('r')
+  expect kind_of_sequence(each("114;2u", "114:82;2;82u", "114::114;2u")) == :character('R')
+  expect kind_of_sequence("49:33;2u") == :character('!')
+  expect kind_of_sequence(each("32;5u", "32;133:1u")) == :control(0)
+  expect kind_of_sequence("27u") == :escape
+  expect kind_of_sequence("127u") == :backspace
+  expect kind_of_sequence(each("114;9u", "114;0u", "233u", "54620u", "1;1:1A", "3;5~")) == :other
+}
+
+test "a release, or Shift by itself, isn't a key" {
+  expect kind_of_sequence(each("114;1:3u", "1;1:3A", "3;1:3~", "57441;2u", "?1u")) == :report
+}
