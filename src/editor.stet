@@ -90,7 +90,9 @@ pub fn Editor.read(edit self) -> List<u8> {
 pub fn Editor.wait_for_status(self) -> Status {
   match Exec.wait(@child) {
     :exited(code) => :ended(u8.of(code) else panic("an exit code is a byte"))
-    :killed(signal) => :ended(u8.of(128 + signal) else panic("a signal's number is below 128"))
+    :killed(signal) => :ended(
+      if 0 < signal < 128 { u8(128 + signal) } else { panic("a signal's number is below 128") }
+    )
     :stopped(_) => :stopped
     :closed => panic("the editor's end is asked for only once")
     :timed_out | :canceled | :malformed => :running

@@ -1,4 +1,6 @@
 // All that the relay knows between the terminal and the editor. It does no input or output.
+must not panic
+
 import ./decoder { Decoder }
 import ./display { Display }
 import ./input { Input }
