@@ -1,5 +1,6 @@
 // These tests run the real main on a simulated machine, with a scripted editor.
 import exec { Script }
+import tasks
 import server/scenarios { CommandResult, becomes_true, run_command, start_command }
 
 with scenarios
@@ -56,5 +57,24 @@ test "a mistake is reported before the editor starts" {
     expect run_command("--toggle ctrl-m ed").exit_code == 2
     expect run_command("").exit_code == 2
     expect Exec.calls.is_empty()
+  })
+}
+
+test "slow keys keep their order while the editor is printing" {
+  with_files(() => {
+    var steps: List<exec.ScriptStep> = []
+    for _ in 0..300 { steps.append([:stdout("."), :sleep(10ms)]) }
+    Exec.register("ed", Script { steps: steps + [:read_until("\r")] })
+    process = start_command("ed", has_terminal: true)
+    expect becomes_true(1s, () => process.terminal_output().contains("."))
+
+    // An arrow and a paste come in pieces, and Escape comes by itself.
+    for piece in ["gk", "s\u{1b}[", "Drm", "f\u{1b}", "k\u{1b}[20", "0~rk\u{1b}", "[201~rk\r"] {
+      process.type_text(piece)
+      _ = tasks.sleep(300ms)
+    }
+
+    expect process.wait_for_exit(20s) == 0
+    expect Exec.stdin_of(0) == "한\u{1b}[D글\u{1b}ㅏrk가\r"
   })
 }
