@@ -17,3 +17,30 @@
 5. The preview leaves nothing behind: once it's gone, the screen is as the editor alone would have
    drawn it.
 6. Nothing that I type, or that the editor prints, crashes or hangs the relay and loses my work.
+
+## Other rules
+Typing:
+- A letter, for Backspace, is what one key typed. So ㅘ and ㄺ take two presses, and ㄲ takes one.
+  Ctrl-H counts as Backspace.
+- Consonants with no vowel don't join into an ending such as ㄳ, and a vowel with no consonant takes
+  no ending.
+- Every key that isn't a letter or Backspace is a command key, and so are a click and the window's
+  loss of focus. The terminal's answers, key releases and mouse moves leave the syllable unfinished.
+- The toggle sends the unfinished syllable, and never reaches the editor. Nothing on the screen says
+  which mode is on.
+- Escape reaches the editor 50 ms late, in case it begins a sequence. A key within that time counts
+  as that key with Alt, and isn't composed.
+- A paste is known by the terminal's bracketed paste markers, which the editor gets only if it asked
+  for them. On a terminal that has none, switch to Latin before pasting Latin letters.
+
+The screen:
+- In the last column, the preview moves one cell left to fit.
+- Only what the editor drew can be painted back. Text from before it started comes back blank.
+- The relay assumes Unicode's usual widths. If the terminal gives some character another, the wrong
+  cells may be painted back on that line until the editor redraws it.
+
+Stopping and ending:
+- When the editor stops itself with SIGSTOP, the relay stops too, and `fg` resumes both. The system
+  ignores SIGTSTP in a session with no shell, so vim's Ctrl-Z comes straight back, as under `ssh -t`.
+- If the terminal closes or the relay gets SIGTERM, SIGHUP, SIGINT or SIGQUIT, the editor is sent the
+  unfinished syllable and then SIGHUP. It's killed if it's still there 10 seconds later.
