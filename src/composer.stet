@@ -15,7 +15,11 @@ pub type Composer { pub readonly tables: Tables, pub readonly steps: List<Step> 
 
 pub fn Composer.new(take tables: Tables) -> Composer { Composer { tables } }
 
-pub fn Composer.pending(self) -> Syllable? { @steps.last()?.syllable }
+pub fn Composer.pending(self) -> Syllable? {
+  claim if @steps.is_empty() { result is none } else { result == @steps[@steps.size - 1].syllable }
+
+  @steps.last()?.syllable
+}
 
 // Whether the letters of `before` and then `letter` are just those of `finished` and then `after`.
 pub spec fn is_handed_on(

@@ -108,6 +108,9 @@ pub fn Keyboard.finish(edit self) -> List<u8> {
 }
 
 fn Keyboard.letter_for(self, input: Input) -> Letter? {
+  // No command key and no pasted text is ever composed, and nor is anything in Latin.
+  claim if result is not none { input.kind is :character(_) and @is_korean }
+
   if @is_korean and input.kind is :character(key) { @composer.tables.letter(key) } else { none }
 }
 

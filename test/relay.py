@@ -80,6 +80,13 @@ def test_a_process_that_the_editor_left_doesnt_hold_the_relay():
         expect(terminal.exit_code(), 0)
 
 
+def test_an_editor_may_close_its_terminal_before_it_ends():
+    with Terminal(*raw("exec <&- >&- 2>&-; sleep 0.5; exit 5")) as terminal:
+        terminal.wait_for("ready")
+        terminal.type("gksrmf\r")
+        expect(terminal.exit_code(), 5)
+
+
 def test_keys_get_through_a_flood_of_output():
     with Terminal("yes") as terminal:
         terminal.wait_for("y\r\n" * 1000)

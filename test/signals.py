@@ -54,6 +54,14 @@ def test_the_editor_can_save_even_if_the_relay_is_killed():
         terminal.wait_until(lambda: contents("killed") == "한".encode())
 
 
+def test_an_editor_that_ignores_the_hangup_doesnt_hold_the_relay():
+    with Terminal(*raw("trap '' HUP; printf deaf; exec sleep 60")) as terminal:
+        terminal.wait_for("deaf")
+        terminal.process.terminate()
+        expect(terminal.exit_code(), -signal.SIGTERM)
+        expect(terminal.modes(), terminal.first_modes)
+
+
 def shell_with_stopped_editor(script):
     terminal = Terminal("--norc", "--noediting", "+o", "history", "-i", program="bash")
     terminal.type(f"'{PROGRAM}' sh -c '{script}'\n")
