@@ -33,7 +33,11 @@ pub fn Display.leave(edit self) -> List<u8> {
 
 // Returns the bytes that take the preview off a terminal that has just been resized.
 pub fn Display.resize(edit self, columns: Dimension, rows: Dimension) -> List<u8> {
-  @screen.resize(columns, rows)
+  if (columns, rows) != (@screen.columns, @screen.rows) {
+    @screen.set_columns(columns, :crops)
+    @screen.set_rows(rows, @screen.excess_rows(rows))
+  }
+
   @erase_preview()
 }
 

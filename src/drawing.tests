@@ -4,6 +4,10 @@ import extra/tui
 pub const columns = 7
 pub const rows = 4
 
+// The sizes that the terminal may be given later.
+pub type Width = Int where 2 <= it <= 16
+pub type Height = Int where 1 <= it <= 20
+
 type Count = Int where 0 <= it <= 8
 
 table Glyph | text: Str {

@@ -16,20 +16,67 @@ pub type Content = erased | character(Character) | right_half
 
 pub data Cell { content: Content, pen: Frozen<Pen> }
 
+pub fn Cell.width(self) -> u8 {
+  if @content is :character(character) and character.is_wide { 2 } else { 1 }
+}
+
+pub fn Cell.is_blank(self) -> Bool {
+  match @content {
+    :erased => true
+    :character(character) => character.char == ' ' and character.marks.is_empty()
+    :right_half => false
+  }
+}
+
 pub const ascii_charset: u8 = 'B'
 
 // Terminals keep only a few marks for a character, so there's no use in keeping more.
 const max_mark_bytes = 64
 
-// Lines and cells are added as they're needed, and those that are missing are `untouched`.
-pub type Grid { lines: List<List<Cell>> = [], untouched: Cell }
+// A row is continued if its text ran past the right edge, and went on in the next row. `gap` is its
+// last column, if that was skipped then by a wide character that didn't fit.
+pub data Line { cells: List<Cell> = [], is_continued: Bool = false, gap: Size? = none }
 
-pub fn Grid.new() -> Grid { Grid { untouched: erased_by(Pen.plain()) } }
+// Lines and cells are added as they're needed, and those that are missing are `untouched`.
+pub type Grid { pub readonly lines: List<Line> = [], pub readonly untouched: Cell }
+
+pub fn Grid.new(take lines: List<Line> = []) -> Grid {
+  Grid { lines, untouched: erased_by(Pen.plain()) }
+}
 
 pub fn erased_by(pen: Pen) -> Cell { Cell { content: :erased, pen: Frozen.of(pen.as_eraser()) } }
 
 pub fn Grid.cell(self, row: Place, column: Place) -> Cell {
-  if @lines.get(row) is some(line) and line.get(column) is some(cell) { cell } else { @untouched }
+  if @lines.get(row) is some(line) and line.cells.get(column) is some(cell) {
+    cell
+  } else {
+    @untouched
+  }
+}
+
+// Returns a row's cells, without its gap.
+pub fn Grid.text_of(self, row: Int) -> [Cell] {
+  line = @lines.get(row) else return []
+  if line.gap is some(gap) and line.cells.get(gap) is some(cell) and cell.is_blank() {
+    line.cells[..gap]
+  } else {
+    line.cells
+  }
+}
+
+pub fn Grid.is_continued(self, row: Int) -> Bool { @lines.get(row)?.is_continued == true }
+
+pub fn Grid.continue_row(edit self, row: Place, columns: Place, has_gap: Bool) {
+  @make_room(row, 0, columns)
+  @lines[row].gap = if has_gap { Size.of(columns - 1) } else { none }
+  @lines[row].is_continued = true
+}
+
+pub fn Grid.end_row(edit self, row: Int) {
+  if edit @lines.get(row) is some(line) {
+    line.is_continued = false
+    line.gap = none
+  }
 }
 
 // Returns the column at which the character that covers this one starts.
@@ -42,14 +89,16 @@ pub fn Grid.start_of_character(self, row: Place, column: Place) -> Place {
 pub fn Grid.put(edit self, row: Place, column: Place, take character: Character, pen: Frozen<Pen>) {
   is_wide = character.is_wide
   @make_room(row, column, column + if is_wide { 2 } else { 1 })
-  @lines[row][column] = Cell { content: :character(character), pen }
-  if is_wide { @lines[row][column + 1] = Cell { content: :right_half, pen } }
+  @lines[row].cells[column] = Cell { content: :character(character), pen }
+  if is_wide {
+    @lines[row].cells[column + 1] = Cell { content: :right_half, pen }
+  }
 }
 
 pub fn Grid.add_mark(edit self, row: Place, column: Place, mark: Char) {
   start = @start_of_character(row, column)
   edit line = @lines.get(row) else return
-  edit cell = line.get(start) else return
+  edit cell = line.cells.get(start) else return
   if edit cell.content is :character(character) and character.marks.size < max_mark_bytes {
     character.marks.push_char(mark)
   }
@@ -58,7 +107,7 @@ pub fn Grid.add_mark(edit self, row: Place, column: Place, mark: Char) {
 pub fn Grid.erase(edit self, rows: Span, columns: Span, blank: Cell) {
   for row in rows.start..rows.end {
     @make_room(row, columns.start, columns.end)
-    edit line = @lines[row]
+    edit line = @lines[row].cells
     for column in columns.start..columns.end { line[column] = blank }
   }
 }
@@ -67,7 +116,7 @@ pub fn Grid.erase(edit self, rows: Span, columns: Span, blank: Cell) {
 pub fn Grid.shift(edit self, row: Place, columns: Span, distance: i32, blank: Cell) {
   count = min(Int(distance).abs(), columns.end - columns.start)
   @make_room(row, columns.start, columns.end)
-  edit line = @lines[row]
+  edit line = @lines[row].cells
   lost = if distance > 0 { columns.end - count } else { columns.start }
   cut(edit line, lost)
   cut(edit line, lost + count)
@@ -79,12 +128,27 @@ pub fn Grid.shift(edit self, row: Place, columns: Span, distance: i32, blank: Ce
 // Moves the cells of a rectangle down, or up if `distance` is negative.
 pub fn Grid.scroll(edit self, rows: Span, columns: Span, distance: i32, blank: Cell) {
   count = min(Int(distance).abs(), rows.end - rows.start)
+
+  // The rows that come apart are no longer one line.
+  @end_row(rows.start - 1)
   if distance > 0 {
     for row in reverse rows.start + count..rows.end { @swap_cells(row, row - count, columns) }
     @erase(Span { start: rows.start, end: rows.start + count }, columns, blank)
+    for row in rows.start..rows.start + count { @end_row(row) }
+    @end_row(rows.end - 1)
   } else {
     for row in rows.start..rows.end - count { @swap_cells(row, row + count, columns) }
     @erase(Span { start: rows.end - count, end: rows.end }, columns, blank)
+    for row in rows.end - count..rows.end { @end_row(row) }
+  }
+}
+
+// Drops rows from the top, or adds empty ones there if `count` is negative.
+pub fn Grid.drop_rows(edit self, count: i32) {
+  if count < 0 {
+    @lines.replace_range(0, 0, List.filled(-Int(count), Line {}))
+  } else {
+    @lines.remove_range(0, min(Int(count), @lines.size))
   }
 }
 
@@ -92,32 +156,33 @@ pub fn Grid.scroll(edit self, rows: Span, columns: Span, distance: i32, blank: C
 pub fn Grid.crop(edit self, columns: Place, rows: Place) {
   @lines.truncate(rows)
   for edit line in @lines {
-    cut(edit line, columns)
-    line.truncate(columns)
+    cut(edit line.cells, columns)
+    line.cells.truncate(columns)
   }
 }
 
 fn Grid.swap_cells(edit self, first: Place, second: Place, columns: Span) {
   @make_room(first, columns.start, columns.end)
   @make_room(second, columns.start, columns.end)
-  if columns.start == 0 and max(@lines[first].size, @lines[second].size) == columns.end {
+  if columns.start == 0
+      and max(@lines[first].cells.size, @lines[second].cells.size) == columns.end {
     @lines.swap(first, second)  // the usual case, of whole lines
     return
   }
 
   for column in columns.start..columns.end {
-    moved = @lines[first][column]
-    @lines[first][column] = @lines[second][column]
-    @lines[second][column] = moved
+    moved = @lines[first].cells[column]
+    @lines[first].cells[column] = @lines[second].cells[column]
+    @lines[second].cells[column] = moved
   }
 }
 
 // Makes sure that a row has these columns, and no wide character across either end of them.
 fn Grid.make_room(edit self, row: Place, start: Size, end: Size) {
-  claim row < @lines.size and end <= @lines[row].size
+  claim row < @lines.size and end <= @lines[row].cells.size
 
-  @lines.grow_to(row + 1, [])
-  edit line = @lines[row]
+  @lines.grow_to(row + 1, Line {})
+  edit line = @lines[row].cells
   line.grow_to(end, @untouched)
   cut(edit line, start)
   cut(edit line, end)

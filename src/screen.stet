@@ -4,6 +4,9 @@ import unicode
 import ./grid { Cell, Character, Grid, Place, Span, ascii_charset, erased_by }
 import ./lexer { Sequence, Token }
 import ./pen { Pen }
+import ./wrapping { Manner, Position }
+
+const max_rows = 0xffff
 
 pub type Dimension = Int where 1 <= it <= 0xffff
 
@@ -20,6 +23,11 @@ pub data Cursor {
 
 pub fn Cursor.charset(self) -> u8 {
   if @is_shifted { @charsets[1] } else { @charsets[0] }
+}
+
+// Returns the cursor's column, or one more if it's waiting to wrap.
+pub fn Cursor.next_column(self) -> Size {
+  if @is_wrap_pending { @column + 1 } else { @column }
 }
 
 pub type Screen {
@@ -77,28 +85,68 @@ pub fn Screen.column_before_cursor(self) -> Place? {
   @grid.start_of_character(@cursor.row, last)
 }
 
-// Lines aren't wrapped again, since an editor redraws after a resize.
-pub fn Screen.resize(edit self, columns: Dimension, rows: Dimension) {
-  if (columns, rows) == (@columns, @rows) { return }
-  if @cursor.row >= rows {
-    @grid.scroll(
-      Span { start: 0, end: @rows },
-      @all_columns(),
-      i32(rows - 1 - @cursor.row),
-      @blank(),
-    )
+// The first half of a resize. It may leave more rows than fit, until `set_rows` is called. The
+// alternate screen is never wrapped again, since its editor will redraw it.
+pub fn Screen.set_columns(edit self, columns: Dimension, manner: Manner) {
+  if columns == @columns { return }
+  if @is_alternate {
+    fit_to_width(edit @grid, edit @cursor, columns, :crops)
+    fit_to_width(edit @hidden_grid, edit @cursor_before_alternate, columns, manner)
+  } else {
+    fit_to_width(edit @grid, edit @cursor, columns, manner)
+    @hidden_grid.crop(columns, @rows)
   }
 
-  @grid.crop(columns, rows)
-  @hidden_grid.crop(columns, rows)
   @tab_stops =
     List.filled_by(columns, column => @tab_stops.get(column) else is_usual_tab_stop(column))
   @columns = columns
+}
+
+fn fit_to_width(edit grid: Grid, edit cursor: Cursor, columns: Dimension, manner: Manner) {
+  var position = Position { row: cursor.row, column: cursor.next_column() }
+  if manner is :crops {
+    position.column = min(position.column, columns - 1)
+  } else {
+    (lines, moved) = wrapping.rewrap(grid, position, columns, manner is :rewraps)
+    grid = Grid(lines)
+    position = moved
+  }
+
+  grid.crop(columns, max_rows)
+  cursor.row = min(position.row, max_rows - 1)
+  cursor.column = min(position.column, columns - 1)
+  cursor.is_wrap_pending = position.column >= columns
+}
+
+// Returns how many rows have to go from the top, for the cursor to stay on a screen of this height.
+pub fn Screen.excess_rows(self, rows: Dimension) -> i32 { i32(max(@cursor.row + 1 - rows, 0)) }
+
+// The second half of a resize. `dropped` rows go from the top, or come back if it's negative.
+pub fn Screen.set_rows(edit self, rows: Dimension, dropped: i32) {
+  fit_to_height(edit @grid, edit @cursor, @columns, rows, dropped)
+  if @is_alternate {
+    hidden_excess = i32(max(@cursor_before_alternate.row + 1 - rows, 0))
+    fit_to_height(edit @hidden_grid, edit @cursor_before_alternate, @columns, rows, hidden_excess)
+  } else {
+    @hidden_grid.crop(@columns, rows)
+  }
+
   @rows = rows
   @region = Span { start: 0, end: rows }
   if @margins is not none { @margins = @all_columns() }
-  @move_to(@cursor.column, @cursor.row)
   @just_printed = none
+}
+
+fn fit_to_height(
+  edit grid: Grid,
+  edit cursor: Cursor,
+  columns: Dimension,
+  rows: Dimension,
+  dropped: i32,
+) {
+  grid.drop_rows(dropped)
+  grid.crop(columns, rows)
+  cursor.row = (cursor.row - dropped).clamp(0, rows - 1)
 }
 
 // A shell is about to print on the normal screen, and will hand it back at the start of a new line.
@@ -121,7 +169,7 @@ fn Screen.print(edit self, char: Char) {
   }
 
   last_start = Place.of(@columns - width) else return
-  if @wraps and (@cursor.is_wrap_pending or @cursor.column > last_start) { @next_line() }
+  if @wraps and (@cursor.is_wrap_pending or @cursor.column > last_start) { @wrap() }
   column = min(@cursor.column, last_start)
   if @inserts {
     @grid.shift(@cursor.row, Span { start: column, end: @columns }, i32(width), @blank())
@@ -339,6 +387,15 @@ fn Screen.next_line(edit self) {
   @move_to(0, @cursor.row)
 }
 
+// On a last row that doesn't scroll, the text just starts over.
+fn Screen.wrap(edit self) {
+  if @cursor.row < @rows - 1 or @region.end == @rows {
+    @grid.continue_row(@cursor.row, @columns, has_gap: not @cursor.is_wrap_pending)
+  }
+
+  @next_line()
+}
+
 fn Screen.set_tab_stop(edit self, is_stop: Bool) {
   if edit @tab_stops.get(@cursor.column) is some(stop) { stop = is_stop }
 }
@@ -375,11 +432,14 @@ fn visible(start: Int, end: Int, size: Dimension) -> Span {
 }
 
 fn Screen.erase_rows(edit self, start: Int, end: Int) {
-  @grid.erase(visible(start, end, @rows), @all_columns(), @blank())
+  rows = visible(start, end, @rows)
+  @grid.erase(rows, @all_columns(), @blank())
+  for row in rows.start..rows.end { @grid.end_row(row) }
 }
 
 fn Screen.erase_columns(edit self, start: Int, end: Int) {
   @grid.erase(visible(@cursor.row, @cursor.row + 1, @rows), visible(start, end, @columns), @blank())
+  if end >= @columns { @grid.end_row(@cursor.row) }
 }
 
 fn Screen.erase_in_line(edit self, part: u16) {
@@ -394,6 +454,7 @@ fn Screen.erase_in_line(edit self, part: u16) {
 
 fn Screen.erase_in_screen(edit self, part: u16) {
   @erase_in_line(part)
+  if part == 0 and @cursor.next_column() == 0 { @grid.end_row(@cursor.row - 1) }
   if part is 0 | 2 { @erase_rows(@cursor.row + 1, @rows) }
   if part is 1 | 2 { @erase_rows(0, @cursor.row) }
 }

@@ -1,4 +1,5 @@
-import ./drawing { Stroke, columns, output_of, pane_after, rows }
+import extra/tui
+import ./drawing { Height, Stroke, Width, columns, output_of, pane_after, rows }
 import ./lexer { Lexer }
 
 // ^ stands for Escape.
@@ -52,17 +53,85 @@ test "margins limit what scrolls, as beside a split window" {
   expect screen.text() == "aa|22/bb|33/cc|/"
 }
 
+fn Screen.resize(edit self, width: Dimension, height: Dimension, manner: Manner) {
+  @set_columns(width, manner)
+  @set_rows(height, @excess_rows(height))
+}
+
 test "a smaller screen keeps the cursor's row" {
   var screen = screen_after("1\r\n2\r\n3\r\n4한글")
-  screen.resize(4, 2)
+  screen.resize(4, 2, :crops)
   expect screen.text() == "3/4한"
   expect (screen.cursor.column, screen.cursor.row) == (3, 1)
 }
 
+// Returns the rows after a resize, once a bar has been printed at the cursor.
+fn resized(output: Str, width: Dimension, manner: Manner = :rewraps) -> Text {
+  var screen = screen_after(output)
+  screen.resize(width, rows, manner)
+  screen.feed("|")
+  screen.text()
+}
+
+test "lines are wrapped again, and the cursor stays with its text" {
+  expect resized("123456\r\nab", 4) == "1234/56/ab|/"
+  expect resized("123456789^[A", 20) == "12|456789///"
+  expect resized("1234", 4) == "1234/|//"
+  expect resized("1234567", 9) == "1234567|///"
+  expect resized("한글날짜", 20) == "한글날짜|///"
+  expect resized("한글날 짜", 20) == "한글날 짜|///"
+  expect resized("1한글", 4) == "1한/글|//"
+  expect resized("1\r\n2\r\n3\r\n123456", 4) == "2/3/1234/56|"
+}
+
+test "a line ends where it was erased or cut, and its gap is no part of it" {
+  expect resized("123456789^[A^[6G^[K^[B\r", 20) == "12345/|9//"
+  expect resized("123456789\r^[J", 20) == "1234567/|//"
+  expect resized("123456789^[L", 20) == "1234567/|/89/"
+  expect resized("123456한\rab", 20) == "123456ab|///"
+  expect resized("123456한^[1;7H", 6) == "123456/|//"
+  expect resized("^[1;2r^[4;7Hab", 20) == "///b|    a"
+}
+
+test "terminals differ over the blanks before the cursor" {
+  expect resized("123  ", 4, :rewraps) == "123/ |//"
+  expect resized("123  ", 4, :trims_and_rewraps) == "123|///"
+}
+
+test "only the normal screen is wrapped again" {
+  var screen = screen_after("123456^[?1049h^[Habcdef")
+  screen.resize(4, rows, :rewraps)
+  expect screen.text() == "abcd///"
+  screen.feed("^[?1049l|")
+  expect screen.text() == "1234/56|//"
+}
+
 test "the text and the cursor are those of another terminal" (strokes: List<Stroke>) {
   output = output_of(strokes) + "\u{1b}[?25h"
-  frame = pane_after(output).frame(0)
-  screen = screen_after(output)
+  expect_same(screen_after(output), pane_after(output))
+}
+
+test "so they are after a resize" (strokes: List<Stroke>, width: Width, height: Height) {
+  output = output_of(strokes) + "\u{1b}[?25h"
+  var screen = screen_after(output), pane = pane_after(output)
+
+  // A cursor that's past a gap has no text to stay with, and terminals put it in different places.
+  row_size = screen.grid.text_of(screen.cursor.row).size
+  if screen.grid.is_continued(screen.cursor.row) and screen.cursor.next_column() > row_size {
+    return
+  }
+
+  pane.resize(width, height)
+
+  // Each terminal has its own way to choose the rows that scroll off.
+  (_, row) = pane.frame(0).cursor else panic("the cursor is shown")
+  screen.set_columns(width, :trims_and_rewraps)
+  screen.set_rows(height, i32(screen.cursor.row - row))
+  expect_same(screen, pane)
+}
+
+fn expect_same(screen: Screen, pane: tui.Pane) {
+  frame = pane.frame(0)
   expect screen.text()
     == frame.runs().map(line => copy line.map(run => run.text).join("").trim_end()).join("/")
   expect frame.cursor == (screen.cursor.column, screen.cursor.row)

@@ -1,0 +1,81 @@
+// What a terminal does with the text on its normal screen when its width changes.
+import ./grid { Cell, Grid, Line, Place }
+
+// tmux wraps its lines again, and counts the blanks before the cursor as text. Some terminals drop
+// those blanks first. xterm doesn't wrap anything again, and cuts the rows off.
+pub type Manner = rewraps | trims_and_rewraps | crops
+
+// The column after the last one is where a cursor waits to wrap.
+pub data Position { row: Size, column: Size }
+
+// Joins the rows that were continued, and breaks them at a new width. Returns the new rows, and
+// where the cursor is if it stays with its text.
+pub fn rewrap(
+  grid: Grid,
+  cursor: Position,
+  columns: Place,
+  keeps_blanks: Bool,
+) -> (List<Line>, Position) {
+  row_size = grid.text_of(cursor.row).size
+  is_after_text = cursor.column >= row_size
+  column = if is_after_text and grid.is_continued(cursor.row) { row_size } else { cursor.column }
+  var lines = List<Line>(), moved = cursor
+  var text = List<Cell>(), cursor_offset: Size? = none
+  for row in 0..=max(grid.lines.size, cursor.row) {
+    if row == cursor.row { cursor_offset = text.size + column }
+    cells = grid.text_of(row)
+    if grid.is_continued(row) {
+      text.extend(cells)
+      continue
+    }
+
+    if cells.find_last_where(cell => not cell.is_blank()) is some(last) {
+      text.extend(cells[..last + 1])
+    }
+
+    if keeps_blanks and cursor_offset is some(offset) { text.grow_to(offset, grid.untouched) }
+    broken = break_into_rows(text.take(), columns)
+    if cursor_offset.take() is some(offset) {
+      found = locate(broken, offset, is_after_text, columns)
+      moved = Position { row: lines.size + found.row, column: found.column }
+    }
+
+    lines.append(broken)
+  }
+
+  (lines, moved)
+}
+
+fn break_into_rows(take text: List<Cell>, columns: Place) -> List<Line> {
+  var lines = List<Line>(), cells = List<Cell>()
+  for cell in take text {
+    if not cells.is_empty()
+        and cell.content is not :right_half
+        and cells.size + cell.width() > columns {
+      gap: Size? = if cells.size < columns { cells.size } else { none }
+      lines.push(Line { cells: cells.take(), is_continued: true, gap })
+    }
+
+    cells.push(cell)
+  }
+
+  lines.push(Line { cells })
+  lines
+}
+
+// A cursor that came after its row's text stays behind that text, and doesn't move on to the next.
+fn locate(lines: [Line], offset: Size, is_after_text: Bool, columns: Place) -> Position {
+  var row: Size = 0, column = offset
+  for line in lines {
+    size = line.cells.size
+    if column == size and (is_after_text or not line.is_continued) {
+      return Position { row, column }
+    }
+
+    if column < size or not line.is_continued { break }
+    column -= size
+    row += 1
+  }
+
+  Position { row, column: min(column, max(columns - 1, 0)) }
+}
