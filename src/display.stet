@@ -1,7 +1,9 @@
 // Passes the editor's output to the terminal, and shows the unfinished syllable over it.
 import ./lexer { Lexer, Token }
 import ./preview { Preview }
+import ./resizing { Resize }
 import ./screen { Dimension, Screen }
+import ./wrapping { Manner, Position }
 
 // Bracketed paste stays on whatever the editor asks for, since only that tells a paste from typing.
 const bracketed_paste: u16 = 2004
@@ -13,6 +15,7 @@ pub type Display {
   screen: Screen,
   pub readonly preview: Preview? = none,     // what the terminal shows over the editor's screen
   pub readonly wants_markers: Bool = false,  // whether the editor has asked for bracketed paste
+  manner: Manner = :rewraps,                 // what the terminal was last seen to do at a new width
 }
 
 pub fn Display.new(columns: Dimension, rows: Dimension) -> Display {
@@ -31,14 +34,24 @@ pub fn Display.leave(edit self) -> List<u8> {
   shown
 }
 
-// Returns the bytes that take the preview off a terminal that has just been resized.
-pub fn Display.resize(edit self, columns: Dimension, rows: Dimension) -> List<u8> {
-  if (columns, rows) != (@screen.columns, @screen.rows) {
-    @screen.set_columns(columns, :crops)
-    @screen.set_rows(rows, @screen.excess_rows(rows))
-  }
+// Returns the bytes that take the preview off a terminal that has just been resized. `reported` is
+// where the terminal says that its cursor is now.
+pub fn Display.resize(
+  edit self,
+  columns: Dimension,
+  rows: Dimension,
+  reported: Position?,
+) -> List<u8> {
+  claim @preview is none
 
-  @erase_preview()
+  if (columns, rows) == (@screen.columns, @screen.rows) { return @erase_preview() }
+  var shown = copy @screen
+  has_preview = @preview is not none
+  if @preview.take() is some(preview) { shown.apply_all(preview.draw(@screen)) }
+  change = Resize { columns, rows, reported }
+  @manner = change.manner_shown(shown, @manner)
+  repainted = change.follow(shown, edit @screen, @manner)
+  if has_preview { repainted } else { [] }
 }
 
 // Takes what the editor printed and the unfinished syllable, and returns the bytes for the

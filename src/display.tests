@@ -1,5 +1,5 @@
 import extra/tui
-import ./drawing { Stroke, columns, output_of, pane_after, rows }
+import ./drawing { Height, Stroke, Width, columns, is_past_gap, output_of, pane_after, rows }
 
 test "bracketed paste stays on, and the editor's wish is remembered" {
   var display = Display(columns, rows)
@@ -63,7 +63,7 @@ test "a resize or the relay's end takes the preview away" {
   if each(true, false) {
     pane.resize(20, 3)
     alone.resize(20, 3)
-    _ = pane.push(display.resize(20, 3))
+    _ = pane.push(display.resize(20, 3, none))
   } else {
     _ = pane.push(display.leave())
   }
@@ -103,4 +103,100 @@ test "the preview leaves nothing behind" (strokes: List<Stroke>, reads: List<(Re
 test "with no syllable, the editor's output passes unchanged" (output: List<u8>) {
   var display = Display(columns, rows)
   expect display.update(output, none).replace(mark_pastes, "") == output.replace(mark_pastes, "")
+}
+
+// Resizes the terminal, and has the display follow it.
+fn Display.resize_pane(edit self, edit pane: tui.Pane, width: Dimension, height: Dimension) {
+  pane.resize(width, height)
+  (row, some(column)) = pane.push("\u{1b}[6n").trim_chars(ascii_set("\u{1b}[R")).cut(';')
+    else panic("the terminal says where its cursor is")
+  reported = Position { row: (row.to_int() else 0) - 1, column: (column.to_int() else 0) - 1 }
+  _ = pane.push(@resize(width, height, reported))
+}
+
+test "nor does it after a resize" (before: List<Stroke>, width: Width, after: List<Stroke>) {
+  var display = Display(columns, rows), pane = pane_after(""), alone = pane_after("")
+
+  // A preview at the cursor hides what the terminal would have done with the blanks before it.
+  display.manner = :trims_and_rewraps
+  output = output_of(before) + "\u{1b}[?25h"
+  _ = alone.push(output)
+  _ = pane.push(display.update(output, '한'))
+  if is_past_gap(display.screen) { return }
+  alone.resize(width, 20)
+  display.resize_pane(edit pane, width, 20)
+  expect appearance(pane) == appearance(alone)
+
+  // Each terminal moves a saved cursor in its own way, so no editor can go back to one.
+  for stroke in [Stroke.fixed(:save)] + after {
+    _ = pane.push(display.update([], '한'))
+    _ = alone.push(output_of([stroke]))
+    _ = pane.push(display.update(output_of([stroke]), none))
+    expect appearance(pane) == appearance(alone)
+  }
+}
+
+// Shows the preview, resizes both terminals, and then types on with another preview.
+fn expect_no_trace(take display: Display, take pane: tui.Pane, output: Str, widths: [Dimension]) {
+  var alone = copy pane
+  _ = alone.push(output)
+  _ = pane.push(display.update(output, '한'))
+  for width in widths {
+    alone.resize(width, 20)
+    display.resize_pane(edit pane, width, 20)
+    expect appearance(pane) == appearance(alone)
+    _ = alone.push("x")
+    _ = pane.push(display.update([], '하') + display.update("x", '한'))
+  }
+
+  _ = pane.push(display.update([], none))
+  expect appearance(pane) == appearance(alone)
+}
+
+// Returns some rows of text, with the cursor at each place in them.
+fn each_place_in_text() -> Text {
+  text = each("0123456789abcdef", "가나1다라마바2사")
+  if each(true, false) {
+    return Text.from_chars(text.char_list().first_items(each(0..=16)))
+  }
+
+  "{text}\r\nend\u{1b}[{each(1..=2)};{each(1..=7)}H"
+}
+
+test "the preview is taken away wherever a new width has put it" {
+  expect_no_trace(Display(columns, rows), pane_after(""), each_place_in_text(), [
+    each(3, 4, 5, 9),
+    16,
+  ])
+}
+
+test "so it is on a terminal that cuts its rows off" {
+  // This terminal does that on its alternate screen, and the display isn't told that it's there.
+  var display = Display(columns, rows), pane = pane_after("\u{1b}[?1049h")
+  expect_no_trace(display, pane, "abcdef\r\n{each("abcde", "a가나", "abcdefg")}", [4, 3, 9])
+}
+
+test "so it is on the alternate screen" {
+  output = "\u{1b}[?1049h{each_place_in_text()}"
+  expect_no_trace(Display(columns, rows), pane_after(""), output, [each(3, 4, 5, 9), 16])
+}
+
+test "a preview that's pushed off the last row leaves the screen scrolled" {
+  var display = Display(columns, rows)
+  var pane = pane_after(display.update("1\r\n2\r\n3\r\nabc", '한'))
+  display.resize_pane(edit pane, 4, rows)
+  _ = pane.push(display.update("d", none))
+  expect pane.frame(0).text() == "2\n3\nabcd\n"
+}
+
+test "the terminal's answer corrects a copy that lacks the start of the line" {
+  expect_no_trace(Display(columns, rows), pane_after("$ "), "abcd", [each(4, 5, 9)])
+}
+
+test "a terminal that doesn't say where its cursor is counts as wrapping its lines again" {
+  var display = Display(40, 4), pane = tui.Pane.new(40, 4, 0)
+  _ = pane.push(display.update("1234567890".repeat(3), '한'))
+  pane.resize(20, 4)
+  _ = pane.push(display.resize(20, 4, none) + display.update([], '하') + display.update([], none))
+  expect pane.frame(0).text() == "12345678901234567890\n1234567890\n\n"
 }

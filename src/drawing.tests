@@ -1,5 +1,6 @@
 // Generated output of an editor, and a terminal that this project didn't write to show it on.
 import extra/tui
+import ./screen { Screen }
 
 pub const columns = 7
 pub const rows = 4
@@ -21,7 +22,7 @@ table Glyph | text: Str {
 }
 
 // ^ stands for Escape.
-table Fixed         | text: Str {
+pub table Fixed     | text: Str {
   carriage_return   | "\r"
   line_feed         | "\n"
   backspace         | "\u{8}"
@@ -101,4 +102,11 @@ pub fn pane_after(output: [u8]) -> tui.Pane {
   var pane = tui.Pane.new(columns, rows, 0)
   _ = pane.push(output)
   pane
+}
+
+// Whether the cursor waits to wrap after a cell that a wide character skipped. At a resize it has
+// no text to stay with, and this terminal may put it in the middle of a character.
+pub fn is_past_gap(screen: Screen) -> Bool {
+  row = screen.cursor.row
+  screen.grid.is_continued(row) and screen.cursor.next_column() > screen.grid.text_of(row).size
 }

@@ -66,6 +66,18 @@ pub fn Grid.text_of(self, row: Int) -> [Cell] {
 
 pub fn Grid.is_continued(self, row: Int) -> Bool { @lines.get(row)?.is_continued == true }
 
+// Returns how many cells of text a row has, if it's continued.
+pub fn Grid.wraps_after(self, row: Place) -> Size? {
+  if @is_continued(row) { @text_of(row).size } else { none }
+}
+
+// Returns the last row of the line that this row is in.
+pub fn Grid.end_of_line(self, row: Place) -> Place {
+  var last = row
+  while last < 0xffff and last + 1 < @lines.size and @is_continued(last) { last += 1 }
+  last
+}
+
 pub fn Grid.continue_row(edit self, row: Place, columns: Place, has_gap: Bool) {
   @make_room(row, 0, columns)
   @lines[row].gap = if has_gap { Size.of(columns - 1) } else { none }

@@ -95,6 +95,9 @@ pub fn Pen.set_link(edit self, command: [u8]) {
 // a preview takes it, so as to stand out from the background.
 pub fn Pen.as_eraser(self) -> Pen { @only([:color, :background]) }
 
+// Returns a pen whose spaces look like the cells that this one erases.
+pub fn Pen.background(self) -> Pen { @only([:background]) }
+
 // Returns a pen that underlines, in this one's colors.
 pub fn Pen.underlined(self) -> Pen {
   var pen = @only([:color, :background, :reverse])

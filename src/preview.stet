@@ -40,40 +40,59 @@ pub fn Preview.draw(self, screen: Screen) -> List<u8> {
   brush.finish(screen)
 }
 
-// The screen has to be the one that the preview was drawn on, apart from a resize.
+// The screen has to be the one that the preview was drawn on.
 pub fn Preview.erase(self, screen: Screen) -> List<u8> {
-  cursor = screen.cursor
-  end = min(@covered.end, screen.columns)
   var brush = Brush(screen)
-
-  // The preview goes first and whole, since terminals differ in what they do with half of it.
-  if @covered.start < end {
-    brush.erase(@covered.start, end - @covered.start, cursor.pen)
-  }
-
-  for column in @covered.start..end { brush.paint(column, screen.grid.cell(cursor.row, column)) }
-
-  // Only printing a character again can leave a wrap pending, or make it the one to be repeated.
-  if (cursor.is_wrap_pending or screen.just_printed is not none)
-      and screen.column_before_cursor() is some(column) {
-    last = screen.grid.cell(cursor.row, column)
-    if last.content is :character(_) {
-      brush.paint(column, last)
-    } else {
-      // It has been erased since, so a space stands in for it, and is erased in the same way.
-      brush.write(column, " ", 1, last.pen)
-      brush.bytes.extend("\u{1b}[X")
-    }
-  } else {
-    brush.move_to(cursor.column)
-  }
-
+  brush.restore(@covered, screen)
+  brush.return_to_cursor(screen)
   brush.finish(screen)
+}
+
+// Returns the bytes that turn `shown` into `wanted`, which differ only by a preview and what it
+// pushed aside at a resize.
+pub fn repaint(take shown: Screen, wanted: Screen) -> List<u8> {
+  var brush = Brush(shown)
+
+  // Deleting a row that only the preview needed also ends the line where it should end.
+  first_row = min(shown.cursor.row, wanted.cursor.row)
+  last_row = shown.grid.end_of_line(first_row)
+  if last_row > wanted.grid.end_of_line(first_row) {
+    brush.delete_row(last_row, shown)
+    shown.apply_all(brush.bytes)
+  }
+
+  for row in 0..wanted.rows {
+    if differing_columns(shown, wanted, row) is some(columns) {
+      brush.move_to_row(row, wanted)
+      brush.restore(columns, wanted)
+    }
+
+    if wanted.grid.wraps_after(row) != shown.grid.wraps_after(row) { brush.wrap_again(row, wanted) }
+  }
+
+  brush.move_to_row(wanted.cursor.row, wanted)
+  brush.return_to_cursor(wanted)
+  brush.finish(wanted)
+}
+
+// Returns whole characters that take in all the cells of a row that differ, if any do.
+fn differing_columns(first: Screen, second: Screen, row: Place) -> Span? {
+  var span: Span? = none
+  for column in 0..first.columns {
+    (one, other) = (first.grid.cell(row, column), second.grid.cell(row, column))
+    if one == other { continue }
+    start = min(span?.start else column, column)
+    span = Span { start, end: min(column + max(one.width(), other.width()), first.columns) }
+  }
+
+  span
 }
 
 // Bytes for the terminal, and the state that they leave it in.
 type Brush {
   bytes: List<u8>,
+  row: Place,
+  is_continued: Bool,  // whether that row's text goes on in the next
   column: Place?,  // none after printing in the last column, from where terminals move differently
   columns: Place,
   pen: Pen,
@@ -85,6 +104,8 @@ fn Brush.new(screen: Screen) -> Brush {
   cursor = screen.cursor
   Brush {
     bytes: if screen.inserts { copy "\u{1b}[4l".bytes } else { [] },
+    row: cursor.row,
+    is_continued: screen.grid.is_continued(cursor.row),
     column: if cursor.is_wrap_pending { none } else { cursor.column },
     columns: screen.columns,
     pen: cursor.pen.value,
@@ -99,6 +120,53 @@ fn Brush.finish(take self, screen: Screen) -> List<u8> {
   @use_charset(screen.cursor.charset())
   if screen.inserts { @bytes.extend("\u{1b}[4h") }
   @bytes
+}
+
+// Paints some cells of the brush's row as the screen has them.
+fn Brush.restore(edit self, columns: Span, screen: Screen) {
+  // What's there goes first and whole, since terminals differ in what they do with half of it.
+  @erase(columns.start, columns.end - columns.start, screen.cursor.pen)
+  for column in columns.start..columns.end { @paint(column, screen.grid.cell(@row, column)) }
+}
+
+// Only printing a character again can leave a wrap pending, or make it the one to be repeated.
+fn Brush.return_to_cursor(edit self, screen: Screen) {
+  cursor = screen.cursor
+  if (cursor.is_wrap_pending or screen.just_printed is not none)
+      and screen.column_before_cursor() is some(column) {
+    last = screen.grid.cell(cursor.row, column)
+    if last.content is :character(_) {
+      @paint(column, last)
+    } else {
+      // It has been erased since, so a space stands in for it, and is erased in the same way.
+      @write(column, " ", 1, last.pen)
+      @bytes.extend("\u{1b}[X")
+    }
+  } else {
+    @move_to(cursor.column)
+  }
+}
+
+// Only printing across the right edge can tell the terminal where a row's text goes on in the next.
+fn Brush.wrap_again(edit self, row: Place, screen: Screen) {
+  length = screen.grid.wraps_after(row) else return
+  last = Place.of(length - 1) else return
+  below = Place.of(row + 1) else return
+  start = screen.grid.start_of_character(row, last)
+  (before, after) = (screen.grid.cell(row, start), screen.grid.cell(below, 0))
+  if not (screen.wraps
+      and below < screen.rows
+      and before.content is :character(_)
+      and after.content is :character(_)) {
+    return
+  }
+
+  @move_to_row(row, screen)
+  @paint(start, before)
+  @column = 0
+  @paint(0, after)
+  @row = below
+  @is_continued = screen.grid.is_continued(below)
 }
 
 fn Brush.paint(edit self, column: Place, cell: Cell) {
@@ -118,12 +186,17 @@ fn Brush.paint(edit self, column: Place, cell: Cell) {
 }
 
 fn Brush.erase(edit self, column: Place, count: Place, pen: Pen) {
+  // Erasing a row's last cell would end its line there, which would show at the next resize.
+  if @is_continued and column + count >= @columns {
+    return @write(column, " ".repeat(count), count, pen.background())
+  }
+
   @move_to(column)
   @use_pen(pen)
   @bytes.extend("\u{1b}[{count}X")
 }
 
-fn Brush.write(edit self, column: Place, text: Str, text_width: u8, pen: Pen) {
+fn Brush.write(edit self, column: Place, text: Str, text_width: Place, pen: Pen) {
   @move_to(column)
   @use_pen(pen)
   @bytes.extend(text)
@@ -141,6 +214,20 @@ fn Brush.move_to(edit self, column: Place) {
   }
 
   @column = column
+}
+
+fn Brush.move_to_row(edit self, row: Place, screen: Screen) {
+  if row < @row { @bytes.extend("\u{1b}[{@row - row}A") }
+  if row > @row { @bytes.extend("\u{1b}[{row - @row}B") }
+  @row = row
+  @is_continued = screen.grid.is_continued(row)
+}
+
+fn Brush.delete_row(edit self, row: Place, screen: Screen) {
+  @move_to_row(row, screen)
+  @use_pen(Pen.plain())
+  @bytes.extend("\u{1b}[M")
+  @column = none
 }
 
 fn Brush.use_pen(edit self, pen: Pen) {

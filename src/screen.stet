@@ -2,7 +2,7 @@
 // preview, so this follows the editor's output as xterm would, and ignores what draws nothing.
 import unicode
 import ./grid { Cell, Character, Grid, Place, Span, ascii_charset, erased_by }
-import ./lexer { Sequence, Token }
+import ./lexer { Lexer, Sequence, Token }
 import ./pen { Pen }
 import ./wrapping { Manner, Position }
 
@@ -40,7 +40,7 @@ pub type Screen {
   // The last token, if it was a character. ESC [ b repeats it.
   pub readonly just_printed: Char? = none,
   saved: Cursor = Cursor {},
-  wraps: Bool = true,
+  pub readonly wraps: Bool = true,
   tab_stops: List<Bool>,
 
   // The rows and columns that scroll. There are margins only while the editor has enabled them.
@@ -76,6 +76,14 @@ pub fn Screen.apply(edit self, token: Token) {
   @just_printed = none
 }
 
+// Takes output that begins and ends between tokens.
+pub fn Screen.apply_all(edit self, output: [u8]) {
+  var lexer = Lexer()
+  for byte in output {
+    if lexer.push(byte) is some(token) { @apply(token) }
+  }
+}
+
 // Whether text would wrap at a margin, and not at the screen's edge.
 pub fn Screen.has_narrow_margins(self) -> Bool { @scrolling_columns() != @all_columns() }
 
@@ -106,6 +114,7 @@ fn fit_to_width(edit grid: Grid, edit cursor: Cursor, columns: Dimension, manner
   var position = Position { row: cursor.row, column: cursor.next_column() }
   if manner is :crops {
     position.column = min(position.column, columns - 1)
+    for row in 0..grid.lines.size { grid.end_row(row) }
   } else {
     (lines, moved) = wrapping.rewrap(grid, position, columns, manner is :rewraps)
     grid = Grid(lines)
@@ -116,6 +125,18 @@ fn fit_to_width(edit grid: Grid, edit cursor: Cursor, columns: Dimension, manner
   cursor.row = min(position.row, max_rows - 1)
   cursor.column = min(position.column, columns - 1)
   cursor.is_wrap_pending = position.column >= columns
+}
+
+// Puts a cursor in another column of its row, and may move the row's text along with it.
+pub fn Screen.correct_cursor(edit self, expected: Cursor, column: Place, moves_text: Bool) {
+  if moves_text {
+    distance = i32(column - expected.next_column())
+    @grid.shift(expected.row, @all_columns(), distance, @grid.untouched)
+  }
+
+  @cursor.row = expected.row
+  @cursor.column = column
+  @cursor.is_wrap_pending = false
 }
 
 // Returns how many rows have to go from the top, for the cursor to stay on a screen of this height.

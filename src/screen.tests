@@ -1,14 +1,8 @@
 import extra/tui
-import ./drawing { Height, Stroke, Width, columns, output_of, pane_after, rows }
-import ./lexer { Lexer }
+import ./drawing { Height, Stroke, Width, columns, is_past_gap, output_of, pane_after, rows }
 
 // ^ stands for Escape.
-fn Screen.feed(edit self, output: Str) {
-  var lexer = Lexer()
-  for byte in output.replace("^", "\u{1b}").bytes {
-    if lexer.push(byte) is some(token) { @apply(token) }
-  }
-}
+fn Screen.feed(edit self, output: Str) { @apply_all(output.replace("^", "\u{1b}")) }
 
 fn screen_after(output: Str) -> Screen {
   var screen = Screen(columns, rows)
@@ -112,21 +106,21 @@ test "the text and the cursor are those of another terminal" (strokes: List<Stro
 }
 
 test "so they are after a resize" (strokes: List<Stroke>, width: Width, height: Height) {
+  if (width, height) == (columns, rows) { return }
   output = output_of(strokes) + "\u{1b}[?25h"
   var screen = screen_after(output), pane = pane_after(output)
-
-  // A cursor that's past a gap has no text to stay with, and terminals put it in different places.
-  row_size = screen.grid.text_of(screen.cursor.row).size
-  if screen.grid.is_continued(screen.cursor.row) and screen.cursor.next_column() > row_size {
-    return
-  }
-
+  if is_past_gap(screen) { return }
   pane.resize(width, height)
 
   // Each terminal has its own way to choose the rows that scroll off.
   (_, row) = pane.frame(0).cursor else panic("the cursor is shown")
   screen.set_columns(width, :trims_and_rewraps)
   screen.set_rows(height, i32(screen.cursor.row - row))
+  expect_same(screen, pane)
+
+  // This shows whether a wrap is pending.
+  screen.feed("x")
+  _ = pane.push("x")
   expect_same(screen, pane)
 }
 

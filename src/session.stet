@@ -21,7 +21,7 @@ pub fn Session.leave(edit self) -> List<u8> { @display.leave() }
 
 // Follows the terminal to a new size, and returns the bytes for it.
 pub fn Session.resize(edit self, columns: Dimension, rows: Dimension) -> List<u8> {
-  @display.resize(columns, rows)
+  @display.resize(columns, rows, none)
 }
 
 // Takes what the editor printed, which may be nothing, and returns the bytes for the terminal.

@@ -8,8 +8,8 @@ pub type Manner = rewraps | trims_and_rewraps | crops
 // The column after the last one is where a cursor waits to wrap.
 pub data Position { row: Size, column: Size }
 
-// Joins the rows that were continued, and breaks them at a new width. Returns the new rows, and
-// where the cursor is if it stays with its text.
+// Joins the rows that were continued, and breaks them at a new width. Returns the new rows, which
+// may end in too many blanks, and where the cursor is if it stays with its text.
 pub fn rewrap(
   grid: Grid,
   cursor: Position,
@@ -23,23 +23,25 @@ pub fn rewrap(
   var text = List<Cell>(), cursor_offset: Size? = none
   for row in 0..=max(grid.lines.size, cursor.row) {
     if row == cursor.row { cursor_offset = text.size + column }
-    cells = grid.text_of(row)
-    if grid.is_continued(row) {
-      text.extend(cells)
-      continue
+    var length = text.size
+    text.extend(grid.text_of(row))
+    if grid.is_continued(row) { continue }
+
+    // The blanks at the end keep their colors, but get no row of their own.
+    if text.find_last_where(cell => not cell.is_blank()) is some(last) {
+      length = max(length, last + 1)
     }
 
-    if cells.find_last_where(cell => not cell.is_blank()) is some(last) {
-      text.extend(cells[..last + 1])
-    }
-
-    if keeps_blanks and cursor_offset is some(offset) { text.grow_to(offset, grid.untouched) }
-    broken = break_into_rows(text.take(), columns)
+    if keeps_blanks and cursor_offset is some(offset) { length = max(length, offset) }
+    text.grow_to(length, grid.untouched)
+    blanks = text.split_off(length)
+    var broken = break_into_rows(text.take(), columns)
     if cursor_offset.take() is some(offset) {
       found = locate(broken, offset, is_after_text, columns)
       moved = Position { row: lines.size + found.row, column: found.column }
     }
 
+    if edit broken.last() is some(last) { last.cells.append(blanks) }
     lines.append(broken)
   }
 
@@ -72,10 +74,16 @@ fn locate(lines: [Line], offset: Size, is_after_text: Bool, columns: Place) -> P
       return Position { row, column }
     }
 
-    if column < size or not line.is_continued { break }
+    if column < size { break }
+
+    // Past the end of the text, it goes as far as the row has room.
+    if not line.is_continued {
+      return Position { row, column: min(column, max(columns - 1, size)) }
+    }
+
     column -= size
     row += 1
   }
 
-  Position { row, column: min(column, max(columns - 1, 0)) }
+  Position { row, column }
 }
