@@ -34,6 +34,14 @@ pub fn Display.leave(edit self) -> List<u8> {
   shown
 }
 
+// Whether to ask the terminal where its cursor is, before following it to this size. Nothing moves
+// on the alternate screen, and a question can't go in the middle of the editor's sequence.
+pub fn Display.should_ask(self, columns: Dimension, rows: Dimension) -> Bool {
+  (columns, rows) != (@screen.columns, @screen.rows)
+    and not @screen.is_alternate
+    and @lexer.is_between_tokens()
+}
+
 // Returns the bytes that take the preview off a terminal that has just been resized. `reported` is
 // where the terminal says that its cursor is now.
 pub fn Display.resize(

@@ -189,8 +189,27 @@ test "a preview that's pushed off the last row leaves the screen scrolled" {
   expect pane.frame(0).text() == "2\n3\nabcd\n"
 }
 
+test "a row that it has pushed off the top is painted again, if the cursor belongs there" {
+  var display = Display(columns, rows)
+  _ = display.update("abc", '한')
+
+  // tmux makes room for a new row by scrolling, even if the screen is nearly empty.
+  var pane = tui.Pane.new(4, rows, 0)
+  _ = pane.push("한\r")
+  _ = pane.push(display.resize(4, rows, Position { row: 0, column: 0 }) + display.update("d", none))
+  expect pane.frame(0).text() == "abcd\n\n\n"
+}
+
 test "the terminal's answer corrects a copy that lacks the start of the line" {
   expect_no_trace(Display(columns, rows), pane_after("$ "), "abcd", [each(4, 5, 9)])
+}
+
+test "or whose start has scrolled off" {
+  var display = Display(columns, 1), pane = tui.Pane.new(columns, 1, 9)
+  _ = pane.push(display.update("0123456789abcd", '한'))
+  display.resize_pane(edit pane, 16, 1)
+  _ = pane.push(display.update("e", none))
+  expect pane.frame(0).text() == "0123456789abcde"
 }
 
 test "a terminal that doesn't say where its cursor is counts as wrapping its lines again" {

@@ -1,4 +1,5 @@
 // What the terminal can send, and what each sequence of bytes means.
+import ./wrapping { Position }
 
 pub const escape: u8 = 0x1b
 pub const paste_start: Str = "\u{1b}[200~"
@@ -17,6 +18,19 @@ pub type Kind =
 
 // One key, report or piece of a paste, with the bytes that it came as.
 pub data Input { kind: Kind, bytes: List<u8> }
+
+// Reads the terminal's answer to ESC [ 6 n, which counts from 1.
+pub fn Input.cursor_position(self) -> Position? {
+  // No letter, Backspace, control key or pasted text is taken for one.
+  claim if result is not none { @kind is :report | :other }
+
+  if @kind is not :report | :other { return none }
+  (row, some(column)) =
+    (try (try @bytes.strip_prefix("\u{1b}[")).strip_suffix("R")).cut(';') else return none
+  Position { row: try place_numbered(row), column: try place_numbered(column) }
+}
+
+fn place_numbered(digits: [u8]) -> Size? { Size.of((try digits.parse_digits(10)) - 1) }
 
 // Returns the meaning of a whole sequence, or a single byte, that isn't inside a paste.
 pub fn kind_of(bytes: [u8]) -> Kind {

@@ -23,3 +23,13 @@ test "so are kitty's" {
 test "a release, or Shift by itself, isn't a key" {
   expect kind_of_sequence(each("114;1:3u", "1;1:3A", "3;1:3~", "57441;2u", "?1u")) == :report
 }
+
+fn position_in(rest: Str) -> Position? {
+  Input { kind: kind_of_sequence(rest), bytes: concat(["\u{1b}[", rest]) }.cursor_position()
+}
+
+test "a cursor position is read, even if it looks like F3" {
+  expect position_in("12;40R") == Position { row: 11, column: 39 }
+  expect position_in("1;2R") == Position { row: 0, column: 1 }
+  expect position_in(each("R", "1R", "0;1R", "1;R", "1;2;3R", "?1;2R", "1;2A")) is none
+}

@@ -1,7 +1,8 @@
 // These tests run the real main on a simulated machine, with a scripted editor.
 import exec { Script }
 import tasks
-import server/scenarios { CommandResult, becomes_true, run_command, start_command }
+import extra/tui
+import server/scenarios { CommandResult, HostProcess, becomes_true, run_command, start_command }
 
 with scenarios
 
@@ -77,4 +78,57 @@ test "slow keys keep their order while the editor is printing" {
     expect process.wait_for_exit(20s) == 0
     expect Exec.stdin_of(0) == "한\u{1b}[D글\u{1b}ㅏrk가\r"
   })
+}
+
+// The user's terminal, and how much of the relay's output it has had.
+type Window { pane: tui.Pane, seen: Size = 0, answers: Bool }
+
+// Shows the relay's output for longer than it ever waits, and returns the first two rows.
+fn Window.watch(edit self, process: HostProcess) -> Text {
+  for _ in 0..20 {
+    _ = tasks.sleep(100ms)
+    output = process.terminal_output()
+    answer = @pane.push(output.bytes[@seen..])
+    @seen = output.size
+    if @answers and not answer.is_empty() { process.type_text(answer) }
+  }
+
+  @pane.frame(0).text().lines().first_items(2).join("/")
+}
+
+// Narrows the terminal to 20 columns, with 한 unfinished after 30 digits, and then erases it.
+fn expect_after_narrowing(take window: Window, rows: [Str]) {
+  with_files(() => {
+    Exec.register("ed", Script { steps: [:stdout("1234567890".repeat(3)), :read_until("\r")] })
+    process = start_command("ed", has_terminal: true)
+    _ = window.watch(process)
+    process.type_text("gks")
+    expect window.watch(process) == "{"1234567890".repeat(3)}한/"
+    window.pane.resize(20, 24)
+    process.resize(20, 24)
+    for expected in rows {
+      expect window.watch(process) == expected
+      process.type_text("\u{7f}")
+    }
+
+    process.type_text("\r")
+    expect process.wait_for_exit(5s) == 0
+
+    // One Backspace was to spare, and the terminal's answer never arrives.
+    expect Exec.stdin_of(0) == "\u{7f}\r"
+  })
+}
+
+test "the preview follows its text when the terminal wraps its lines again" {
+  window = Window { pane: tui.Pane.new(80, 24, 0), answers: each(true, false) }
+  text = "12345678901234567890/1234567890"
+  expect_after_narrowing(window, ["{text}한", "{text}하", "{text}ㅎ", text])
+}
+
+test "and goes to the edge when the terminal cuts them off" {
+  // This terminal does that on its alternate screen.
+  var window = Window { pane: tui.Pane.new(80, 24, 0), answers: true }
+  _ = window.pane.push("\u{1b}[?1049h")
+  text = "123456789012345678"
+  expect_after_narrowing(window, ["{text}한/", "{text}하/", "{text}ㅎ/", "{text}90/"])
 }

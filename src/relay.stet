@@ -19,6 +19,9 @@ const max_unsent_bytes = 64 << 10
 const time_to_read = 200ms
 const time_to_save = 10s
 
+// A terminal that takes longer to say where its cursor is counts as one that can't.
+const time_to_answer = 1s
+
 type Relay { editor: Editor, session: Session, last_typed: MonotonicTime }
 
 // The terminal has gone, or a signal has asked the relay to end.
@@ -116,9 +119,23 @@ fn Relay.take_terminal(edit self) {
 }
 
 fn Relay.follow_size(edit self) {
+  @ask_terminal()
   (columns, rows) = terminal_size()
   show(@session.resize(columns, rows))
   @editor.resize(columns, rows)
+}
+
+// The editor's output waits meanwhile, since it would move the cursor.
+fn Relay.ask_terminal(edit self) {
+  (columns, rows) = terminal_size()
+  show(@session.ask(columns, rows))
+  deadline = Clock.monotonic() + time_to_answer
+  while @session.awaits_answer() and @editor.unsent.size < max_unsent_bytes {
+    wait = deadline - Clock.monotonic()
+    if wait <= 0s { return }
+    @type_keys(read_keys(min(wait, @time_left())))
+    if tasks.is_canceled() { fail Interrupted {} }
+  }
 }
 
 // The editor has stopped, as nano does at Ctrl-Z, so the relay stops too until the shell's `fg`.

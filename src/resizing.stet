@@ -37,6 +37,8 @@ pub fn Resize.follow(self, take shown: Screen, edit wanted: Screen, manner: Mann
   }
 
   shown.set_rows(@rows, dropped)
-  wanted.set_rows(@rows, dropped)
+
+  // If the preview has pushed the cursor's own row off the top, that row is painted again.
+  wanted.set_rows(@rows, i32(min(dropped, wanted.cursor.row)))
   preview.repaint(shown, wanted)
 }

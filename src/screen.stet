@@ -49,7 +49,7 @@ pub type Screen {
 
   // The normal screen while the alternate one is shown, and the other way round.
   hidden_grid: Grid = Grid(),
-  is_alternate: Bool = false,
+  pub readonly is_alternate: Bool = false,
   cursor_before_alternate: Cursor = Cursor {},
 }
 
@@ -127,16 +127,17 @@ fn fit_to_width(edit grid: Grid, edit cursor: Cursor, columns: Dimension, manner
   cursor.is_wrap_pending = position.column >= columns
 }
 
-// Puts a cursor in another column of its row, and may move the row's text along with it.
+// Moves the cursor sideways, and perhaps its row's text too, as far as from `expected` to `column`.
 pub fn Screen.correct_cursor(edit self, expected: Cursor, column: Place, moves_text: Bool) {
+  distance = i32(column - expected.next_column())
   if moves_text {
-    distance = i32(column - expected.next_column())
     @grid.shift(expected.row, @all_columns(), distance, @grid.untouched)
   }
 
+  target = if @cursor.row == expected.row { @cursor.next_column() + distance } else { column }
   @cursor.row = expected.row
-  @cursor.column = column
-  @cursor.is_wrap_pending = false
+  @cursor.column = target.clamp(0, @columns - 1)
+  @cursor.is_wrap_pending = target >= @columns
 }
 
 // Returns how many rows have to go from the top, for the cursor to stay on a screen of this height.

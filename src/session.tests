@@ -80,3 +80,37 @@ test "the preview follows the cursor as the editor echoes" {
 
   expect seen == ["ㄷ", "다", "달", "닭", "달가", "달ㄱ", "달"]
 }
+
+test "the answer to the relay's question reaches neither the editor nor the syllable" {
+  var session = new_session()
+  expect session.type_bytes("gk") == []
+  expect session.ask(5, rows) == "\u{1b}[6n".bytes
+  is_late = each(true, false)
+  if is_late { _ = session.resize(5, rows) }
+  expect session.awaits_answer() == not is_late
+
+  // One question has one answer, so the next is the editor's.
+  answer = each("\u{1b}[2;3R", "\u{1b}[1;3R")
+  expect session.type_bytes("{answer}s\u{1b}[4;1R\r") == "\u{1b}[4;1R한\r".bytes
+  expect not session.awaits_answer()
+}
+
+test "what looks like an answer in a paste is pasted" {
+  var session = new_session()
+  _ = session.ask(5, rows)
+  expect session.type_bytes("\u{1b}[200~\u{1b}[2;3R\u{1b}[201~") == "\u{1b}[2;3R".bytes
+  expect session.awaits_answer()
+}
+
+test "the terminal is asked only when its answer could help" {
+  var session = new_session()
+  expect session.ask(columns, rows) == []
+  _ = session.draw(each("\u{1b}[?1049h", "\u{1b}[3"))
+  expect session.ask(5, rows) == []
+}
+
+test "a terminal that doesn't answer is asked only once" {
+  var session = new_session()
+  _ = session.ask(5, rows) + session.resize(5, rows)
+  expect session.ask(6, rows) == [] and not session.awaits_answer()
+}

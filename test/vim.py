@@ -1,43 +1,14 @@
 #!/usr/bin/env python3
 """Fixes a chapter in a real vim, on a real terminal (tmux), and looks at the screen."""
-import os
-import shutil
-import subprocess
-import sys
 import time
 
-from harness import PATIENCE, PROGRAM, contents
+from harness import PROGRAM, contents
+from tmux_harness import press, screen, skip_without, tmux, wait_until
 
-if not (shutil.which("tmux") and shutil.which("vim")):
-    with open(os.environ["SKIP_FILE"], "w") as file:
-        file.write("it needs tmux and vim")
-    sys.exit()
+skip_without("tmux", "vim")
 
 FIRST_LINE = "그는 door를 열었다."
 FULL_LINE = "가나다라마바사아자차카타파하" + "x" * 11  # The cursor after it is in the last column.
-
-
-def tmux(*words):
-    command = ["tmux", "-u", "-S", "socket", "-f", os.devnull, *words]
-    return subprocess.run(command, check=True, capture_output=True, encoding="utf-8").stdout
-
-
-def screen():
-    """Returns the text with its colors, and the cursor's place."""
-    return tmux("capture-pane", "-e", "-p", ";", "display", "-p", "#{cursor_x},#{cursor_y}")
-
-
-def wait_until(condition):
-    deadline = time.monotonic() + PATIENCE
-    while not condition():
-        assert time.monotonic() < deadline, "timed out, at\n" + screen()
-        time.sleep(0.02)
-
-
-def press(keys, shown):
-    """Presses keys by their names in tmux, and waits until the screen shows the text."""
-    tmux("send-keys", *keys.split())
-    wait_until(lambda: shown in tmux("capture-pane", "-p"))
 
 
 def check_preview_leaves_nothing(shown):

@@ -1,0 +1,59 @@
+#!/usr/bin/env python3
+"""Resizes a real terminal (tmux) under the preview, with an editor that never redraws."""
+from harness import PROGRAM, contents, expect
+from tmux_harness import press, skip_without, tmux, wait_until
+
+skip_without("tmux")
+
+DIGITS = "1234567890" * 6
+
+# It echoes as cat does, and notes each resize, which the relay passes on once it has followed it.
+EDITOR = r"""
+trap 'echo >> resized' WINCH
+cat > typed < /dev/tty &
+printf '\033]2;ready\007'
+while kill -0 $!; do wait; done
+"""
+
+
+def rows():
+    """Returns the rows that have text, with those that have scrolled off."""
+    return tmux("capture-pane", "-p", "-S", "-").strip().split("\n")
+
+
+def resize(columns):
+    before = contents("resized")
+    tmux("resize-window", "-x", str(columns))
+    wait_until(lambda: contents("resized") != before)
+
+
+def check(text, widths, expected):
+    """Types the text and 한, resizes, erases 한 and types a dot."""
+    print(text, widths, flush=True)
+    tmux("new-window", "-k", "-t", ":0", PROGRAM, "sh", "-c", EDITOR)
+    wait_until(lambda: tmux("display", "-p", "#{pane_title}") == "ready\n")
+    # tmux scrolls to make room for a new row, so the text starts lower down.
+    tmux("send-keys", "Enter", "Enter", "Enter", ";", "send-keys", "-l", text)
+    press("g k s", "한")
+    for columns in widths:
+        resize(columns)
+        wait_until(lambda: "한" in rows()[-1])
+    press("BSpace", "하")
+    press("BSpace", "ㅎ")
+    press("BSpace .", ".")
+    expect(rows(), expected)
+    tmux("send-keys", "Enter")
+    wait_until(lambda: contents("typed") == f"\n\n\n{text}.\n".encode())
+
+
+tmux("new-session", "-d", "-x", "40", "-y", "12", "sleep 120", ";", "set", "-g", "default-size", "40x12")
+try:
+    # Well inside a row, and each way that the preview can meet the old edge or the new one.
+    for size in 30, 18, 19, 20, 38, 39, 40, 41:
+        text = DIGITS[:size]
+        check(text, [20], [(text + ".")[at : at + 20] for at in range(0, size + 1, 20)])
+    check(DIGITS[:50], [60], [DIGITS[:50] + "."])
+    check(DIGITS[:30], [33, 31, 30, 29, 15, 40], [DIGITS[:30] + "."])
+    check("가나다라마바사아자차카타파 ", [21], ["가나다라마바사아자차", "카타파 ."])
+finally:
+    tmux("kill-server")
