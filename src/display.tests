@@ -219,3 +219,26 @@ test "a terminal that doesn't say where its cursor is counts as wrapping its lin
   _ = pane.push(display.resize(20, 4, none) + display.update([], '하') + display.update([], none))
   expect pane.frame(0).text() == "12345678901234567890\n1234567890\n\n"
 }
+
+// Terminals differ over how wide these are, so the copy may have them in the wrong columns.
+test "the preview leaves a joined emoji whole when it comes after one" {
+  emoji = each("👍\u{1f3fd}", "👩\u{200d}💻", "❤\u{fe0f}", "1\u{fe0f}\u{20e3}")
+  var display = Display(20, rows), pane = tui.Pane.new(20, rows, 0), alone = copy pane
+  output = "a{emoji}b".bytes
+  cut = each(0..output.size)
+  for piece in [output[..cut], output[cut..]] {
+    _ = alone.push(piece)
+    _ = pane.push(display.update(piece, '한') + display.update([], none))
+  }
+
+  expect appearance(pane) == appearance(alone)
+}
+
+// Terminals differ over a flag that's cut in two, so the generated output has none.
+test "the preview leaves flags whole" {
+  flags = "{each("", "a")}🇰🇷🇯🇵🇺🇸"
+  output = if each(true, false) { flags } else { "{flags}\u{1b}[{each(1..=7)}G" }
+  var display = Display(columns, rows)
+  pane = pane_after(display.update(output, '한') + display.update("x", none))
+  expect appearance(pane) == appearance(pane_after("{output}x"))
+}

@@ -18,6 +18,7 @@ table Glyph | text: Str {
   syllable  | "글"
   sentence  | "안녕하"
   accented  | "e\u{301}"
+  emoji     | "😀"
   repeated  | "x\u{1b}[2b"
 }
 
@@ -35,6 +36,9 @@ pub table Fixed     | text: Str {
   plain             | "^[m"
   bold_red          | "^[1;31m"
   on_blue           | "^[48;5;21m"
+  true_color        | "^[38;2;1;0;7m"
+  on_true_color     | "^[48;2;5;4;0;3m"
+  on_with_colons    | "^[48:2::250:128:0m"
   reverse           | "^[7m"
   link              | "^]8;;https://example.com/^\\"
   no_link           | "^]8;;^\\"

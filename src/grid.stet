@@ -91,6 +91,33 @@ pub fn Grid.end_row(edit self, row: Int) {
   }
 }
 
+// Whether the character at this column is an emoji that some terminals join to the one before it,
+// or widen. Those count the columns after it differently.
+pub fn Grid.is_joined_emoji(self, row: Place, column: Place) -> Bool {
+  :character(character) = @cell(row, column).content else return false
+  if character.char is '\u{1f3fb}'..='\u{1f3ff}' or character.marks.contains("\u{fe0f}") {
+    return true
+  }
+
+  before = Place.of(column - 1) else return false
+  @cell(row, @start_of_character(row, before)).content is :character(previous)
+    and previous.marks.ends_with("\u{200d}")
+}
+
+// Whether this column has the right half of a wide character, or the second letter of a flag. Some
+// terminals make one character of a flag, so it has to be painted in one piece too.
+pub fn Grid.is_second_half(self, row: Place, column: Place) -> Bool {
+  if @cell(row, column).content is :right_half { return true }
+  var is_second = false
+  for at in reverse 0..=column {
+    :character(character) = @cell(row, at).content else break
+    if character.char is not '\u{1f1e6}'..='\u{1f1ff}' { break }
+    is_second = at < column and not is_second
+  }
+
+  is_second
+}
+
 // Returns the column at which the character that covers this one starts.
 pub fn Grid.start_of_character(self, row: Place, column: Place) -> Place {
   claim column - 1 <= result <= column

@@ -7,7 +7,7 @@ import ./screen { Screen }
 // Every Korean letter and syllable is this wide.
 const width = 2
 
-// `covered` has the two cells from `column`, and the rest of any wide character in them.
+// `covered` has the two cells from `column`, and the rest of any wide character or flag in them.
 pub data Preview { char: Char, column: Place, covered: Span }
 
 // Puts a preview at the cursor, or as near as it fits. Returns none if it can't be drawn safely.
@@ -22,9 +22,9 @@ pub fn Preview.place(screen: Screen, char: Char) -> Preview? {
   row = screen.cursor.row
   column = try Place.of(min(screen.cursor.column, screen.columns - width))
   after = column + width
-  is_split = after < screen.columns and screen.grid.cell(row, after).content is :right_half
+  is_split = after < screen.columns and screen.grid.is_second_half(row, after)
   covered = Span {
-    start: screen.grid.start_of_character(row, column),
+    start: if column > 0 and screen.grid.is_second_half(row, column) { column - 1 } else { column },
     end: if is_split { after + 1 } else { after },
   }
 
@@ -129,13 +129,19 @@ fn Brush.restore(edit self, columns: Span, screen: Screen) {
   for column in columns.start..columns.end { @paint(column, screen.grid.cell(@row, column)) }
 }
 
-// Only printing a character again can leave a wrap pending, or make it the one to be repeated.
+// Only printing a character again can leave a wrap pending, or make it the one to be repeated. But
+// printing part of a joined emoji again would break it.
 fn Brush.return_to_cursor(edit self, screen: Screen) {
   cursor = screen.cursor
   if (cursor.is_wrap_pending or screen.just_printed is not none)
-      and screen.column_before_cursor() is some(column) {
+      and screen.column_before_cursor() is some(column)
+      and (cursor.is_wrap_pending or not screen.grid.is_joined_emoji(cursor.row, column)) {
     last = screen.grid.cell(cursor.row, column)
     if last.content is :character(_) {
+      if column > 0 and screen.grid.is_second_half(cursor.row, column) {
+        @paint(column - 1, screen.grid.cell(cursor.row, column - 1))
+      }
+
       @paint(column, last)
     } else {
       // It has been erased since, so a space stands in for it, and is erased in the same way.
