@@ -90,6 +90,23 @@ pub type Letter = consonant(Consonant) | vowel(Vowel)
 // A syllable, or a letter that isn't part of one yet. A closed syllable has an ending.
 pub type Syllable = lone(Letter) | open(Consonant, Vowel) | closed(Consonant, Vowel, Ending)
 
+// One of the three places in a syllable, and what's in it.
+pub type Part = opening(Consonant) | vowel(Vowel) | ending(Ending)
+
+pub spec fn Syllable.parts(self) -> [Part] {
+  match self {
+    :lone(:consonant(opening)) => [:opening(opening)]
+    :lone(:vowel(vowel)) => [:vowel(vowel)]
+    :open(opening, vowel) => [:opening(opening), :vowel(vowel)]
+    :closed(opening, vowel, ending) => [:opening(opening), :vowel(vowel), :ending(ending)]
+  }
+}
+
+// No part of a syllable is lost in its character.
+pub proof fn syllables_differ(one: Syllable, other: Syllable) {
+  claim if one != other { one.char() != other.char() }
+}
+
 // Each vowel has a code point with no ending, and then one for each ending.
 const codes_per_vowel = 28
 const codes_per_opening = 21 * codes_per_vowel

@@ -23,8 +23,15 @@ pub type Keyboard {
 }
 
 pub fn Keyboard.new(take settings: Settings) -> Keyboard {
+  claim result.pending() is none and result.is_korean == not (old settings).is_modal
+  claim identical(result.settings(), old settings)
+
   Settings { tables, toggle, is_modal } = take settings
   Keyboard { composer: Composer(tables), is_korean: not is_modal, toggle, is_modal }
+}
+
+pub spec fn Keyboard.settings(self) -> Settings {
+  Settings { tables: @composer.tables, toggle: @toggle, is_modal: @is_modal }
 }
 
 pub fn Keyboard.pending(self) -> Syllable? { @composer.pending() }
@@ -75,6 +82,16 @@ pub fn Keyboard.press(edit self, input: Input, wants_markers: Bool) -> List<u8> 
   // The terminal's answers don't cut a syllable short.
   claim if input.kind is :report { result == input.bytes and @composer.steps == steps }
 
+  // Only the toggle changes the mode, and for a modal editor, Escape.
+  claim @is_korean
+    == if input.kind == :control(@toggle.code) {
+      not old @is_korean
+    } else {
+      old @is_korean and not (@is_modal and input.kind is :escape)
+    }
+
+  claim identical(@settings(), (old self).settings())
+
   if @letter_for(input) is some(typed) { return encoded(@composer.add(typed)) }
   is_passed_on = match input.kind {
     :report => return input.bytes
@@ -111,6 +128,9 @@ fn Keyboard.letter_for(self, input: Input) -> Letter? {
   // No command key and no pasted text is ever composed, and nor is anything in Latin.
   claim if result is not none { input.kind is :character(_) and @is_korean }
 
+  // In Korean, every key that the tables have is.
+  claim if @is_korean and input.kind is :character(key) { result == @composer.tables.letter(key) }
+
   if @is_korean and input.kind is :character(key) { @composer.tables.letter(key) } else { none }
 }
 
@@ -118,6 +138,7 @@ fn Keyboard.letter_for(self, input: Input) -> Letter? {
 fn encoded(syllable: Syllable?) -> List<u8> {
   // What's composed can't be taken for one of the editor's commands, which are ASCII.
   claim result.size == (if syllable is none { 0 } else { 3 }) and result.all(byte => byte >= 0x80)
+  claim if syllable is some(whole) { result.decode_char(0) == (whole.char(), 3) }
 
   whole = syllable else return []
   copy "{whole.char()}".bytes

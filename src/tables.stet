@@ -1,5 +1,5 @@
 // Which letter each key types, and which letters combine. tables/dubeolsik.txt shows the format.
-import ./hangul { Consonant, Ending, Letter, Syllable, Vowel }
+import ./hangul { Consonant, Ending, Letter, Part, Syllable, Vowel }
 
 // Only a visible ASCII character can type a letter, so tables can't take away a command key.
 pub type Tables {
@@ -38,10 +38,45 @@ pub fn parse(text: Str) -> Tables {
   tables
 }
 
-pub fn Tables.letter(self, key: Char) -> Letter? { @keys.get(key) }
+pub fn Tables.letter(self, key: Char) -> Letter? {
+  claim result == @keys.get(key)
+
+  @keys.get(key)
+}
+
+// Returns the part that a letter starts after these, if it can.
+spec fn next_part(parts: [Part], letter: Letter) -> Part? {
+  match (parts, letter) {
+    ([:opening(_)], :vowel(vowel)) => :vowel(vowel)
+    ([:opening(_), :vowel(_)], :consonant(consonant)) => :ending(try consonant.ending)
+    else => none
+  }
+}
+
+// Returns what the tables say that a part becomes with one more letter, if they say.
+spec fn Tables.combined(self, part: Part, letter: Letter) -> Part? {
+  match (part, letter) {
+    (:opening(first), :consonant(next)) => :opening(try @openings.get((first, next)))
+    (:vowel(first), :vowel(next)) => :vowel(try @vowels.get((first, next)))
+    (:ending(first), :consonant(next)) => :ending(try @endings.get((first, next)))
+    else => none
+  }
+}
 
 // Returns the syllable with one more letter, or none if the letter doesn't fit in it.
 pub fn Tables.extended(self, syllable: Syllable, letter: Letter) -> Syllable? {
+  spec parts = syllable.parts()
+  spec last = parts.size - 1
+
+  // The letter becomes the next part, or joins the last one as the tables say. The rest stay.
+  claim if next_part(parts, letter) is some(part) {
+    result is some(longer) and longer.parts() == parts + [part]
+  } else if @combined(parts[last], letter) is some(part) {
+    result is some(longer) and longer.parts() == parts[..last] + [part]
+  } else {
+    result is none
+  }
+
   match (syllable, letter) {
     (:lone(:consonant(first)), :consonant(next)) =>
       :lone(:consonant(try @openings.get((first, next))))

@@ -16,6 +16,8 @@ pub fn rewrap(
   columns: Place,
   keeps_blanks: Bool,
 ) -> (List<Line>, Position) {
+  require cursor.column <= 0x10000
+
   row_size = grid.text_of(cursor.row).size
   is_after_text = cursor.column >= row_size
   column = if is_after_text and grid.is_continued(cursor.row) { row_size } else { cursor.column }
