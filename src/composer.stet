@@ -35,23 +35,31 @@ pub spec fn is_handed_on(
     and after[after.size - 1].letter == letter
 }
 
+// A syllable is finished only by a letter that doesn't fit in it. A vowel after an ending then
+// takes the last consonant along, and nothing else moves a letter.
+pub spec fn is_split_rightly(
+  tables: Tables,
+  before: [Step],
+  letter: Letter,
+  finished: Syllable?,
+  after: [Step],
+) -> Bool {
+  last = before.last() else return finished is none
+  if tables.extended(last.syllable, letter) is not none {
+    finished is none
+  } else if last.syllable is :closed(..) and letter is :vowel(_) {
+    finished is not none and after.size == 2 and after[1].syllable is :open(..)
+  } else {
+    finished is not none and after.size == 1
+  }
+}
+
 // Adds a letter, and returns the syllable that this finishes, if it does.
 pub fn Composer.add(edit self, letter: Letter) -> Syllable? {
   // No letter is lost, doubled or moved past another.
   claim is_handed_on(old @steps, letter, result, @steps)
 
-  // A syllable is finished only by a letter that doesn't fit in it.
-  claim (result is not none)
-    == ((old self).pending() is some(was) and @tables.extended(was, letter) is none)
-
-  // A vowel after an ending takes the last consonant along, and nothing else moves a letter.
-  claim if result is not none {
-    if (old self).pending() is some(:closed(..)) and letter is :vowel(_) {
-      @steps.size == 2 and @pending() is some(:open(..))
-    } else {
-      @steps.size == 1
-    }
-  }
+  claim is_split_rightly(@tables, old @steps, letter, result, @steps)
 
   last = @steps.last() else {
     @steps = [first_step(letter)]

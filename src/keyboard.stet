@@ -1,5 +1,5 @@
 // Decides what the editor is sent for each key.
-import ./composer { Composer, is_handed_on }
+import ./composer { Composer, is_handed_on, is_split_rightly }
 import ./hangul { Letter, Syllable }
 import ./input { Input }
 import ./tables { Tables }
@@ -36,61 +36,71 @@ pub spec fn Keyboard.settings(self) -> Settings {
 
 pub fn Keyboard.pending(self) -> Syllable? { @composer.pending() }
 
-// Returns the bytes for the editor. `wants_markers` is whether it has asked for bracketed paste.
-pub fn Keyboard.press(edit self, input: Input, wants_markers: Bool) -> List<u8> {
-  spec unfinished = (old self).pending()
-  spec letter = (old self).letter_for(input)
-  spec steps = old @composer.steps
+// One input, the keyboard before and after it, and what the editor was sent for it.
+pub spec data Press {
+  before: Keyboard,
+  input: Input,
+  wants_markers: Bool,
+  sent: List<u8>,
+  after: Keyboard,
+}
+
+// All the rules of typing.
+pub spec fn Press.keeps_rules(self) -> Bool {
+  opaque
+  @sends_rightly()
+    and @switches_rightly()
+    and identical(@after.settings(), @before.settings())
+    // The editor gets both of a paste's markers or neither.
+    and @after.marks_paste
+      == if @input.kind is :paste_start { @wants_markers } else { @before.marks_paste }
+}
+
+spec fn Press.sends_rightly(self) -> Bool {
+  (steps, new_steps) = (@before.composer.steps, @after.composer.steps)
 
   // A letter joins the syllable, and the editor gets only what that finishes.
-  claim if letter is some(typed) {
-    any finished: Syllable? {
-      result == encoded(finished) and is_handed_on(steps, typed, finished, @composer.steps)
+  if @before.letter_for(@input) is some(letter) {
+    return any finished: Syllable? {
+      @sent == encoded(finished)
+        and is_handed_on(steps, letter, finished, new_steps)
+        and is_split_rightly(@before.composer.tables, steps, letter, finished, new_steps)
     }
   }
 
-  // Backspace takes one letter and sends nothing, or else there's no letter and it's sent.
-  claim if input.kind is :backspace {
-    if unfinished is none {
-      result == input.bytes and @pending() is none
-    } else {
-      result.is_empty() and @composer.steps == steps[..steps.size - 1]
-    }
+  match @input.kind {
+    // The terminal's answers don't cut a syllable short.
+    :report => @sent == @input.bytes and new_steps == steps
+
+    // Backspace takes one letter and sends nothing, if there's a letter to take.
+    :backspace if steps.size > 0 => @sent.is_empty() and new_steps == steps[..steps.size - 1]
+
+    // The toggle is kept from the editor, and so is a paste's marker unless the editor wants it.
+    :control(code) if code == @before.toggle.code => @sends_syllable_then([])
+    :paste_start | :paste_end if not @after.marks_paste => @sends_syllable_then([])
+
+    // Any other key, and a paste's text, goes unchanged.
+    else => @sends_syllable_then(@input.bytes)
   }
+}
 
-  // Any other key, and a paste's text, goes unchanged, after the syllable.
-  claim if letter is none
-      and input.kind is :character(_) | :escape | :control(_) | :other | :pasted {
-    result
-      == encoded(unfinished) + if input.kind == :control(@toggle.code) { [] } else { input.bytes }
+// The unfinished syllable goes first. It's then gone, so it can't be sent again.
+spec fn Press.sends_syllable_then(self, bytes: [u8]) -> Bool {
+  @sent == encoded(@before.pending()) + bytes and @after.pending() is none
+}
+
+// Only the toggle changes the mode, and for a modal editor, Escape.
+spec fn Press.switches_rightly(self) -> Bool {
+  @after.is_korean == match @input.kind {
+    :control(code) if code == @before.toggle.code => not @before.is_korean
+    :escape if @before.is_modal => false
+    else => @before.is_korean
   }
+}
 
-  // So does a paste's marker, if the editor wants it.
-  claim if input.kind is :paste_start {
-    @marks_paste == wants_markers
-  } else {
-    @marks_paste == old @marks_paste
-  }
-
-  claim if input.kind is :paste_start | :paste_end {
-    result == encoded(unfinished) + if @marks_paste { input.bytes } else { [] }
-  }
-
-  // A syllable that has been sent is gone, so it can't be sent again.
-  claim if letter is none and input.kind is not :backspace | :report { @pending() is none }
-
-  // The terminal's answers don't cut a syllable short.
-  claim if input.kind is :report { result == input.bytes and @composer.steps == steps }
-
-  // Only the toggle changes the mode, and for a modal editor, Escape.
-  claim @is_korean
-    == if input.kind == :control(@toggle.code) {
-      not old @is_korean
-    } else {
-      old @is_korean and not (@is_modal and input.kind is :escape)
-    }
-
-  claim identical(@settings(), (old self).settings())
+// Returns the bytes for the editor. `wants_markers` is whether it has asked for bracketed paste.
+pub fn Keyboard.press(edit self, input: Input, wants_markers: Bool) -> List<u8> {
+  claim Press { before: old self, input, wants_markers, sent: result, after: self }.keeps_rules()
 
   if @letter_for(input) is some(typed) { return encoded(@composer.add(typed)) }
   is_passed_on = match input.kind {
@@ -135,7 +145,7 @@ fn Keyboard.letter_for(self, input: Input) -> Letter? {
 }
 
 // Returns a syllable in UTF-8, in which all Korean letters and syllables take three bytes.
-fn encoded(syllable: Syllable?) -> List<u8> {
+pub fn encoded(syllable: Syllable?) -> List<u8> {
   // What's composed can't be taken for one of the editor's commands, which are ASCII.
   claim result.size == (if syllable is none { 0 } else { 3 }) and result.all(byte => byte >= 0x80)
   claim if syllable is some(whole) { result.decode_char(0) == (whole.char(), 3) }
