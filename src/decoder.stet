@@ -1,9 +1,10 @@
 // Splits the terminal's bytes into keys, reports and pastes, however its reads are cut. The letters
 // inside an escape sequence or a paste must never be taken for keystrokes.
-import ./input { Input, escape, kind_of, paste_end }
+import ./input { Input, escape, kind_of, paste_end, paste_start }
 
 // `held` is a sequence that has begun and hasn't ended.
 pub type Decoder { pub readonly held: List<u8> = [], pub readonly is_pasting: Bool = false }
+  claim if @held.size > 0 { @held[0] == escape }
 
 // What a byte does to the sequence before it. One that breaks it is no part of it.
 type Fit = continues | ends | breaks
@@ -11,6 +12,64 @@ type Fit = continues | ends | breaks
 pub fn Decoder.new() -> Decoder { Decoder {} }
 
 pub spec fn bytes_of(inputs: [Input]) -> [u8] { inputs.flat_map(each => each.bytes) }
+
+// Whether a paste is going on after these inputs.
+pub spec fn is_pasting_after(was_pasting: Bool, inputs: [Input]) -> Bool {
+  if inputs.size == 0 {
+    was_pasting
+  } else {
+    inputs[inputs.size - 1].kind is :paste_start | :pasted
+  }
+}
+
+// Only the terminal's own markers begin and end a paste, and nothing in it is taken for a key.
+pub spec fn is_rightly_named(input: Input, is_pasting: Bool) -> Bool {
+  if is_pasting {
+    input.kind is :pasted or (input.kind is :paste_end and input.bytes == paste_end.bytes)
+  } else if input.kind is :paste_start {
+    input.bytes == paste_start.bytes
+  } else {
+    input.kind is not :pasted | :paste_end
+  }
+}
+
+// Whether `inputs` are what's complete of the held bytes and then `bytes`, once and in order.
+pub spec fn is_decoded(before: Decoder, bytes: [u8], inputs: [Input], after: Decoder) -> Bool {
+  bytes_of(inputs) + after.held == before.held + bytes
+    and after.is_pasting == is_pasting_after(before.is_pasting, inputs)
+    and every at in 0..inputs.size {
+      is_rightly_named(inputs[at], is_pasting_after(before.is_pasting, inputs[..at]))
+    }
+}
+
+// Whether each of the bytes is a key by itself, since no sequence or paste has begun.
+pub spec fn Decoder.are_plain_keys(self, bytes: [u8]) -> Bool {
+  @held.is_empty() and not @is_pasting and not bytes.has(escape)
+}
+
+pub spec fn are_keys_of(inputs: [Input], bytes: [u8]) -> Bool {
+  inputs.size == bytes.size and every at in 0..bytes.size {
+    inputs[at].bytes == [bytes[at]] and inputs[at].kind == kind_of([bytes[at]])
+  }
+}
+
+// Takes the next bytes, and returns the inputs that they complete.
+pub fn Decoder.push_all(edit self, bytes: [u8]) -> List<Input> {
+  claim is_decoded(old self, bytes, result, self)
+  claim if (old self).are_plain_keys(bytes) { are_keys_of(result, bytes) }
+
+  var inputs = List<Input>()
+  for at, byte in bytes {
+    invariant is_decoded(old self, bytes[..at], inputs, self)
+    invariant if (old self).are_plain_keys(bytes) {
+      are_keys_of(inputs, bytes[..at]) and @held.is_empty() and not @is_pasting
+    }
+
+    inputs.append(@push(byte))
+  }
+
+  inputs
+}
 
 // Takes the next byte, and returns the inputs that it completes.
 pub fn Decoder.push(edit self, byte: u8) -> List<Input> {
@@ -23,6 +82,17 @@ pub fn Decoder.push(edit self, byte: u8) -> List<Input> {
   }
 
   claim if old @is_pasting { @is_pasting == (old @held + [byte] != paste_end.bytes) }
+  claim is_decoded(old self, [byte], result, self)
+  claim if (old self).are_plain_keys([byte]) { are_keys_of(result, [byte]) }
+
+  // The start of a marker is held until it's whole, and then it takes effect.
+  spec marker = if old @is_pasting { paste_end.bytes } else { paste_start.bytes }
+  spec so_far = if byte == escape and old @is_pasting { [byte] } else { old @held + [byte] }
+  claim if so_far == marker {
+    @is_pasting != old @is_pasting
+  } else if so_far.is_prefix_of(marker) {
+    @held == so_far
+  }
 
   fit = if @held.is_empty() {
     Fit.breaks
@@ -70,6 +140,7 @@ pub fn Decoder.patience(self) -> Duration? {
 // Gives up on the rest of a sequence, and returns what there is of it.
 pub fn Decoder.flush(edit self) -> List<Input> {
   claim bytes_of(result) == old @held and @held.is_empty()
+  claim is_decoded(old self, [], result, self)
 
   if @held.is_empty() { return [] }
   kind: input.Kind = if @is_pasting { :pasted } else if @held.size <= 2 { :escape } else { :other }

@@ -22,12 +22,14 @@ pub fn Display.new(columns: Dimension, rows: Dimension) -> Display {
   Display { screen: Screen(columns, rows) }
 }
 
+pub fn Display.size(self) -> (Dimension, Dimension) { (@screen.columns, @screen.rows) }
+
 // Returns the bytes that set the terminal up.
 pub fn Display.enter(self) -> List<u8> { copy mark_pastes.bytes }
 
 // Returns the bytes that undo all that the relay has done to the terminal.
 pub fn Display.leave(edit self) -> List<u8> {
-  claim @preview is none
+  claim @preview is none and result.ends_with("\u{1b}[?2004l")
 
   shown = concat([@erase_preview(), stop_marking_pastes])
   @screen.lend_to_shell()
@@ -37,9 +39,7 @@ pub fn Display.leave(edit self) -> List<u8> {
 // Whether to ask the terminal where its cursor is, before following it to this size. Nothing moves
 // on the alternate screen, and a question can't go in the middle of the editor's sequence.
 pub fn Display.should_ask(self, columns: Dimension, rows: Dimension) -> Bool {
-  (columns, rows) != (@screen.columns, @screen.rows)
-    and not @screen.is_alternate
-    and @lexer.is_between_tokens()
+  (columns, rows) != @size() and not @screen.is_alternate and @lexer.is_between_tokens()
 }
 
 // Returns the bytes that take the preview off a terminal that has just been resized. `reported` is
@@ -50,9 +50,9 @@ pub fn Display.resize(
   rows: Dimension,
   reported: Position?,
 ) -> List<u8> {
-  claim @preview is none
+  claim @preview is none and @size() == (columns, rows)
 
-  if (columns, rows) == (@screen.columns, @screen.rows) { return @erase_preview() }
+  if (columns, rows) == @size() { return @erase_preview() }
   var shown = copy @screen
   has_preview = @preview is not none
   if @preview.take() is some(preview) { shown.apply_all(preview.draw(@screen)) }

@@ -22,7 +22,9 @@ pub data Input { kind: Kind, bytes: List<u8> }
 // Reads the terminal's answer to ESC [ 6 n, which counts from 1.
 pub fn Input.cursor_position(self) -> Position? {
   // No letter, Backspace, control key or pasted text is taken for one.
-  claim if result is not none { @kind is :report | :other }
+  claim if result is not none {
+    @kind is :report | :other and @bytes.starts_with("\u{1b}[") and @bytes.ends_with("R")
+  }
 
   if @kind is not :report | :other { return none }
   (row, some(column)) =
@@ -34,6 +36,17 @@ fn place_numbered(digits: [u8]) -> Size? { Size.of((try digits.parse_digits(10))
 
 // Returns the meaning of a whole sequence, or a single byte, that isn't inside a paste.
 pub fn kind_of(bytes: [u8]) -> Kind {
+  // Every visible character can type a letter, and both of the codes for Backspace erase one.
+  claim if bytes is [byte] {
+    (result == :character(Char(byte))) == (byte is '!'..='~')
+      and (result is :backspace) == (byte is 0x08 | 0x7f)
+      and result is not :report
+  }
+
+  // A paste begins at its marker, and nowhere else.
+  claim (result is :paste_start) == (bytes == paste_start.bytes)
+  claim result is not :pasted | :paste_end
+
   match bytes {
     [byte] => kind_of_byte(byte)
     [_, _] => :escape

@@ -1,10 +1,10 @@
 // All that the relay knows between the terminal and the editor. It does no input or output.
 must not panic
 
-import ./decoder { Decoder }
+import ./decoder { Decoder, are_keys_of, bytes_of, is_decoded }
 import ./display { Display }
 import ./input { Input }
-import ./keyboard { Keyboard, Settings }
+import ./keyboard { Keyboard, Press, Settings, encoded }
 import ./screen { Dimension }
 import ./wrapping { Position }
 
@@ -18,9 +18,53 @@ pub type Session {
   keyboard: Keyboard,
   display: Display,
   question: Question = :not_asked,
+
+  // What the latest `type_bytes` or `time_out` did with each input.
+  presses: ProofOnly<List<Press>> = proof_only([]),
+}
+
+spec fn Session.inputs(self) -> [Input] { @presses.map(press => press.input) }
+
+// Whether the inputs went to the keyboard one after another, and `sent` is just what came of them.
+spec fn Session.has_pressed(self, before: Session, sent: [u8]) -> Bool {
+  sent == @presses.flat_map(press => press.sent)
+    and identical(@keyboard, keyboard_after(before.keyboard, @presses))
+    and (every at in 0..@presses.size {
+      identical(@presses[at].before, keyboard_after(before.keyboard, @presses[..at]))
+        and @presses[at].wants_markers == before.display.wants_markers
+    })
+    // Each keeps the rules of typing, apart from one answer if the relay is owed one.
+    and (every press in @presses { press.keeps_rules() or is_answer(press) })
+    and @presses.count(press => not press.keeps_rules()) + @answers_owed() == before.answers_owed()
+}
+
+spec fn keyboard_after(first: Keyboard, presses: [Press]) -> Keyboard {
+  if presses.size == 0 { first } else { presses[presses.size - 1].after }
+}
+
+spec fn is_answer(press: Press) -> Bool {
+  press.input.kind is :report | :other
+    and press.input.bytes.starts_with("\u{1b}[")
+    and press.input.bytes.ends_with("R")
+    and press.sent.is_empty()
+    and identical(press.after, press.before)
+}
+
+spec fn Session.answers_owed(self) -> Int {
+  if @question is :awaited | :overdue { 1 } else { 0 }
+}
+
+// Whether the unfinished syllable, the mode and any half-read key are as they were.
+spec fn Session.types_as(self, before: Session) -> Bool {
+  identical(@keyboard, before.keyboard) and @decoder == before.decoder
 }
 
 pub fn Session.new(take settings: Settings, columns: Dimension, rows: Dimension) -> Session {
+  claim identical(result.keyboard, Keyboard(old settings))
+  claim result.decoder.held.is_empty()
+    and not result.decoder.is_pasting
+    and result.answers_owed() == 0
+
   Session { decoder: Decoder(), keyboard: Keyboard(settings), display: Display(columns, rows) }
 }
 
@@ -28,11 +72,19 @@ pub fn Session.new(take settings: Settings, columns: Dimension, rows: Dimension)
 pub fn Session.enter(self) -> List<u8> { @display.enter() }
 
 // Returns the bytes that leave the terminal as the editor alone would have.
-pub fn Session.leave(edit self) -> List<u8> { @display.leave() }
+pub fn Session.leave(edit self) -> List<u8> {
+  claim @types_as(old self) and @answers_owed() == (old self).answers_owed()
+  claim @display.preview is none
+
+  @display.leave()
+}
 
 // Returns the bytes that ask the terminal what a new size has done to its text, if that's in doubt.
 // A terminal that hasn't answered the last question isn't asked another.
 pub fn Session.ask(edit self, columns: Dimension, rows: Dimension) -> List<u8> {
+  claim @types_as(old self)
+  claim @answers_owed() == (old self).answers_owed() + if result.is_empty() { 0 } else { 1 }
+
   if @question is not :not_asked or not @display.should_ask(columns, rows) { return [] }
   @question = :awaited
   copy where_is_the_cursor.bytes
@@ -43,6 +95,9 @@ pub fn Session.awaits_answer(self) -> Bool { @question is :awaited }
 
 // Follows the terminal to a new size, and returns the bytes for it.
 pub fn Session.resize(edit self, columns: Dimension, rows: Dimension) -> List<u8> {
+  claim @types_as(old self) and @answers_owed() == (old self).answers_owed()
+  claim @display.preview is none and @display.size() == (columns, rows)
+
   reported: Position? = if @question is :answered(position) { position } else { none }
   @question = if @question is :awaited | :overdue { :overdue } else { :not_asked }
   @display.resize(columns, rows, reported)
@@ -50,28 +105,87 @@ pub fn Session.resize(edit self, columns: Dimension, rows: Dimension) -> List<u8
 
 // Takes what the editor printed, which may be nothing, and returns the bytes for the terminal.
 pub fn Session.draw(edit self, output: [u8]) -> List<u8> {
+  claim @types_as(old self) and @answers_owed() == (old self).answers_owed()
+
+  // The only thing that's ever shown over the editor's screen is the unfinished syllable.
+  claim if @display.preview is some(preview) {
+    @keyboard.pending() is some(syllable) and preview.char == syllable.char()
+  }
+
   @display.update(output, @keyboard.pending().map(syllable => syllable.char()))
 }
 
 // Takes what the terminal sent, and returns the bytes for the editor.
 pub fn Session.type_bytes(edit self, bytes: [u8]) -> List<u8> {
-  var sent = List<u8>()
-  for byte in bytes { sent.append(@press_all(@decoder.push(byte))) }
-  sent
+  claim is_decoded(old @decoder, bytes, @inputs(), @decoder)
+  claim if (old @decoder).are_plain_keys(bytes) { are_keys_of(@inputs(), bytes) }
+  claim @has_pressed(old self, result)
+
+  // Until a paste ends, its text reaches the editor as it came, however the reads cut it.
+  claim if (old @keyboard).pending() is none and @inputs().all(each => each.kind is :pasted) {
+    result + @decoder.held == old @decoder.held + bytes
+  }
+
+  @press_all(@decoder.push_all(bytes))
 }
 
 // Returns how long after the terminal's last bytes `time_out` is due, if it is.
-pub fn Session.patience(self) -> Duration? { @decoder.patience() }
+pub fn Session.patience(self) -> Duration? {
+  // Escape isn't held for ever, and a slow paste is never cut short.
+  claim (result is not none) == (not @decoder.held.is_empty() and not @decoder.is_pasting)
+
+  @decoder.patience()
+}
 
 // Stops waiting for the rest of an escape sequence, and returns the bytes for the editor.
-pub fn Session.time_out(edit self) -> List<u8> { @press_all(@decoder.flush()) }
+pub fn Session.time_out(edit self) -> List<u8> {
+  claim is_decoded(old @decoder, [], @inputs(), @decoder) and @decoder.held.is_empty()
+  claim @has_pressed(old self, result)
+
+  @press_all(@decoder.flush())
+}
 
 // Returns the unfinished syllable's bytes for the editor, when no more keys will come.
-pub fn Session.finish(edit self) -> List<u8> { @keyboard.finish() }
+pub fn Session.finish(edit self) -> List<u8> {
+  claim result == encoded((old @keyboard).pending()) and @keyboard.pending() is none
+
+  @keyboard.finish()
+}
 
 fn Session.press_all(edit self, inputs: [Input]) -> List<u8> {
+  claim @inputs() == inputs and @has_pressed(old self, result) and @decoder == old @decoder
+  claim if (old @keyboard).pending() is none and inputs.all(each => each.kind is :pasted) {
+    result == bytes_of(inputs)
+  }
+
   var sent = List<u8>()
-  for each in inputs { sent.append(@press(each)) }
+  @presses = proof_only([])
+  for at, each in inputs {
+    invariant @inputs() == inputs[..at]
+      and @has_pressed(old self, sent)
+      and @decoder == old @decoder
+    invariant if (old @keyboard).pending() is none and inputs.all(each => each.kind is :pasted) {
+      sent == bytes_of(inputs[..at]) and @keyboard.pending() is none
+    }
+
+    invariant @display.wants_markers == old @display.wants_markers
+
+    spec before = @keyboard
+    bytes = @press(each)
+    @presses = proof_only(
+      @presses + [
+        Press {
+          before,
+          input: each,
+          wants_markers: @display.wants_markers,
+          sent: bytes,
+          after: @keyboard,
+        },
+      ]
+    )
+    sent.append(bytes)
+  }
+
   sent
 }
 
