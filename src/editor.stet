@@ -63,10 +63,20 @@ pub fn Editor.wait_for_terminal(self) {
   if Exec.wait_for_any(targets) is :unknown { _ = tasks.sleep(5ms) }
 }
 
-pub fn Editor.queue(edit self, bytes: [u8]) { @unsent.extend(bytes) }
+pub fn Editor.queue(edit self, bytes: [u8]) {
+  claim @unsent == old @unsent + bytes
+
+  @unsent.extend(bytes)
+}
 
 // Writes as much of the queue as there's room for.
 pub fn Editor.send(edit self) {
+  // Just the bytes that were written leave the queue.
+  claim before Net.write_some(_, bytes) { bytes == old @unsent }
+  claim every Net.write_some returned answer {
+    if answer is :sent(count) { @unsent == (old @unsent)[count..] }
+  }
+
   if @unsent.is_empty() { return }
   match Net.write_some(@terminal, @unsent) {
     :sent(count) => @unsent.remove_range(0, count)

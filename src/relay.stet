@@ -29,6 +29,13 @@ type Interrupted {}
 
 // Runs the editor to its end, and returns its exit code.
 pub fn run(command: Command, settings: Settings) -> u8 {
+  // The editor is sent nothing but what the session has just made of the keys.
+  claim before Editor.queue(_, bytes) {
+    (last Session.type_bytes returned typed and typed == bytes)
+      or (last Session.time_out returned flushed and flushed == bytes)
+      or (last Session.finish returned finished and finished == bytes)
+  }
+
   (exit_code, received) = sockets.until_signal(
     [:term, :hup, :int, :quit],
     time_to_save + 2s,
@@ -93,6 +100,12 @@ fn Relay.carry(edit self, signals: SignalQueue) -> u8 {
 }
 
 fn Relay.type_keys(edit self, keys: Keys) {
+  // Keys that were read go to the session, and what it makes of them is queued once.
+  claim if keys is :bytes(bytes) { Session.type_bytes(_, bytes) called }
+  claim after Session.type_bytes returned sent { Editor.queue(_, sent) called }
+  claim after Session.time_out returned sent { Editor.queue(_, sent) called }
+  claim Editor.queue.calls.size <= 1
+
   // Bytes may have come while the relay was busy, so it looks again before it gives up on them.
   is_due = @time_left() <= 0s
   match if is_due and keys is :quiet { read_keys(1ms) } else { keys } {
@@ -119,6 +132,13 @@ fn Relay.take_terminal(edit self) {
 }
 
 fn Relay.follow_size(edit self) {
+  // The copy of the screen has the new size, and the preview is off, before the editor can redraw.
+  claim before Editor.resize(_, width, height) {
+    last Session.resize(_, width, height) returned bytes and last show(bytes) returned _
+  }
+
+  claim if succeeds { Editor.resize called }
+
   @ask_terminal()
   (columns, rows) = terminal_size()
   show(@session.resize(columns, rows))
@@ -141,6 +161,18 @@ fn Relay.ask_terminal(edit self) {
 // The editor has stopped, as nano does at Ctrl-Z, so the relay stops too until the shell's `fg`.
 // Where there's no shell to go back to, stopping fails, and both carry on.
 fn Relay.suspend(edit self) {
+  // The shell gets neither the preview nor bracketed paste.
+  claim before Terminal.set_input_mode(mode) {
+    if mode is :stopped {
+      last Session.leave returned bytes and last show(bytes) returned _
+    }
+  }
+
+  // The editor doesn't go on until pastes are marked again.
+  claim before Editor.signal(_, _) {
+    any Session.enter returned bytes { show(bytes) returned _ }
+  }
+
   @show_the_rest()
   show(@session.leave())
   _ = Terminal.set_input_mode(:stopped)
@@ -154,6 +186,10 @@ fn Relay.suspend(edit self) {
 
 // Ends the editor as a closed terminal does, once it has had the unfinished syllable.
 fn Relay.hang_up(edit self) {
+  claim before Editor.signal(_, _) {
+    any Session.finish returned bytes { Editor.queue(_, bytes) called }
+  }
+
   @editor.queue(@session.finish())
   @editor.signal(:cont)
   if @ends_within(time_to_read) { return }

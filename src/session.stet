@@ -97,6 +97,7 @@ pub fn Session.awaits_answer(self) -> Bool { @question is :awaited }
 pub fn Session.resize(edit self, columns: Dimension, rows: Dimension) -> List<u8> {
   claim @types_as(old self) and @answers_owed() == (old self).answers_owed()
   claim @display.preview is none and @display.size() == (columns, rows)
+  claim terminates
 
   reported: Position? = if @question is :answered(position) { position } else { none }
   @question = if @question is :awaited | :overdue { :overdue } else { :not_asked }
@@ -106,6 +107,7 @@ pub fn Session.resize(edit self, columns: Dimension, rows: Dimension) -> List<u8
 // Takes what the editor printed, which may be nothing, and returns the bytes for the terminal.
 pub fn Session.draw(edit self, output: [u8]) -> List<u8> {
   claim @types_as(old self) and @answers_owed() == (old self).answers_owed()
+  claim terminates
 
   // The only thing that's ever shown over the editor's screen is the unfinished syllable.
   claim if @display.preview is some(preview) {
@@ -120,6 +122,7 @@ pub fn Session.type_bytes(edit self, bytes: [u8]) -> List<u8> {
   claim is_decoded(old @decoder, bytes, @inputs(), @decoder)
   claim if (old @decoder).are_plain_keys(bytes) { are_keys_of(@inputs(), bytes) }
   claim @has_pressed(old self, result)
+  claim terminates
 
   // Until a paste ends, its text reaches the editor as it came, however the reads cut it.
   claim if (old @keyboard).pending() is none and @inputs().all(each => each.kind is :pasted) {

@@ -1,6 +1,7 @@
 #!/usr/bin/env python3
 """Checks resizing, job control, and what the editor gets when the relay has to end first."""
 import os
+import re
 import signal
 import termios
 
@@ -77,6 +78,28 @@ def test_the_relay_stops_with_the_editor_and_resumes_with_it():
         terminal.type("gks\r")
         terminal.wait_for("co0de")
         expect(contents("resumed"), "한\n".encode())
+
+
+def test_the_shell_gets_neither_the_preview_nor_bracketed_paste():
+    terminal = Terminal("--norc", "--noediting", "+o", "history", "-i", program="bash")
+    with terminal:
+        script = r'printf "re%sdy\r" a; until [ -e stop ]; do sleep 0.05; done; kill -STOP 0; head -n 1 > later'
+        terminal.type(f"'{PROGRAM}' sh -c '{script}'\n")
+        terminal.wait_for("ready")
+        terminal.type("gks")
+        terminal.wait_for("한")
+        open("stop", "w").close()
+        terminal.wait_for("Stopped")
+        after_preview = terminal.output.rpartition("한".encode())[2]
+        assert re.match(rb"[^\n]*\x1b\[2Xre\x1b\[2D\x1b\[\?2004l", after_preview), after_preview
+
+        # The syllable is still unfinished afterwards, and pastes are marked again.
+        terminal.output.clear()
+        terminal.type("fg\n")
+        terminal.wait_for("\x1b[?2004h")
+        terminal.wait_for("한")
+        terminal.type("k\r")
+        terminal.wait_until(lambda: contents("later") == "하나\n".encode())
 
 
 def test_a_stopped_relay_can_be_ended():
