@@ -170,6 +170,10 @@ test "the preview is taken away wherever a new width has put it" {
   ])
 }
 
+test "so it is over a gap whose wide character has since been replaced" {
+  expect_no_trace(Display(columns, rows), pane_after(""), "abcdef한\rxy\u{1b}[1;6H", [columns])
+}
+
 test "so it is on a terminal that cuts its rows off" {
   // This terminal does that on its alternate screen, and the display isn't told that it's there.
   var display = Display(columns, rows), pane = pane_after("\u{1b}[?1049h")
@@ -241,4 +245,12 @@ test "the preview leaves flags whole" {
   var display = Display(columns, rows)
   pane = pane_after(display.update(output, '한') + display.update("x", none))
   expect appearance(pane) == appearance(pane_after("{output}x"))
+}
+
+test "after a shell has had the screen, the editor's old text isn't painted on it" {
+  var display = Display(columns, rows)
+  var pane = pane_after(display.update("abcdef\r", '한') + display.leave())
+  _ = pane.push("\r\n$ fg\r\n")
+  _ = pane.push(display.enter() + display.update([], '한') + display.update([], none))
+  expect pane.frame(0).text() == "abcdef\n$ fg\n\n"
 }

@@ -23,42 +23,46 @@ table Glyph | text: Str {
 }
 
 // ^ stands for Escape.
-pub table Fixed     | text: Str {
-  carriage_return   | "\r"
-  line_feed         | "\n"
-  backspace         | "\u{8}"
-  tab               | "\t"
-  reverse_line_feed | "^M"
-  next_line         | "^E"
-  save              | "^7"
-  restore           | "^8"
-  set_tab           | "^H"
-  plain             | "^[m"
-  bold_red          | "^[1;31m"
-  on_blue           | "^[48;5;21m"
-  true_color        | "^[38;2;1;0;7m"
-  on_true_color     | "^[48;2;5;4;0;3m"
-  on_with_colons    | "^[48:2::250:128:0m"
-  reverse           | "^[7m"
-  link              | "^]8;;https://example.com/^\\"
-  no_link           | "^]8;;^\\"
-  title             | "^]0;제목\u{7}"
-  insert            | "^[4h"
-  overwrite         | "^[4l"
-  wrap              | "^[?7h"
-  no_wrap           | "^[?7l"
-  from_region       | "^[?6h"
-  from_screen       | "^[?6l"
-  alternate         | "^[?1049h"
-  normal            | "^[?1049l"
-  hide_cursor       | "^[?25l"
-  show_cursor       | "^[?25h"
-  lines             | "^(0"
-  ascii             | "^(B"
-  second_lines      | "^)0"
-  shift_out         | "\u{e}"
-  shift_in          | "\u{f}"
-  reset             | "^c"
+pub table Fixed       | text: Str {
+  carriage_return     | "\r"
+  line_feed           | "\n"
+  backspace           | "\u{8}"
+  tab                 | "\t"
+  reverse_line_feed   | "^M"
+  next_line           | "^E"
+  index               | "^D"
+  clear_tab           | "^[g"
+  save_by_sequence    | "^[s"
+  restore_by_sequence | "^[u"
+  save                | "^7"
+  restore             | "^8"
+  set_tab             | "^H"
+  plain               | "^[m"
+  bold_red            | "^[1;31m"
+  on_blue             | "^[48;5;21m"
+  true_color          | "^[38;2;1;0;7m"
+  on_true_color       | "^[48;2;5;4;0;3m"
+  on_with_colons      | "^[48:2::250:128:0m"
+  reverse             | "^[7m"
+  link                | "^]8;;https://example.com/^\\"
+  no_link             | "^]8;;^\\"
+  title               | "^]0;제목\u{7}"
+  insert              | "^[4h"
+  overwrite           | "^[4l"
+  wrap                | "^[?7h"
+  no_wrap             | "^[?7l"
+  from_region         | "^[?6h"
+  from_screen         | "^[?6l"
+  alternate           | "^[?1049h"
+  normal              | "^[?1049l"
+  hide_cursor         | "^[?25l"
+  show_cursor         | "^[?25h"
+  lines               | "^(0"
+  ascii               | "^(B"
+  second_lines        | "^)0"
+  shift_out           | "\u{e}"
+  shift_in            | "\u{f}"
+  reset               | "^c"
 }
 
 table Final    | letter: Str {
@@ -79,6 +83,10 @@ table Final    | letter: Str {
   delete_lines | "M"
   scroll_up    | "S"
   scroll_down  | "T"
+  tab          | "I"
+  right_too    | "a"
+  down_too     | "e"
+  column_too   | "`"
   back_tab     | "Z"
 }
 

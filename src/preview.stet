@@ -162,6 +162,7 @@ fn Brush.wrap_again(edit self, row: Place, screen: Screen) {
   (before, after) = (screen.grid.cell(row, start), screen.grid.cell(below, 0))
   if not (screen.wraps
       and below < screen.rows
+      and length + after.width() > screen.columns
       and before.content is :character(_)
       and after.content is :character(_)) {
     return

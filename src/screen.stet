@@ -265,7 +265,10 @@ fn Screen.apply_plain_sequence(edit self, final: u8, numbers: [u16]) {
     'G' | '`' => @move_to(count - 1, row)
     'H' | 'f' => @move_to(Int(second) - 1, @numbered_row(count))
     'd' => @move_to(column, @numbered_row(count))
-    'I' => @tab_forward(count)
+    'I' => {
+      @move_to(column, row)
+      @tab_forward(count)
+    }
     'Z' => @tab_back(count)
     'J' => @erase_in_screen(first)
     'K' => @erase_in_line(first)

@@ -37,7 +37,14 @@ expect screen_after("1234567^[K8").text() == "1234567/8//"
 expect screen_after("1\r\n2\r\n3\r\n4^[2;3r^[3H\n").text() == "1/3//4"
 expect screen_after("main^[?1049h^[Hother^[?1049l!").text() == "main!///"
 expect screen_after("^[4h^[2;3r^[!pab\rc^[4H\n").text() == "///"
+expect screen_after("1234567^[I8").text() == "1234568///"
 expect screen_after("^[3g^[3G^H\r\ta\tb").text() == "  a   b///"
+
+// xterm has these modes, and the terminal in the generated tests lacks some of them.
+expect screen_after("a^[?1048hbc^[?1048ld").text() == "adc///"
+expect screen_after("a^[?47hb^[?47lc^[?47h").text() == " b///"
+expect screen_after("a^[?1047hb^[?1047lc").text() == "a c///"
+expect screen_after("a^[?1047hb^[?1047l^[?1047h").text() == "///"
 
 test "margins limit what scrolls, as beside a split window" {
   var screen = screen_after("aa|11\r\nbb|22\r\ncc|33^[?69h^[4;7s")

@@ -1,6 +1,8 @@
 #!/usr/bin/env python3
 """Checks what the editor gets through a real pseudo-terminal, and how the relay ends."""
+import contextlib
 import os
+import select
 import subprocess
 import time
 
@@ -54,6 +56,16 @@ def test_a_whole_novel_can_be_pasted_while_the_editor_echoes_it():
         expect(terminal.exit_code(), 0)
         expect(contents("novel"), novel)
         assert novel in terminal.output
+
+
+def test_a_paste_waits_in_the_terminal_while_the_editor_isnt_reading():
+    with Terminal(*raw("exec sleep 30")) as terminal:
+        terminal.wait_for("ready")
+        taken = os.write(terminal.master, b"\x1b[200~")
+        while select.select([], [terminal.master], [], 0.5)[1]:
+            with contextlib.suppress(BlockingIOError):
+                taken += os.write(terminal.master, b"x" * 4096)
+            assert taken < 1 << 20
 
 
 def test_arguments_and_exit_codes_pass_through():

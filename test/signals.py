@@ -27,8 +27,20 @@ def test_the_editor_follows_the_terminals_size():
         terminal.wait_for("30 100")
 
 
+def test_the_relay_takes_the_terminal_again_after_it_was_stopped():
+    with Terminal(*raw("trap 'stty size' WINCH; stty size; while :; do sleep 0.05; done")) as terminal:
+        terminal.wait_for("24 80")
+        terminal.process.send_signal(signal.SIGSTOP)
+        os.waitpid(terminal.process.pid, os.WUNTRACED)
+        termios.tcsetattr(terminal.slave, termios.TCSANOW, terminal.first_modes)  # as a shell would
+        terminal.output.clear()
+        terminal.process.send_signal(signal.SIGCONT)
+        terminal.wait_for("\x1b[?2004h")
+        assert not terminal.modes()[3] & termios.ICANON
+
+
 def test_a_signal_sends_the_syllable_and_lets_the_editor_save():
-    for kind in signal.SIGTERM, signal.SIGHUP, signal.SIGINT:
+    for kind in signal.SIGTERM, signal.SIGHUP, signal.SIGINT, signal.SIGQUIT:
         with Terminal(*recovering(kind.name)) as terminal:
             start_typing(terminal)
             terminal.process.send_signal(kind)
@@ -100,6 +112,13 @@ def test_the_shell_gets_neither_the_preview_nor_bracketed_paste():
         terminal.wait_for("한")
         terminal.type("k\r")
         terminal.wait_until(lambda: contents("later") == "하나\n".encode())
+
+
+def test_a_resize_while_the_shell_had_the_terminal_is_followed():
+    with shell_with_stopped_editor("kill -STOP 0; stty size") as terminal:
+        terminal.resize(100, 30)
+        terminal.type("fg\n")
+        terminal.wait_for("30 100")
 
 
 def test_a_stopped_relay_can_be_ended():
