@@ -185,6 +185,14 @@ test "so it is on the alternate screen" {
   expect_no_trace(Display(columns, rows), pane_after(""), output, [each(3, 4, 5, 9), 16])
 }
 
+test "a row that only the preview needed isn't left as part of its line" {
+  var display = Display(columns, rows), pane = pane_after(display.update("abc", '한'))
+  display.resize_pane(edit pane, 4, rows)
+  _ = pane.push(display.update("\r\nde", none))
+  display.resize_pane(edit pane, 9, rows)
+  expect pane.frame(0).text() == "abc\nde\n\n"
+}
+
 test "a preview that's pushed off the last row leaves the screen scrolled" {
   var display = Display(columns, rows)
   var pane = pane_after(display.update("1\r\n2\r\n3\r\nabc", '한'))

@@ -168,6 +168,9 @@ fn Relay.suspend(edit self) {
     }
   }
 
+  // What the editor printed as it stopped comes before the shell's prompt.
+  claim before Session.leave(_) { Relay.show_the_rest called }
+
   // The editor doesn't go on until pastes are marked again.
   claim before Editor.signal(_, _) {
     any Session.enter returned bytes { show(bytes) returned _ }
