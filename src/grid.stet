@@ -220,9 +220,9 @@ fn Grid.swap_cells(edit self, first: Place, second: Place, columns: Span) {
 fn Grid.make_room(edit self, row: Place, start: Size, end: Size) {
   claim row < @lines.size and end <= @lines[row].cells.size
 
-  @lines.grow_to(row + 1, Line {})
+  if row >= @lines.size { @lines.grow_to(row + 1, Line {}) }
   edit line = @lines[row].cells
-  line.grow_to(end, @untouched)
+  if end > line.size { line.grow_to(end, @untouched) }
   cut(edit line, start)
   cut(edit line, end)
 }
