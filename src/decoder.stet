@@ -61,9 +61,6 @@ pub fn Decoder.push_all(edit self, bytes: [u8]) -> List<Input> {
   var inputs = List<Input>()
   for at, byte in bytes {
     invariant is_decoded(old self, bytes[..at], inputs, self)
-    invariant if (old self).are_plain_keys(bytes) {
-      are_keys_of(inputs, bytes[..at]) and @held.is_empty() and not @is_pasting
-    }
 
     inputs.append(@push(byte))
   }

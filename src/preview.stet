@@ -1,5 +1,6 @@
 // Draws the unfinished syllable over the editor's screen, and paints those cells back. It stays on
-// the cursor's row, and leaves alone the terminal's saved cursor, which is the editor's to use.
+// the cursor's row, except after a resize, and leaves alone the terminal's saved cursor, which is
+// the editor's to use.
 import ./grid { Cell, Place, Span }
 import ./pen { Pen }
 import ./screen { Screen }

@@ -4,8 +4,7 @@ import ./preview
 import ./screen { Dimension, Screen }
 import ./wrapping { Manner, Position }
 
-// `shown` is what the terminal had on it, and `wanted` is the same without the preview. `reported`
-// is where the terminal says that its cursor is now.
+// `reported` is where the terminal says that its cursor is now.
 pub data Resize { columns: Dimension, rows: Dimension, reported: Position? }
 
 // Returns the manner that would put the cursor in the column where it is. If several would, or
@@ -20,7 +19,8 @@ pub fn Resize.manner_shown(self, shown: Screen, last_seen: Manner) -> Manner {
   }) else last_seen
 }
 
-// Resizes `wanted`, and returns the bytes that make the terminal show it.
+// `shown` is what the terminal had on it, and `wanted` is the same without the preview. Resizes
+// `wanted`, and returns the bytes that make the terminal show it.
 pub fn Resize.follow(self, take shown: Screen, edit wanted: Screen, manner: Manner) -> List<u8> {
   shown.set_columns(@columns, manner)
   wanted.set_columns(@columns, manner)

@@ -164,14 +164,11 @@ fn Session.press_all(edit self, inputs: [Input]) -> List<u8> {
   var sent = List<u8>()
   @presses = proof_only([])
   for at, each in inputs {
-    invariant @inputs() == inputs[..at]
-      and @has_pressed(old self, sent)
-      and @decoder == old @decoder
+    // The record has each input so far, and accounts for all that has been sent.
+    invariant @inputs() == inputs[..at] and @has_pressed(old self, sent)
     invariant if (old @keyboard).pending() is none and inputs.all(each => each.kind is :pasted) {
       sent == bytes_of(inputs[..at]) and @keyboard.pending() is none
     }
-
-    invariant @display.wants_markers == old @display.wants_markers
 
     spec before = @keyboard
     bytes = @press(each)
