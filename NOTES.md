@@ -6,6 +6,8 @@
 - **How does one type Latin letters,** as an editor's commands need? The spec doesn't say. Ctrl-Space
   switches between Korean and Latin.
 - **What becomes of a letter that never gets to be a syllable?** It's sent by itself, as in ㅋㅋ or ㅠㅠ.
+- **Which terminals do the editors use?** Terminals differ over the width of a joined emoji, such as
+  👍🏽, and the relay can follow only one way. It counts each part by itself, as xterm does.
 
 ## Rules that must always hold
 1. Every letter that I type ends up in my text once and in order, unless I erase it. That holds when
@@ -35,9 +37,16 @@ Typing:
 
 The screen:
 - In the last column, the preview moves one cell left to fit.
-- Only what the editor drew can be painted back. Text from before it started comes back blank.
-- The relay assumes Unicode's usual widths. If the terminal gives some character another, the wrong
-  cells may be painted back on that line until the editor redraws it.
+- Only what the editor drew can be painted back. Text from before it started comes back blank, and so
+  does text that a resize has brought back from the scrollback.
+- The relay assumes Unicode's usual width for each code point. If the terminal gives some character
+  another, or joins emoji, the wrong cells may be painted back on that line until the editor redraws it.
+- At a resize outside the alternate screen, the relay asks the terminal where its cursor is, to learn
+  whether it has wrapped its lines again. The editor waits up to a second for that, and never gets the
+  answer. A terminal that doesn't answer isn't asked again, and counts as wrapping them again.
+- Two traces of the preview can't be taken back after such a resize. If the preview needed a row of its
+  own, the screen may stay scrolled by that row. And tmux counts the cells that a preview has been in as
+  text, so a line that it wraps again may gain a blank or an empty row.
 
 Stopping and ending:
 - When the editor stops itself with SIGSTOP, the relay stops too, and `fg` resumes both. The system

@@ -20,28 +20,57 @@ It exits with the editor's code, with 126 or 127 if the editor can't be started,
 wrong option, wrong tables or no terminal. [NOTES.md](NOTES.md) has the finer rules.
 
 ## What's proved
-For every key, and with any tables:
-- No letter is lost, doubled or reordered as syllables are assembled. A vowel after an ending pulls
-  just the last consonant into the new syllable.
+Typing, with any tables. This is proved of the calls that the loop makes for each read of the
+keyboard, for a timeout and at the end:
+- The terminal's bytes are split into keys with none lost, doubled or reordered, and the editor is
+  sent just what comes of each key, in order. The only other thing that's kept from it is one cursor
+  position for each time that the relay asked.
+- In Korean, each key that the tables have types its letter. That letter becomes the syllable's next
+  part, or joins its last part as the tables say, or else finishes it. A vowel after an ending pulls
+  just the last consonant into the new syllable. No letter is lost, doubled or reordered, and no two
+  syllables are sent as the same character.
 - Backspace takes exactly one letter off an unfinished syllable and sends nothing. With no such
   syllable, it's passed on.
 - A command key or a paste sends the unfinished syllable first, and the syllable is then gone. The
   key, unless it's the toggle, or the pasted text follows unchanged.
-- Splitting the terminal's bytes into keys loses none of them. Once a paste has begun, nothing is
-  taken for a key until its end marker.
-- The place chosen for the preview is never past the screen's right edge.
-- No keys and no output of the editor's can crash the code that composes, follows the screen and
-  draws the preview.
+- Only the terminal's markers begin and end a paste. Nothing between them is taken for a key, and no
+  timeout is set there.
+- Only the toggle changes the mode, and with `--vi`, Escape.
+- Drawing, resizing and suspending change neither the unfinished syllable nor the mode.
+
+These proofs take each key as the decoder has named it. In a read with no escape sequence, it's proved
+which bytes are characters and which are Backspace. What the sequences mean is only tested.
+
+The screen:
+- The only character that's chosen for the preview is the unfinished syllable, and its place is never
+  past the right edge. What the bytes that draw it do to a terminal is only tested.
+- No keys, output of the editor's or size can make the code that composes, follows the screen and
+  draws the preview crash or loop for ever. How long it takes isn't proved.
+
+The loop:
+- Only what was made of the keys is queued for the editor. Just the bytes that were written leave
+  that queue, until the editor's terminal closes.
+- At a resize, the copy of the screen gets the new size before the editor does.
+- Before the relay stops for the shell, it writes the bytes that take away the preview and bracketed
+  paste. Before it hangs up on the editor, it queues the unfinished syllable.
+
+That the loop takes those steps at the right time, for each key, signal and timeout, is only tested.
 
 ## What's only tested
-- Which letters combine, and the character that they make: all 11,172 syllables are typed.
-- Which bytes are which key, the start of a paste, or an answer from the terminal.
-- That the preview leaves nothing behind. Generated output, cut at any byte, is shown on an
-  independent terminal emulator with and without previews, and vim is run in tmux.
-- The loop that joins these parts and carries the bytes: timeouts, a paste of 10 MB, resizing, job
-  control, signals and a closed terminal. Scripts in test/ run it on real pseudo-terminals.
+- The built-in tables and the reading of others, and that each syllable is the character that Unicode
+  gives it: all 11,172 are typed.
+- Which escape sequence is which key, or an answer from the terminal.
+- That the preview leaves nothing behind. Generated output, with emoji and 24-bit colors and cut at
+  any byte, is shown on an independent terminal emulator with and without previews, and resized under
+  one. In tmux, vim is run and `cat` is resized. A terminal that cuts its rows off, as xterm does, is
+  only emulated. [NOTES.md](NOTES.md) lists the cases that still leave a trace.
+- The loop as a whole: timeouts, a paste of 10 MB, resizing, job control, signals and a closed
+  terminal. Scripts in test/ run it on real pseudo-terminals.
+
+A few of the system's answers, such as that an exit code fits in a byte, are checked at run time.
 
 ## The code
 Keys go through `decoder`, `input`, `keyboard` and `composer`. The editor's output goes through
 `display`, which follows it with `lexer` and `screen` so that `preview` can paint cells back.
-`session` joins the two directions, and only `main`, `relay` and `editor` use the operating system.
+`wrapping` and `resizing` follow the terminal to a new size. `session` joins the two directions, and
+only `main`, `relay` and `editor` use the operating system.
