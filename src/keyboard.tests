@@ -74,3 +74,10 @@ test "any pasted bytes arrive as they were" (pieces: List<(List<u8>, u8)>) {
 test "a syllable survives the key releases and extended keys of a modern terminal" {
   expect sent("^[114;2u^[114;2:3uhc^[32;5uok") == "^[114;2:3u꽃ok"
 }
+
+test "a sequence that's cut off doesn't take the next one's Escape" {
+  cut_off = each("^]11;rgb", "^Pl", "^[M")
+  expect sent("{cut_off}^[200~hello^[201~") == "{cut_off}hello"
+  expect sent("{cut_off}^[A") == "{cut_off}^[A"
+  expect sent("_{cut_off}^:wq", is_modal: true) == "{cut_off}^:wq"
+}
