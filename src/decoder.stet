@@ -47,6 +47,11 @@ pub spec fn Decoder.are_plain_keys(self, bytes: [u8]) -> Bool {
   @held.is_empty() and not @is_pasting and not bytes.has(escape)
 }
 
+// The marker that begins a paste, or ends the one that's going on.
+pub spec fn Decoder.next_marker(self) -> [u8] {
+  if @is_pasting { paste_end.bytes } else { paste_start.bytes }
+}
+
 pub spec fn are_keys_of(inputs: [Input], bytes: [u8]) -> Bool {
   inputs.size == bytes.size and every at in 0..bytes.size {
     inputs[at].bytes == [bytes[at]] and inputs[at].kind == kind_of([bytes[at]])
@@ -57,10 +62,16 @@ pub spec fn are_keys_of(inputs: [Input], bytes: [u8]) -> Bool {
 pub fn Decoder.push_all(edit self, bytes: [u8]) -> List<Input> {
   claim is_decoded(old self, bytes, result, self)
   claim if (old self).are_plain_keys(bytes) { are_keys_of(result, bytes) }
+  claim if bytes == (old self).next_marker() { @is_pasting != old @is_pasting }
 
   var inputs = List<Input>()
   for at, byte in bytes {
     invariant is_decoded(old self, bytes[..at], inputs, self)
+    invariant if bytes == (old self).next_marker() {
+      (@is_pasting != old @is_pasting) == (at == bytes.size)
+        and (if at == 1 { @held.last() == escape })
+        and (if 1 < at < bytes.size { @held == bytes[..at] })
+    }
 
     inputs.append(@push(byte))
   }
@@ -82,13 +93,22 @@ pub fn Decoder.push(edit self, byte: u8) -> List<Input> {
   claim is_decoded(old self, [byte], result, self)
   claim if (old self).are_plain_keys([byte]) { are_keys_of(result, [byte]) }
 
-  // The start of a marker is held until it's whole, and then it takes effect.
-  spec marker = if old @is_pasting { paste_end.bytes } else { paste_start.bytes }
-  spec so_far = if byte == escape and old @is_pasting { [byte] } else { old @held + [byte] }
+  // The start of a marker is held until it's whole, and then it takes effect, whatever came before.
+  claim if byte == escape { @held.last() == escape and @is_pasting == old @is_pasting }
+
+  spec marker = (old self).next_marker()
+  spec so_far = if byte == escape and old @is_pasting {
+    [byte]
+  } else if (old @held).last() == escape {
+    [escape, byte]
+  } else {
+    old @held + [byte]
+  }
+
   claim if so_far == marker {
     @is_pasting != old @is_pasting
   } else if so_far.is_prefix_of(marker) {
-    @held == so_far
+    @held == so_far and @is_pasting == old @is_pasting
   }
 
   fit = if @held.is_empty() {

@@ -91,3 +91,19 @@ test "a paste lasts until its end marker, however long that takes" {
   expect feed(edit decoder, "0~^^[201~k")
     == [:pasted, :pasted, :pasted, :pasted, :paste_end, :character('k')]
 }
+
+// The bytes that decide where a sequence ends.
+type Piece = Int where 0 <= it < 12
+
+test "Escape begins a new input, whatever is unfinished before it" (before: List<Piece>) {
+  start = each("^", "^[", "^[M", "^O", "^]1", "^Pl", "^_G")
+  unfinished = start + Text.from_chars(before.map(piece => Char("^[]PMO1;l$\\a"[piece])))
+  next = each("^", "^x", "^[A", "^OP", "^]10;a\u{7}")
+  expect inputs_of(unfinished + next) == inputs_of(unfinished) + inputs_of(next)
+}
+
+fn inputs_of(text: Str) -> List<Input> {
+  var decoder = Decoder()
+  inputs = decoder.push_all(text.replace("^", "\u{1b}"))
+  inputs + decoder.flush()
+}

@@ -121,6 +121,8 @@ pub fn Session.draw(edit self, output: [u8]) -> List<u8> {
 pub fn Session.type_bytes(edit self, bytes: [u8]) -> List<u8> {
   claim is_decoded(old @decoder, bytes, @inputs(), @decoder)
   claim if (old @decoder).are_plain_keys(bytes) { are_keys_of(@inputs(), bytes) }
+  claim if bytes == (old @decoder).next_marker() { @decoder.is_pasting != old @decoder.is_pasting }
+
   claim @has_pressed(old self, result)
   claim terminates
 
