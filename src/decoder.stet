@@ -5,6 +5,7 @@ import ./input { Input, escape, kind_of, paste_end, paste_start }
 // `held` is a sequence that has begun and hasn't ended.
 pub type Decoder { pub readonly held: List<u8> = [], pub readonly is_pasting: Bool = false }
   claim if @held.size > 0 { @held[0] == escape }
+  claim if @is_pasting { @held.is_prefix_of(paste_end.bytes) }
 
 // What a byte does to the sequence before it. One that breaks it is no part of it.
 type Fit = continues | ends | breaks
@@ -111,6 +112,7 @@ pub fn Decoder.push(edit self, byte: u8) -> List<Input> {
     @held == so_far and @is_pasting == old @is_pasting
   }
 
+  var inputs = if byte == '\\' { [] } else { @end_cut_off_string() }
   fit = if @held.is_empty() {
     Fit.breaks
   } else if @is_pasting {
@@ -120,18 +122,15 @@ pub fn Decoder.push(edit self, byte: u8) -> List<Input> {
   }
 
   match fit {
-    :continues => {
-      @held.push(byte)
-      []
-    }
+    :continues => @held.push(byte)
     :ends => {
       @held.push(byte)
       kind = if @is_pasting { input.Kind.paste_end } else { kind_of(@held) }
       @is_pasting = kind is :paste_start
-      [Input { kind, bytes: @held.take() }]
+      inputs.push(Input { kind, bytes: @held.take() })
     }
     :breaks => {
-      var inputs = @flush()
+      inputs.append(@flush())
       if byte == escape {
         @held = [byte]
       } else {
@@ -140,10 +139,27 @@ pub fn Decoder.push(edit self, byte: u8) -> List<Input> {
           bytes: [byte],
         })
       }
-
-      inputs
     }
   }
+
+  inputs
+}
+
+// An Escape in a string is either half of its end, ESC \, or the start of the next input. Once it's
+// known not to be the first, this returns the string, and holds just the Escape.
+fn Decoder.end_cut_off_string(edit self) -> List<Input> {
+  claim is_decoded(old self, [], result, self) and @is_pasting == old @is_pasting
+  claim every each in result { each.kind is :other }
+  claim if (old @held).last() == escape and not @is_pasting {
+    @held == [escape]
+  } else {
+    @held == old @held
+  }
+
+  if @is_pasting or @held.size < 2 or @held.last() != escape { return [] }
+  var string = replace(edit @held, [escape])
+  _ = string.pop()
+  [Input { kind: :other, bytes: string }]
 }
 
 // Returns how long to wait for more bytes before calling `flush`, or none to wait for ever.
@@ -160,8 +176,9 @@ pub fn Decoder.flush(edit self) -> List<Input> {
   claim is_decoded(old self, [], result, self)
 
   if @held.is_empty() { return [] }
+  string = @end_cut_off_string()
   kind: input.Kind = if @is_pasting { :pasted } else if @held.size <= 2 { :escape } else { :other }
-  [Input { kind, bytes: @held.take() }]
+  string + [Input { kind, bytes: @held.take() }]
 }
 
 fn fit_in_paste(held: [u8], byte: u8) -> Fit {
@@ -177,8 +194,9 @@ fn fit_in_sequence(held: [u8], byte: u8) -> Fit {
       else => :ends
     }
 
-    // An old-style mouse event has three more bytes, which may be any.
+    // An old-style mouse event has three more bytes, which may be any but Escape.
     [_, '['] if byte is 'M' | '[' => :continues
+    [_, '[', 'M', ..] if byte == escape => :breaks
     [_, '[', 'M', ..] => if held.size < 5 { :continues } else { :ends }
 
     // rxvt ends some shifted keys with a dollar sign.
@@ -200,11 +218,8 @@ fn fit_in_string(held: [u8], byte: u8) -> Fit {
     return if byte is '0'..='9' | '>' | '!' | 'G' | 'L' | 'l' { :continues } else { :breaks }
   }
 
-  if held.last() == escape {
-    return if byte == '\\' { :ends } else { :breaks }
-  }
-
   match byte {
+    '\\' if held.last() == escape => :ends
     0x07 => :ends
     0x1b => :continues
     0x00..=0x1f => :breaks
