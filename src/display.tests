@@ -14,6 +14,13 @@ test "bracketed paste stays on, and the editor's wish is remembered" {
   expect not display.wants_markers
 }
 
+fn marks_pastes(take pane: tui.Pane) -> Bool { pane.push("\u{1b}[?2004$p") == "\u{1b}[?2004;1$y" }
+
+test "so it does after a soft reset" {
+  var display = Display(columns, rows)
+  expect marks_pastes(pane_after(display.enter() + display.update("\u{1b}[!p", none)))
+}
+
 // In these tests, ^ stands for Escape.
 fn Display.show(edit self, output: Str, unfinished: Char?) -> Text {
   @update(output.replace("^", "\u{1b}"), unfinished).utf8_lossy().replace("\u{1b}", "^")
