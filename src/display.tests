@@ -21,6 +21,15 @@ test "so it does after a soft reset" {
   expect marks_pastes(pane_after(display.enter() + display.update("\u{1b}[!p", none)))
 }
 
+test "no sequence of the editor's stops a terminal from marking pastes" {
+  start = each("", "#", "[", "[!", "[?", "[2004", "[?2004", "[?1;2004", "[>", "[61\"")
+  var display = Display(columns, rows)
+  for final in u8('0')..='~' {
+    output = "\u{1b}{start}{Char(final)}\u{18}"
+    expect marks_pastes(pane_after(display.enter() + display.update(output, none)))
+  }
+}
+
 // In these tests, ^ stands for Escape.
 fn Display.show(edit self, output: Str, unfinished: Char?) -> Text {
   @update(output.replace("^", "\u{1b}"), unfinished).utf8_lossy().replace("\u{1b}", "^")

@@ -63,6 +63,7 @@ pub table Fixed       | text: Str {
   shift_out           | "\u{e}"
   shift_in            | "\u{f}"
   reset               | "^c"
+  soft_reset          | "^[!p"
 }
 
 table Final    | letter: Str {
