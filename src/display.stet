@@ -93,10 +93,9 @@ fn Display.pass_on(edit self, output: [u8]) -> List<u8> {
     shown.push(byte)
     token = @lexer.push(byte) else continue
     @screen.apply(token)
-    if asks_for_markers(token) is some(is_wanted) {
-      @wants_markers = is_wanted
-      if not is_wanted { shown.extend(mark_pastes) }
-    }
+    wish = asks_for_markers(token)
+    if wish is some(is_wanted) { @wants_markers = is_wanted }
+    if wish == false or is_soft_reset(token) { shown.extend(mark_pastes) }
   }
 
   shown
@@ -113,4 +112,9 @@ fn asks_for_markers(token: Token) -> Bool? {
         and sequence.numbers().has(bracketed_paste) => sequence.final == 'h'
     else => none
   }
+}
+
+// Only some terminals turn bracketed paste off at this, so it says nothing of the editor's wish.
+fn is_soft_reset(token: Token) -> Bool {
+  token is :sequence(sequence) and sequence.intermediate == '!' and sequence.final == 'p'
 }
