@@ -39,6 +39,17 @@ def test_the_relay_takes_the_terminal_again_after_it_was_stopped():
         assert not terminal.modes()[3] & termios.ICANON
 
 
+def test_taking_it_again_doesnt_cut_into_the_editors_output():
+    with Terminal(*raw(r"printf '\355\225'; head -c 1 > /dev/null; printf '\234!'; cat")) as terminal:
+        terminal.wait_until(lambda: terminal.output.endswith(b"\355\225"))
+        termios.tcsetattr(terminal.slave, termios.TCSANOW, terminal.first_modes)
+        terminal.process.send_signal(signal.SIGCONT)
+        terminal.wait_until(lambda: not terminal.modes()[3] & termios.ICANON)
+        terminal.type(" ")
+        terminal.wait_for("!")
+        expect(bytes(terminal.output.partition(b"ready")[2]), "한\x1b[?2004h!".encode())
+
+
 def test_a_signal_sends_the_syllable_and_lets_the_editor_save():
     for kind in signal.SIGTERM, signal.SIGHUP, signal.SIGINT, signal.SIGQUIT:
         with Terminal(*recovering(kind.name)) as terminal:
