@@ -25,7 +25,12 @@ pub fn Display.new(columns: Dimension, rows: Dimension) -> Display {
 pub fn Display.size(self) -> (Dimension, Dimension) { (@screen.columns, @screen.rows) }
 
 // Returns the bytes that set the terminal up.
-pub fn Display.enter(self) -> List<u8> { copy mark_pastes.bytes }
+pub fn Display.enter(self) -> List<u8> {
+  // It never breaks into a character or a sequence of the editor's.
+  claim result == if @lexer.is_between_tokens() { "\u{1b}[?2004h".bytes } else { [] }
+
+  copy mark_pastes.bytes
+}
 
 // Returns the bytes that undo all that the relay has done to the terminal.
 pub fn Display.leave(edit self) -> List<u8> {

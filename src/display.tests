@@ -116,6 +116,18 @@ test "the preview leaves nothing behind" (strokes: List<Stroke>, reads: List<(Re
   expect appearance(pane) == appearance(alone)
 }
 
+test "nothing else that the relay writes cuts into the editor's output" (strokes: List<Stroke>) {
+  output = output_of(strokes) + "\u{1b}[?25h"
+  var display = Display(columns, rows), pane = pane_after("")
+  for at in 0..output.size {
+    _ = pane.push(display.update(output.bytes[at..at + 1], none))
+    _ = pane.push(display.enter() + display.resize(columns, rows, none))
+    if display.should_ask(columns + 1, rows) { _ = pane.push("\u{1b}[6n") }
+  }
+
+  expect appearance(pane) == appearance(pane_after(output))
+}
+
 test "with no syllable, the editor's output passes unchanged" (output: List<u8>) {
   var display = Display(columns, rows)
   expect display.update(output, none).replace(mark_pastes, "") == output.replace(mark_pastes, "")
