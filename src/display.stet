@@ -13,9 +13,10 @@ const stop_marking_pastes: Str = "\u{1b}[?2004l"
 pub type Display {
   lexer: Lexer = Lexer(),
   screen: Screen,
-  pub readonly preview: Preview? = none,     // what the terminal shows over the editor's screen
+  pub readonly preview: Preview? = none,  // what the terminal shows over the editor's screen
   pub readonly wants_markers: Bool = false,  // whether the editor has asked for bracketed paste
-  manner: Manner = :rewraps,                 // what the terminal was last seen to do at a new width
+  owes_marking: Bool = false,  // whether to turn bracketed paste on when the editor's token ends
+  manner: Manner = :rewraps,  // what the terminal was last seen to do at a new width
 }
 
 pub fn Display.new(columns: Dimension, rows: Dimension) -> Display {
@@ -25,19 +26,22 @@ pub fn Display.new(columns: Dimension, rows: Dimension) -> Display {
 pub fn Display.size(self) -> (Dimension, Dimension) { (@screen.columns, @screen.rows) }
 
 // Returns the bytes that set the terminal up.
-pub fn Display.enter(self) -> List<u8> {
+pub fn Display.enter(edit self) -> List<u8> {
   // It never breaks into a character or a sequence of the editor's.
   claim result == if @lexer.is_between_tokens() { "\u{1b}[?2004h".bytes } else { [] }
 
-  copy mark_pastes.bytes
+  @owes_marking = not @lexer.is_between_tokens()
+  if @owes_marking { [] } else { copy mark_pastes.bytes }
 }
 
 // Returns the bytes that undo all that the relay has done to the terminal.
 pub fn Display.leave(edit self) -> List<u8> {
   claim @preview is none and result.ends_with("\u{1b}[?2004l")
+  claim @lexer.is_between_tokens()
 
   shown = concat([@erase_preview(), stop_marking_pastes])
   @screen.lend_to_shell()
+  @lexer = Lexer()  // Those bytes end any token that the editor has begun.
   shown
 }
 
@@ -96,14 +100,18 @@ fn Display.pass_on(edit self, output: [u8]) -> List<u8> {
   var shown = List<u8>()
   for byte in output {
     shown.push(byte)
-    token = @lexer.push(byte) else continue
-    @screen.apply(token)
-    wish = asks_for_markers(token)
-    if wish is some(is_wanted) { @wants_markers = is_wanted }
-    if wish == false or is_soft_reset(token) { shown.extend(mark_pastes) }
+    if @lexer.push(byte) is some(token) { @follow(token) }
+    if @owes_marking { shown.append(@enter()) }
   }
 
   shown
+}
+
+fn Display.follow(edit self, token: Token) {
+  @screen.apply(token)
+  wish = asks_for_markers(token)
+  if wish is some(is_wanted) { @wants_markers = is_wanted }
+  if wish == false or is_soft_reset(token) { @owes_marking = true }
 }
 
 // Returns whether the token turns bracketed paste on or off, or none if it does neither.

@@ -69,7 +69,11 @@ pub fn Session.new(take settings: Settings, columns: Dimension, rows: Dimension)
 }
 
 // Returns the bytes that set the terminal up.
-pub fn Session.enter(self) -> List<u8> { @display.enter() }
+pub fn Session.enter(edit self) -> List<u8> {
+  claim @types_as(old self) and @answers_owed() == (old self).answers_owed()
+
+  @display.enter()
+}
 
 // Returns the bytes that leave the terminal as the editor alone would have.
 pub fn Session.leave(edit self) -> List<u8> {
