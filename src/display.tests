@@ -65,6 +65,12 @@ test "the preview waits for the end of a sequence or a character" {
   expect display.update([0xb8, 0x80], '한').contains("한")
 }
 
+test "bytes that aren't UTF-8 don't come back as control codes" {
+  var display = Display(columns, rows)
+  _ = display.update(['a', 0xe0, 0x80, 0x9b, 'c', '\r'], '한')
+  expect display.show("", none) == "^[2Xac^[2D"
+}
+
 test "there's no preview where it would wrap" {
   var narrow = Display(1, 1)
   expect narrow.show("", '한') == ""
