@@ -31,6 +31,9 @@ pub fn Lexer.is_between_tokens(self) -> Bool { @state is :between }
 
 // Takes the next byte, and returns the token that it ends. Bytes that aren't UTF-8 are skipped.
 pub fn Lexer.push(edit self, byte: u8) -> Token? {
+  // What's printed may be painted back later, so it can't be Escape or another ASCII control code.
+  claim if result is some(:print(char)) { char >= ' ' and char != '\u{7f}' }
+
   match (@state, byte) {
     (_, 0x1b) => @end_string(:in_escape)
     (_, 0x18 | 0x1a) => {

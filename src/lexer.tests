@@ -20,6 +20,16 @@ expect tokens("\u{1b}]0;제목\u{7}a") == [:command(copy "0;제목".bytes), :pri
 expect tokens("\u{1b}]8;;\u{1b}\\") == [:command(copy "8;;".bytes), :escape(none, '\\')]
 expect tokens("\u{1b}Pzz\u{7}z\u{1b}\\a") == [:escape(none, '\\'), :print('a')]
 
+test "a character is printed just if its bytes are UTF-8" {
+  for first in u8(0xc0)..=0xff {
+    for second in u8(0x80)..=0xbf {
+      size = if first < 0xe0 { 2 } else if first < 0xf0 { 3 } else { 4 }
+      bytes = [first, second, 0x9b, 0x9b][..size]
+      expect tokens(bytes) == (bytes.utf8() else "").char_list().map(char => Token.print(char))
+    }
+  }
+}
+
 test "an overlong sequence is ignored" {
   expect tokens("\u{1b}[{"1".repeat(5000)}Ca") == [:print('a')]
   expect tokens("\u{1b}]52;c;{"A".repeat(5000)}\u{7}a") == [:print('a')]
