@@ -14,9 +14,12 @@ pub type Token =
 // h.
 pub data Sequence { marker: u8?, parameters: List<u8>, intermediate: u8?, final: u8 }
 
+// How many bytes a character that isn't ASCII has.
+type CharacterSize = Int where 2 <= it <= 4
+
 type State =
   | between
-  | in_character(code: u32, missing_bytes: u8)
+  | in_character(code: u32, missing_bytes: u8, size: CharacterSize)
   | in_escape
   | in_sequence
   | in_command
@@ -50,10 +53,16 @@ pub fn Lexer.push(edit self, byte: u8) -> Token? {
     (:in_escape | :in_sequence, 0x7f..=0xff) => none
     (:in_escape, _) => @end_escape(byte)
     (:in_sequence, _) => @end_sequence(byte)
-    (:in_character(code, missing_bytes), 0x80..=0xbf) => {
+    (:in_character(code, missing_bytes, size), 0x80..=0xbf) => {
       longer = (code & 0x7fff) << 6 | u32(byte & 0x3f)
-      @state = if missing_bytes > 1 { :in_character(longer, missing_bytes - 1) } else { :between }
-      if missing_bytes > 1 { none } else { :print(try Char.of(longer)) }
+      if missing_bytes > 1 {
+        @state = :in_character(longer, missing_bytes - 1, size)
+        return none
+      }
+
+      @state = :between
+      char = try Char.of(longer)
+      if char.utf8_size() == size { :print(char) } else { none }
     }
     (:between | :in_character(..), _) => @start_character(byte)
   }
@@ -66,9 +75,9 @@ fn Lexer.begin(edit self, state: State) {
 
 fn Lexer.start_character(edit self, byte: u8) -> Token? {
   @state = match byte {
-    0xc2..=0xdf => :in_character(byte & 0x1f, 1)
-    0xe0..=0xef => :in_character(byte & 0x0f, 2)
-    0xf0..=0xf4 => :in_character(byte & 0x07, 3)
+    0xc2..=0xdf => :in_character(byte & 0x1f, 1, 2)
+    0xe0..=0xef => :in_character(byte & 0x0f, 2, 3)
+    0xf0..=0xf4 => :in_character(byte & 0x07, 3, 4)
     else => :between
   }
 
