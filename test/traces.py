@@ -1,0 +1,31 @@
+#!/usr/bin/env python3
+"""Shows the preview on a real terminal (tmux), erases it, and looks for what it left behind."""
+from harness import PROGRAM, run_all
+from tmux_harness import press, screen, skip_without, tmux, wait_until
+
+skip_without("tmux")
+
+COLUMNS = 20
+
+
+def check(output):
+    """The editor prints the output, in which ^ is Escape, and then waits."""
+    with open("output", "w", encoding="utf-8") as file:
+        file.write(output.replace("^", "\x1b") + "\x1b]2;ready\a")
+    tmux("new-window", "-k", "-t", ":0", PROGRAM, "cat", "output", "-")
+    wait_until(lambda: tmux("display", "-p", "#{pane_title}") == "ready\n")
+    before = screen()
+    press("g", "ㅎ")
+    tmux("send-keys", "BSpace")
+    wait_until(lambda: screen() == before)
+
+
+def test_text_with_many_attributes():
+    check("^[1;3;9m^[4:3m^[38:2::250:250:250m^[48:2::100:100:100m^[58:2::250:100:100mword^[m\r")
+
+
+tmux("new-session", "-d", "sleep 120", ";", "set", "-g", "default-size", f"{COLUMNS}x5")
+try:
+    run_all(globals())
+finally:
+    tmux("kill-server")
