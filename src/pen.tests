@@ -19,6 +19,28 @@ expect change(pen_after("7"), pen_after("")) == "^[0m"
 expect change(Pen.plain(), pen_after("1;31;44").as_eraser()) == "^[0;31;44m"
 expect change(Pen.plain(), pen_after("8;4:3;31;44").underlined()) == "^[0;4;31;44m"
 
+table Setting     | parameters: Str {
+  bold            | "1"
+  italic          | "3"
+  curly           | "4:3"
+  reverse         | "7"
+  red             | "31"
+  color           | "38;2;250;250;250"
+  background      | "48:2::100:100:100"
+  underline_color | "58;5;200"
+}
+
+// Each terminal has its own limit on a sequence's bytes and parameters.
+test "no sequence is longer than one that the editor wrote" (settings: List<Setting>) {
+  var pen = Pen.plain(), longest = 0
+  for each in settings {
+    pen.set_attributes(each.parameters)
+    longest = max(longest, "[{each.parameters}m".size)
+  }
+
+  expect change(Pen.plain(), pen).split('^').all(sequence => sequence.size <= longest)
+}
+
 test "a hyperlink outlasts a reset of the attributes" {
   var pen = Pen.plain()
   pen.set_link("8;id=1;file:///a;b")
