@@ -53,9 +53,9 @@ test "the preview is at the cursor, or as near as it fits" {
 test "the preview is underlined, and what it covered comes back in the editor's own words" {
   var display = Display(columns, rows)
   _ = display.show("^[4:3;58:5:9;31mab^[m\r", none)
-  expect display.show("", '한') == "^[0;4;31m^[2X한^[2D^[0m"
+  expect display.show("", '한') == "^[0m^[4m^[31m^[2X한^[2D^[0m"
   expect display.show("", '한') == ""
-  expect display.show("", none) == "^[2X^[0;4:3;31;58:5:9mab^[2D^[0m"
+  expect display.show("", none) == "^[2X^[0m^[4:3m^[31m^[58:5:9mab^[2D^[0m"
 }
 
 test "the preview waits for the end of a sequence or a character" {

@@ -115,12 +115,11 @@ fn Pen.only(self, attributes: [Attribute]) -> Pen {
 pub fn Pen.change_to(self, next: Pen) -> List<u8> {
   var bytes = List<u8>()
   if @codes != next.codes {
-    bytes.extend("\u{1b}[0")
+    // Each attribute has its own sequence, since a terminal ignores one that's too long.
+    bytes.extend("\u{1b}[0m")
     for code in next.codes {
-      if not code.is_empty() { bytes.append(concat([";", code])) }
+      if not code.is_empty() { bytes.append(concat(["\u{1b}[", code, "m"])) }
     }
-
-    bytes.push('m')
   }
 
   if @link != next.link {
