@@ -33,3 +33,5 @@ test "a cursor position is read, even if it looks like F3" {
   expect position_in("1;2R") == Position { row: 0, column: 1 }
   expect position_in(each("R", "1R", "0;1R", "1;R", "1;2;3R", "?1;2R", "1;2A")) is none
 }
+
+expect kind_of_sequence("27;6;94~") == :control(0x1e)  // Ctrl-^, which takes Shift
