@@ -1,3 +1,5 @@
+import ./input { kind_of }
+
 expect Toggle.read("ctrl-space")?.code == 0
 expect Toggle.read("Ctrl-T")?.code == 20
 expect Toggle.read("ctrl-\\")?.code == 28
@@ -7,3 +9,19 @@ test "a key that's needed for something else is refused" {
 }
 
 test "a key's name reads back" (toggle: Toggle) { expect Toggle.read("{toggle}") == toggle }
+
+test "every toggle is known in each form that a terminal sends it in" (toggle: Toggle) {
+  char = (toggle.code + 0x40).lower_ascii()
+
+  // On a Korean or American keyboard, these are Shift with another key.
+  key: u8 = match char {
+    '@' => '2'
+    '^' => '6'
+    '_' => '-'
+    else => char
+  }
+
+  modifiers = if key == char { 5 } else { 6 }
+  form = each("27;{modifiers};{char}~", "{key};{modifiers}u", "{key}:{char};{modifiers}u")
+  expect kind_of("\u{1b}[{form}") == :control(toggle.code)
+}
