@@ -125,6 +125,14 @@ fn kind_of_key(key: Int, shifted: Int?, modifiers: Int) -> Kind {
     (2 | 3, _) => :escape
     (4, ' ') => :control(0)
     (4, upper) if upper is '@'..='_' => kind_of_byte(upper - 0x40)
+
+    // Three control codes take Shift too. A terminal may name the key without it.
+    (5, _) => match u8.of(shifted else key) {
+      some('@' | '2') => :control(0x00)
+      some('^' | '6') => :control(0x1e)
+      some('_' | '-') => :control(0x1f)
+      else => :other
+    }
     else => :other
   }
 }
