@@ -81,6 +81,12 @@ def test_arguments_and_exit_codes_pass_through():
     expect(subprocess.run([PROGRAM, "true"], capture_output=True).returncode, 2)
 
 
+def test_the_editor_gets_the_files_that_the_shell_opened_for_it():
+    with Terminal("-c", f"'{PROGRAM}' cp <(echo draft) copied", program="bash") as terminal:
+        expect(terminal.exit_code(), 0)
+        expect(contents("copied"), b"draft\n")
+
+
 def test_the_editors_last_output_is_shown():
     with Terminal("seq", "100000") as terminal:
         expect(terminal.exit_code(), 0)
