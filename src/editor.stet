@@ -27,6 +27,7 @@ pub fn Editor.start(command: Command, columns: Int, rows: Int) -> Editor {
     columns,
     rows,
     terminal_modes: own_terminal_modes(),
+    passes_inherited_fds: true,  // for an argument such as <(git show)
 
     // If the relay is killed, the editor still gets to write its recovery file.
     parent_death_signal: :hup,
