@@ -105,6 +105,15 @@ def test_an_editor_may_close_its_terminal_before_it_ends():
         expect(terminal.exit_code(), 5)
 
 
+def test_an_editor_may_open_its_terminal_again():
+    script = "exec <&- >&- 2>&-; sleep 0.3; exec < /dev/tty > /dev/tty; echo back; head -n 1 > again"
+    with Terminal("sh", "-c", script) as terminal:
+        terminal.wait_for("back")
+        terminal.type("gks\r")
+        expect(terminal.exit_code(), 0)
+        expect(contents("again"), "한\n".encode())
+
+
 def test_keys_get_through_a_flood_of_output():
     with Terminal("yes") as terminal:
         terminal.wait_for("y\r\n" * 1000)
