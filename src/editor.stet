@@ -88,6 +88,9 @@ pub fn Editor.send(edit self) {
 
 // Returns some of what the editor has printed, which is empty if there's nothing new.
 pub fn Editor.read(edit self) -> List<u8> {
+  // It always looks, whatever it found before.
+  claim Net.read_some called
+
   var bytes = List<u8>()
   if @is_open and Net.read_some(@terminal, edit bytes, read_size) is :closed | :broken {
     @is_open = false
