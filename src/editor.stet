@@ -12,7 +12,7 @@ pub type Editor {
   child: exec.Child,
   terminal: net.ConnId,
   pub readonly unsent: List<u8> = [],  // what the pseudo-terminal hasn't had room for
-  is_open: Bool = true,                // whether any process still has the other side
+  is_open: Bool = true,                // whether any process had the other side at the last read
 }
 
 pub type Status = running | stopped | ended(u8)
@@ -54,8 +54,9 @@ fn own_terminal_modes() -> exec.TerminalModes? {
 
 // Waits until `read` or `send` may have something to do.
 pub fn Editor.wait_for_terminal(self) {
+  // A closed terminal is always ready, and nothing says when it's opened again.
   if not @is_open {
-    _ = tasks.sleep(forever)
+    _ = tasks.sleep(100ms)
     return
   }
 
@@ -92,10 +93,7 @@ pub fn Editor.read(edit self) -> List<u8> {
   claim Net.read_some called
 
   var bytes = List<u8>()
-  if @is_open and Net.read_some(@terminal, edit bytes, read_size) is :closed | :broken {
-    @is_open = false
-  }
-
+  @is_open = Net.read_some(@terminal, edit bytes, read_size) is :ok(_)
   bytes
 }
 
