@@ -4,8 +4,9 @@ import os
 import re
 import signal
 import termios
+import time
 
-from harness import PROGRAM, Terminal, contents, expect, raw, run_all
+from harness import PATIENCE, PROGRAM, Terminal, contents, expect, raw, run_all
 
 
 def recovering(name):
@@ -68,6 +69,27 @@ def test_so_does_closing_the_terminal():
         terminal.process.wait(30)
         expect(contents("closed.keys"), "한글".encode())
         expect(contents("closed"), "한글".encode())
+
+
+def check_saves_while_frozen(name, before, saving):
+    """Freezes the terminal, lets the editor run `before`, and ends the relay. `saving` runs at SIGHUP."""
+    script = f"trap '{saving}; cp {name}.keys {name}; exit' HUP; cat > {name}.keys < /dev/tty & "
+    script += f"until [ -e {name}.frozen ]; do sleep 0.05; done; {before}; wait"
+    with Terminal(*raw(script)) as terminal:
+        terminal.wait_for("ready")
+        terminal.type("gksrmf")
+        terminal.wait_for("글")
+        termios.tcflow(terminal.slave, termios.TCOOFF)
+        open(f"{name}.frozen", "w").close()
+        time.sleep(0.5)
+        terminal.process.terminate()
+        expect(terminal.process.wait(PATIENCE), -signal.SIGTERM)
+        expect(contents(name), "한글".encode())
+        expect(terminal.modes(), terminal.first_modes)
+
+
+def test_so_does_a_signal_while_the_terminal_takes_no_output():
+    check_saves_while_frozen("frozen", "echo more", "true")
 
 
 def test_the_editor_can_save_even_if_the_relay_is_killed():
