@@ -92,6 +92,11 @@ def test_so_does_a_signal_while_the_terminal_takes_no_output():
     check_saves_while_frozen("frozen", "echo more", "true")
 
 
+def test_whenever_the_editor_prints_to_that_terminal_and_however_much():
+    for number, (before, saving) in enumerate([("true", "seq 100000"), ("seq 100000", "seq 100000")]):
+        check_saves_while_frozen(f"frozen{number}", before, saving)
+
+
 def test_the_editor_can_save_even_if_the_relay_is_killed():
     with Terminal(*recovering("killed")) as terminal:
         start_typing(terminal)
