@@ -1,11 +1,11 @@
 // The loop that carries bytes between the terminal and the editor.
-import io
 import sockets { SignalQueue }
 import system
 import tasks
 import unix
 import ./editor { Editor }
 import ./keyboard { Settings }
+import ./output { Interrupted, Output }
 import ./screen { Dimension }
 import ./session { Session }
 
@@ -22,10 +22,7 @@ const time_to_save = 10s
 // A terminal that takes longer to say where its cursor is counts as one that can't.
 const time_to_answer = 1s
 
-type Relay { editor: Editor, session: Session, last_typed: MonotonicTime }
-
-// The terminal has gone, or a signal has asked the relay to end.
-type Interrupted {}
+type Relay { editor: Editor, session: Session, output: Output, last_typed: MonotonicTime }
 
 // Runs the editor to its end, and returns its exit code.
 pub fn run(command: Command, settings: Settings) -> u8 {
@@ -38,13 +35,14 @@ pub fn run(command: Command, settings: Settings) -> u8 {
 
   (exit_code, received) = sockets.until_signal(
     [:term, :hup, :int, :quit],
-    time_to_save + 2s,
+    time_to_save + 5s,
     () => {
       sockets.receive_signals([:winch, :cont], signals => {
         (columns, rows) = terminal_size()
         var relay = Relay {
           editor: Editor.start(command, columns, rows),
           session: Session(settings, columns, rows),
+          output: Output(),
           last_typed: Clock.monotonic(),
         }
 
@@ -54,7 +52,7 @@ pub fn run(command: Command, settings: Settings) -> u8 {
         }
 
         // The runtime restores the terminal's modes.
-        show_if_possible(relay.session.leave())
+        relay.output.show_if_possible(relay.session.leave())
         code
       })
     },
@@ -95,7 +93,7 @@ fn Relay.carry(edit self, signals: SignalQueue) -> u8 {
     if signal is some(:cont) { @take_terminal() }
     if signal is some(:winch) { @follow_size() }
     if status is :stopped { @suspend() }
-    show(@exchange())
+    @output.show(@exchange())
   }
 }
 
@@ -127,28 +125,28 @@ fn Relay.exchange(edit self) -> List<u8> {
 // Sets the terminal up, at the start and whenever a shell has had it in the meantime.
 fn Relay.take_terminal(edit self) {
   if Terminal.set_input_mode(:raw) is :failed(_) { fail Interrupted {} }
-  show(@session.enter())
+  @output.show(@session.enter())
   @follow_size()
 }
 
 fn Relay.follow_size(edit self) {
   // The copy of the screen has the new size, and the preview is off, before the editor can redraw.
   claim before Editor.resize(_, width, height) {
-    last Session.resize(_, width, height) returned bytes and last show(bytes) returned _
+    last Session.resize(_, width, height) returned bytes and last Output.show(_, bytes) returned _
   }
 
   claim if succeeds { Editor.resize called }
 
   @ask_terminal()
   (columns, rows) = terminal_size()
-  show(@session.resize(columns, rows))
+  @output.show(@session.resize(columns, rows))
   @editor.resize(columns, rows)
 }
 
 // The editor's output waits meanwhile, since it would move the cursor.
 fn Relay.ask_terminal(edit self) {
   (columns, rows) = terminal_size()
-  show(@session.ask(columns, rows))
+  @output.show(@session.ask(columns, rows))
   deadline = Clock.monotonic() + time_to_answer
   while @session.awaits_answer() and @editor.unsent.size < max_unsent_bytes {
     wait = deadline - Clock.monotonic()
@@ -164,7 +162,7 @@ fn Relay.suspend(edit self) {
   // The shell gets neither the preview nor bracketed paste.
   claim before Terminal.set_input_mode(mode) {
     if mode is :stopped {
-      last Session.leave returned bytes and last show(bytes) returned _
+      last Session.leave returned bytes and last Output.show(_, bytes) returned _
     }
   }
 
@@ -173,11 +171,11 @@ fn Relay.suspend(edit self) {
 
   // The editor doesn't go on until pastes are marked again.
   claim before Editor.signal(_, _) {
-    any Session.enter returned bytes { show(bytes) returned _ }
+    any Session.enter returned bytes { Output.show(_, bytes) returned _ }
   }
 
   @show_the_rest()
-  show(@session.leave())
+  @output.show(@session.leave())
   _ = Terminal.set_input_mode(:stopped)
 
   // After `kill %1` the relay runs in the background, where taking the terminal would stop it
@@ -193,6 +191,7 @@ fn Relay.hang_up(edit self) {
     any Session.finish returned bytes { Editor.queue(_, bytes) called }
   }
 
+  @output.hurry()
   @editor.queue(@session.finish())
   @editor.signal(:cont)
   if @ends_within(time_to_read) { return }
@@ -204,7 +203,7 @@ fn Relay.hang_up(edit self) {
 fn Relay.ends_within(edit self, time: Duration) -> Bool {
   tasks.uncanceled(time, () => {
     while not tasks.is_canceled() {
-      show_if_possible(@exchange())
+      @output.show_if_possible(@exchange())
       (_, status) = tasks.race(() => @editor.wait_for_terminal(), () => @editor.wait_for_status())
       if status is :ended(_) {
         @show_the_rest()
@@ -227,10 +226,10 @@ fn Relay.time_left(self) -> Duration {
 fn Relay.show_the_rest(edit self) {
   var room = 128 << 10
   while room > 0 {
-    output = @editor.read()
-    if output.is_empty() { return }
-    show_if_possible(@session.draw(output))
-    room -= output.size
+    printed = @editor.read()
+    if printed.is_empty() { return }
+    @output.show_if_possible(@session.draw(printed))
+    room -= printed.size
   }
 }
 
@@ -247,15 +246,4 @@ fn read_keys(wait: Duration) -> Keys {
 fn idle() -> Keys {
   _ = tasks.sleep(forever)
   :quiet
-}
-
-// A signal doesn't cut this short, since half of an escape sequence would garble the screen.
-fn show(bytes: [u8]) {
-  if bytes.is_empty() { return }
-  tasks.uncanceled(forever, () => io.write_stdout(bytes)) catch _ { fail Interrupted {} }
-}
-
-// For the last output, when the terminal may have gone already.
-fn show_if_possible(bytes: [u8]) {
-  show(bytes) catch Interrupted(_) {}
 }
