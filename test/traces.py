@@ -8,11 +8,12 @@ skip_without("tmux")
 COLUMNS = 20
 
 
-def check(output):
-    """The editor prints the output, in which ^ is Escape, and then waits."""
+def check(output, prompt=""):
+    """A shell prints the prompt. The editor prints the output, in which ^ is Escape, and waits."""
     with open("output", "w", encoding="utf-8") as file:
         file.write(output.replace("^", "\x1b") + "\x1b]2;ready\a")
-    tmux("new-window", "-k", "-t", ":0", PROGRAM, "cat", "output", "-")
+    script = 'printf %s "$1"; exec "$0" cat output -'
+    tmux("new-window", "-k", "-t", ":0", "sh", "-c", script, PROGRAM, prompt)
     wait_until(lambda: tmux("display", "-p", "#{pane_title}") == "ready\n")
     before = screen()
     press("g", "ㅎ")
@@ -22,6 +23,12 @@ def check(output):
 
 def test_text_with_many_attributes():
     check("^[1;3;9m^[4:3m^[38:2::250:250:250m^[48:2::100:100:100m^[58:2::250:100:100mword^[m\r")
+
+
+def test_an_editor_that_starts_after_a_prompt():
+    check("x" * 12, prompt="Title: ")  # up to the last column
+    check("x" * 19, prompt="Title: ")  # or where that would be with no prompt
+    check("hello^[4;1H", prompt="1\n2\n3\n")
 
 
 tmux("new-session", "-d", "sleep 120", ";", "set", "-g", "default-size", f"{COLUMNS}x5")
