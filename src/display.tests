@@ -148,6 +148,25 @@ fn Display.resize_pane(edit self, edit pane: tui.Pane, width: Dimension, height:
   _ = pane.push(@resize(width, height, reported))
 }
 
+type Count = Int where 0 <= it <= 8
+
+test "nor does it wherever a shell has left the cursor" (
+  row: Count,
+  column: Count,
+  strokes: List<Stroke>,
+) {
+  var display = Display(columns, rows)
+  if each(true, false) { _ = display.update("earlier\r\n", none) + display.leave() }
+  var pane = pane_after("\u{1b}[{row};{column}H"), alone = copy pane
+  _ = pane.push(display.enter())
+  if display.should_ask(columns, rows) { display.resize_pane(edit pane, columns, rows) }
+  for stroke in strokes {
+    _ = alone.push(output_of([stroke]))
+    _ = pane.push(display.update(output_of([stroke]), '한') + display.update([], none))
+    expect appearance(pane) == appearance(alone)
+  }
+}
+
 test "nor does it after a resize" (before: List<Stroke>, width: Width, after: List<Stroke>) {
   var display = Display(columns, rows), pane = pane_after(""), alone = pane_after("")
 
