@@ -15,6 +15,7 @@ pub type Display {
   screen: Screen,
   pub readonly preview: Preview? = none,  // what the terminal shows over the editor's screen
   pub readonly wants_markers: Bool = false,  // whether the editor has asked for bracketed paste
+  follows_shell: Bool = true,  // whether the cursor is wherever a shell has left it
   owes_marking: Bool = false,  // whether to turn bracketed paste on when the editor's token ends
   manner: Manner = :rewraps,  // what the terminal was last seen to do at a new width
 }
@@ -41,6 +42,7 @@ pub fn Display.leave(edit self) -> List<u8> {
 
   shown = concat([@erase_preview(), stop_marking_pastes])
   @screen.lend_to_shell()
+  @follows_shell = true
   @lexer = Lexer()  // Those bytes end any token that the editor has begun.
   shown
 }
@@ -48,7 +50,9 @@ pub fn Display.leave(edit self) -> List<u8> {
 // Whether to ask the terminal where its cursor is, before following it to this size. Nothing moves
 // on the alternate screen, and a question can't go in the middle of the editor's sequence.
 pub fn Display.should_ask(self, columns: Dimension, rows: Dimension) -> Bool {
-  (columns, rows) != @size() and not @screen.is_alternate and @lexer.is_between_tokens()
+  (@follows_shell or (columns, rows) != @size())
+    and not @screen.is_alternate
+    and @lexer.is_between_tokens()
 }
 
 // Returns the bytes that take the preview off a terminal that has just been resized. `reported` is
@@ -61,7 +65,13 @@ pub fn Display.resize(
 ) -> List<u8> {
   claim @preview is none and @size() == (columns, rows)
 
-  if (columns, rows) == @size() { return @erase_preview() }
+  follows_shell = replace(edit @follows_shell, false)
+  if (columns, rows) == @size() {
+    erased = @erase_preview()
+    if follows_shell and reported is some(position) { @screen.take_from_shell(position) }
+    return erased
+  }
+
   var shown = copy @screen
   has_preview = @preview is not none
   if @preview.take() is some(preview) { shown.apply_all(preview.draw(@screen)) }

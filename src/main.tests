@@ -19,11 +19,19 @@ fn with_files(scene: fn()) {
   )
 }
 
+// Starts the relay, and answers its first question as a terminal does.
+fn start_relay(arguments: Str) -> HostProcess {
+  process = start_command(arguments, has_terminal: true)
+  expect becomes_true(1s, () => process.terminal_output().contains("\u{1b}[6n"))
+  process.type_text("\u{1b}[1;1R")
+  process
+}
+
 // Types the keys and Enter at an editor that reads one line, and checks what the editor gets.
 fn expect_sent(options: Str, keys: Str, expected: Str) {
   with_files(() => {
     Exec.register("ed", Script { steps: [:stdout("ready"), :read_until("\r")], code: 3 })
-    process = start_command("{options} ed", has_terminal: true)
+    process = start_relay("{options} ed")
     expect becomes_true(1s, () => process.terminal_output().contains("ready"))
     process.type_text("{keys}\r")
     expect process.wait_for_exit(5s) == 3
@@ -66,7 +74,7 @@ test "slow keys keep their order while the editor is printing" {
     var steps: List<exec.ScriptStep> = []
     for _ in 0..300 { steps.append([:stdout("."), :sleep(10ms)]) }
     Exec.register("ed", Script { steps: steps + [:read_until("\r")] })
-    process = start_command("ed", has_terminal: true)
+    process = start_relay("ed")
     expect becomes_true(1s, () => process.terminal_output().contains("."))
 
     // An arrow and a paste come in pieces, and Escape comes by itself.

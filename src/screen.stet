@@ -179,6 +179,9 @@ pub fn Screen.lend_to_shell(edit self) {
   @just_printed = none
 }
 
+// The terminal has said where a shell left the cursor.
+pub fn Screen.take_from_shell(edit self, cursor: Position) { @move_to(cursor.column, cursor.row) }
+
 fn Screen.print(edit self, char: Char) {
   width = unicode.char_width(char)
   if width == 0 {

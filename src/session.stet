@@ -83,8 +83,8 @@ pub fn Session.leave(edit self) -> List<u8> {
   @display.leave()
 }
 
-// Returns the bytes that ask the terminal what a new size has done to its text, if that's in doubt.
-// A terminal that hasn't answered the last question isn't asked another.
+// Returns the bytes that ask the terminal where its cursor is, if a shell or a new size has put
+// that in doubt. A terminal that hasn't answered the last question isn't asked another.
 pub fn Session.ask(edit self, columns: Dimension, rows: Dimension) -> List<u8> {
   claim @types_as(old self)
   claim @answers_owed() == (old self).answers_owed() + if result.is_empty() { 0 } else { 1 }

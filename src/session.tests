@@ -104,6 +104,7 @@ test "what looks like an answer in a paste is pasted" {
 
 test "the terminal is asked only when its answer could help" {
   var session = new_session()
+  _ = session.resize(columns, rows)  // as the relay does when it takes the terminal
   expect session.ask(columns, rows) == []
   _ = session.draw(each("\u{1b}[?1049h", "\u{1b}[3"))
   expect session.ask(5, rows) == []

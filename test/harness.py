@@ -9,6 +9,7 @@ import time
 
 PROGRAM = os.environ["PROGRAM"]
 PATIENCE = 30  # seconds
+QUESTION = b"\x1b[6n"  # where the cursor is
 
 
 def raw(script):
@@ -67,7 +68,11 @@ class Terminal:
     def read(self, wait):
         if not select.select([self.master], [], [], wait)[0]:
             return False
+        start = max(len(self.output) - len(QUESTION), 0)
         self.output += os.read(self.master, 1 << 16)
+        if (at := self.output.find(QUESTION, start)) >= 0:
+            del self.output[at : at + len(QUESTION)]
+            os.write(self.master, b"\x1b[1;1R")
         return True
 
     def type(self, keys):
