@@ -95,6 +95,13 @@ test "the answer to the relay's question reaches neither the editor nor the syll
   expect not session.awaits_answer()
 }
 
+test "the editor gets the answer to its own question, even if a resize comes first" {
+  var session = new_session(), pane = pane_after("")
+  var answers = pane.push(session.draw("\u{1b}[6nabc"))
+  answers += pane.push(session.ask(5, rows))
+  expect session.type_bytes(answers) == "\u{1b}[1;1R".bytes
+}
+
 test "what looks like an answer in a paste is pasted" {
   var session = new_session()
   _ = session.ask(5, rows)
