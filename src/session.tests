@@ -1,4 +1,5 @@
 import unicode
+import extra/tui
 import ./drawing { columns, pane_after, rows }
 import ./tables
 
@@ -100,6 +101,39 @@ test "the editor gets the answer to its own question, even if a resize comes fir
   var answers = pane.push(session.draw("\u{1b}[6nabc"))
   answers += pane.push(session.ask(5, rows))
   expect session.type_bytes(answers) == "\u{1b}[1;1R".bytes
+}
+
+type Event = editor_asks | editor_prints | relay_asks | relay_resizes | answer_arrives
+
+test "however questions and slow answers cross, the editor gets just its own" (
+  events: List<Event>,
+) {
+  var session = Session(Settings { tables: tables.dubeolsik }, 200, 1)
+  var pane = tui.Pane.new(200, 1, 0), alone = copy pane
+  var on_the_way = Deque<Text>(), expected = "", got = List<u8>()
+  for event in events {
+    printed = if event is :editor_asks { "\u{1b}[6n" } else { "a" }
+    var shown = List<u8>()
+    match event {
+      :editor_asks | :editor_prints => {
+        expected += alone.push(printed)
+        shown = session.draw(printed)
+      }
+      :relay_asks => shown = session.ask(201, 1)
+      :relay_resizes => shown = session.resize(200, 1)
+      :answer_arrives => got.append(session.type_bytes(on_the_way.pop_front() else ""))
+    }
+
+    answer = pane.push(shown)
+    if not answer.is_empty() { on_the_way.push_back(answer) }
+  }
+
+  for answer in on_the_way { got.append(session.type_bytes(answer)) }
+  expect got == expected.bytes
+
+  // Once nothing is on its way, the relay can ask again.
+  _ = session.resize(200, 1)
+  expect not session.ask(201, 1).is_empty()
 }
 
 test "what looks like an answer in a paste is pasted" {
