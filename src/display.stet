@@ -16,6 +16,7 @@ pub type Display {
   pub readonly preview: Preview? = none,  // what the terminal shows over the editor's screen
   pub readonly wants_markers: Bool = false,  // whether the editor has asked for bracketed paste
   follows_shell: Bool = true,  // whether the cursor is wherever a shell has left it
+  questions: u16 = 0,  // how many answers about the cursor the editor is waiting for
   owes_marking: Bool = false,  // whether to turn bracketed paste on when the editor's token ends
   manner: Manner = :rewraps,  // what the terminal was last seen to do at a new width
 }
@@ -43,17 +44,23 @@ pub fn Display.leave(edit self) -> List<u8> {
   shown = concat([@erase_preview(), stop_marking_pastes])
   @screen.lend_to_shell()
   @follows_shell = true
+  @questions = 0    // The shell gets any answer that's on its way.
   @lexer = Lexer()  // Those bytes end any token that the editor has begun.
   shown
 }
 
 // Whether to ask the terminal where its cursor is, before following it to this size. Nothing moves
-// on the alternate screen, and a question can't go in the middle of the editor's sequence.
+// on the alternate screen, and a question can't go in the middle of the editor's sequence. Nor can
+// it follow one of the editor's, since the next answer is taken to be the relay's.
 pub fn Display.should_ask(self, columns: Dimension, rows: Dimension) -> Bool {
   (@follows_shell or (columns, rows) != @size())
     and not @screen.is_alternate
     and @lexer.is_between_tokens()
+    and @questions == 0
 }
+
+// The editor has been sent a cursor position.
+pub fn Display.note_answer(edit self) { @questions = @questions.saturating_sub(1) }
 
 // Returns the bytes that take the preview off a terminal that has just been resized. `reported` is
 // where the terminal says that its cursor is now.
@@ -122,6 +129,7 @@ fn Display.follow(edit self, token: Token) {
   wish = asks_for_markers(token)
   if wish is some(is_wanted) { @wants_markers = is_wanted }
   if wish == false or is_soft_reset(token) { @owes_marking = true }
+  if asks_for_cursor(token) { @questions = @questions.saturating_add(1) }
 }
 
 // Returns whether the token turns bracketed paste on or off, or none if it does neither.
@@ -140,4 +148,10 @@ fn asks_for_markers(token: Token) -> Bool? {
 // Only some terminals turn bracketed paste off at this, so it says nothing of the editor's wish.
 fn is_soft_reset(token: Token) -> Bool {
   token is :sequence(sequence) and sequence.intermediate == '!' and sequence.final == 'p'
+}
+
+fn asks_for_cursor(token: Token) -> Bool {
+  token is :sequence(sequence)
+    and (sequence.marker, sequence.intermediate, sequence.final) is (none, none, 'n')
+    and sequence.numbers() == [6]
 }

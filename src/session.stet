@@ -196,9 +196,13 @@ fn Session.press_all(edit self, inputs: [Input]) -> List<u8> {
 }
 
 fn Session.press(edit self, input: Input) -> List<u8> {
-  if @question is :awaited | :overdue and input.cursor_position() is some(position) {
-    @question = if @question is :awaited { :answered(position) } else { :not_asked }
-    return []
+  if input.cursor_position() is some(position) {
+    if @question is :awaited | :overdue {
+      @question = if @question is :awaited { :answered(position) } else { :not_asked }
+      return []
+    }
+
+    @display.note_answer()
   }
 
   @keyboard.press(input, @display.wants_markers)
