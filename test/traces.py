@@ -31,6 +31,16 @@ def test_an_editor_that_starts_after_a_prompt():
     check("hello^[4;1H", prompt="1\n2\n3\n")
 
 
+def test_a_line_that_was_erased_at_the_right_edge():
+    erase = "\b \b"  # as the system does for cat or ed
+    check("x" * COLUMNS + erase)
+    check("x" * (COLUMNS + 2) + erase * 3)
+
+
+def test_text_after_a_joined_emoji():
+    check("👩\u200d💻abcdefgh^[8G")
+
+
 tmux("new-session", "-d", "sleep 120", ";", "set", "-g", "default-size", f"{COLUMNS}x5")
 try:
     run_all(globals())
