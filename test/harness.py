@@ -37,10 +37,10 @@ def run_all(tests):
 
 
 class Terminal:
-    def __init__(self, *arguments, program=PROGRAM):
+    def __init__(self, *arguments, program=PROGRAM, size=(80, 24)):
         self.master, self.slave = os.openpty()
         os.set_blocking(self.master, False)
-        self.resize(80, 24)
+        self.resize(*size)
         self.first_modes = self.modes()
         self.output = bytearray()
         self.process = subprocess.Popen(

@@ -1,0 +1,63 @@
+#!/usr/bin/env python3
+"""Shows drawn output on a real terminal (tmux), with and without a preview that came and went."""
+import itertools
+import os
+import random
+import sys
+
+from harness import Terminal
+from tmux_harness import skip_without, tmux, wait_until
+
+skip_without("tmux")
+
+COLUMNS, ROWS = 8, 4
+
+# To search further, give it another seed and a larger count.
+SEED, COUNT = map(int, sys.argv[1:] or (1, 250))
+
+# ^ stands for Escape.
+TEXT = ["a", "bcd", "efghijkl", "글", "안녕하", "e\u0301", "👩\u200d💻", "\r", "\n", "\t", "\b", "\b \b"]
+SEQUENCES = """^M ^D ^E ^7 ^8 ^c ^[K ^[1K ^[2K ^[J ^[1J ^[2J ^[A ^[B ^[C ^[2C ^[D ^[2D ^[E ^[F ^[H ^[2;7H
+    ^[4;8H ^[3G ^[2d ^[Z ^[2X ^[@ ^[P ^[2P ^[L ^[M ^[S ^[T ^[2;3r ^[r ^[4h ^[4l ^[?7l ^[?7h ^[?3l
+    ^[?1049h ^[?1049l ^[!p""".split()
+
+turns = itertools.count()
+
+
+def through_relay(output):
+    """Returns what the relay sends a terminal, if a letter is typed and erased after the output."""
+    with open("output", "wb") as file:
+        file.write(output + b"\x1b]2;ready\a")
+    editor = "stty raw -echo; cat output; head -c 1 > /dev/null"
+    with Terminal("sh", "-c", editor, size=(COLUMNS, ROWS)) as terminal:
+        terminal.wait_for("ready\a")
+        terminal.type("g")
+        terminal.wait_for("ㅎ")
+        terminal.type("\x7f ")
+        terminal.exit_code()
+    os.close(terminal.master)
+    os.close(terminal.slave)
+    return bytes(terminal.output)
+
+
+def shown(output):
+    """Returns the text and the cursor, after two more letters that show whether a wrap is pending."""
+    title = f"{next(turns)}\n"
+    with open("shown", "wb") as file:
+        file.write(output + f"xy\x1b]2;{title.strip()}\a".encode())
+    tmux("new-window", "-k", "-t", ":0", "sh", "-c", "stty raw; cat shown; exec sleep 60")
+    wait_until(lambda: tmux("display", "-p", "#{pane_title}") == title)
+    return tmux("capture-pane", "-p", "-S", "-", ";", "display", "-p", "#{cursor_x},#{cursor_y}")
+
+
+os.environ["TERM"] = "tmux-256color"
+random.seed(SEED)
+tmux("new-session", "-d", "sleep 60", ";", "set", "-g", "default-size", f"{COLUMNS}x{ROWS}")
+try:
+    for _ in range(COUNT):
+        pieces = [random.choice(random.choice([TEXT, SEQUENCES])) for _ in range(random.randint(2, 9))]
+        output = "".join(pieces).replace("^", "\x1b").encode()
+        alone, relayed = shown(output), shown(through_relay(output))
+        assert relayed == alone, f"after {pieces}, expected\n{alone}but got\n{relayed}"
+finally:
+    tmux("kill-server")
