@@ -1,4 +1,5 @@
 // Passes the editor's output to the terminal, and shows the unfinished syllable over it.
+import ./dialect { Dialect }
 import ./lexer { Lexer, Token }
 import ./preview { Preview }
 import ./resizing { Resize }
@@ -21,8 +22,8 @@ pub type Display {
   manner: Manner = :rewraps,  // what the terminal was last seen to do at a new width
 }
 
-pub fn Display.new(columns: Dimension, rows: Dimension) -> Display {
-  Display { screen: Screen(columns, rows) }
+pub fn Display.new(columns: Dimension, rows: Dimension, dialect: Dialect = :xterm) -> Display {
+  Display { screen: Screen(columns, rows, dialect) }
 }
 
 pub fn Display.size(self) -> (Dimension, Dimension) { (@screen.columns, @screen.rows) }

@@ -100,8 +100,11 @@ pub fn Grid.is_joined_emoji(self, row: Place, column: Place) -> Bool {
   }
 
   before = Place.of(column - 1) else return false
-  @cell(row, @start_of_character(row, before)).content is :character(previous)
-    and previous.marks.ends_with("\u{200d}")
+  @ends_in_joiner(row, @start_of_character(row, before))
+}
+
+pub fn Grid.ends_in_joiner(self, row: Place, column: Place) -> Bool {
+  @cell(row, column).content is :character(character) and character.marks.ends_with("\u{200d}")
 }
 
 // Whether this column has the right half of a wide character, or the second letter of a flag. Some

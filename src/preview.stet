@@ -137,6 +137,9 @@ fn Brush.return_to_cursor(edit self, screen: Screen) {
   if (cursor.is_wrap_pending or screen.just_printed is not none)
       and screen.column_before_cursor() is some(column)
       and (cursor.is_wrap_pending or not screen.grid.is_joined_emoji(cursor.row, column)) {
+    // In tmux, only printing with wrapping on can take the cursor past the last column.
+    needs_wrapping = cursor.is_wrap_pending and not screen.wraps and screen.dialect is :tmux
+    if needs_wrapping { @bytes.extend("\u{1b}[?7h") }
     last = screen.grid.cell(cursor.row, column)
     if last.content is :character(_) {
       if column > 0 and screen.grid.is_second_half(cursor.row, column) {
@@ -149,6 +152,8 @@ fn Brush.return_to_cursor(edit self, screen: Screen) {
       @write(column, " ", 1, last.pen)
       @bytes.extend("\u{1b}[X")
     }
+
+    if needs_wrapping { @bytes.extend("\u{1b}[?7l") }
   } else {
     @move_to(cursor.column)
   }

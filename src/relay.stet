@@ -3,6 +3,7 @@ import sockets { SignalQueue }
 import system
 import tasks
 import unix
+import ./dialect { Dialect }
 import ./editor { Editor }
 import ./keyboard { Settings }
 import ./output { Interrupted, Output }
@@ -41,7 +42,7 @@ pub fn run(command: Command, settings: Settings) -> u8 {
         (columns, rows) = terminal_size()
         var relay = Relay {
           editor: Editor.start(command, columns, rows),
-          session: Session(settings, columns, rows),
+          session: Session(settings, columns, rows, Dialect.named(Env.get("TERM") else "")),
           output: Output(),
           last_typed: Clock.monotonic(),
         }

@@ -1,6 +1,8 @@
 // A copy of the screen as the editor has drawn it. A terminal can't be asked what's under the
-// preview, so this follows the editor's output as xterm would, and ignores what draws nothing.
+// preview, so this follows the editor's output as the terminal would, and ignores what draws
+// nothing.
 import unicode
+import ./dialect { Dialect }
 import ./grid { Cell, Character, Grid, Place, Span, ascii_charset, erased_by }
 import ./lexer { Lexer, Sequence, Token }
 import ./pen { Pen }
@@ -31,6 +33,7 @@ pub fn Cursor.next_column(self) -> Size {
 }
 
 pub type Screen {
+  pub readonly dialect: Dialect,
   pub readonly columns: Dimension,
   pub readonly rows: Dimension,
   pub readonly grid: Grid = Grid(),
@@ -53,8 +56,9 @@ pub type Screen {
   cursor_before_alternate: Cursor = Cursor {},
 }
 
-pub fn Screen.new(columns: Dimension, rows: Dimension) -> Screen {
+pub fn Screen.new(columns: Dimension, rows: Dimension, dialect: Dialect = :xterm) -> Screen {
   Screen {
+    dialect,
     columns,
     rows,
     tab_stops: List.filled_by(columns, is_usual_tab_stop),
@@ -184,7 +188,7 @@ pub fn Screen.take_from_shell(edit self, cursor: Position) { @move_to(cursor.col
 
 fn Screen.print(edit self, char: Char) {
   width = unicode.char_width(char)
-  if width == 0 {
+  if width == 0 or @is_joined(char) {
     is_control = char is '\u{80}'..='\u{9f}'
     if not is_control and @column_before_cursor() is some(column) {
       @grid.add_mark(@cursor.row, column, char)
@@ -194,7 +198,10 @@ fn Screen.print(edit self, char: Char) {
   }
 
   last_start = Place.of(@columns - width) else return
-  if @wraps and (@cursor.is_wrap_pending or @cursor.column > last_start) { @wrap() }
+  if @cursor.is_wrap_pending or @cursor.column > last_start {
+    if @wraps { @wrap() } else if @dialect is :tmux { return }
+  }
+
   column = min(@cursor.column, last_start)
   if @inserts {
     @grid.shift(@cursor.row, Span { start: column, end: @columns }, i32(width), @blank())
@@ -207,13 +214,22 @@ fn Screen.print(edit self, char: Char) {
     @cursor.pen,
   )
   @move_to(column + width, @cursor.row)
-  @cursor.is_wrap_pending = column == last_start
+  @cursor.is_wrap_pending = column == last_start and (@wraps or @dialect is :xterm)
   @just_printed = char
+}
+
+// tmux makes one character of two emoji that have a joiner between them.
+fn Screen.is_joined(self, char: Char) -> Bool {
+  @dialect is :tmux
+    and char > '\u{7f}'
+    and @just_printed is not none
+    and @column_before_cursor() is some(column)
+    and @grid.ends_in_joiner(@cursor.row, column)
 }
 
 fn Screen.apply_control(edit self, code: u8) {
   match code {
-    0x08 => @move_to(@cursor.column - 1, @cursor.row)
+    0x08 => @backspace()
     '\t' => @tab_forward(1)
     '\n' | 0x0b | 0x0c => @line_feed()
     '\r' => @move_to(0, @cursor.row)
@@ -233,7 +249,7 @@ fn Screen.apply_escape(edit self, intermediate: u8?, final: u8) {
     (none, 'E') => @next_line()
     (none, 'H') => @set_tab_stop(true)
     (none, 'M') => @reverse_line_feed()
-    (none, 'c') => self = Screen(@columns, @rows)
+    (none, 'c') => self = Screen(@columns, @rows, @dialect)
     else => {}
   }
 }
@@ -246,7 +262,7 @@ fn Screen.apply_sequence(edit self, sequence: Sequence) {
       @set_private_mode(mode, sequence.final == 'h')
     }
     (none, none, final) => @apply_plain_sequence(final, sequence.numbers())
-    (none, some('!'), 'p') => @reset_modes()
+    (none, some('!'), 'p') if @dialect is :xterm => @reset_modes()
     else => {}
   }
 }
@@ -262,12 +278,12 @@ fn Screen.apply_plain_sequence(edit self, final: u8, numbers: [u16]) {
     'A' => @move_to(column, @row_above(count))
     'B' | 'e' => @move_to(column, @row_below(count))
     'C' | 'a' => @move_to(column + count, row)
-    'D' => @move_to(column - count, row)
+    'D' => @move_to(@own_column() - count, row)
     'E' => @move_to(0, @row_below(count))
     'F' => @move_to(0, @row_above(count))
     'G' | '`' => @move_to(count - 1, row)
     'H' | 'f' => @move_to(Int(second) - 1, @numbered_row(count))
-    'd' => @move_to(column, @numbered_row(count))
+    'd' => @move_to_row(@numbered_row(count))
     'I' => {
       @move_to(column, row)
       @tab_forward(count)
@@ -275,7 +291,7 @@ fn Screen.apply_plain_sequence(edit self, final: u8, numbers: [u16]) {
     'Z' => @tab_back(count)
     'J' => @erase_in_screen(first)
     'K' => @erase_in_line(first)
-    'X' => @erase_columns(column, column + count)
+    'X' => @erase_columns(@own_column(), @own_column() + count)
     '@' => @shift_cells(count)
     'P' => @shift_cells(-count)
     'L' => @shift_lines(count)
@@ -310,6 +326,10 @@ fn span_between(first: u16, last: u16, size: Dimension) -> Span? {
 
 fn Screen.set_private_mode(edit self, mode: u16, is_on: Bool) {
   match mode {
+    3 if @dialect is :tmux => {
+      @move_home()
+      @erase_rows(0, @rows)
+    }
     6 => {
       @cursor.counts_from_region = is_on
       @move_home()
@@ -332,6 +352,7 @@ fn Screen.set_private_mode(edit self, mode: u16, is_on: Bool) {
         @restore_cursor()
       }
     }
+    1049 if not is_on and @dialect is :tmux => @cursor.is_wrap_pending = false
     else => {}
   }
 }
@@ -365,6 +386,25 @@ fn Screen.move_to(edit self, column: Int, row: Int) {
   @cursor.is_wrap_pending = false
 }
 
+// Returns the cursor's column as the terminal counts it, which may be past the last.
+fn Screen.own_column(self) -> Size {
+  if @dialect is :tmux { @cursor.next_column() } else { @cursor.column }
+}
+
+fn Screen.move_to_row(edit self, row: Int) {
+  is_past_edge = @own_column() >= @columns
+  @move_to(@cursor.column, row)
+  @cursor.is_wrap_pending = is_past_edge
+}
+
+fn Screen.backspace(edit self) {
+  if @dialect is :tmux and @own_column() == 0 and @grid.is_continued(@cursor.row - 1) {
+    @move_to(@columns - 1, @cursor.row - 1)
+  } else {
+    @move_to(@own_column() - 1, @cursor.row)
+  }
+}
+
 fn Screen.move_home(edit self) { @move_to(0, @numbered_row(1)) }
 
 // The screen's size or the region may have changed since the cursor was saved.
@@ -377,7 +417,8 @@ fn Screen.restore_cursor(edit self) {
   }
 
   @move_to(@saved.column, row)
-  @cursor.is_wrap_pending = @saved.is_wrap_pending and @saved.column == @columns - 1
+  @cursor.is_wrap_pending =
+    @dialect is :xterm and @saved.is_wrap_pending and @saved.column == @columns - 1
 }
 
 fn Screen.numbered_row(self, number: i32) -> Int {
@@ -399,15 +440,11 @@ fn Screen.row_below(self, count: i32) -> Int {
 
 fn Screen.line_feed(edit self) {
   if @cursor.row == @region.end - 1 { @scroll(@region, -1) }
-  @move_to(@cursor.column, @row_below(1))
+  @move_to_row(@row_below(1))
 }
 
 fn Screen.reverse_line_feed(edit self) {
-  if @cursor.row == @region.start {
-    @scroll(@region, 1)
-  } else {
-    @move_to(@cursor.column, @row_above(1))
-  }
+  if @cursor.row == @region.start { @scroll(@region, 1) } else { @move_to_row(@row_above(1)) }
 }
 
 fn Screen.next_line(edit self) {
@@ -488,14 +525,14 @@ fn Screen.erase_in_screen(edit self, part: u16) {
 }
 
 fn Screen.shift_cells(edit self, distance: i32) {
-  columns = visible(@cursor.column, @scrolling_columns().end, @columns)
+  columns = visible(@own_column(), @scrolling_columns().end, @columns)
   @grid.shift(@cursor.row, columns, distance, @blank())
 }
 
 fn Screen.shift_lines(edit self, distance: i32) {
   if not @region.start <= @cursor.row < @region.end { return }
   @scroll(Span { start: @cursor.row, end: @region.end }, distance)
-  @move_to(@scrolling_columns().start, @cursor.row)
+  if @dialect is :xterm { @move_to(@scrolling_columns().start, @cursor.row) }
 }
 
 fn Screen.scroll(edit self, rows: Span, distance: i32) {

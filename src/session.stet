@@ -2,6 +2,7 @@
 must not panic
 
 import ./decoder { Decoder, are_keys_of, bytes_of, is_decoded }
+import ./dialect { Dialect }
 import ./display { Display }
 import ./input { Input }
 import ./keyboard { Keyboard, Press, Settings, encoded }
@@ -59,13 +60,22 @@ spec fn Session.types_as(self, before: Session) -> Bool {
   identical(@keyboard, before.keyboard) and @decoder == before.decoder
 }
 
-pub fn Session.new(take settings: Settings, columns: Dimension, rows: Dimension) -> Session {
+pub fn Session.new(
+  take settings: Settings,
+  columns: Dimension,
+  rows: Dimension,
+  dialect: Dialect = :xterm,
+) -> Session {
   claim identical(result.keyboard, Keyboard(old settings))
   claim result.decoder.held.is_empty()
     and not result.decoder.is_pasting
     and result.answers_owed() == 0
 
-  Session { decoder: Decoder(), keyboard: Keyboard(settings), display: Display(columns, rows) }
+  Session {
+    decoder: Decoder(),
+    keyboard: Keyboard(settings),
+    display: Display(columns, rows, dialect),
+  }
 }
 
 // Returns the bytes that set the terminal up.
