@@ -74,6 +74,8 @@ pub fn Editor.queue(edit self, bytes: [u8]) {
 // Writes as much of the queue as there's room for.
 pub fn Editor.send(edit self) {
   // Just the bytes that were written leave the queue.
+  claim Net.write_some.calls.size == if (old @unsent).is_empty() { 0 } else { 1 }
+  claim if (old @unsent).is_empty() { @unsent.is_empty() }
   claim before Net.write_some(_, bytes) { bytes == old @unsent }
   claim every Net.write_some returned answer {
     if answer is :sent(count) { @unsent == (old @unsent)[count..] }
@@ -91,6 +93,8 @@ pub fn Editor.send(edit self) {
 pub fn Editor.read(edit self) -> List<u8> {
   // It always looks, whatever it found before.
   claim Net.read_some called
+
+  claim @unsent == old @unsent
 
   var bytes = List<u8>()
   @is_open = Net.read_some(@terminal, edit bytes, read_size) is :ok(_)

@@ -101,6 +101,10 @@ fn Relay.carry(edit self, signals: SignalQueue) -> u8 {
 fn Relay.type_keys(edit self, keys: Keys) {
   // Keys that were read go to the session, and what it makes of them is queued once.
   claim if keys is :bytes(bytes) { Session.type_bytes(_, bytes) called }
+  claim after read_keys returned late {
+    if late is :bytes(bytes) { Session.type_bytes(_, bytes) called }
+  }
+
   claim after Session.type_bytes returned sent { Editor.queue(_, sent) called }
   claim after Session.time_out returned sent { Editor.queue(_, sent) called }
   claim Editor.queue.calls.size <= 1
@@ -119,6 +123,10 @@ fn Relay.type_keys(edit self, keys: Keys) {
 
 // Writes to the editor and reads from it, and returns the bytes for the terminal.
 fn Relay.exchange(edit self) -> List<u8> {
+  // All that's read from the editor goes to the session, and what it makes of that is returned.
+  claim Editor.send called
+  claim after Editor.read returned printed { Session.draw(_, printed) returned result }
+
   @editor.send()
   @session.draw(@editor.read())
 }
