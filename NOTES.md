@@ -6,8 +6,14 @@
 - **How does one type Latin letters,** as an editor's commands need? The spec doesn't say. Ctrl-Space
   switches between Korean and Latin.
 - **What becomes of a letter that never gets to be a syllable?** It's sent by itself, as in ㅋㅋ or ㅠㅠ.
-- **Which terminals do the editors use?** Terminals differ over the width of a joined emoji, such as
-  👍🏽, and the relay can follow only one way. It counts each part by itself, as xterm does.
+- **Which terminals do the editors use?** The relay follows tmux 3.3 if TERM begins with `tmux` or
+  `screen`, and otherwise xterm. Others differ at the right edge, and over the width of emoji such as 👍🏽.
+- **Are “ ” … ※ shown two cells wide there?** Korean terminals are often set that way. The relay counts
+  one, so it would paint back the wrong cells on most lines of a novel. That would need an option.
+- **Should Ctrl-Z go back to the shell?** It does only for an editor that stops itself with SIGSTOP. The
+  system ignores SIGTSTP in a session with no shell, as under `ssh -t`. So vim comes straight back, and
+  an editor that waits for SIGCONT hangs until it's sent one. The cure is a second process between the
+  relay and the editor.
 
 ## Rules that must always hold
 1. Every letter that I type ends up in my text once and in order, unless I erase it. That holds when
@@ -31,25 +37,32 @@ Typing:
 - The toggle sends the unfinished syllable, and never reaches the editor. Nothing on the screen says
   which mode is on.
 - Escape reaches the editor 50 ms late, in case it begins a sequence. A key within that time counts
-  as that key with Alt, and isn't composed.
+  as that key with Alt, and isn't composed. After Alt-[ the wait is a second.
 - A paste is known by the terminal's bracketed paste markers, which the editor gets only if it asked
-  for them. On a terminal that has none, switch to Latin before pasting Latin letters.
+  for them. On a terminal that has none, switch to Latin before pasting Latin letters. A paste is also
+  composed if the connection stalls for 50 ms just after the first byte of its marker.
 
 The screen:
 - In the last column, the preview moves one cell left to fit.
 - Only what the editor drew can be painted back. Text from before it started comes back blank, and so
   does text that a resize has brought back from the scrollback.
 - The relay assumes Unicode's usual width for each code point. If the terminal gives some character
-  another, or joins emoji, the wrong cells may be painted back on that line until the editor redraws it.
-- At a resize outside the alternate screen, the relay asks the terminal where its cursor is, to learn
-  whether it has wrapped its lines again. The editor waits up to a second for that, and never gets the
-  answer. A terminal that doesn't answer isn't asked again, and counts as wrapping them again.
+  another, or joins emoji that the relay doesn't, the wrong cells may be painted back on that line until
+  the editor redraws it.
+- In tmux, the same can follow text that's printed at the right edge with wrapping off or in insert
+  mode, inserted in the middle of a wide character, or moved by a line inserted outside the scrolling
+  region.
+- The relay asks the terminal where its cursor is at the start, after `fg`, and at a resize outside the
+  alternate screen. The editor waits up to a second for that, and never gets the answer. A terminal that
+  doesn't answer isn't asked again, and counts as starting at the top left and wrapping its lines again.
 - Two traces of the preview can't be taken back after such a resize. If the preview needed a row of its
   own, the screen may stay scrolled by that row. And tmux counts the cells that a preview has been in as
-  text, so a line that it wraps again may gain a blank or an empty row.
+  text, so a line that it wraps again may gain a blank or an empty row, or have the cursor elsewhere.
+- The copy of the screen takes about 40 bytes for each cell that the terminal says it has.
 
 Stopping and ending:
-- When the editor stops itself with SIGSTOP, the relay stops too, and `fg` resumes both. The system
-  ignores SIGTSTP in a session with no shell, so vim's Ctrl-Z comes straight back, as under `ssh -t`.
+- When the editor stops itself with SIGSTOP, the relay stops too, and `fg` resumes both. If another
+  program stops the relay itself, the preview stays, and `fg` may paint old text on the shell's line.
 - If the terminal closes or the relay gets SIGTERM, SIGHUP, SIGINT or SIGQUIT, the editor is sent the
   unfinished syllable and then SIGHUP. It's killed if it's still there 10 seconds later.
+  Meanwhile, a terminal that takes over a second for one write is shown nothing more.

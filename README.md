@@ -33,8 +33,8 @@ keyboard, for a timeout and at the end:
   syllable, it's passed on.
 - A command key or a paste sends the unfinished syllable first, and the syllable is then gone. The
   key, unless it's the toggle, or the pasted text follows unchanged.
-- Only the terminal's markers begin and end a paste. Nothing between them is taken for a key, and no
-  timeout is set there.
+- Only the terminal's markers begin and end a paste. A marker does so whatever is unfinished before it,
+  unless a timeout cuts it in two. Nothing between them is taken for a key, and no timeout is set there.
 - Only the toggle changes the mode, and with `--vi`, Escape.
 - Drawing, resizing and suspending change neither the unfinished syllable nor the mode.
 
@@ -44,12 +44,14 @@ which bytes are characters and which are Backspace. What the sequences mean is o
 The screen:
 - The only character that's chosen for the preview is the unfinished syllable, and its place is never
   past the right edge. What the bytes that draw it do to a terminal is only tested.
+- No ASCII control code is taken for a printed character, and setting the terminal up never cuts into
+  a character or a sequence. Where the editor's characters and sequences end is only tested.
 - No keys, output of the editor's or size can make the code that composes, follows the screen and
-  draws the preview crash or loop for ever. How long it takes isn't proved.
+  draws the preview panic or loop for ever. How much time and memory it takes isn't proved.
 
 The loop:
-- Only what was made of the keys is queued for the editor. Just the bytes that were written leave
-  that queue, until the editor's terminal closes.
+- Only what was made of the keys is queued for the editor. Sending takes just the bytes that were
+  written off that queue, unless the editor's terminal has closed, and reading takes none.
 - At a resize, the copy of the screen gets the new size before the editor does.
 - Before the relay stops for the shell, it writes the bytes that take away the preview and bracketed
   paste. Before it hangs up on the editor, it queues the unfinished syllable.
@@ -59,13 +61,15 @@ That the loop takes those steps at the right time, for each key, signal and time
 ## What's only tested
 - The built-in tables and the reading of others, and that each syllable is the character that Unicode
   gives it: all 11,172 are typed.
-- Which escape sequence is which key, or an answer from the terminal.
+- Which escape sequence is which key, or an answer from the terminal, and that the answer which is kept
+  from the editor is the relay's own.
+- That the editor's output reaches the terminal whole, and can't stop it from marking pastes.
 - That the preview leaves nothing behind. Generated output, with emoji and 24-bit colors and cut at
   any byte, is shown on an independent terminal emulator with and without previews, and resized under
-  one. In tmux, vim is run and `cat` is resized. A terminal that cuts its rows off, as xterm does, is
+  one. In tmux, drawn output is compared in the same way, vim is run and `cat` is resized. xterm is
   only emulated. [NOTES.md](NOTES.md) lists the cases that still leave a trace.
-- The loop as a whole: timeouts, a paste of 10 MB, resizing, job control, signals and a closed
-  terminal. Scripts in test/ run it on real pseudo-terminals.
+- The loop as a whole: timeouts, a paste of 10 MB, resizing, job control, signals, and a closed or
+  frozen terminal. Scripts in test/ run it on real pseudo-terminals.
 
 A few of the system's answers, such as that an exit code fits in a byte, are checked at run time.
 
@@ -73,4 +77,4 @@ A few of the system's answers, such as that an exit code fits in a byte, are che
 Keys go through `decoder`, `input`, `keyboard` and `composer`. The editor's output goes through
 `display`, which follows it with `lexer` and `screen` so that `preview` can paint cells back.
 `wrapping` and `resizing` follow the terminal to a new size. `session` joins the two directions, and
-only `main`, `relay` and `editor` use the operating system.
+only `main`, `relay`, `editor` and `output` use the operating system.

@@ -12,7 +12,7 @@ skip_without("tmux")
 
 COLUMNS, ROWS = 8, 4
 
-# To search further, give it another seed and a larger count.
+# To search further, give it another seed and a larger count. NOTES.md lists what that still finds.
 SEED, COUNT = map(int, sys.argv[1:] or (1, 250))
 
 # ^ stands for Escape.
