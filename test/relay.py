@@ -93,6 +93,14 @@ def test_the_editors_last_output_is_shown():
         assert "".join(f"{n}\r\n" for n in range(1, 100001)).encode() in terminal.output
 
 
+def test_a_slow_terminal_gets_all_of_it():
+    with Terminal("seq", "100000") as terminal:
+        terminal.wait_for("1\r\n")
+        time.sleep(2.5)
+        expect(terminal.exit_code(), 0)
+        assert "".join(f"{n}\r\n" for n in range(1, 100001)).encode() in terminal.output
+
+
 def test_a_process_that_the_editor_left_doesnt_hold_the_relay():
     with Terminal("sh", "-c", "trap '' HUP; timeout 60 yes & sleep 0.2") as terminal:
         expect(terminal.exit_code(), 0)
