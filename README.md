@@ -33,8 +33,8 @@ keyboard, for a timeout and at the end:
   syllable, it's passed on.
 - A command key or a paste sends the unfinished syllable first, and the syllable is then gone. The
   key, unless it's the toggle, or the pasted text follows unchanged.
-- Only the terminal's markers begin and end a paste. A marker does so whatever is unfinished before it,
-  unless a timeout cuts it in two. Nothing between them is taken for a key, and no timeout is set there.
+- Only the terminal's markers begin and end a paste. A read of just a marker does so, whatever is
+  unfinished before it. Nothing between them is taken for a key, and no timeout is set there.
 - Only the toggle changes the mode, and with `--vi`, Escape.
 - Drawing, resizing and suspending change neither the unfinished syllable nor the mode.
 
