@@ -1,8 +1,9 @@
 #!/usr/bin/env python3
 """Fixes a chapter in a real vim, on a real terminal (tmux), and looks at the screen."""
+import shlex
 import time
 
-from harness import PROGRAM, contents
+from harness import PROGRAM, contents, expect
 from tmux_harness import press, screen, skip_without, tmux, wait_until
 
 skip_without("tmux", "vim")
@@ -21,6 +22,11 @@ def check_preview_leaves_nothing(shown):
     press("BSpace BSpace", shown.replace("한", "ㅎ"))
     tmux("send-keys", "BSpace", "C-Space")
     wait_until(lambda: screen() == before)
+
+
+def enter(line, shown):
+    tmux("send-keys", "-l", line)
+    press("Enter", shown)
 
 
 with open("chapter.txt", "w", encoding="utf-8") as file:
@@ -47,5 +53,18 @@ try:
     tmux("send-keys", "Escape", ":w", "Enter")
     expected = f"{FIRST_LINE}\n{FULL_LINE}\n달라pasted 글끝\n".encode()
     wait_until(lambda: contents("chapter.txt") == expected)
+
+    # Ctrl-Z goes to the shell, and fg comes back.
+    tmux("new-window", "-k", "-t", ":0", "env", "PS1=prompt> ", "bash", "--norc", "+o", "history")
+    enter(shlex.join([PROGRAM, "--vi", *vim, "a.txt"]), "[New]")
+    press("i C-Space g k s", "한")
+    press("Escape C-z", "Stopped")
+    enter("clear; echo o''k", "ok\nprompt>")
+    enter("fg", "한\n~")
+    press("a C-Space r m f", "한글")
+    tmux("send-keys", "Escape")
+    enter(":wq", "prompt>")
+    enter("echo code $?", "code 0")
+    expect(contents("a.txt"), "한글\n".encode())
 finally:
     tmux("kill-server")

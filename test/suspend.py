@@ -1,0 +1,82 @@
+#!/usr/bin/env python3
+"""Checks that Ctrl-Z reaches the shell, and that `fg` brings the editor back with nothing lost."""
+import os
+import shlex
+import sys
+import time
+
+from harness import PROGRAM, Terminal, contents, expect, run_all
+
+# It records its keys. At Ctrl-Z it stops its process group, and waits to be continued.
+RECORDER = r"""
+import os, signal, sys, tty
+signal.pthread_sigmask(signal.SIG_BLOCK, [signal.SIGCONT])
+tty.setraw(0)
+with open(sys.argv[1], "wb", buffering=0) as record:
+    os.write(1, b"ready")
+    while record.write(key := os.read(0, 1)) and key != b"\r":
+        if key == b"\x1a":
+            os.kill(0, signal.SIGTSTP)
+            signal.sigwait([signal.SIGCONT])
+            os.write(1, b"resumed")
+"""
+
+
+def python(name, source):
+    """Returns an editor that's given its name as an argument."""
+    with open(f"{name}.py", "w") as file:
+        file.write(source)
+    return [sys.executable, f"{name}.py", name]
+
+
+class Shell(Terminal):
+    """An interactive bash, which has been given one command."""
+
+    def __init__(self, *command):
+        super().__init__("PS1=prompt> ", "bash", "--norc", "--noediting", "+o", "history", "-i", program="env")
+        self.wait_for("prompt> ")
+        self.send(shlex.join(command) + "\n")
+
+    def send(self, keys, *answers):
+        self.output.clear()
+        self.type(keys)
+        for answer in answers:
+            self.wait_for(answer)
+
+    def suspend(self, keys=""):
+        self.send(keys + "\x1a", "Stopped", "prompt> ")
+
+    def resume(self):
+        self.send("fg\n", "\x1b[?2004h")
+
+
+def test_an_editor_that_waits_to_be_continued():
+    with Shell(PROGRAM, *python("waits", RECORDER)) as shell:
+        shell.wait_for("ready")
+        shell.suspend("gks")
+        expect(shell.modes(), shell.first_modes)
+        shell.resume()
+        shell.send("rmf\r", "prompt> ")
+        expect(contents("waits"), "한\x1a글\r".encode())
+
+
+def test_it_carries_on_where_there_is_no_shell():
+    with Terminal(*python("alone", RECORDER)) as terminal:
+        terminal.wait_for("ready")
+        start = time.monotonic()
+        terminal.type("gks\x1armf\r")
+        expect(terminal.exit_code(), 0)
+        assert time.monotonic() - start < 2
+        expect(contents("alone"), "한\x1a글\r".encode())
+
+
+def test_cat_is_stopped_by_the_key_itself():
+    with Shell(PROGRAM, "cat") as shell:
+        shell.wait_for("\x1b[?2004h")
+        shell.send("gks\r", "한\r\n한\r\n")
+        shell.suspend()
+        shell.resume()
+        shell.send("rmf\r", "글\r\n글\r\n")
+
+
+run_all(globals())
