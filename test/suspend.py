@@ -1,11 +1,13 @@
 #!/usr/bin/env python3
 """Checks that Ctrl-Z reaches the shell, and that `fg` brings the editor back with nothing lost."""
+import contextlib
+import itertools
 import os
 import shlex
 import sys
 import time
 
-from harness import PROGRAM, Terminal, contents, expect, run_all
+from harness import PATIENCE, PROGRAM, Terminal, contents, expect, run_all
 
 # It records its keys. At Ctrl-Z it stops its process group, and waits to be continued.
 RECORDER = r"""
@@ -77,6 +79,60 @@ def test_cat_is_stopped_by_the_key_itself():
         shell.suspend()
         shell.resume()
         shell.send("rmf\r", "글\r\n글\r\n")
+
+
+def test_the_shell_sees_just_what_it_would_of_the_editor_alone():
+    def first_report(*command):
+        with Shell(*command) as shell:
+            shell.wait_for("prompt> ")
+            is_stopped = b"Stopped" in shell.output
+            shell.send(("fg; " if is_stopped else "") + "echo code $? is shown\n", "code 3 is shown")
+            return is_stopped
+
+    for name, target in itertools.product(["TSTP", "TTIN", "TTOU", "STOP"], ["0", "$$", "-$$"]):
+        for setup in "", f"trap '' {name}; ", f"trap : {name}; ":
+            editor = ["bash", "-c", f"{setup}kill -{name} {target}; exit 3"]
+            assert first_report(PROGRAM, *editor) == first_report(*editor), editor
+
+
+def wait_until(condition):
+    """Waits without reading the terminal, which may have been closed."""
+    deadline = time.monotonic() + PATIENCE
+    while not condition():
+        assert time.monotonic() < deadline, "timed out"
+        time.sleep(0.01)
+
+
+def own_processes():
+    """Returns the processes that run the program in this script's folder."""
+    found = []
+    for pid in filter(str.isdigit, os.listdir("/proc")):
+        with contextlib.suppress(OSError):
+            if os.path.samefile(f"/proc/{pid}/exe", PROGRAM) and os.path.samefile(f"/proc/{pid}/cwd", "."):
+                found.append(int(pid))
+    return found
+
+
+def test_the_relay_leaves_no_process_however_it_ends():
+    # This editor outlives the hangup, so the relay can't just go when it does.
+    script = "trap 'touch hung_up' HUP; {}; echo re''ady; until [ -e done ]; do sleep 0.05; done"
+    for stop, end in itertools.product(["true", "kill -TSTP 0"], ["kill -KILL", "kill -TERM", "close"]):
+        with Shell(PROGRAM, "sh", "-c", script.format(stop)) as shell:
+            shell.wait_for("ready" if stop == "true" else "prompt> ")
+            if end == "close":
+                os.close(shell.master)
+            elif stop == "true":
+                os.system(f"{end} {os.tcgetpgrp(shell.master)}")
+            else:
+                shell.type(f"{end} %1\n")
+            wait_until(lambda: os.path.exists("hung_up"))
+            if end == "kill -KILL":
+                wait_until(lambda: not own_processes())
+            open("done", "w").close()
+            wait_until(lambda: not own_processes())
+            time.sleep(0.2)  # for the editor to see the file
+            os.remove("done")
+            os.remove("hung_up")
 
 
 run_all(globals())
