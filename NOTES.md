@@ -10,10 +10,6 @@
   `screen`, and otherwise xterm. Others differ at the right edge, and over the width of emoji such as 👍🏽.
 - **Are “ ” … ※ shown two cells wide there?** Korean terminals are often set that way. The relay counts
   one, so it would paint back the wrong cells on most lines of a novel. That would need an option.
-- **Should Ctrl-Z go back to the shell?** It does only for an editor that stops itself with SIGSTOP. The
-  system ignores SIGTSTP in a session with no shell, as under `ssh -t`. So vim comes straight back, and
-  an editor that waits for SIGCONT hangs until it's sent one. The cure is a second process between the
-  relay and the editor.
 
 ## Rules that must always hold
 1. Every letter that I type ends up in my text once and in order, unless I erase it. That holds when
@@ -25,6 +21,8 @@
 5. The preview leaves nothing behind: once it's gone, the screen is as the editor alone would have
    drawn it.
 6. Nothing that I type, or that the editor prints, crashes or hangs the relay and loses my work.
+7. Ctrl-Z sends my unfinished syllable first, exactly once, and stopping and resuming never hang the
+   editor or lose a letter.
 
 ## Other rules
 Typing:
@@ -61,8 +59,13 @@ The screen:
 - The copy of the screen takes about 40 bytes for each cell that the terminal says it has.
 
 Stopping and ending:
-- When the editor stops itself with SIGSTOP, the relay stops too, and `fg` resumes both. If another
-  program stops the relay itself, the preview stays, and `fg` may paint old text on the shell's line.
+- Whenever the editor alone would have stopped, the relay stops too, with no preview left and the
+  terminal as the shell expects it. `fg` resumes both, in the same mode and at the window's present
+  size. Where there's no shell to go back to, the editor is continued at once.
+- If another program stops the relay itself, the preview stays, and `fg` may paint old text on the
+  shell's line.
+- The editor's parent is a second process, `hanrelay-leader`, which needs /proc to start. It ignores
+  SIGTERM, SIGHUP, SIGINT and SIGQUIT, and goes when the relay does, however that ends.
 - If the terminal closes or the relay gets SIGTERM, SIGHUP, SIGINT or SIGQUIT, the editor is sent the
   unfinished syllable and then SIGHUP. It's killed if it's still there 10 seconds later.
   Meanwhile, a terminal that takes over a second for one write is shown nothing more.

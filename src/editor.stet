@@ -2,45 +2,32 @@
 // that prints while it's sent a long paste can't deadlock with the relay.
 import exec
 import net
-import system
 import tasks
 import unix
+import ./leader { ProcessId, Status }
 
 const read_size = 16 << 10
 
 pub type Editor {
-  child: exec.Child,
+  leader: exec.Child,  // which stops and ends as the editor does
+  group: ProcessId,
   terminal: net.ConnId,
   pub readonly unsent: List<u8> = [],  // what the pseudo-terminal hasn't had room for
   is_open: Bool = true,                // whether any process had the other side at the last read
 }
 
-pub type Status = running | stopped | ended(u8)
-
-pub type NotStarted = not_runnable | failed(system.FsError)
-
-pub fn Editor.start(command: Command, columns: Int, rows: Int) -> Editor {
+pub fn Editor.start(own_copy: Command, columns: Int, rows: Int) -> Editor {
   options = exec.Start {
     input: :terminal,
     output: :terminal,
-    error: :terminal,
     columns,
     rows,
     terminal_modes: own_terminal_modes(),
-    passes_inherited_fds: true,  // for an argument such as <(git show)
-
-    // If the relay is killed, the editor still gets to write its recovery file.
-    parent_death_signal: :hup,
   }
 
-  child = match exec.start(command, options) {
-    :started(started) => started
-    :not_runnable => fail NotStarted.not_runnable
-    :failed(cause) => fail NotStarted.failed(cause)
-  }
-
+  (child, group) = leader.start(own_copy, options)
   terminal = Exec.stream(child, :input) else panic("the editor's input is a terminal")
-  Editor { child, terminal }
+  Editor { leader: child, group, terminal }
 }
 
 // Returns the user's settings, such as the erase key, or none if they can't be read.
@@ -101,22 +88,14 @@ pub fn Editor.read(edit self) -> List<u8> {
   bytes
 }
 
-// Waits for the editor to stop or end, or for a cancel. The code is the one that a shell would
-// give.
-pub fn Editor.wait_for_status(self) -> Status {
-  match Exec.wait(@child) {
-    :exited(code) => :ended(u8.of(code) else panic("an exit code is a byte"))
-    :killed(signal) => :ended(
-      if 0 < signal < 128 { u8(128 + signal) } else { panic("a signal's number is below 128") }
-    )
-    :stopped(_) => :stopped
-    :closed => panic("the editor's end is asked for only once")
-    :timed_out | :canceled | :malformed => :running
-  }
-}
+// Waits for the editor to stop or end, or for a cancel.
+pub fn Editor.wait_for_status(self) -> Status { leader.wait_for_status(@leader) }
 
 // The system tells the editor of a new size. This can fail only once there's no editor to tell.
 pub fn Editor.resize(self, columns: Int, rows: Int) { _ = Exec.resize(@terminal, rows, columns) }
 
 // Signals the editor's process group, which may have ended already.
-pub fn Editor.signal(self, kind: unix.SignalKind) { _ = Exec.signal(@child, kind, true) }
+pub fn Editor.signal(self, kind: unix.SignalKind) {
+  if kind is :cont { _ = Exec.signal(@leader, :cont, false) }
+  _ = ProcessControl.signal_group(@group, kind)
+}

@@ -5,6 +5,7 @@ import exec
 import io
 import unix
 import ./keyboard { Settings }
+import ./leader
 import ./relay
 import ./tables { InvalidTables, Tables }
 import ./toggle { Toggle, ctrl_space }
@@ -37,14 +38,24 @@ fn main() -> u8 {
     return io.report(2, "hanrelay: standard input and output have to be a terminal")
   }
 
-  command = exec.any_program(options.editor.setting(), options.arguments.texts())
+  arguments = options.arguments.texts()
+  own_copy = exec.any_program("/proc/self/exe", ["--", options.editor.text()] + arguments)
   settings = Settings { tables: layout, toggle: options.toggle, is_modal: options.vi }
-  relay.run(command, settings) catch e {
-    name = options.editor.text()
+  role = leader.own_role()
+  match role {
+    :relay => relay.run(own_copy, settings)
+    :leader => leader.lead(own_copy)
+    :launcher => leader.become_editor(exec.any_program(options.editor.setting(), arguments))
+  } catch e {
+    name = if role is :launcher { options.editor.text() } else { "/proc/self/exe" }
     match e {
       :failed(:missing) => io.report(127, "hanrelay: {name}: no such program")
       :failed(cause) => io.report(126, "hanrelay: {name}: {cause}")
       :not_runnable => io.report(126, "hanrelay: {name}: not a program")
+      :reported(message, code) => {
+        _ = Stderr.write(message)
+        code
+      }
     }
   }
 }

@@ -19,6 +19,11 @@ fn with_files(scene: fn()) {
   )
 }
 
+// The script stands in for both the editor and its leader, which first names the editor's group.
+fn register_editor(steps: List<exec.ScriptStep>, code: Int = 0) {
+  Exec.register("/proc/self/exe", Script { steps: [:stderr("99\n")] + steps, code }, ["ed"])
+}
+
 // Starts the relay, and answers its first question as a terminal does.
 fn start_relay(arguments: Str) -> HostProcess {
   process = start_command(arguments, has_terminal: true)
@@ -30,7 +35,7 @@ fn start_relay(arguments: Str) -> HostProcess {
 // Types the keys and Enter at an editor that reads one line, and checks what the editor gets.
 fn expect_sent(options: Str, keys: Str, expected: Str) {
   with_files(() => {
-    Exec.register("ed", Script { steps: [:stdout("ready"), :read_until("\r")], code: 3 })
+    register_editor([:stdout("ready"), :read_until("\r")], code: 3)
     process = start_relay("{options} ed")
     expect becomes_true(1s, () => process.terminal_output().contains("ready"))
     process.type_text("{keys}\r")
@@ -73,7 +78,7 @@ test "slow keys keep their order while the editor is printing" {
   with_files(() => {
     var steps: List<exec.ScriptStep> = []
     for _ in 0..300 { steps.append([:stdout("."), :sleep(10ms)]) }
-    Exec.register("ed", Script { steps: steps + [:read_until("\r")] })
+    register_editor(steps + [:read_until("\r")])
     process = start_relay("ed")
     expect becomes_true(1s, () => process.terminal_output().contains("."))
 
@@ -107,7 +112,7 @@ fn Window.watch(edit self, process: HostProcess) -> Text {
 // Narrows the terminal to 20 columns, with 한 unfinished after 30 digits, and then erases it.
 fn expect_after_narrowing(take window: Window, rows: [Str]) {
   with_files(() => {
-    Exec.register("ed", Script { steps: [:stdout("1234567890".repeat(3)), :read_until("\r")] })
+    register_editor([:stdout("1234567890".repeat(3)), :read_until("\r")])
     process = start_command("ed", has_terminal: true)
     _ = window.watch(process)
     process.type_text("gks")

@@ -25,8 +25,8 @@ const time_to_answer = 1s
 
 type Relay { editor: Editor, session: Session, output: Output, last_typed: MonotonicTime }
 
-// Runs the editor to its end, and returns its exit code.
-pub fn run(command: Command, settings: Settings) -> u8 {
+// Runs the editor to its end, and returns its exit code. `own_copy` starts the editor's leader.
+pub fn run(own_copy: Command, settings: Settings) -> u8 {
   // The editor is sent nothing but what the session has just made of the keys.
   claim before Editor.queue(_, bytes) {
     (last Session.type_bytes returned typed and typed == bytes)
@@ -41,7 +41,7 @@ pub fn run(command: Command, settings: Settings) -> u8 {
       sockets.receive_signals([:winch, :cont], signals => {
         (columns, rows) = terminal_size()
         var relay = Relay {
-          editor: Editor.start(command, columns, rows),
+          editor: Editor.start(own_copy, columns, rows),
           session: Session(settings, columns, rows, Dialect.named(Env.get("TERM") else "")),
           output: Output(),
           last_typed: Clock.monotonic(),
@@ -165,7 +165,7 @@ fn Relay.ask_terminal(edit self) {
   }
 }
 
-// The editor has stopped, as nano does at Ctrl-Z, so the relay stops too until the shell's `fg`.
+// The editor has stopped, as most do at Ctrl-Z, so the relay stops too until the shell's `fg`.
 // Where there's no shell to go back to, stopping fails, and both carry on.
 fn Relay.suspend(edit self) {
   // The shell gets neither the preview nor bracketed paste.
@@ -205,7 +205,9 @@ fn Relay.hang_up(edit self) {
   @editor.signal(:cont)
   if @ends_within(time_to_read) { return }
   @editor.signal(:hup)
-  if not @ends_within(time_to_save) { @editor.signal(:kill) }
+  if @ends_within(time_to_save) { return }
+  @editor.signal(:kill)
+  _ = @ends_within(time_to_read)  // so that its leader collects it
 }
 
 // Keeps the editor going, with no more keys, and returns whether it ended in time.
@@ -214,6 +216,7 @@ fn Relay.ends_within(edit self, time: Duration) -> Bool {
     while not tasks.is_canceled() {
       @output.show_if_possible(@exchange())
       (_, status) = tasks.race(() => @editor.wait_for_terminal(), () => @editor.wait_for_status())
+      if status is :stopped { @editor.signal(:cont) }  // It can't save while it's stopped.
       if status is :ended(_) {
         @show_the_rest()
         return true

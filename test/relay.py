@@ -81,6 +81,31 @@ def test_arguments_and_exit_codes_pass_through():
     expect(subprocess.run([PROGRAM, "true"], capture_output=True).returncode, 2)
 
 
+def test_an_editor_that_cant_start_is_reported_on_standard_error_alone():
+    for name, text, mode in ("plain", "", 0o644), ("unmarked", "true", 0o755), ("orphan", "#!/absent\n", 0o755):
+        with open(f"{name}.sh", "w") as file:
+            file.write(text)
+        os.chmod(f"{name}.sh", mode)
+    for editor, code, why in [
+        ("-x", 127, "no such program"),
+        ("./plain.sh", 126, "access is denied"),
+        ("./unmarked.sh", 126, "not a program"),
+        ("./orphan.sh", 127, "no such program"),
+    ]:
+        with Terminal("-c", f"'{PROGRAM}' -- {editor} 2> errors", program="sh") as terminal:
+            expect(terminal.exit_code(), code)
+            expect(contents("errors"), f"hanrelay: {editor}: {why}\n".encode())
+            expect(terminal.output, b"")
+
+
+def test_the_editor_starts_in_the_foreground_with_all_three_streams_on_its_terminal():
+    script = "test -t 0 -a -t 1 -a -t 2 && cut -d ' ' -f 1,5,8 /proc/$$/stat > ids"
+    with Terminal("sh", "-c", script) as terminal:
+        expect(terminal.exit_code(), 0)
+        process, group, foreground = contents("ids").split()
+        assert process == group == foreground
+
+
 def test_the_editor_gets_the_files_that_the_shell_opened_for_it():
     with Terminal("-c", f"'{PROGRAM}' cp <(echo draft) copied", program="bash") as terminal:
         expect(terminal.exit_code(), 0)

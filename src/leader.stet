@@ -1,0 +1,118 @@
+// The process between the relay and the editor, which leads the pseudo-terminal's session as a
+// shell would. The system drops Ctrl-Z's signal unless the editor has such a parent.
+//
+// It's another copy of this program. It starts a third, which takes the terminal and then becomes
+// the editor, so that the editor never finds itself in the background. The leader's standard error
+// is a pipe, on which it tells the relay one line: the editor's process group, or why there's none.
+import exec
+import net
+import sockets
+import system
+import unix
+
+pub type Role = relay | leader | launcher
+
+pub type Status = running | stopped | ended(u8)
+
+pub type NotStarted =
+  | not_runnable
+  | failed(system.FsError)
+  | reported(message: List<u8>, code: u8)  // by another copy
+
+pub type ProcessId = Int where it > 1
+
+// A copy knows its role by the name that it was started with, which the editor doesn't inherit.
+pub fn own_role() -> Role {
+  match Process.program_name() {
+    :ok("hanrelay-leader") => :leader
+    :ok("hanrelay-launcher") => :launcher
+    else => :relay
+  }
+}
+
+// Starts the leader on the terminal that `options` describes, and returns it with the editor's
+// process group once the editor has started. The leader is killed when the relay ends.
+pub fn start(own_copy: Command, options: exec.Start) -> (exec.Child, ProcessId) {
+  child = start_copy(own_copy, exec.Start { ..options, argv0: "hanrelay-leader" })
+  line = first_error_line(child)
+  if line.trim_end().to_int() is some(number) and ProcessId.of(number) is some(group) {
+    return (child, group)
+  }
+
+  :ended(code) = wait_for_status(child) else fail NotStarted.failed(:canceled)
+  fail NotStarted.reported(line, code)
+}
+
+// The leader's work. It stops when the editor stops, and ends with its code.
+pub fn lead(own_copy: Command) -> u8 {
+  options = exec.Start {
+    input: :inherit,
+    output: :inherit,
+    group: :new_group,
+    argv0: "hanrelay-launcher",
+
+    // If the relay is killed, the editor still gets to write its recovery file.
+    parent_death_signal: :hup,
+  }
+
+  // What these do is up to the relay, even if they're sent to every process of that name.
+  sockets.ignore_signals([:term, :hup, :int, :quit], () => {
+    editor = start_copy(own_copy, options)
+    failure = first_error_line(editor)
+    _ = Stderr.write(if failure.is_empty() { concat(["{Exec.pid(editor)}\n"]) } else { failure })
+    loop {
+      match wait_for_status(editor) {
+        :ended(code) => return code
+        :stopped => {
+          own_id = ProcessId.of(Process.pid()) else panic("the leader has a parent")
+          _ = ProcessControl.signal(own_id, :stop)
+        }
+        :running => {}
+      }
+    }
+  })
+}
+
+// The launcher's work, which returns only by failing. The leader's pipe closes if it succeeds.
+pub fn become_editor(editor: Command) -> u8 {
+  terminal = match Exec.standard_stream(:output) {
+    :ok(stream) => stream
+    :failed(cause) => fail NotStarted.failed(cause)
+  }
+
+  if Exec.reclaim_foreground(terminal) is :failed(cause) { fail NotStarted.failed(cause) }
+  match exec.replace(editor, exec.Start { error: :conn(terminal), passes_inherited_fds: true }) {
+    :invalid => fail NotStarted.not_runnable
+    cause => fail NotStarted.failed(cause)
+  }
+}
+
+// Waits for a child to stop or end, or for a cancel. The code is the one that a shell would give.
+pub fn wait_for_status(child: exec.Child) -> Status {
+  match Exec.wait(child) {
+    :exited(code) => :ended(u8.of(code) else panic("an exit code is a byte"))
+    :killed(signal) => :ended(
+      if 0 < signal < 128 { u8(128 + signal) } else { panic("a signal's number is below 128") }
+    )
+    :stopped(_) => :stopped
+    :closed => panic("a child's end is asked for only once")
+    :timed_out | :canceled | :malformed => :running
+  }
+}
+
+fn start_copy(own_copy: Command, options: exec.Start) -> exec.Child {
+  // The editor inherits the shell's files, for an argument such as <(git show).
+  match exec.start(own_copy, exec.Start { ..options, error: :pipe, passes_inherited_fds: true }) {
+    :started(child) => child
+    :not_runnable => fail NotStarted.not_runnable
+    :failed(cause) => fail NotStarted.failed(cause)
+  }
+}
+
+// Waits for a line from a copy, which is empty if it closes the pipe first.
+fn first_error_line(child: exec.Child) -> List<u8> {
+  pipe = Exec.stream(child, :error) else panic("a copy's standard error is a pipe")
+  var line = List<u8>()
+  while not line.ends_with("\n") and Net.read(pipe, edit line, 4 << 10) is :ok(_) {}
+  line
+}
