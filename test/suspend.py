@@ -81,6 +81,14 @@ def test_cat_is_stopped_by_the_key_itself():
         shell.send("rmf\r", "글\r\n글\r\n")
 
 
+def test_the_line_that_cat_hasnt_read_yet_is_kept():
+    with Shell(PROGRAM, "cat") as shell:
+        shell.wait_for("\x1b[?2004h")
+        shell.suspend("gks")
+        shell.resume()
+        shell.send("rmf\r", "글\r\n한글\r\n")
+
+
 def test_the_shell_sees_just_what_it_would_of_the_editor_alone():
     def first_report(*command):
         with Shell(*command) as shell:
