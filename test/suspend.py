@@ -23,6 +23,26 @@ with open(sys.argv[1], "wb", buffering=0) as record:
             os.write(1, b"resumed")
 """
 
+# It records what it reads, in the mode that it's named after. Like curses, the one that tidies up at
+# Ctrl-Z drops what's unread when it goes on.
+READER = r"""
+import os, select, signal, sys, termios, tty
+def tidy_up(*_):
+    os.kill(0, signal.SIGSTOP)
+    termios.tcflush(0, termios.TCIFLUSH)
+if "keys" in sys.argv[1]:
+    tty.setcbreak(0)
+if "tidy" in sys.argv[1]:
+    signal.signal(signal.SIGTSTP, tidy_up)
+if "deaf" in sys.argv[1]:
+    signal.signal(signal.SIGTSTP, signal.SIG_IGN)
+signal.signal(signal.SIGINT, signal.SIG_IGN)
+with open(sys.argv[1], "wb", buffering=0) as record:
+    os.write(1, b"ready")
+    while select.select([0], [], []) and record.write(text := os.read(0, 99)) and b"\n" not in text:
+        pass
+"""
+
 
 def python(name, source):
     """Returns an editor that's given its name as an argument."""
@@ -87,6 +107,31 @@ def test_the_line_that_cat_hasnt_read_yet_is_kept():
         shell.suspend("gks")
         shell.resume()
         shell.send("rmf\r", "글\r\n한글\r\n")
+
+
+def test_no_letter_is_lost_however_the_editor_reads_and_wherever_it_is_stopped():
+    typed = [("g", "ㅎ"), ("gks", "한"), ("ekfrk", "달가"), ("gks ", "한 "), ("", "")]
+    for name in "lines", "keys", "tidy_keys", "deaf_lines", "deaf_keys":
+        with Shell(PROGRAM, *python(name, READER)) as shell:
+            shell.wait_for("ready")
+            for keys, _ in typed:
+                if "deaf" in name:
+                    shell.type(keys + "\x1a")
+                else:
+                    shell.suspend(keys)
+                    shell.resume()
+                    time.sleep(0.3 if "tidy" in name else 0)
+            shell.send("rmf\r", "prompt> ")
+            expect(contents(name).decode(), "".join(text for _, text in typed) + "글\n")
+
+
+def test_ctrl_c_still_drops_the_line_and_a_quoted_ctrl_z_is_a_key():
+    with Shell(PROGRAM, *python("lines", READER)) as shell:
+        shell.wait_for("ready")
+        shell.suspend("gks")
+        shell.resume()
+        shell.send("\x03rmf\x16\x1a\r", "prompt> ")
+        expect(contents("lines").decode(), "글\x1a\n")
 
 
 def test_the_shell_sees_just_what_it_would_of_the_editor_alone():
