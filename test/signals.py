@@ -98,11 +98,13 @@ def test_whenever_the_editor_prints_to_that_terminal_and_however_much():
 
 
 def test_the_editor_can_save_even_if_the_relay_is_killed():
-    with Terminal(*recovering("killed")) as terminal:
-        start_typing(terminal)
-        terminal.wait_until(lambda: contents("killed.keys") == "한".encode())
-        terminal.process.kill()
-        terminal.wait_until(lambda: contents("killed") == "한".encode())
+    # The editor has to be hung up on before its input ends, which one run could be lucky in.
+    for name in (f"killed{turn}" for turn in range(20)):
+        with Terminal(*recovering(name)) as terminal:
+            start_typing(terminal)
+            terminal.wait_until(lambda: contents(f"{name}.keys") == "한".encode())
+            terminal.process.kill()
+            terminal.wait_until(lambda: contents(name) == "한".encode())
 
 
 def test_an_editor_that_ignores_the_hangup_doesnt_hold_the_relay():
