@@ -25,8 +25,7 @@ pub fn Editor.start(own_copy: Command, columns: Int, rows: Int) -> Editor {
     terminal_modes: own_terminal_modes(),
   }
 
-  (child, group) = leader.start(own_copy, options)
-  terminal = Exec.stream(child, :input) else panic("the editor's input is a terminal")
+  (child, terminal, group) = leader.start(own_copy, options)
   Editor { leader: child, group, terminal }
 }
 

@@ -3,7 +3,8 @@
 //
 // It's another copy of this program. It starts a third, which takes the terminal and then becomes
 // the editor, so that the editor never finds itself in the background. The leader's standard error
-// is a pipe, on which it tells the relay one line: the editor's process group, or why there's none.
+// is a socket, on which it tells the relay one line: the editor's process group, or why there's
+// none.
 import exec
 import net
 import sockets
@@ -30,13 +31,20 @@ pub fn own_role() -> Role {
   }
 }
 
-// Starts the leader on the terminal that `options` describes, and returns it with the editor's
-// process group once the editor has started. The leader is killed when the relay ends.
-pub fn start(own_copy: Command, options: exec.Start) -> (exec.Child, ProcessId) {
-  child = start_copy(own_copy, exec.Start { ..options, argv0: "hanrelay-leader" })
-  line = first_error_line(child)
+// Starts the leader on the terminal that `options` describes. Once the editor has started, returns
+// the leader, that terminal and the editor's process group. The leader is killed when the relay
+// ends.
+pub fn start(own_copy: Command, options: exec.Start) -> (exec.Child, net.ConnId, ProcessId) {
+  (child, errors) = start_copy(own_copy, exec.Start { ..options, argv0: "hanrelay-leader" })
+  terminal = Exec.stream(child, :input) else panic("the leader's input is a terminal")
+
+  // If the relay is killed, the editor has to be hung up on before its input ends, or it may not
+  // save. So the terminal stays open until the leader has gone, in a message that it never reads.
+  _ = Sockets.send_descriptors(errors, [0], [:stream(terminal)])
+
+  line = first_line(errors)
   if line.trim_end().to_int() is some(number) and ProcessId.of(number) is some(group) {
-    return (child, group)
+    return (child, terminal, group)
   }
 
   :ended(code) = wait_for_status(child) else fail NotStarted.failed(:canceled)
@@ -57,8 +65,8 @@ pub fn lead(own_copy: Command) -> u8 {
 
   // What these do is up to the relay, even if they're sent to every process of that name.
   sockets.ignore_signals([:term, :hup, :int, :quit], () => {
-    editor = start_copy(own_copy, options)
-    failure = first_error_line(editor)
+    (editor, errors) = start_copy(own_copy, options)
+    failure = first_line(errors)
     _ = Stderr.write(if failure.is_empty() { concat(["{Exec.pid(editor)}\n"]) } else { failure })
     loop {
       match wait_for_status(editor) {
@@ -73,7 +81,7 @@ pub fn lead(own_copy: Command) -> u8 {
   })
 }
 
-// The launcher's work, which returns only by failing. The leader's pipe closes if it succeeds.
+// The launcher's work, which returns only by failing. Its standard error closes if it succeeds.
 pub fn become_editor(editor: Command) -> u8 {
   terminal = match Exec.standard_stream(:output) {
     :ok(stream) => stream
@@ -100,19 +108,22 @@ pub fn wait_for_status(child: exec.Child) -> Status {
   }
 }
 
-fn start_copy(own_copy: Command, options: exec.Start) -> exec.Child {
+// Returns the copy, and the other end of its standard error.
+fn start_copy(own_copy: Command, options: exec.Start) -> (exec.Child, net.Conn) {
+  :ok(near, far) = Sockets.pair() else fail NotStarted.failed(:busy)
+
   // The editor inherits the shell's files, for an argument such as <(git show).
-  match exec.start(own_copy, exec.Start { ..options, error: :pipe, passes_inherited_fds: true }) {
-    :started(child) => child
+  all_options = exec.Start { ..options, error: :conn(far.id()), passes_inherited_fds: true }
+  match exec.start(own_copy, all_options) {
+    :started(child) => (child, near)
     :not_runnable => fail NotStarted.not_runnable
     :failed(cause) => fail NotStarted.failed(cause)
   }
 }
 
-// Waits for a line from a copy, which is empty if it closes the pipe first.
-fn first_error_line(child: exec.Child) -> List<u8> {
-  pipe = Exec.stream(child, :error) else panic("a copy's standard error is a pipe")
+// Waits for a line, which is empty if the socket closes first.
+fn first_line(socket: net.Conn) -> List<u8> {
   var line = List<u8>()
-  while not line.ends_with("\n") and Net.read(pipe, edit line, 4 << 10) is :ok(_) {}
+  while not line.ends_with("\n") and Net.read(socket, edit line, 4 << 10) is :ok(_) {}
   line
 }

@@ -1,14 +1,24 @@
 // These tests run the real main on a simulated machine, with a scripted editor.
 import exec { Script }
+import net
+import sockets
 import tasks
 import extra/tui
 import server/scenarios { CommandResult, HostProcess, becomes_true, run_command, start_command }
 
 with scenarios
 
-fn with_files(scene: fn()) {
+// A script can't write to the leader's socket, so the editor's group is named there beforehand.
+fn main_with_leader() -> u8 {
+  :ok(near, far) = Sockets.pair() else panic("there are sockets to spare")
+  _ = Net.write(far, "99\n")
+  Sockets.pair.answer_next(:ok(near, far))
+  main()
+}
+
+fn with_files(program: concurrent fn() -> u8, scene: fn()) {
   scenarios.run(
-    main,
+    program,
     autostart: false,
     files: [
       ("doubling", "key g ㄱ\nkey a ㅏ\nopening ㄱ ㄱ ㄲ\n"),
@@ -19,9 +29,9 @@ fn with_files(scene: fn()) {
   )
 }
 
-// The script stands in for both the editor and its leader, which first names the editor's group.
+// The script stands in for both the editor and its leader.
 fn register_editor(steps: List<exec.ScriptStep>, code: Int = 0) {
-  Exec.register("/proc/self/exe", Script { steps: [:stderr("99\n")] + steps, code }, ["ed"])
+  Exec.register("/proc/self/exe", Script { steps, code }, ["ed"])
 }
 
 // Starts the relay, and answers its first question as a terminal does.
@@ -34,7 +44,7 @@ fn start_relay(arguments: Str) -> HostProcess {
 
 // Types the keys and Enter at an editor that reads one line, and checks what the editor gets.
 fn expect_sent(options: Str, keys: Str, expected: Str) {
-  with_files(() => {
+  with_files(main_with_leader, () => {
     register_editor([:stdout("ready"), :read_until("\r")], code: 3)
     process = start_relay("{options} ed")
     expect becomes_true(1s, () => process.terminal_output().contains("ready"))
@@ -63,7 +73,7 @@ fn refusal(message: Str) -> CommandResult {
 }
 
 test "a mistake is reported before the editor starts" {
-  with_files(() => {
+  with_files(main, () => {
     expect run_command("--tables wrong ed") == refusal("line 2 of the tables: expected a vowel")
     expect run_command("--tables empty ed") == refusal("the tables have no keys")
     expect run_command("--tables absent ed") == refusal("\"absent\": no such file or folder")
@@ -75,7 +85,7 @@ test "a mistake is reported before the editor starts" {
 }
 
 test "slow keys keep their order while the editor is printing" {
-  with_files(() => {
+  with_files(main_with_leader, () => {
     var steps: List<exec.ScriptStep> = []
     for _ in 0..300 { steps.append([:stdout("."), :sleep(10ms)]) }
     register_editor(steps + [:read_until("\r")])
@@ -111,7 +121,7 @@ fn Window.watch(edit self, process: HostProcess) -> Text {
 
 // Narrows the terminal to 20 columns, with 한 unfinished after 30 digits, and then erases it.
 fn expect_after_narrowing(take window: Window, rows: [Str]) {
-  with_files(() => {
+  with_files(main_with_leader, () => {
     register_editor([:stdout("1234567890".repeat(3)), :read_until("\r")])
     process = start_command("ed", has_terminal: true)
     _ = window.watch(process)
