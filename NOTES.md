@@ -62,6 +62,9 @@ Stopping and ending:
 - Whenever the editor alone would have stopped, the relay stops too, with no preview left and the
   terminal as the shell expects it. `fg` resumes both, in the same mode and at the window's present
   size. Where there's no shell to go back to, the editor is continued at once.
+- Ctrl-Z keeps text that the editor hasn't read yet, such as cat's unfinished line, which a terminal
+  would throw away. Ctrl-C still throws it away. An editor that's too busy to read for 50 ms, and drops
+  its unread keys itself when it resumes, still loses them.
 - If another program stops the relay itself, the preview stays, and `fg` may paint old text on the
   shell's line.
 - The editor's parent is a second process, `hanrelay-leader`, which needs /proc to start. It ignores

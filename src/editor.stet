@@ -8,12 +8,16 @@ import ./leader { ProcessId, Status }
 
 const read_size = 16 << 10
 
+// How long an editor gets to read what was typed before the key that stops it.
+const time_before_stop = 50ms
+
 pub type Editor {
   leader: exec.Child,  // which stops and ends as the editor does
   group: ProcessId,
   terminal: net.ConnId,
   pub readonly unsent: List<u8> = [],  // what the pseudo-terminal hasn't had room for
   is_open: Bool = true,                // whether any process had the other side at the last read
+  has_set_noflsh: Bool = false,        // whether that mode of the terminal's was the relay's doing
 }
 
 pub fn Editor.start(own_copy: Command, columns: Int, rows: Int) -> Editor {
@@ -57,22 +61,73 @@ pub fn Editor.queue(edit self, bytes: [u8]) {
   @unsent.extend(bytes)
 }
 
-// Writes as much of the queue as there's room for.
+// Writes as much of the queue as there's room for, up to a key that would stop the editor.
 pub fn Editor.send(edit self) {
   // Just the bytes that were written leave the queue.
   claim Net.write_some.calls.size == if (old @unsent).is_empty() { 0 } else { 1 }
   claim if (old @unsent).is_empty() { @unsent.is_empty() }
-  claim before Net.write_some(_, bytes) { bytes == old @unsent }
+  claim before Net.write_some(_, bytes) {
+    not bytes.is_empty() and (old @unsent).starts_with(bytes)
+  }
+
   claim every Net.write_some returned answer {
     if answer is :sent(count) { @unsent == (old @unsent)[count..] }
   }
 
   if @unsent.is_empty() { return }
-  match Net.write_some(@terminal, @unsent) {
-    :sent(count) => @unsent.remove_range(0, count)
+  size = @prepare_to_send()
+  is_before_stop = size < @unsent.size
+  match Net.write_some(@terminal, @unsent[..size]) {
+    :sent(count) => {
+      @unsent.remove_range(0, count)
+
+      // Some editors drop what they haven't read when they're stopped, as curses does.
+      if is_before_stop and count == size { _ = tasks.sleep(time_before_stop) }
+    }
     :closed => @unsent.clear()  // Nobody is left to read it.
     :secured => panic("a terminal has no TLS")
   }
+}
+
+// A terminal that turns Ctrl-Z into a signal throws away what's unread, unless it has the mode
+// noflsh. So this sets that for Ctrl-Z, and takes it back for Ctrl-C and Ctrl-\. Returns how many
+// of the queue's bytes to write together.
+fn Editor.prepare_to_send(edit self) -> Size {
+  require not @unsent.is_empty()
+  claim 0 < result <= @unsent.size and @unsent == old @unsent
+
+  :ok(modes) = Exec.modes(@terminal) else return @unsent.size
+  size = 1 + (find_key(@unsent[1..], :susp, modes) else @unsent.size - 1)
+  bytes = @unsent[..size]
+  if find_key(bytes, :susp, modes) is not none {
+    if not modes.has(:noflsh) {
+      @set_noflsh(modes, true)
+      @has_set_noflsh = true
+    }
+  } else if @has_set_noflsh
+      and (find_key(bytes, :intr, modes) else find_key(bytes, :quit, modes)) is not none {
+    @set_noflsh(modes, false)
+  }
+
+  size
+}
+
+// Returns the place of the first byte that the terminal would turn into this key's signal.
+fn find_key(bytes: [u8], key: exec.ControlCharacter, modes: exec.TerminalModes) -> Size? {
+  claim if result is some(at) { at < bytes.size }
+
+  if modes.has(:isig) and modes.character(key) != 0 {
+    bytes.find(modes.character(key))
+  } else {
+    none
+  }
+}
+
+// This can fail only once there's no editor.
+fn Editor.set_noflsh(self, current: exec.TerminalModes, is_on: Bool) {
+  var modes = current
+  modes.set([:noflsh], is_on)
+  _ = Exec.set_modes(@terminal, modes)
 }
 
 // Returns some of what the editor has printed, which is empty if there's nothing new.
