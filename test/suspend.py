@@ -7,7 +7,7 @@ import shlex
 import sys
 import time
 
-from harness import PATIENCE, PROGRAM, Terminal, contents, expect, run_all
+from harness import PATIENCE, PROGRAM, Terminal, contents, expect, raw, run_all
 
 # It records its keys. At Ctrl-Z it stops its process group, and waits to be continued.
 RECORDER = r"""
@@ -90,6 +90,21 @@ def test_it_carries_on_where_there_is_no_shell():
         expect(terminal.exit_code(), 0)
         assert time.monotonic() - start < 2
         expect(contents("alone"), "한\x1a글\r".encode())
+
+
+def test_the_terminal_is_left_alone_where_there_is_no_shell():
+    # Keys come all through each stop. A terminal that was given back would echo and change them.
+    with Terminal(*raw("for _ in $(seq 20); do kill -TSTP 0; done; printf over; cat > steady")) as terminal:
+        terminal.wait_for("ready")
+        typed = ""
+        while b"over" not in terminal.output:
+            terminal.type("1\r")
+            typed += "1\r"
+            terminal.read(0.002)
+        terminal.type(".")
+        terminal.wait_until(lambda: contents("steady").endswith(b"."))
+        expect(contents("steady").decode(), typed + ".")
+        expect(bytes(terminal.output), b"\x1b[?2004hreadyover")
 
 
 def test_cat_is_stopped_by_the_key_itself():

@@ -8,12 +8,12 @@ skip_without("tmux")
 COLUMNS = 20
 
 
-def check(output, prompt=""):
+def check(output, prompt="", editor="cat output -"):
     """A shell prints the prompt. The editor prints the output, in which ^ is Escape, and waits."""
     with open("output", "w", encoding="utf-8") as file:
         file.write(output.replace("^", "\x1b") + "\x1b]2;ready\a")
-    script = 'printf %s "$1"; exec "$0" cat output -'
-    tmux("new-window", "-k", "-t", ":0", "sh", "-c", script, PROGRAM, prompt)
+    script = 'printf %s "$1"; exec "$0" sh -c "$2"'
+    tmux("new-window", "-k", "-t", ":0", "sh", "-c", script, PROGRAM, prompt, editor)
     wait_until(lambda: tmux("display", "-p", "#{pane_title}") == "ready\n")
     before = screen()
     press("g", "ㅎ")
@@ -35,6 +35,10 @@ def test_a_line_that_was_erased_at_the_right_edge():
     erase = "\b \b"  # as the system does for cat or ed
     check("x" * COLUMNS + erase)
     check("x" * (COLUMNS + 2) + erase * 3)
+
+
+def test_an_editor_that_was_stopped_with_no_shell_to_go_back_to():
+    check("", editor=r"printf 'hello\b\b\b'; kill -TSTP 0; cat output -")
 
 
 def test_text_after_a_joined_emoji():
