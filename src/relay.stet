@@ -93,7 +93,10 @@ fn Relay.carry(edit self, signals: SignalQueue) -> u8 {
     if tasks.is_canceled() { fail Interrupted {} }
     if signal is some(:cont) { @take_terminal() }
     if signal is some(:winch) { @follow_size() }
-    if status is :stopped { @suspend() }
+    if status is :stopped {
+      if has_shell() { @suspend() } else { @editor.signal(:cont) }
+    }
+
     @output.show(@exchange())
   }
 }
@@ -165,8 +168,15 @@ fn Relay.ask_terminal(edit self) {
   }
 }
 
+// Whether there's a shell to go back to. One gives each of its jobs a process group, while a
+// terminal's first program, as under `ssh -t`, keeps the group that began the session.
+fn has_shell() -> Bool {
+  identity = Process.identity()
+  identity.process_group != identity.session
+}
+
 // The editor has stopped, as most do at Ctrl-Z, so the relay stops too until the shell's `fg`.
-// Where there's no shell to go back to, stopping fails, and both carry on.
+// If the system won't stop the relay after all, both carry on.
 fn Relay.suspend(edit self) {
   // The shell gets neither the preview nor bracketed paste.
   claim before Terminal.set_input_mode(mode) {
