@@ -8,8 +8,6 @@
 - **What becomes of a letter that never gets to be a syllable?** It's sent by itself, as in ㅋㅋ or ㅠㅠ.
 - **Which terminals do the editors use?** The relay follows tmux 3.3 if TERM begins with `tmux` or
   `screen`, and otherwise xterm. Others differ at the right edge, and over the width of emoji such as 👍🏽.
-- **Are “ ” … ※ shown two cells wide there?** Korean terminals are often set that way. The relay counts
-  one, so it would paint back the wrong cells on most lines of a novel. That would need an option.
 
 ## Rules that must always hold
 1. Every letter that I type ends up in my text once and in order, unless I erase it. That holds when
@@ -19,7 +17,7 @@
 3. A command key sends my unfinished syllable first, exactly once, and then does its job.
 4. What I paste reaches the editor exactly as it was.
 5. The preview leaves nothing behind: once it's gone, the screen is as the editor alone would have
-   drawn it.
+   drawn it. That holds with `--wide-marks` on a terminal of that kind, too.
 6. Nothing that I type, or that the editor prints, crashes or hangs the relay and loses my work.
 7. Ctrl-Z sends my unfinished syllable first, exactly once, and stopping and resuming never hang the
    editor or lose a letter.
@@ -44,9 +42,11 @@ The screen:
 - In the last column, the preview moves one cell left to fit.
 - Only what the editor drew can be painted back. Text from before it started comes back blank, and so
   does text that a resize has brought back from the scrollback.
-- The relay assumes Unicode's usual width for each code point. If the terminal gives some character
-  another, or joins emoji that the relay doesn't, the wrong cells may be painted back on that line until
-  the editor redraws it.
+- With `--wide-marks`, each character whose East Asian Width is Ambiguous, and that would count as one
+  cell, counts as two. That changes nothing that the editor is sent, and the relay never guesses it.
+- Otherwise the relay assumes Unicode's usual width for each code point. If the terminal gives some
+  character another, or joins emoji that the relay doesn't, the wrong cells may be painted back on that
+  line until the editor redraws it.
 - In tmux, the same can follow text that's printed at the right edge with wrapping off or in insert
   mode, inserted in the middle of a wide character, or moved by a line inserted outside the scrolling
   region.

@@ -15,6 +15,14 @@ Type `gksrmf` for 한글. **Ctrl-Space** switches between Korean and Latin. Opti
 | `--vi` | Starts in Latin, and goes back to it at Escape, for an editor whose commands are letters |
 | `--toggle KEY` | Switches with another Ctrl key, as Emacs users will want |
 | `--tables FILE` | Uses other keys and combinations. [tables/dubeolsik.txt](tables/dubeolsik.txt) is the built-in set, and shows the format |
+| `--wide-marks` | Says that your terminal shows “ ” … ※ two cells wide, as Korean ones often do |
+
+To see whether you need `--wide-marks`, run this in the terminal, and inside tmux if you use it:
+
+    printf '“…”※|\n12345678|\n'
+
+If the two bars line up, you need it, and vim needs `:set ambiwidth=double`. If the first bar is above
+the 5, you don't.
 
 It exits with the editor's code, with 126 or 127 if the editor can't be started, and with 2 for a
 wrong option, wrong tables or no terminal. [NOTES.md](NOTES.md) has the finer rules.

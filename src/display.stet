@@ -4,6 +4,7 @@ import ./lexer { Lexer, Token }
 import ./preview { Preview }
 import ./resizing { Resize }
 import ./screen { Dimension, Screen }
+import ./widths { Marks }
 import ./wrapping { Manner, Position }
 
 // Bracketed paste stays on whatever the editor asks for, since only that tells a paste from typing.
@@ -22,8 +23,13 @@ pub type Display {
   manner: Manner = :rewraps,  // what the terminal was last seen to do at a new width
 }
 
-pub fn Display.new(columns: Dimension, rows: Dimension, dialect: Dialect = :xterm) -> Display {
-  Display { screen: Screen(columns, rows, dialect) }
+pub fn Display.new(
+  columns: Dimension,
+  rows: Dimension,
+  dialect: Dialect = :xterm,
+  marks: Marks = :narrow,
+) -> Display {
+  Display { screen: Screen(columns, rows, dialect, marks) }
 }
 
 pub fn Display.size(self) -> (Dimension, Dimension) { (@screen.columns, @screen.rows) }

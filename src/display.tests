@@ -122,6 +122,19 @@ test "the preview leaves nothing behind" (strokes: List<Stroke>, reads: List<(Re
   expect appearance(pane) == appearance(alone)
 }
 
+// This terminal has no wide marks, so it's shown a syllable in the place of each.
+test "nor does it among wide marks" (strokes: List<Stroke>) {
+  var display = Display(columns, rows, marks: :wide), pane = pane_after(""), alone = pane_after("")
+  for stroke in strokes {
+    output = output_of([stroke])
+    shown =
+      display.update(output.replace("글", "…").replace("안", "“"), '한') + display.update([], none)
+    _ = alone.push(output)
+    _ = pane.push(shown.replace("…", "글").replace("“", "안"))
+    expect appearance(pane) == appearance(alone)
+  }
+}
+
 test "nothing else that the relay writes cuts into the editor's output" (strokes: List<Stroke>) {
   output = output_of(strokes) + "\u{1b}[?25h"
   var display = Display(columns, rows), pane = pane_after("")

@@ -15,6 +15,7 @@ data Options {
   tables: cli.File?,            // keys and combinations to use in place of Dubeolsik's
   toggle: Toggle = ctrl_space,  // the key that switches between Korean and Latin
   vi: Bool,                     // start in Latin, and go back to it at Escape
+  wide_marks: Bool,             // this terminal shows “ ” … ※ two cells wide
   editor: cli.Setting,          // the editor, or any other program
   arguments: cli.Rest,          // passed on to it
 }
@@ -43,7 +44,7 @@ fn main() -> u8 {
   settings = Settings { tables: layout, toggle: options.toggle, is_modal: options.vi }
   role = leader.own_role()
   match role {
-    :relay => relay.run(own_copy, settings)
+    :relay => relay.run(own_copy, settings, if options.wide_marks { :wide } else { :narrow })
     :leader => leader.lead(own_copy)
     :launcher => leader.become_editor(exec.any_program(options.editor.setting(), arguments))
   } catch e {

@@ -68,6 +68,10 @@ test "--vi leaves the editor's commands in Latin" {
   expect_sent("--vi", "i\u{0}gks\u{1b}:wq", "i한\u{1b}:wq")
 }
 
+test "--wide-marks changes nothing that the editor is sent" {
+  expect_sent("--wide-marks", "“gks…” ※", "“한…” ※")
+}
+
 fn refusal(message: Str) -> CommandResult {
   CommandResult { exit_code: 2, stderr: "hanrelay: {message}\n" }
 }

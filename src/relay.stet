@@ -9,6 +9,7 @@ import ./keyboard { Settings }
 import ./output { Interrupted, Output }
 import ./screen { Dimension }
 import ./session { Session }
+import ./widths { Marks }
 
 const read_size = 4 << 10
 
@@ -26,7 +27,7 @@ const time_to_answer = 1s
 type Relay { editor: Editor, session: Session, output: Output, last_typed: MonotonicTime }
 
 // Runs the editor to its end, and returns its exit code. `own_copy` starts the editor's leader.
-pub fn run(own_copy: Command, settings: Settings) -> u8 {
+pub fn run(own_copy: Command, settings: Settings, marks: Marks) -> u8 {
   // The editor is sent nothing but what the session has just made of the keys.
   claim before Editor.queue(_, bytes) {
     (last Session.type_bytes returned typed and typed == bytes)
@@ -42,7 +43,7 @@ pub fn run(own_copy: Command, settings: Settings) -> u8 {
         (columns, rows) = terminal_size()
         var relay = Relay {
           editor: Editor.start(own_copy, columns, rows),
-          session: Session(settings, columns, rows, Dialect.named(Env.get("TERM") else "")),
+          session: Session(settings, columns, rows, Dialect.named(Env.get("TERM") else ""), marks),
           output: Output(),
           last_typed: Clock.monotonic(),
         }

@@ -1,11 +1,11 @@
 // A copy of the screen as the editor has drawn it. A terminal can't be asked what's under the
 // preview, so this follows the editor's output as the terminal would, and ignores what draws
 // nothing.
-import unicode
 import ./dialect { Dialect }
 import ./grid { Cell, Character, Grid, Place, Span, ascii_charset, erased_by }
 import ./lexer { Lexer, Sequence, Token }
 import ./pen { Pen }
+import ./widths { Marks }
 import ./wrapping { Manner, Position }
 
 const max_rows = 0xffff
@@ -34,6 +34,7 @@ pub fn Cursor.next_column(self) -> Size {
 
 pub type Screen {
   pub readonly dialect: Dialect,
+  marks: Marks,
   pub readonly columns: Dimension,
   pub readonly rows: Dimension,
   pub readonly grid: Grid = Grid(),
@@ -56,9 +57,15 @@ pub type Screen {
   cursor_before_alternate: Cursor = Cursor {},
 }
 
-pub fn Screen.new(columns: Dimension, rows: Dimension, dialect: Dialect = :xterm) -> Screen {
+pub fn Screen.new(
+  columns: Dimension,
+  rows: Dimension,
+  dialect: Dialect = :xterm,
+  marks: Marks = :narrow,
+) -> Screen {
   Screen {
     dialect,
+    marks,
     columns,
     rows,
     tab_stops: List.filled_by(columns, is_usual_tab_stop),
@@ -187,7 +194,7 @@ pub fn Screen.lend_to_shell(edit self) {
 pub fn Screen.take_from_shell(edit self, cursor: Position) { @move_to(cursor.column, cursor.row) }
 
 fn Screen.print(edit self, char: Char) {
-  width = unicode.char_width(char)
+  width = widths.cell_count(char, @marks)
   if width == 0 or @is_joined(char) {
     is_control = char is '\u{80}'..='\u{9f}'
     if not is_control and @column_before_cursor() is some(column) {
@@ -249,7 +256,7 @@ fn Screen.apply_escape(edit self, intermediate: u8?, final: u8) {
     (none, 'E') => @next_line()
     (none, 'H') => @set_tab_stop(true)
     (none, 'M') => @reverse_line_feed()
-    (none, 'c') => self = Screen(@columns, @rows, @dialect)
+    (none, 'c') => self = Screen(@columns, @rows, @dialect, @marks)
     else => {}
   }
 }

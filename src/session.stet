@@ -7,6 +7,7 @@ import ./display { Display }
 import ./input { Input }
 import ./keyboard { Keyboard, Press, Settings, encoded }
 import ./screen { Dimension }
+import ./widths { Marks }
 import ./wrapping { Position }
 
 const where_is_the_cursor: Str = "\u{1b}[6n"
@@ -65,6 +66,7 @@ pub fn Session.new(
   columns: Dimension,
   rows: Dimension,
   dialect: Dialect = :xterm,
+  marks: Marks = :narrow,
 ) -> Session {
   claim identical(result.keyboard, Keyboard(old settings))
   claim result.decoder.held.is_empty()
@@ -74,7 +76,7 @@ pub fn Session.new(
   Session {
     decoder: Decoder(),
     keyboard: Keyboard(settings),
-    display: Display(columns, rows, dialect),
+    display: Display(columns, rows, dialect, marks),
   }
 }
 

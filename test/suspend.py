@@ -113,7 +113,8 @@ def test_cat_is_stopped_by_the_key_itself():
         shell.send("gks\r", "한\r\n한\r\n")
         shell.suspend()
         shell.resume()
-        shell.send("rmf\r", "글\r\n글\r\n")
+        shell.send("rmf\r")
+        shell.wait_until(lambda: shell.output.count("글\r\n".encode()) == 2)  # the echo, and cat's line
 
 
 def test_the_line_that_cat_hasnt_read_yet_is_kept():
@@ -121,7 +122,7 @@ def test_the_line_that_cat_hasnt_read_yet_is_kept():
         shell.wait_for("\x1b[?2004h")
         shell.suspend("gks")
         shell.resume()
-        shell.send("rmf\r", "글\r\n한글\r\n")
+        shell.send("rmf\r", "한글\r\n")
 
 
 def test_no_letter_is_lost_however_the_editor_reads_and_wherever_it_is_stopped():

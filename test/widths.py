@@ -18,6 +18,7 @@ def painted_back(text, *options):
     editor = "stty raw -echo; cat output; head -c 1 > /dev/null"
     with Terminal(*options, "sh", "-c", editor, size=(65535, 1)) as terminal:
         terminal.wait_for("ready\a")
+        terminal.output.clear()
         terminal.type("g")
         terminal.wait_for("ㅎ")
         terminal.type("\x7f ")
