@@ -46,6 +46,19 @@ def check(text, widths, expected):
     wait_until(lambda: contents("typed") == f"\n\n\n{text}.\n".encode())
 
 
+def check_cut_line(text, columns, expected):
+    """Does the same with a line that tmux cuts in two, when its window is made twice as wide."""
+    print(text, columns, flush=True)
+    tmux("set", "-g", "default-size", f"{columns}x12", ";", "new-window", "-k", "-t", ":0", PROGRAM, "sh", "-c", EDITOR)
+    wait_until(lambda: tmux("display", "-p", "#{pane_title}") == "ready\n")
+    tmux("send-keys", "-l", text)
+    press("g k s", "한")
+    resize(2 * columns)
+    press("BSpace BSpace", "ㅎ")
+    tmux("send-keys", "BSpace")
+    wait_until(lambda: rows() == expected)
+
+
 tmux("new-session", "-d", "-x", "40", "-y", "12", "sleep 120", ";", "set", "-g", "default-size", "40x12")
 try:
     # Well inside a row, and each way that the preview can meet the old edge or the new one.
@@ -55,5 +68,7 @@ try:
     check(DIGITS[:50], [60], [DIGITS[:50] + "."])
     check(DIGITS[:30], [33, 31, 30, 29, 15, 40], [DIGITS[:30] + "."])
     check("가나다라마바사아자차카타파 ", [21], ["가나다라마바사아자차", "카타파 ."])
+    check_cut_line("가나다 " * 14, 40, ["가나다 " * 11 + "가", "나다 가나다 가나다"])
+    check_cut_line("1" * 19 + "가2345", 10, ["1" * 19, "가2345"])
 finally:
     tmux("kill-server")
