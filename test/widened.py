@@ -1,0 +1,75 @@
+#!/usr/bin/env python3
+"""Widens a real terminal (tmux) under a preview, after drawn lines of text, and compares it with a
+window that had the editor alone."""
+import random
+import sys
+
+from harness import PROGRAM, contents
+from tmux_harness import press, skip_without, tmux, wait_until
+
+skip_without("tmux")
+
+# To search further, give it another seed and a larger count. NOTES.md lists what that still finds.
+SEED, COUNT = map(int, sys.argv[1:] or (11, 120))
+
+# It never redraws. It notes each resize, which the relay passes on once it has followed it.
+EDITOR = r"""
+trap 'echo >> resized' WINCH
+stty -echo
+cat output - < /dev/tty &
+while kill -0 $!; do wait; done
+"""
+
+
+def start(window, *command):
+    tmux("new-window", "-k", "-t", window, *command, "sh", "-c", EDITOR)
+    wait_until(lambda: tmux("display", "-p", "#{pane_title}") == "ready\n")
+
+
+def resize(window, columns, rows):
+    before = contents("resized")
+    tmux("resize-window", "-t", window, "-x", str(columns), "-y", str(rows))
+    wait_until(lambda: contents("resized") != before)
+
+
+def shown(window):
+    """Returns the text, with what has scrolled off, and the cursor."""
+    text = tmux("capture-pane", "-p", "-S", "-", "-t", window).rstrip()
+    return text + tmux("display", "-p", "-t", window, "\n#{cursor_x},#{e|+:#{history_size},#{cursor_y}}")
+
+
+def check(output, size, new_sizes):
+    with open("output", "w", encoding="utf-8") as file:
+        file.write(output + "\x1b]2;ready\a")
+    tmux("set", "-g", "default-size", "{}x{}".format(*size))
+    start(":1")
+    start(":0", PROGRAM)
+    press("g k s", "한")
+    for new_size in new_sizes:
+        resize(":1", *new_size)
+        resize(":0", *new_size)
+    press("BSpace BSpace", "ㅎ")
+    tmux("send-keys", "BSpace")
+    try:
+        wait_until(lambda: shown(":0") == shown(":1"))
+    except AssertionError as error:
+        raise AssertionError(f"after {output!r} at {size} and {new_sizes}, expected\n{shown(':1')}{error}")
+
+
+def drawn_line(columns):
+    return "".join(random.choices("가나다라마12 ", k=random.randint(0, 2 * columns)))
+
+
+random.seed(SEED)
+tmux("new-session", "-d", "sleep 600")
+try:
+    for _ in range(COUNT):
+        columns, rows = random.randint(6, 11), random.choice([4, 8, 30])
+        output = "\n".join(drawn_line(columns) for _ in range(random.choice([1, 1, 2, 4, 12, 100])))
+
+        # tmux cuts a line where its rows just fill the new width, so those widths come up most.
+        width = random.choice([2 * columns, 2 * columns - 1, 3 * columns - 1, random.randint(columns + 1, 40)])
+        sizes = [(width, random.choice([rows, rows, rows + 3, rows - 1])), (width + random.randint(1, 9), rows + 3)]
+        check(output, (columns, rows), sizes[: random.randint(1, 2)])
+finally:
+    tmux("kill-server")
