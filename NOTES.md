@@ -17,7 +17,7 @@
 3. A command key sends my unfinished syllable first, exactly once, and then does its job.
 4. What I paste reaches the editor exactly as it was.
 5. The preview leaves nothing behind: once it's gone, the screen is as the editor alone would have
-   drawn it. That holds with `--wide-marks` on a terminal of that kind, too.
+   drawn it. That holds with `--wide-marks` on a terminal of that kind, and when I widen the window.
 6. Nothing that I type, or that the editor prints, crashes or hangs the relay and loses my work.
 7. Ctrl-Z sends my unfinished syllable first, exactly once, and stopping and resuming never hang the
    editor or lose a letter.
@@ -40,8 +40,8 @@ Typing:
 
 The screen:
 - In the last column, the preview moves one cell left to fit.
-- Only what the editor drew can be painted back. Text from before it started comes back blank, and so
-  does text that a resize has brought back from the scrollback.
+- Only what the editor drew can be painted back. Text from before it started comes back blank. So does
+  text that a resize has brought back from the scrollback, except the editor's last 500 rows in tmux.
 - With `--wide-marks`, each character whose East Asian Width is Ambiguous, and that would count as one
   cell, counts as two. That changes nothing that the editor is sent, and the relay never guesses it.
 - Otherwise the relay assumes Unicode's usual width for each code point. If the terminal gives some
@@ -56,7 +56,14 @@ The screen:
 - Two traces of the preview can't be taken back after such a resize. If the preview needed a row of its
   own, the screen may stay scrolled by that row. And tmux counts the cells that a preview has been in as
   text, so a line that it wraps again may gain a blank or an empty row, or have the cursor elsewhere.
-- The copy of the screen takes about 40 bytes for each cell that the terminal says it has.
+- At some wider widths, tmux ends a line before a wide character, and puts the cursor on an earlier row.
+  It does that without the relay too, so the relay leaves it so, and shows the preview there.
+- The preview can stay, and other cells be painted over, if the relay can't know of such a line. That's
+  when it's from before the editor started or cleared the screen, and the editor's own text doesn't
+  fill the wider window, or when TERM doesn't say that it's tmux. The same can follow tmux's
+  `clear-history`.
+- The copy of the screen takes about 40 bytes for each cell that the terminal says it has, and in tmux
+  for each cell of those 500 rows.
 
 Stopping and ending:
 - Whenever the editor alone would have stopped, the relay stops too, with no preview left and the

@@ -88,7 +88,11 @@ pub fn Display.resize(
 
   var shown = copy @screen
   has_preview = @preview is not none
-  if @preview.take() is some(preview) { shown.apply_all(preview.draw(@screen)) }
+  if @preview.take() is some(preview) {
+    shown.apply_all(preview.draw(@screen))
+    @screen.disown_preview()
+  }
+
   change = Resize { columns, rows, reported }
   @manner = change.manner_shown(shown, @manner)
   repainted = change.follow(shown, edit @screen, @manner)
@@ -109,7 +113,11 @@ pub fn Display.update(edit self, output: [u8], unfinished: Char?) -> List<u8> {
     none
   }
 
-  if @preview is some(preview) { shown.append(preview.draw(@screen)) }
+  if @preview is some(preview) {
+    shown.append(preview.draw(@screen))
+    @screen.note_use(preview.covered.end)
+  }
+
   shown
 }
 

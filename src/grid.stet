@@ -33,12 +33,33 @@ pub const ascii_charset: u8 = 'B'
 // Terminals keep only a few marks for a character, so there's no use in keeping more.
 const max_mark_bytes = 64
 
+// How many rows to remember once they've scrolled off. It's enough to fill a tall window again when
+// that's made several times as wide.
+const max_scrollback = 500
+
 // A row is continued if its text ran past the right edge, and went on in the next row. `gap` is its
-// last column, if that was skipped then by a wide character that didn't fit.
-pub data Line { cells: List<Cell> = [], is_continued: Bool = false, gap: Size? = none }
+// last column, if that was skipped then by a wide character that didn't fit. `used` counts the
+// cells up to the last that anything has been printed in, even the preview, since the whole row was
+// erased.
+pub data Line {
+  cells: List<Cell> = [],
+  is_continued: Bool = false,
+  gap: Size? = none,
+  used: Size = 0,
+}
+
+// Returns how many of the row's cells tmux counts as text.
+pub fn Line.text_size(self) -> Size {
+  last = @cells.find_last_where(cell => cell.content is not :erased) else return @used
+  max(@used, last + 1)
+}
 
 // Lines and cells are added as they're needed, and those that are missing are `untouched`.
-pub type Grid { pub readonly lines: List<Line> = [], pub readonly untouched: Cell }
+pub type Grid {
+  pub readonly lines: List<Line> = [],
+  pub readonly untouched: Cell,
+  pub readonly scrollback: Deque<Line> = Deque(),  // the editor's rows that have gone off the top
+}
 
 pub fn Grid.new(take lines: List<Line> = []) -> Grid {
   Grid { lines, untouched: erased_by(Pen.plain()) }
@@ -91,6 +112,36 @@ pub fn Grid.end_row(edit self, row: Int) {
   }
 }
 
+// Ends a row that has been erased from edge to edge.
+pub fn Grid.end_blank_row(edit self, row: Int) {
+  @end_row(row)
+  @limit_use(row, 0)
+}
+
+// Notes that the terminal has printed something in a row, up to this column.
+pub fn Grid.note_use(edit self, row: Place, end: Size) {
+  if row >= @lines.size { @lines.grow_to(row + 1, Line {}) }
+  @lines[row].used = max(@lines[row].used, end)
+}
+
+pub fn Grid.limit_use(edit self, row: Int, end: Size) {
+  if edit @lines.get(row) is some(line) { line.used = min(line.used, end) }
+}
+
+// Moves some rows that are about to go off the top into the scrollback. The caller has to erase
+// or drop what's left in their place.
+pub fn Grid.remember(edit self, rows: Span) {
+  @lines.grow_to(rows.end, Line {})
+  for row in rows.start..rows.end {
+    // A row that comes before any of the editor's text may have a shell's on it.
+    if @scrollback.is_empty() and @lines[row].text_size() == 0 { continue }
+    spare = if @scrollback.size >= max_scrollback { @scrollback.pop_front() } else { none }
+    @scrollback.push_back(replace(edit @lines[row], spare else Line {}))
+  }
+}
+
+pub fn Grid.forget_scrollback(edit self) { @scrollback.clear() }
+
 // Whether the character at this column is an emoji that some terminals join to the one before it,
 // or widen. Those count the columns after it differently.
 pub fn Grid.is_joined_emoji(self, row: Place, column: Place) -> Bool {
@@ -130,7 +181,9 @@ pub fn Grid.start_of_character(self, row: Place, column: Place) -> Place {
 
 pub fn Grid.put(edit self, row: Place, column: Place, take character: Character, pen: Frozen<Pen>) {
   is_wide = character.is_wide
-  @make_room(row, column, column + if is_wide { 2 } else { 1 })
+  end = column + if is_wide { 2 } else { 1 }
+  @make_room(row, column, end)
+  @lines[row].used = max(@lines[row].used, end)
   @lines[row].cells[column] = Cell { content: :character(character), pen }
   if is_wide {
     @lines[row].cells[column + 1] = Cell { content: :right_half, pen }
@@ -176,19 +229,23 @@ pub fn Grid.scroll(edit self, rows: Span, columns: Span, distance: i32, blank: C
   if distance > 0 {
     for row in reverse rows.start + count..rows.end { @swap_cells(row, row - count, columns) }
     @erase(Span { start: rows.start, end: rows.start + count }, columns, blank)
-    for row in rows.start..rows.start + count { @end_row(row) }
+    for row in rows.start..rows.start + count { @end_blank_row(row) }
     @end_row(rows.end - 1)
   } else {
     for row in rows.start..rows.end - count { @swap_cells(row, row + count, columns) }
     @erase(Span { start: rows.end - count, end: rows.end }, columns, blank)
-    for row in rows.end - count..rows.end { @end_row(row) }
+    for row in rows.end - count..rows.end { @end_blank_row(row) }
   }
 }
 
-// Drops rows from the top, or adds empty ones there if `count` is negative.
+// Drops rows from the top, or brings them back if `count` is negative. Any that weren't remembered
+// come back empty.
 pub fn Grid.drop_rows(edit self, count: i32) {
   if count < 0 {
-    @lines.replace_range(0, 0, List.filled(-Int(count), Line {}))
+    var returned = List<Line>()
+    for _ in 0..-Int(count) { returned.push(@scrollback.pop_back() else Line {}) }
+    returned.reverse()
+    @lines.replace_range(0, 0, returned)
   } else {
     @lines.remove_range(0, min(Int(count), @lines.size))
   }
@@ -200,6 +257,7 @@ pub fn Grid.crop(edit self, columns: Place, rows: Place) {
   for edit line in @lines {
     cut(edit line.cells, columns)
     line.cells.truncate(columns)
+    line.used = min(line.used, columns)
   }
 }
 

@@ -1,5 +1,6 @@
 // Follows a terminal that has been resized with the preview on it. The preview has moved with the
 // text around it, and may have pushed some of that on to another row.
+import ./grid { Place }
 import ./preview
 import ./screen { Dimension, Screen }
 import ./wrapping { Manner, Position }
@@ -8,29 +9,47 @@ import ./wrapping { Manner, Position }
 pub data Resize { columns: Dimension, rows: Dimension, reported: Position? }
 
 // Returns the manner that would put the cursor in the column where it is. If several would, or
-// none, the one that was seen last is the best guess.
+// none, the best guess is tmux's own in tmux, and elsewhere the one that was seen last. Even tmux
+// may seem to have another, if it went through widths that it never told of.
 pub fn Resize.manner_shown(self, shown: Screen, last_seen: Manner) -> Manner {
-  reported = @reported else return last_seen
-  manners: List<Manner> = [last_seen] + Manner.all
+  // Only tmux's scrollback is remembered, and its lines can send the cursor anywhere.
+  if not shown.grid.scrollback.is_empty() { return :rejoins }
+  guess: Manner = if shown.dialect is :tmux { :rejoins } else { last_seen }
+  reported = @reported else return guess
+  manners: List<Manner> = [guess] + Manner.all
   manners.first_where(manner => {
     var tried = copy shown
-    tried.set_columns(@columns, manner)
+    @set_columns(edit tried, manner)
     tried.cursor.column == min(reported.column, @columns - 1)
-  }) else last_seen
+  }) else guess
 }
 
 // `shown` is what the terminal had on it, and `wanted` is the same without the preview. Resizes
 // `wanted`, and returns the bytes that make the terminal show it.
 pub fn Resize.follow(self, take shown: Screen, edit wanted: Screen, manner: Manner) -> List<u8> {
-  shown.set_columns(@columns, manner)
-  wanted.set_columns(@columns, manner)
-  var dropped = shown.excess_rows(@rows)
-  if @reported is some(reported) {
-    dropped = i32(shown.cursor.row - min(reported.row, @rows - 1))
+  draws_on_scrollback = @columns > shown.columns and not shown.grid.scrollback.is_empty()
+  @set_columns(edit shown, manner)
+  @set_columns(edit wanted, manner)
 
-    // The terminal has text that the copy lacks, or counts it differently.
+  // While tmux has scrollback to fill the screen with, its last row stays at the bottom. That's
+  // surer than its cursor, which may have left the screen, or been moved by a line that the copy
+  // lacks.
+  rows_above: Place? = if draws_on_scrollback {
+    Place.of(shown.grid.lines.size - @rows)
+  } else {
+    none
+  }
+
+  var dropped = if rows_above is some(count) { i32(count) } else { shown.excess_rows(@rows) }
+  if @reported is some(reported) {
+    row = min(reported.row, @rows - 1)
     column = min(reported.column, @columns - 1)
-    if column != shown.cursor.column {
+    if rows_above is none { dropped = i32(shown.cursor.row - row) }
+    if Place.of(dropped + row) is some(actual) and actual != shown.cursor.row {
+      shown.displace_cursor(actual, reported.column)
+      wanted.displace_cursor(actual, reported.column)
+    } else if column != shown.cursor.column {
+      // The terminal has text that the copy lacks, or counts it differently.
       wanted.correct_cursor(shown.cursor, column, manner is not :crops)
       shown.correct_cursor(shown.cursor, column, manner is not :crops)
     }
@@ -40,5 +59,20 @@ pub fn Resize.follow(self, take shown: Screen, edit wanted: Screen, manner: Mann
 
   // If the preview has pushed the cursor's own row off the top, that row is painted again.
   wanted.set_rows(@rows, i32(min(dropped, wanted.cursor.row)))
-  preview.repaint(shown, wanted)
+  repainted = preview.repaint(shown, wanted)
+
+  // tmux remembers what the preview did to its rows, and that counts at the next resize.
+  if manner is :rejoins {
+    shown.apply_all(repainted)
+    wanted = shown
+  }
+
+  repainted
+}
+
+fn Resize.set_columns(self, edit screen: Screen, manner: Manner) {
+  // In a lower window, the rows below the cursor go before tmux joins any.
+  kept = max(@rows, screen.cursor.row + 1)
+  if manner is :rejoins and kept < screen.rows { screen.set_rows(kept, 0) }
+  screen.set_columns(@columns, manner)
 }

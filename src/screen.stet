@@ -5,6 +5,7 @@ import ./dialect { Dialect }
 import ./grid { Cell, Character, Grid, Place, Span, ascii_charset, erased_by }
 import ./lexer { Lexer, Sequence, Token }
 import ./pen { Pen }
+import ./rejoining
 import ./widths { Marks }
 import ./wrapping { Manner, Position }
 
@@ -109,10 +110,10 @@ pub fn Screen.column_before_cursor(self) -> Place? {
 pub fn Screen.set_columns(edit self, columns: Dimension, manner: Manner) {
   if columns == @columns { return }
   if @is_alternate {
-    fit_to_width(edit @grid, edit @cursor, columns, :crops)
-    fit_to_width(edit @hidden_grid, edit @cursor_before_alternate, columns, manner)
+    fit_to_width(edit @grid, edit @cursor, columns, @rows, :crops)
+    fit_to_width(edit @hidden_grid, edit @cursor_before_alternate, columns, @rows, manner)
   } else {
-    fit_to_width(edit @grid, edit @cursor, columns, manner)
+    fit_to_width(edit @grid, edit @cursor, columns, @rows, manner)
     @hidden_grid.crop(columns, @rows)
   }
 
@@ -121,13 +122,24 @@ pub fn Screen.set_columns(edit self, columns: Dimension, manner: Manner) {
   @columns = columns
 }
 
-fn fit_to_width(edit grid: Grid, edit cursor: Cursor, columns: Dimension, manner: Manner) {
+fn fit_to_width(
+  edit grid: Grid,
+  edit cursor: Cursor,
+  columns: Dimension,
+  rows: Dimension,
+  manner: Manner,
+) {
   var position = Position { row: cursor.row, column: cursor.next_column() }
   if manner is :crops {
     position.column = min(position.column, columns - 1)
     for row in 0..grid.lines.size { grid.end_row(row) }
   } else {
-    (lines, moved) = wrapping.rewrap(grid, position, columns, manner is :rewraps)
+    (lines, moved) = if manner is :rejoins {
+      rejoining.rejoin(grid, rows, position, columns)
+    } else {
+      wrapping.rewrap(grid, position, columns, manner is :rewraps)
+    }
+
     grid = Grid(lines)
     position = moved
   }
@@ -156,10 +168,12 @@ pub fn Screen.excess_rows(self, rows: Dimension) -> i32 { i32(max(@cursor.row + 
 
 // The second half of a resize. `dropped` rows go from the top, or come back if it's negative.
 pub fn Screen.set_rows(edit self, rows: Dimension, dropped: i32) {
+  @remember(0, dropped)
   fit_to_height(edit @grid, edit @cursor, @columns, rows, dropped)
   if @is_alternate {
     hidden_excess = i32(max(@cursor_before_alternate.row + 1 - rows, 0))
     fit_to_height(edit @hidden_grid, edit @cursor_before_alternate, @columns, rows, hidden_excess)
+    @hidden_grid.forget_scrollback()  // The terminal may have moved rows in or out of it.
   } else {
     @hidden_grid.crop(@columns, rows)
   }
@@ -191,7 +205,23 @@ pub fn Screen.lend_to_shell(edit self) {
 }
 
 // The terminal has said where a shell left the cursor.
-pub fn Screen.take_from_shell(edit self, cursor: Position) { @move_to(cursor.column, cursor.row) }
+pub fn Screen.take_from_shell(edit self, cursor: Position) {
+  @move_to(cursor.column, cursor.row)
+  @note_use(@cursor.column)
+}
+
+// The terminal has printed something that the copy lacks in the cursor's row, up to this column.
+pub fn Screen.note_use(edit self, end: Size) { @grid.note_use(@cursor.row, end) }
+
+// Stops counting the cells after the cursor as text, if only a preview has been in them.
+pub fn Screen.disown_preview(edit self) { @grid.limit_use(@cursor.row, @cursor.next_column()) }
+
+// The terminal has put its cursor here, and no text has moved with it.
+pub fn Screen.displace_cursor(edit self, row: Place, column: Size) {
+  @cursor.row = row
+  @cursor.column = min(column, @columns - 1)
+  @cursor.is_wrap_pending = column >= @columns
+}
 
 fn Screen.print(edit self, char: Char) {
   width = widths.cell_count(char, @marks)
@@ -303,7 +333,7 @@ fn Screen.apply_plain_sequence(edit self, final: u8, numbers: [u16]) {
     'P' => @shift_cells(-count)
     'L' => @shift_lines(count)
     'M' => @shift_lines(-count)
-    'S' => @scroll(@region, -count)
+    'S' => @scroll_off(count)
     'T' => @scroll(@region, count)
     'b' => if @just_printed is some(char) {
       for _ in 0..count { @print(char) }
@@ -446,7 +476,7 @@ fn Screen.row_below(self, count: i32) -> Int {
 }
 
 fn Screen.line_feed(edit self) {
-  if @cursor.row == @region.end - 1 { @scroll(@region, -1) }
+  if @cursor.row == @region.end - 1 { @scroll_off(1) }
   @move_to_row(@row_below(1))
 }
 
@@ -506,12 +536,19 @@ fn visible(start: Int, end: Int, size: Dimension) -> Span {
 fn Screen.erase_rows(edit self, start: Int, end: Int) {
   rows = visible(start, end, @rows)
   @grid.erase(rows, @all_columns(), @blank())
-  for row in rows.start..rows.end { @grid.end_row(row) }
+  for row in rows.start..rows.end { @grid.end_blank_row(row) }
 }
 
 fn Screen.erase_columns(edit self, start: Int, end: Int) {
   @grid.erase(visible(@cursor.row, @cursor.row + 1, @rows), visible(start, end, @columns), @blank())
-  if end >= @columns { @grid.end_row(@cursor.row) }
+
+  // In tmux, only erasing a whole row ends its line, and that parts it from the row above too.
+  if start <= 0 and end >= @columns {
+    @grid.end_blank_row(@cursor.row)
+    if @dialect is :tmux { @grid.end_row(@cursor.row - 1) }
+  } else if end >= @columns and @dialect is :xterm {
+    @grid.end_row(@cursor.row)
+  }
 }
 
 fn Screen.erase_in_line(edit self, part: u16) {
@@ -525,6 +562,8 @@ fn Screen.erase_in_line(edit self, part: u16) {
 }
 
 fn Screen.erase_in_screen(edit self, part: u16) {
+  // tmux then empties its scrollback, or adds rows to it that the copy doesn't.
+  if part is 2 | 3 or (part, @cursor.row, @cursor.column) == (0, 0, 0) { @grid.forget_scrollback() }
   @erase_in_line(part)
   if part == 0 and @cursor.next_column() == 0 { @grid.end_row(@cursor.row - 1) }
   if part is 0 | 2 { @erase_rows(@cursor.row + 1, @rows) }
@@ -540,6 +579,16 @@ fn Screen.shift_lines(edit self, distance: i32) {
   if not @region.start <= @cursor.row < @region.end { return }
   @scroll(Span { start: @cursor.row, end: @region.end }, distance)
   if @dialect is :xterm { @move_to(@scrolling_columns().start, @cursor.row) }
+}
+
+fn Screen.scroll_off(edit self, count: i32) {
+  @remember(@region.start, min(@region.start + count, @region.end))
+  @scroll(@region, -count)
+}
+
+// What tmux does at a new width depends on the rows that have scrolled off.
+fn Screen.remember(edit self, start: Int, end: Int) {
+  if @dialect is :tmux and not @is_alternate { @grid.remember(visible(start, end, max_rows)) }
 }
 
 fn Screen.scroll(edit self, rows: Span, distance: i32) {

@@ -99,6 +99,30 @@ test "terminals differ over the blanks before the cursor" {
   expect resized("123  ", 4, :trims_and_rewraps) == "123|///"
 }
 
+test "tmux ends a line where its last row won't join, and the cursor stays before that" {
+  expect resized("1234567890123한글", 14, :rewraps) == "1234567890123/한글|//"
+  expect resized("1234567890123한글", 14, :rejoins) == "1234567890123|/한글//"
+  expect resized("1234567890123한글\r\nab", 14, :rejoins) == "1234567890123/한글|/ab/"
+
+  // It doesn't if that row joins, if it isn't the last, or if no other row has joined.
+  expect resized("1234567890123한글", 15, :rejoins) == "1234567890123한/글|//"
+  expect resized("1234567890123한글날짜", 14, :rejoins) == "1234567890123/한글날짜|//"
+  expect resized("1234567한", 8, :rejoins) == "1234567/한|//"
+}
+
+test "tmux counts a cell as text until its whole row is erased" {
+  expect resized("123456^[3G^[K^[7G", 9, :rejoins) == "12    |///"
+  expect resized("123456^[2K", 9, :rejoins) == "|///"
+}
+
+test "tmux's rows come back from the scrollback, unless that has been erased" {
+  is_erased = each(true, false)
+  var screen = Screen(columns, rows, :tmux)
+  screen.feed("1\r\n2\r\n3\r\n4\r\n5\r\n6{if is_erased { "^[3J" } else { "" }}")
+  screen.set_rows(5, -1)
+  expect screen.text() == if is_erased { "/3/4/5/6" } else { "2/3/4/5/6" }
+}
+
 test "only the normal screen is wrapped again" {
   var screen = screen_after("123456^[?1049h^[Habcdef")
   screen.resize(4, rows, :rewraps)

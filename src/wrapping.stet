@@ -1,9 +1,10 @@
 // What a terminal does with the text on its normal screen when its width changes.
 import ./grid { Cell, Grid, Line, Place }
 
-// tmux wraps its lines again, and counts the blanks before the cursor as text. Some terminals drop
-// those blanks first. xterm doesn't wrap anything again, and cuts the rows off.
-pub type Manner = rewraps | trims_and_rewraps | crops
+// Some terminals wrap their lines again, and count the blanks before the cursor as text. Others
+// drop those blanks first. xterm doesn't wrap anything again, and cuts the rows off. tmux joins
+// rows in a way of its own, which `rejoining` follows.
+pub type Manner = rewraps | trims_and_rewraps | crops | rejoins
 
 // The column after the last one is where a cursor waits to wrap.
 pub data Position { row: Size, column: Size }
@@ -50,20 +51,20 @@ pub fn rewrap(
   (lines, moved)
 }
 
-fn break_into_rows(take text: List<Cell>, columns: Place) -> List<Line> {
+pub fn break_into_rows(take text: List<Cell>, columns: Place) -> List<Line> {
   var lines = List<Line>(), cells = List<Cell>()
   for cell in take text {
     if not cells.is_empty()
         and cell.content is not :right_half
         and cells.size + cell.width() > columns {
       gap: Size? = if cells.size < columns { cells.size } else { none }
-      lines.push(Line { cells: cells.take(), is_continued: true, gap })
+      lines.push(Line { used: cells.size, cells: cells.take(), is_continued: true, gap })
     }
 
     cells.push(cell)
   }
 
-  lines.push(Line { cells })
+  lines.push(Line { used: cells.size, cells })
   lines
 }
 

@@ -21,9 +21,10 @@ def rows():
     return tmux("capture-pane", "-p", "-S", "-").strip().split("\n")
 
 
-def resize(columns):
+def resize(*widths):
+    """tmux goes through all the widths, but tells the relay only of the last."""
     before = contents("resized")
-    tmux("resize-window", "-x", str(columns))
+    tmux(*(word for columns in widths for word in ("resize-window", "-x", str(columns), ";")))
     wait_until(lambda: contents("resized") != before)
 
 
@@ -46,14 +47,14 @@ def check(text, widths, expected):
     wait_until(lambda: contents("typed") == f"\n\n\n{text}.\n".encode())
 
 
-def check_cut_line(text, columns, expected):
-    """Does the same with a line that tmux cuts in two, when its window is made twice as wide."""
-    print(text, columns, flush=True)
+def check_cut_line(text, columns, widths, expected):
+    """Does the same with a line that tmux cuts in two, at some widths."""
+    print(text, widths, flush=True)
     tmux("set", "-g", "default-size", f"{columns}x12", ";", "new-window", "-k", "-t", ":0", PROGRAM, "sh", "-c", EDITOR)
     wait_until(lambda: tmux("display", "-p", "#{pane_title}") == "ready\n")
     tmux("send-keys", "-l", text)
     press("g k s", "한")
-    resize(2 * columns)
+    resize(*widths)
     press("BSpace BSpace", "ㅎ")
     tmux("send-keys", "BSpace")
     wait_until(lambda: rows() == expected)
@@ -68,7 +69,8 @@ try:
     check(DIGITS[:50], [60], [DIGITS[:50] + "."])
     check(DIGITS[:30], [33, 31, 30, 29, 15, 40], [DIGITS[:30] + "."])
     check("가나다라마바사아자차카타파 ", [21], ["가나다라마바사아자차", "카타파 ."])
-    check_cut_line("가나다 " * 14, 40, ["가나다 " * 11 + "가", "나다 가나다 가나다"])
-    check_cut_line("1" * 19 + "가2345", 10, ["1" * 19, "가2345"])
+    for widths in [80], [60, 80]:
+        check_cut_line("가나다 " * 14, 40, widths, ["가나다 " * 11 + "가", "나다 가나다 가나다"])
+    check_cut_line("1" * 19 + "가2345", 10, [20], ["1" * 19, "가2345"])
 finally:
     tmux("kill-server")
