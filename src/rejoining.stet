@@ -62,15 +62,15 @@ fn cut_before_last_row(
   last_start: Size,
   columns: Place,
 ) {
-  var start = 0
+  var start: Size = 0
   for edit row in broken {
-    end = start + row.used
-    if start < previous_start and end == last_start and row.used < columns {
+    if start >= previous_start { return }
+    if row.used > last_start - start { return }
+    start += row.used
+    if start == last_start and row.used < columns {
       row.is_continued = false
       row.gap = none
     }
-
-    start = end
   }
 }
 

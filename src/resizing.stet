@@ -27,6 +27,8 @@ pub fn Resize.manner_shown(self, shown: Screen, last_seen: Manner) -> Manner {
 // `shown` is what the terminal had on it, and `wanted` is the same without the preview. Resizes
 // `wanted`, and returns the bytes that make the terminal show it.
 pub fn Resize.follow(self, take shown: Screen, edit wanted: Screen, manner: Manner) -> List<u8> {
+  claim wanted.columns == @columns and wanted.rows == @rows
+
   draws_on_scrollback = @columns > shown.columns and not shown.grid.scrollback.is_empty()
   @set_columns(edit shown, manner)
   @set_columns(edit wanted, manner)
@@ -64,13 +66,15 @@ pub fn Resize.follow(self, take shown: Screen, edit wanted: Screen, manner: Mann
   // tmux remembers what the preview did to its rows, and that counts at the next resize.
   if manner is :rejoins {
     shown.apply_all(repainted)
-    wanted = shown
+    wanted.take_cells(shown)
   }
 
   repainted
 }
 
 fn Resize.set_columns(self, edit screen: Screen, manner: Manner) {
+  claim screen.columns == @columns
+
   // In a lower window, the rows below the cursor go before tmux joins any.
   kept = max(@rows, screen.cursor.row + 1)
   if manner is :rejoins and kept < screen.rows { screen.set_rows(kept, 0) }

@@ -216,6 +216,9 @@ pub fn Screen.note_use(edit self, end: Size) { @grid.note_use(@cursor.row, end) 
 // Stops counting the cells after the cursor as text, if only a preview has been in them.
 pub fn Screen.disown_preview(edit self) { @grid.limit_use(@cursor.row, @cursor.next_column()) }
 
+// Takes the cells of another copy of the same size.
+pub fn Screen.take_cells(edit self, other: Screen) { @grid = other.grid }
+
 // The terminal has put its cursor here, and no text has moved with it.
 pub fn Screen.displace_cursor(edit self, row: Place, column: Size) {
   @cursor.row = row
@@ -582,6 +585,8 @@ fn Screen.shift_lines(edit self, distance: i32) {
 }
 
 fn Screen.scroll_off(edit self, count: i32) {
+  require count > 0
+
   @remember(@region.start, min(@region.start + count, @region.end))
   @scroll(@region, -count)
 }
