@@ -1,13 +1,7 @@
 # Notes
 
 ## Open questions about the spec
-- **Which tables are "supplied"?** None came with the spec. The program ships the standard two-set
-  (Dubeolsik) keys and combinations, and `--tables FILE` supplies others in their place.
-- **How does one type Latin letters,** as an editor's commands need? The spec doesn't say. Ctrl-Space
-  switches between Korean and Latin.
-- **What becomes of a letter that never gets to be a syllable?** It's sent by itself, as in ㅋㅋ or ㅠㅠ.
-- **Which terminals do the editors use?** The relay follows tmux 3.3 if TERM begins with `tmux` or
-  `screen`, and otherwise xterm. Others differ at the right edge, and over the width of emoji such as 👍🏽.
+None.
 
 ## Rules that must always hold
 1. Every letter that I type ends up in my text once and in order, unless I erase it. That holds when
@@ -24,6 +18,10 @@
 
 ## Other rules
 Typing:
+- The standard two-set (Dubeolsik) keys and combinations are built in, and `--tables FILE` supplies
+  others in their place.
+- Ctrl-Space is the toggle between Korean and Latin, unless `--toggle` names another key.
+- A letter that never gets to be a syllable is sent by itself, as in ㅋㅋ or ㅠㅠ.
 - A letter, for Backspace, is what one key typed. So ㅘ and ㄺ take two presses, and ㄲ takes one.
   Ctrl-H counts as Backspace.
 - Consonants with no vowel don't join into an ending such as ㄳ, and a vowel with no consonant takes
@@ -39,6 +37,8 @@ Typing:
   composed if the connection stalls for 50 ms just after the first byte of its marker.
 
 The screen:
+- The terminals to follow are xterm and tmux, each with its own way of counting emoji such as 👍🏽. The
+  relay follows tmux 3.3 if TERM begins with `tmux` or `screen`, and otherwise xterm.
 - In the last column, the preview moves one cell left to fit.
 - Only what the editor drew can be painted back. Text from before it started comes back blank. So does
   text that a resize has brought back from the scrollback, except the editor's last 500 rows in tmux.
@@ -53,9 +53,11 @@ The screen:
 - The relay asks the terminal where its cursor is at the start, after `fg`, and at a resize outside the
   alternate screen. The editor waits up to a second for that, and never gets the answer. A terminal that
   doesn't answer isn't asked again, and counts as starting at the top left and wrapping its lines again.
+  On such a terminal, the first Shift-F3 is taken for the answer, and the editor doesn't get it.
 - Two traces of the preview can't be taken back after such a resize. If the preview needed a row of its
   own, the screen may stay scrolled by that row. And tmux counts the cells that a preview has been in as
   text, so a line that it wraps again may gain a blank or an empty row, or have the cursor elsewhere.
+  The cursor can also land elsewhere in its line if it was on a cell that a wide character had skipped.
 - At some wider widths, tmux ends a line before a wide character, and puts the cursor on an earlier row.
   It does that without the relay too, so the relay leaves it so, and shows the preview there.
 - The preview can stay, and other cells be painted over, if the relay can't know of such a line. That's
@@ -63,15 +65,16 @@ The screen:
   fill the wider window, or when TERM doesn't say that it's tmux. The same can follow tmux's
   `clear-history`.
 - The copy of the screen takes about 40 bytes for each cell that the terminal says it has, and in tmux
-  for each cell of those 500 rows.
+  for each cell of those 500 rows. Following 16 KB of `ESC [65535b` takes about 3 seconds.
 
 Stopping and ending:
 - Whenever the editor alone would have stopped, the relay stops too, with no preview left and the
   terminal as the shell expects it. `fg` resumes both, in the same mode and at the window's present
   size. Where there's no shell to go back to, the editor is continued at once.
 - Ctrl-Z keeps text that the editor hasn't read yet, such as cat's unfinished line, which a terminal
-  would throw away. Ctrl-C still throws it away. An editor that's too busy to read for 50 ms, and drops
-  its unread keys itself when it resumes, still loses them.
+  would throw away. So `stty` may show `noflsh` afterwards, but Ctrl-C still throws that text away. An
+  editor that's too busy to read for 50 ms, and drops its unread keys itself when it resumes, still
+  loses them.
 - If another program stops the relay itself, the preview stays, and `fg` may paint old text on the
   shell's line.
 - The editor's parent is a second process, `hanrelay-leader`, which needs /proc to start. It ignores

@@ -9,6 +9,7 @@ editor each finished one. The terminal and the editor have to use UTF-8.
     out/hanrelay --toggle ctrl-t --tables tables/dubeolsik.txt cat
 
 Type `gksrmf` for 한글. **Ctrl-Space** switches between Korean and Latin. Options go before the editor.
+Ctrl-Z and `fg` work as they do with the editor alone.
 
 | Option | What it does |
 |-|-|
@@ -52,6 +53,7 @@ which bytes are characters and which are Backspace. What the sequences mean is o
 The screen:
 - The only character that's chosen for the preview is the unfinished syllable, and its place is never
   past the right edge. What the bytes that draw it do to a terminal is only tested.
+- `--wide-marks` only ever makes a character of one cell count as two. Which ones is only tested.
 - No ASCII control code is taken for a printed character, and setting the terminal up never cuts into
   a character or a sequence. Where the editor's characters and sequences end is only tested.
 - No keys, output of the editor's or size can make the code that composes, follows the screen and
@@ -72,17 +74,22 @@ That the loop takes those steps at the right time, for each key, signal and time
 - Which escape sequence is which key, or an answer from the terminal, and that the answer which is kept
   from the editor is the relay's own.
 - That the editor's output reaches the terminal whole, and can't stop it from marking pastes.
-- That the preview leaves nothing behind. Generated output, with emoji and 24-bit colors and cut at
-  any byte, is shown on an independent terminal emulator with and without previews, and resized under
-  one. In tmux, drawn output is compared in the same way, vim is run and `cat` is resized. xterm is
-  only emulated. [NOTES.md](NOTES.md) lists the cases that still leave a trace.
-- The loop as a whole: timeouts, a paste of 10 MB, resizing, job control, signals, and a closed or
-  frozen terminal. Scripts in test/ run it on real pseudo-terminals.
+- That the preview leaves nothing behind. Generated output, with emoji and 24-bit colors and cut at any
+  byte, is shown on an independent terminal emulator with and without previews, and resized under one.
+  In tmux, drawn output is compared in the same way, vim is run, with wide marks too, and drawn lines
+  are widened under a preview. xterm is only emulated. [NOTES.md](NOTES.md) lists the cases that still
+  leave a trace.
+- The width that `--wide-marks` gives each character, against Python's copy of Unicode's data.
+- The loop as a whole: timeouts, a paste of 10 MB, resizing, signals, and a closed or frozen terminal.
+  Scripts in test/ run it on real pseudo-terminals.
+- That the editor stops just when it would alone, with a shell or none, that no letter is lost there,
+  and that the relay leaves no process behind.
 
 A few of the system's answers, such as that an exit code fits in a byte, are checked at run time.
 
 ## The code
 Keys go through `decoder`, `input`, `keyboard` and `composer`. The editor's output goes through
 `display`, which follows it with `lexer` and `screen` so that `preview` can paint cells back.
-`wrapping` and `resizing` follow the terminal to a new size. `session` joins the two directions, and
-only `main`, `relay`, `editor` and `output` use the operating system.
+`widths` says how wide a character is, and `wrapping`, `rejoining` and `resizing` follow the terminal
+to a new size. `session` joins the two directions. `leader` is the process between the relay and the
+editor. Only it, `main`, `relay`, `editor` and `output` use the operating system.
