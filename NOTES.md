@@ -1,13 +1,15 @@
 # Notes
 
 ## Open questions about the spec
-None.
+- When the list follows the preview and has to move left, should it cover the preview? For now the
+  preview moves left with it, and is hidden only if the window can't hold both.
+- Is a faulty line of the choices skipped if its reading is long, as in `검기:劍氣`? For now it's refused.
 
 ## Rules that must always hold
-1. Every letter that I type ends up in my text once and in order, unless I erase it. That holds when
-   a vowel pulls the last consonant into a new syllable, too.
+1. Every letter that I type ends up in my text once and in order, unless I erase it or pick a choice in
+   its place. That holds when a vowel pulls the last consonant into a new syllable, too.
 2. Backspace takes one letter off my unfinished syllable, and touches finished text only when there's
-   no unfinished syllable.
+   no unfinished syllable. With the list open, it only closes that.
 3. A command key sends my unfinished syllable first, exactly once, and then does its job.
 4. What I paste reaches the editor exactly as it was.
 5. The preview leaves nothing behind: once it's gone, the screen is as the editor alone would have
@@ -15,6 +17,10 @@ None.
 6. Nothing that I type, or that the editor prints, crashes or hangs the relay and loses my work.
 7. Ctrl-Z sends my unfinished syllable first, exactly once, and stopping and resuming never hang the
    editor or lose a letter.
+8. A choice reaches the editor only when I pick it, exactly once, in place of just the letters that it
+   stands for. The keys that work the list never reach the editor, and leaving it any other way loses
+   no letter.
+9. The list, like the preview, leaves nothing behind.
 
 ## Other rules
 Typing:
@@ -26,8 +32,9 @@ Typing:
   Ctrl-H counts as Backspace.
 - Consonants with no vowel don't join into an ending such as ㄳ, and a vowel with no consonant takes
   no ending.
-- Every key that isn't a letter or Backspace is a command key, and so are a click and the window's
-  loss of focus. The terminal's answers, key releases and mouse moves leave the syllable unfinished.
+- Every key that isn't a letter or Backspace, and doesn't open or work the list, is a command key. So
+  are a click and the window's loss of focus. The terminal's answers, key releases and mouse moves are
+  passed on, and leave the syllable unfinished and the list open.
 - The toggle sends the unfinished syllable, and never reaches the editor. Nothing on the screen says
   which mode is on.
 - Escape reaches the editor 50 ms late, in case it begins a sequence. A key within that time counts
@@ -35,6 +42,23 @@ Typing:
 - A paste is known by the terminal's bracketed paste markers, which the editor gets only if it asked
   for them. On a terminal that has none, switch to Latin before pasting Latin letters. A paste is also
   composed if the connection stalls for 50 ms just after the first byte of its marker.
+
+The list:
+- The pick key opens the unfinished syllable's list, or does nothing if it has no choices. With no
+  unfinished syllable, it's passed on. `--pick` can't name the toggle.
+- A syllable with an ending lists its last consonant's choices first. That's the letter that a vowel
+  would pull off, so ㄱ for 닭 but ㄲ for 밖. Picking one sends the rest of the syllable before it.
+- The keypad's digits and Enter work the list too. An arrow or F9 with Shift, Ctrl or Alt is another
+  key, and so is any key within 50 ms of Escape.
+- In `--choices`, blank lines, `#` lines and readings of more than one code point are skipped. Any colon
+  after the second is part of the meaning, and a repeated choice is listed again. A line with under two
+  colons, an empty reading or text, or a control character, such as a tab, is refused by its number.
+- On the alternate screen the list starts under the preview, or above it on the last row. Otherwise, or
+  with only one row, it follows the preview. It moves left to fit, and takes the preview's colors.
+- Too narrow a window drops the meaning, then the page, then entries after the current one, and then
+  those before it. If the current entry alone is too wide, its end is cut off.
+- Invisible characters in a choice, such as an emoji's joiner, are sent but left out of the list, since
+  terminals differ over how wide they make it.
 
 The screen:
 - The terminals to follow are xterm and tmux, each with its own way of counting emoji such as 👍🏽. The
