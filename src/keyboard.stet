@@ -3,11 +3,11 @@ import ./composer { Composer, is_handed_on, is_split_rightly }
 import ./hangul { Letter, Syllable }
 import ./input { Input }
 import ./tables { Tables }
-import ./toggle { Toggle, ctrl_space }
+import ./control_key { ControlKey, ctrl_space }
 
 pub data Settings {
   tables: Tables,
-  toggle: Toggle = ctrl_space,
+  toggle: ControlKey = ctrl_space,
   // whether Escape switches to Latin, for an editor whose commands are letters
   is_modal: Bool = false,
 }
@@ -15,7 +15,7 @@ pub data Settings {
 pub type Keyboard {
   pub readonly composer: Composer,
   pub readonly is_korean: Bool,
-  toggle: Toggle,
+  toggle: ControlKey,
   is_modal: Bool,
 
   // Fixed when a paste starts, so that the editor gets both of its markers or neither.

@@ -8,16 +8,16 @@ import ./keyboard { Settings }
 import ./leader
 import ./relay
 import ./tables { InvalidTables, Tables }
-import ./toggle { Toggle, ctrl_space }
+import ./control_key { ControlKey, ctrl_space }
 
 // Runs a terminal editor, and composes Korean from what you type.
 data Options {
-  tables: cli.File?,            // keys and combinations to use in place of Dubeolsik's
-  toggle: Toggle = ctrl_space,  // the key that switches between Korean and Latin
-  vi: Bool,                     // start in Latin, and go back to it at Escape
-  wide_marks: Bool,             // this terminal shows “ ” … ※ two cells wide
-  editor: cli.Setting,          // the editor, or any other program
-  arguments: cli.Rest,          // passed on to it
+  tables: cli.File?,                // keys and combinations to use in place of Dubeolsik's
+  toggle: ControlKey = ctrl_space,  // the key that switches between Korean and Latin
+  vi: Bool,                         // start in Latin, and go back to it at Escape
+  wide_marks: Bool,                 // this terminal shows “ ” … ※ two cells wide
+  editor: cli.Setting,              // the editor, or any other program
+  arguments: cli.Rest,              // passed on to it
 }
 
 Options is cli.Cli {

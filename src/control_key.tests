@@ -1,16 +1,17 @@
 import ./input { kind_of }
 
-expect Toggle.read("ctrl-space")?.code == 0
-expect Toggle.read("Ctrl-T")?.code == 20
-expect Toggle.read("ctrl-\\")?.code == 28
+expect ControlKey.read("ctrl-space")?.code == 0
+expect ControlKey.read("Ctrl-T")?.code == 20
+expect ControlKey.read("ctrl-\\")?.code == 28
 
 test "a key that's needed for something else is refused" {
-  expect Toggle.read(each("t", "ctrl-", "ctrl-1", "ctrl-tt", "ctrl-h", "ctrl-m", "ctrl-[")) is none
+  expect ControlKey.read(each("t", "ctrl-", "ctrl-1", "ctrl-tt", "ctrl-h", "ctrl-m", "ctrl-["))
+    is none
 }
 
-test "a key's name reads back" (toggle: Toggle) { expect Toggle.read("{toggle}") == toggle }
+test "a key's name reads back" (toggle: ControlKey) { expect ControlKey.read("{toggle}") == toggle }
 
-test "every toggle is known in each form that a terminal sends it in" (toggle: Toggle) {
+test "every toggle is known in each form that a terminal sends it in" (toggle: ControlKey) {
   char = (toggle.code + 0x40).lower_ascii()
 
   // On a Korean or American keyboard, these are Shift with another key.

@@ -1,26 +1,26 @@
-// The key that switches between Korean and Latin, as the command line names it.
+// A Ctrl key that the relay keeps for itself, as the command line names it.
 
 // `code` is the ASCII control code that the key sends.
-pub type Toggle { pub readonly code: u8 } where is_free(code)
+pub type ControlKey { pub readonly code: u8 } where is_free(code)
 
-pub const ctrl_space = Toggle { code: 0 }
+pub const ctrl_space = ControlKey { code: 0 }
 
 // Backspace, Tab, the two line ends and Escape are control codes too, and can't be spared.
 fn is_free(code: u8) -> Bool { code < 0x20 and code is not 0x08 | 0x09 | 0x0a | 0x0d | 0x1b }
 
-pub Toggle is Shown {
+pub ControlKey is Shown {
   fn text(self) -> Text {
     if @code == 0 { "ctrl-space" } else { "ctrl-{Char(@code + 0x40).lower_ascii()}" }
   }
 }
 
-pub Toggle is FromText {
+pub ControlKey is FromText {
   misfit = "must be a key such as ctrl-space or ctrl-t, and not ctrl-h, i, j, m or ["
 
-  fn read(text: Str) -> Toggle? {
+  fn read(text: Str) -> ControlKey? {
     name = text.upper_ascii()
     if name == "CTRL-SPACE" { return ctrl_space }
     [key] = (try name.strip_prefix("CTRL-")).bytes else return none
-    if key is '@'..='_' and is_free(key - 0x40) { Toggle { code: key - 0x40 } } else { none }
+    if key is '@'..='_' and is_free(key - 0x40) { ControlKey { code: key - 0x40 } } else { none }
   }
 }
