@@ -177,7 +177,16 @@ pub fn Decoder.flush(edit self) -> List<Input> {
 
   if @held.is_empty() { return [] }
   string = @end_cut_off_string()
-  kind: input.Kind = if @is_pasting { :pasted } else if @held.size <= 2 { :escape } else { :other }
+  kind: input.Kind = if @is_pasting {
+    :pasted
+  } else if @held.size == 1 {
+    :escape
+  } else if @held.size == 2 {
+    :alt
+  } else {
+    :other
+  }
+
   string + [Input { kind, bytes: @held.take() }]
 }
 

@@ -16,23 +16,12 @@ fn kinds(text: Str) -> List<Kind> {
 }
 
 expect kinds("a\r\u{7f}\u{8} é")
-  == [:character('a'), :control(13), :backspace, :backspace, :other, :other, :other]
+  == [:character('a'), :control(13), :backspace, :backspace, :space, :other, :other]
 
 test "the letters in a key's sequence aren't keystrokes" {
-  key = each(
-    "^[A",
-    "^OP",
-    "^[1;5C",
-    "^[15~",
-    "^[[A",
-    "^[3$",
-    "^[23$",
-    "^[c",
-    "^O2P",
-    "^[1;2R",
-    "^[O",
-  )
+  key = each("^OP", "^[1;5C", "^[15~", "^[[A", "^[3$", "^[23$", "^[c", "^O2P", "^[1;2R", "^[O")
   expect kinds("{key}k") == [:other, :character('k')]
+  expect kinds("^[Ak") == [:arrow(:up), :character('k')]
 }
 
 test "nor are those in a click" {
@@ -62,16 +51,16 @@ test "a report isn't a key" {
 }
 
 test "Alt with a key is one input" {
-  expect kinds("^bk") == [:escape, :character('k')]
-  expect kinds("^\u{7f}") == [:escape]
-  expect kinds("^Pk") == [:escape, :character('k')]
-  expect kinds("^^[A") == [:escape, :other]
+  expect kinds("^bk") == [:alt, :character('k')]
+  expect kinds("^\u{7f}") == [:alt]
+  expect kinds("^Pk") == [:alt, :character('k')]
+  expect kinds("^^[A") == [:escape, :arrow(:up)]
 }
 
 test "a sequence that's cut off doesn't swallow the next key" {
   expect kinds("^[1;\r") == [:other, :control(13)]
   expect kinds("^]11;rgb\u{3}") == [:other, :control(3)]
-  expect kinds("^[1^[A") == [:other, :other]
+  expect kinds("^[1^[A") == [:other, :arrow(:up)]
 }
 
 test "Escape by itself is a key after a short wait" {

@@ -7,14 +7,21 @@ pub const paste_end: Str = "\u{1b}[201~"
 
 pub type Kind =
   | character(Char)  // a visible ASCII character
+  | space
   | backspace
-  | escape       // Escape, or a key with Alt, which is sent as Escape and then that key
-  | control(u8)  // any other key that's an ASCII control code, such as Enter or Ctrl-S
-  | other        // any other key, a click, or a byte of text that isn't ASCII
-  | report       // what nobody pressed, such as the answer to a question of the editor's
+  | escape
+  | alt           // a key with Alt, which is sent as Escape and then that key
+  | control(u8)   // any other key that's an ASCII control code, such as Enter or Ctrl-S
+  | keypad(Char)  // a digit or Enter, if the editor has asked for those as sequences
+  | arrow(Direction)
+  | f9
+  | other   // any other key, a click, or a byte of text that isn't ASCII
+  | report  // what nobody pressed, such as the answer to a question of the editor's
   | paste_start
   | pasted
   | paste_end
+
+pub type Direction = up | down | right | left
 
 // One key, report or piece of a paste, with the bytes that it came as.
 pub data Input { kind: Kind, bytes: List<u8> }
@@ -49,7 +56,9 @@ pub fn kind_of(bytes: [u8]) -> Kind {
 
   match bytes {
     [byte] => kind_of_byte(byte)
-    [_, _] => :escape
+    [_, _] => :alt
+    [_, 'O', final] if final is 'M' | 'p'..='y' => :keypad(Char(final - 0x40))
+    [_, 'O', final] => arrow_for(final) else :other
     [_, '[', ..] => kind_of_control_sequence(bytes)
     [_, ']' | 'P' | '_', ..] => :report
     else => :other
@@ -61,15 +70,25 @@ fn kind_of_byte(byte: u8) -> Kind {
     0x08 | 0x7f => :backspace
     0x1b => :escape
     0x00..=0x1f => :control(byte)
+    ' ' => :space
     '!'..='~' => :character(Char(byte))
     else => :other
   }
+}
+
+table arrow_for(final: u8) -> Kind? {
+  'A'  => :arrow(:up)
+  'B'  => :arrow(:down)
+  'C'  => :arrow(:right)
+  'D'  => :arrow(:left)
+  else => none
 }
 
 // What isn't known to be a report counts as a key, since a key must never overtake a syllable.
 fn kind_of_control_sequence(bytes: [u8]) -> Kind {
   if bytes == paste_start.bytes { return :paste_start }
   if bytes.size < 3 { return :other }
+  if bytes is [_, _, final] and arrow_for(final) is some(arrow) { return arrow }
   body = bytes[2..bytes.size - 1]
   if kind_of_extended_key(body, bytes[bytes.size - 1]) is some(kind) { return kind }
   numbers = body.trim_chars(markers).split(';').map(field => field.parse_digits(10))
@@ -96,8 +115,8 @@ const markers = ascii_set("<?>")
 fn is_hover(button: Int) -> Bool { (button & 0b1110_0011) == 0b0010_0011 }
 
 // Editors such as vim, Neovim and Helix ask the terminal to send some ordinary keys as sequences.
-// xterm's form is 27;MODIFIERS;KEY~ and kitty's is KEY:SHIFTED;MODIFIERS:EVENT u. Returns none if
-// the sequence is in neither form.
+// xterm's form is 27;MODIFIERS;KEY~ and kitty's is KEY:SHIFTED;MODIFIERS:EVENT u. F9 and the arrows
+// may have those modifiers too. Returns none if the sequence is in none of these forms.
 fn kind_of_extended_key(body: [u8], final: u8) -> Kind? {
   if body.first() is not some('0'..='9') { return none }
   fields = body.split(';').map(field => field.split(':').map(part => part.parse_digits(10)))
@@ -107,22 +126,41 @@ fn kind_of_extended_key(body: [u8], final: u8) -> Kind? {
     ([[some(27)], _, [some(key)]], '~') => kind_of_key(key, none, modifiers)
     ([[some(key)], ..], 'u') => kind_of_key(key, none, modifiers)
     ([[some(key), shifted, ..], ..], 'u') => kind_of_key(key, shifted, modifiers)
+    ([[some(20)], ..], '~') if held_keys(modifiers) == 0 => :f9
+    ([[some(1)], ..], _) if held_keys(modifiers) == 0 => arrow_for(final)
     else => none
   }
 }
 
-// `modifiers` is one more than the sum of 1 for Shift, 2 for Alt, 4 for Ctrl and so on.
+// Returns the sum of 1 for Shift, 2 for Alt, 4 for Ctrl and so on. `modifiers` is one more than
+// that, and has two more bits for Caps Lock and Num Lock.
+fn held_keys(modifiers: Int) -> Int? {
+  if modifiers < 1 { none } else { (modifiers - 1) & 0b11_1111 }
+}
+
+// kitty has numbers of its own for the keypad.
+fn kind_of_keypad_key(key: Int) -> Kind? {
+  match key {
+    57399..=57408 => :keypad(Char('0' + u8(key - 57399)))
+    57414 => :keypad('\r')
+    57417 => :arrow(:left)
+    57418 => :arrow(:right)
+    57419 => :arrow(:up)
+    57420 => :arrow(:down)
+    else => none
+  }
+}
+
 fn kind_of_key(key: Int, shifted: Int?, modifiers: Int) -> Kind {
   // These are Shift, Ctrl, Caps Lock and their like, pressed by themselves.
   if key is 57358..=57360 | 57441..=57454 { return :report }
+  held = held_keys(modifiers) else return :other
+  if held == 0 and kind_of_keypad_key(key) is some(kind) { return kind }
   byte = u8.of(key) else return :other
-  if modifiers < 1 { return :other }
-
-  // The two bits that this leaves out are Caps Lock and Num Lock.
-  match ((modifiers - 1) & 0b11_1111, byte.upper_ascii()) {
+  match (held, byte.upper_ascii()) {
     (0, _) => kind_of_byte(byte)
     (1, upper) => kind_of_byte(u8.of(shifted else upper) else return :other)
-    (2 | 3, _) => :escape
+    (2 | 3, _) => :alt
     (4, ' ') => :control(0)
     (4, upper) if upper is '@'..='_' => kind_of_byte(upper - 0x40)
 

@@ -5,7 +5,7 @@ test "xterm's extended keys are the keys that they stand for" {
   expect kind_of_sequence("27;5;32~") == :control(0)
   expect kind_of_sequence("27;5;115~") == :control(19)
   expect kind_of_sequence("27;5;91~") == :escape
-  expect kind_of_sequence("27;3;120~") == :escape
+  expect kind_of_sequence("27;3;120~") == :alt
   expect kind_of_sequence("27;2;127~") == :backspace
 }
 
@@ -17,7 +17,7 @@ test "so are kitty's" {
   expect kind_of_sequence(each("32;5u", "32;133:1u")) == :control(0)
   expect kind_of_sequence("27u") == :escape
   expect kind_of_sequence("127u") == :backspace
-  expect kind_of_sequence(each("114;9u", "114;0u", "233u", "54620u", "1;1:1A", "3;5~")) == :other
+  expect kind_of_sequence(each("114;9u", "114;0u", "233u", "54620u", "3;5~")) == :other
 }
 
 test "a release, or Shift by itself, isn't a key" {
@@ -35,3 +35,20 @@ test "a cursor position is read, even if it looks like F3" {
 }
 
 expect kind_of_sequence("27;6;94~") == :control(0x1e)  // Ctrl-^, which takes Shift
+
+test "the list's keys are known in each form that a terminal sends them in" {
+  expect kind_of_sequence(each("20~", "20;1:2~", "20;129~")) == :f9
+  expect kind_of_sequence(each("A", "1;1:1A", "1;65A", "57419u")) == :arrow(:up)
+  expect kind_of_sequence(each("B", "57420u")) == :arrow(:down)
+  expect kind_of_sequence(each("C", "57418u")) == :arrow(:right)
+  expect kind_of_sequence(each("D", "57417u")) == :arrow(:left)
+  expect kind_of("\u{1b}OD") == :arrow(:left)
+  expect kind_of_sequence(each("32u", "27;2;32~")) == :space
+  expect kind_of("\u{1b}{each("Op", "[57399;129u")}") == :keypad('0')
+  expect kind_of("\u{1b}{each("Oy", "[57408;129u")}") == :keypad('9')
+  expect kind_of("\u{1b}{each("OM", "[57414u")}") == :keypad('\r')
+}
+
+test "with Shift, Alt or Ctrl they're other keys" {
+  expect kind_of_sequence(each("20;2~", "20;0~", "1;3A", "1;5D", "57400;5u")) == :other
+}

@@ -93,7 +93,7 @@ spec fn Press.sends_syllable_then(self, bytes: [u8]) -> Bool {
 spec fn Press.switches_rightly(self) -> Bool {
   @after.is_korean == match @input.kind {
     :control(code) if code == @before.toggle.code => not @before.is_korean
-    :escape if @before.is_modal => false
+    :escape | :alt if @before.is_modal => false
     else => @before.is_korean
   }
 }
@@ -110,7 +110,7 @@ pub fn Keyboard.press(edit self, input: Input, wants_markers: Bool) -> List<u8> 
       @is_korean = not @is_korean
       false
     }
-    :escape => {
+    :escape | :alt => {
       if @is_modal { @is_korean = false }
       true
     }
@@ -119,7 +119,7 @@ pub fn Keyboard.press(edit self, input: Input, wants_markers: Bool) -> List<u8> 
       @marks_paste
     }
     :paste_end => @marks_paste
-    :character(_) | :control(_) | :other | :pasted => true
+    :character(_) | :space | :control(_) | :keypad(_) | :arrow(_) | :f9 | :other | :pasted => true
   }
 
   var bytes = @finish()
