@@ -81,6 +81,19 @@ pub fn Composer.add(edit self, letter: Letter) -> Syllable? {
   last.syllable
 }
 
+// Returns the syllable without the consonant that a vowel would pull off, and that consonant.
+pub fn Composer.split_ending(self) -> (Syllable, Letter)? {
+  claim (result is not none) == (@pending() is some(:closed(..)))
+
+  // The two are the whole syllable, so no letter is lost or doubled.
+  claim if result is some((rest, last)) {
+    last is :consonant(_) and @tables.extended(rest, last) == @pending()
+  }
+
+  [.., before, last] = @steps else return none
+  if last.syllable is :closed(..) { (before.syllable, last.letter) } else { none }
+}
+
 // Takes back the last letter. Returns false if there's none.
 pub fn Composer.remove_letter(edit self) -> Bool {
   claim result == ((old @steps).size > 0)

@@ -1,13 +1,17 @@
 // Decides what the editor is sent for each key.
+import ./choices { Choices }
 import ./composer { Composer, is_handed_on, is_split_rightly }
 import ./hangul { Letter, Syllable }
 import ./input { Input }
+import ./menu { Action, Entry, Menu, action_for }
 import ./tables { Tables }
 import ./control_key { ControlKey, ctrl_space }
 
 pub data Settings {
   tables: Tables,
+  choices: Choices = choices.built_in,
   toggle: ControlKey = ctrl_space,
+  pick: ControlKey? = none,  // the key that opens the list in place of F9
   // whether Escape switches to Latin, for an editor whose commands are letters
   is_modal: Bool = false,
 }
@@ -15,23 +19,34 @@ pub data Settings {
 pub type Keyboard {
   pub readonly composer: Composer,
   pub readonly is_korean: Bool,
+  pub readonly menu: Menu? = none,
+  choices: Choices,
   toggle: ControlKey,
+  pick: ControlKey?,
   is_modal: Bool,
 
   // Fixed when a paste starts, so that the editor gets both of its markers or neither.
   marks_paste: Bool = false,
 }
+  // A list never outlives its syllable.
+  claim if @menu is not none { @composer.steps.size > 0 }
 
 pub fn Keyboard.new(take settings: Settings) -> Keyboard {
   claim result.pending() is none and result.is_korean == not (old settings).is_modal
   claim identical(result.settings(), old settings)
 
-  Settings { tables, toggle, is_modal } = take settings
-  Keyboard { composer: Composer(tables), is_korean: not is_modal, toggle, is_modal }
+  Settings { tables, choices, toggle, pick, is_modal } = take settings
+  Keyboard { composer: Composer(tables), is_korean: not is_modal, choices, toggle, pick, is_modal }
 }
 
 pub spec fn Keyboard.settings(self) -> Settings {
-  Settings { tables: @composer.tables, toggle: @toggle, is_modal: @is_modal }
+  Settings {
+    tables: @composer.tables,
+    choices: @choices,
+    toggle: @toggle,
+    pick: @pick,
+    is_modal: @is_modal,
+  }
 }
 
 pub fn Keyboard.pending(self) -> Syllable? { @composer.pending() }
@@ -48,12 +63,83 @@ pub spec data Press {
 // All the rules of typing.
 pub spec fn Press.keeps_rules(self) -> Bool {
   opaque
-  @sends_rightly()
-    and @switches_rightly()
+  (if @is_for_list() {
+    @works_list_rightly() and @after.is_korean == @before.is_korean
+  } else {
+    // Any other key closes the list, and then does what it would have done with none.
+    @after.menu == (if @input.kind is :report { @before.menu } else { none })
+      and @sends_rightly()
+      and @switches_rightly()
+  })
     and identical(@after.settings(), @before.settings())
     // The editor gets both of a paste's markers or neither.
     and @after.marks_paste
       == if @input.kind is :paste_start { @wants_markers } else { @before.marks_paste }
+}
+
+spec fn Press.is_pick_key(self) -> Bool {
+  if @before.pick is some(key) { @input.kind == :control(key.code) } else { @input.kind is :f9 }
+}
+
+// Whether the key opens the list or works it.
+spec fn Press.is_for_list(self) -> Bool {
+  match @input.kind {
+    :character('0'..='9') | :keypad('0'..='9' | '\r') | :control('\r') => @before.menu is not none
+    :arrow(_) | :space | :escape | :backspace => @before.menu is not none
+    else => @is_pick_key() and @before.pending() is not none
+  }
+}
+
+spec fn Press.works_list_rightly(self) -> Bool {
+  menu = @before.menu else return @keeps_syllable() and @before.is_new_list(@after.menu)
+  action = action_for(@input.kind) else Action.move(:next_page)
+
+  // The choice goes in place of its letters. They're then gone, and so is the list.
+  if menu.picked_by(action) is some(entry) {
+    return @sent == encoded(entry.rest) + entry.choice.text.bytes
+      and @after.pending() is none
+      and @after.menu is none
+  }
+
+  @keeps_syllable() and match action {
+    :close => @after.menu is none
+    :move(move) => @after.menu is some(moved) and moved.is_after(menu, move)
+    else => @after.menu == menu
+  }
+}
+
+spec fn Press.keeps_syllable(self) -> Bool {
+  @sent.is_empty() and @after.composer.steps == @before.composer.steps
+}
+
+spec fn Keyboard.is_new_list(self, menu: Menu?) -> Bool {
+  if menu is some(list) {
+    list.current == 0 and @are_offered(list.entries)
+  } else {
+    @are_offered([])
+  }
+}
+
+// Whether these are the choices of an ending's last consonant, and then the syllable's own.
+spec fn Keyboard.are_offered(self, entries: [Entry]) -> Bool {
+  syllable = @pending() else return entries.is_empty()
+  (rest, last) = @composer.split_ending() else return @are_choices_of(syllable, none, entries)
+  count = @choices.for_reading(Syllable.lone(last).char()).size
+  count <= entries.size
+    and @are_choices_of(:lone(last), rest, entries[..count])
+    and @are_choices_of(syllable, none, entries[count..])
+}
+
+spec fn Keyboard.are_choices_of(
+  self,
+  reading: Syllable,
+  rest: Syllable?,
+  entries: [Entry],
+) -> Bool {
+  listed = @choices.for_reading(reading.char())
+  entries.size == listed.size and every at in 0..entries.size {
+    entries[at].choice == listed[at] and entries[at].rest == rest
+  }
 }
 
 spec fn Press.sends_rightly(self) -> Bool {
@@ -102,6 +188,16 @@ spec fn Press.switches_rightly(self) -> Bool {
 pub fn Keyboard.press(edit self, input: Input, wants_markers: Bool) -> List<u8> {
   claim Press { before: old self, input, wants_markers, sent: result, after: self }.keeps_rules()
 
+  is_pick_key = input.kind == if @pick is some(key) { :control(key.code) } else { :f9 }
+  if @menu is not none {
+    if is_pick_key { return @work_list(:move(:next_page)) }
+    if action_for(input.kind) is some(action) { return @work_list(action) }
+    if input.kind is not :report { @menu = none }
+  } else if is_pick_key and @pending() is not none {
+    @menu = Menu.open(@offered())
+    return []
+  }
+
   if @letter_for(input) is some(typed) { return encoded(@composer.add(typed)) }
   is_passed_on = match input.kind {
     :report => return input.bytes
@@ -127,10 +223,37 @@ pub fn Keyboard.press(edit self, input: Input, wants_markers: Bool) -> List<u8> 
   bytes
 }
 
-// Returns the bytes of the unfinished syllable, and forgets it.
+fn Keyboard.offered(self) -> List<Entry> {
+  claim @are_offered(result)
+
+  syllable = @pending() else return []
+  own = @entries_for(syllable, none)
+  (rest, last) = @composer.split_ending() else return own
+  @entries_for(:lone(last), rest) + own
+}
+
+fn Keyboard.entries_for(self, reading: Syllable, rest: Syllable?) -> List<Entry> {
+  @choices.for_reading(reading.char()).map(choice => Entry { rest, choice })
+}
+
+// Returns the bytes for the editor.
+fn Keyboard.work_list(edit self, action: Action) -> List<u8> {
+  edit menu = @menu else return []
+  if menu.picked_by(action) is some(entry) {
+    _ = @finish()
+    return encoded(entry.rest) + entry.choice.text.bytes
+  }
+
+  if action is :move(move) { menu.move(move) }
+  if action is :close { @menu = none }
+  []
+}
+
+// Returns the bytes of the unfinished syllable, and forgets it and its list.
 pub fn Keyboard.finish(edit self) -> List<u8> {
   claim result == encoded((old self).pending()) and @pending() is none
 
+  @menu = none
   encoded(@composer.finish())
 }
 

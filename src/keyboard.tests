@@ -1,16 +1,21 @@
 import ./decoder { Decoder }
 
-// Types the keys, in which ^ is Escape, < is Backspace and _ is Ctrl-Space. Returns what the
-// editor gets, and then a bar and the unfinished syllable, if there is one.
+const hanja: Choices = choices.parse("검:劍:\n검:檢:\n기:氣:\nㄱ:……:") catch _ {
+  panic("these choices are valid")
+}
+
+// Types the keys, in which ^ is Escape, < is Backspace, _ is Ctrl-Space and # is F9. Returns what
+// the editor gets, and then a bar and the unfinished syllable, if there is one.
 fn sent(keys: Str, wants_markers: Bool = false, is_modal: Bool = false) -> Text {
-  var keyboard = Keyboard(Settings { tables: tables.dubeolsik, is_modal })
+  var keyboard = Keyboard(Settings { tables: tables.dubeolsik, choices: hanja, is_modal })
   var decoder = Decoder(), bytes = List<u8>()
-  for byte in keys.replace("^", "\u{1b}").replace("<", "\u{7f}").replace("_", "\u{0}").bytes {
+  typed = keys.replace("#", "^[20~").replace("^", "\u{1b}")
+  for byte in typed.replace("<", "\u{7f}").replace("_", "\u{0}").bytes {
     for each in decoder.push(byte) { bytes.append(keyboard.press(each, wants_markers)) }
   }
 
   for each in decoder.flush() { bytes.append(keyboard.press(each, wants_markers)) }
-  text = bytes.utf8_lossy().replace("\u{1b}", "^").replace("\u{7f}", "<")
+  text = bytes.utf8_lossy().replace("\u{1b}", "^").replace("\u{7f}", "<").replace("^[20~", "#")
   if keyboard.pending() is some(pending) { "{text}|{pending.char()}" } else { text }
 }
 
@@ -81,3 +86,54 @@ test "a sequence that's cut off doesn't take the next one's Escape" {
   expect sent("{cut_off}^[A") == "{cut_off}^[A"
   expect sent("_{cut_off}^:wq", is_modal: true) == "{cut_off}^:wq"
 }
+
+test "the pick key is passed on only with no unfinished syllable" {
+  expect sent("#1") == "#1"
+  expect sent("_r#1") == "r#1"
+  expect sent("gk#") == "|하"
+  expect sent("gk#1") == "하1"
+}
+
+test "a digit or Enter picks, and closes the list" {
+  expect sent("s#22") == "”2"
+  expect sent("s#\r\r") == "“\r"
+  expect sent("s#^Ors#^OM^OM") == "”“^OM"
+  expect sent("s# 903") == "《"
+}
+
+test "the last consonant's choices come first, and picking one pulls it off" {
+  expect sent("dksldir#1rkfr#2") == "아니야…갈―"
+  expect sent("rja#1") == "거※"
+  expect sent("rja# 1rl#\rr##1") == "劍氣……"
+  expect sent("qkR#1") == "밖1"
+}
+
+test "the arrows move across pages, and round the ends" {
+  (next, previous) = each(("^[C", "^[D"), ("^OB", "^OA"))
+  expect sent("s#{next}{next}{previous}\r") == "”"
+  expect sent("s#{next.repeat(9)}2") == "〉"
+  expect sent("s#{previous}\r") == "〕"
+  expect sent("s#{previous}{next}\r") == "“"
+}
+
+test "Space and the pick key go to the start of the next page, and round the end" {
+  key = each(" ", "#")
+  expect sent("s#^[C{key}\r") == "〈"
+  expect sent("s#{key}{key}\r") == "“"
+  expect sent("a#^[C{key}\r") == "※"
+}
+
+test "Escape and Backspace only close the list" {
+  expect sent("gks#{each("^", "<")}") == "|한"
+  expect sent("gks#<<") == "|하"
+  expect sent("_gks#^[27uk", is_modal: true) == "하|나"
+}
+
+test "any other key, or a paste, does what it would have done with no list" {
+  key = each("k", "r", ".", "é", "_", "\u{13}", "^x", "^1", "^[1;5C", "^[O", "^[200~12^[201~")
+  is_modal = each(true, false)
+  start = if is_modal { "_dir" } else { "dir" }
+  expect sent("{start}#{key}1r", is_modal: is_modal) == sent("{start}{key}1r", is_modal: is_modal)
+}
+
+test "a report leaves the list open" { expect sent("s#^[C^[5;9R\r") == "^[5;9R”" }
