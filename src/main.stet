@@ -4,6 +4,7 @@ import cli
 import exec
 import io
 import unix
+import ./choices { Choices, InvalidChoices }
 import ./keyboard { Settings }
 import ./leader
 import ./relay
@@ -12,16 +13,23 @@ import ./control_key { ControlKey, ctrl_space }
 
 // Runs a terminal editor, and composes Korean from what you type.
 data Options {
-  tables: cli.File?,                // keys and combinations to use in place of Dubeolsik's
+  tables: cli.File?,  // keys and combinations to use in place of Dubeolsik's
+  choices: cli.File?,  // more for the list, in lines of reading:text:meaning
   toggle: ControlKey = ctrl_space,  // the key that switches between Korean and Latin
-  vi: Bool,                         // start in Latin, and go back to it at Escape
-  wide_marks: Bool,                 // this terminal shows “ ” … ※ two cells wide
-  editor: cli.Setting,              // the editor, or any other program
-  arguments: cli.Rest,              // passed on to it
-}
+  pick: ControlKey?,  // the key that opens the list of marks and Hanja, in place of F9
+  vi: Bool,  // start in Latin, and go back to it at Escape
+  wide_marks: Bool,  // this terminal shows “ ” … ※ two cells wide
+  editor: cli.Setting,  // the editor, or any other program
+  arguments: cli.Rest,  // passed on to it
+} where pick != toggle, "--pick and --toggle can't be the same key"
 
 Options is cli.Cli {
-  tables as "--tables FILE", toggle as "--toggle KEY", editor as "EDITOR", arguments as "ARGUMENT"
+  tables as "--tables FILE",
+  choices as "--choices FILE",
+  toggle as "--toggle KEY",
+  pick as "--pick KEY",
+  editor as "EDITOR",
+  arguments as "ARGUMENT"
 }
 
 fn main() -> u8 {
@@ -35,13 +43,28 @@ fn main() -> u8 {
     }
   }
 
+  listed = load_choices(options.choices?.path()) catch e {
+    return match e {
+      io.Error(cause) => io.report(2, "hanrelay: {cause}")
+      InvalidChoices(fault) =>
+        io.report(2, "hanrelay: line {fault.line_number} of the choices: {fault.problem.message}")
+    }
+  }
+
   if not (Terminal.is_terminal(:input) and Terminal.is_terminal(:output)) {
     return io.report(2, "hanrelay: standard input and output have to be a terminal")
   }
 
   arguments = options.arguments.texts()
   own_copy = exec.any_program("/proc/self/exe", ["--", options.editor.text()] + arguments)
-  settings = Settings { tables: layout, toggle: options.toggle, is_modal: options.vi }
+  settings = Settings {
+    tables: layout,
+    choices: listed,
+    toggle: options.toggle,
+    pick: options.pick,
+    is_modal: options.vi,
+  }
+
   role = leader.own_role()
   match role {
     :relay => relay.run(own_copy, settings, if options.wide_marks { :wide } else { :narrow })
@@ -63,4 +86,8 @@ fn main() -> u8 {
 
 fn load_tables(file: Path?) -> Tables {
   if file is some(path) { tables.parse(io.read_text(path)) } else { tables.dubeolsik }
+}
+
+fn load_choices(file: Path?) -> Choices {
+  if file is some(path) { choices.parse(io.read_text(path)) } else { choices.built_in }
 }

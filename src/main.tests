@@ -24,6 +24,8 @@ fn with_files(program: concurrent fn() -> u8, scene: fn()) {
       ("doubling", "key g ㄱ\nkey a ㅏ\nopening ㄱ ㄱ ㄲ\n"),
       ("wrong", "key g ㄱ\nvowel ㅏ ㄱ ㅐ\n"),
       ("empty", ""),
+      ("hanja", "# Hanja\n검:劍:칼 검\n검:檢:검사할 검\n검기:劍氣:\n기:氣:기운 기\nㄱ:……:\n"),
+      ("faulty", "# Hanja\n기:氣:\n검:劍\n"),
     ],
     scene,
   )
@@ -72,6 +74,28 @@ test "--wide-marks changes nothing that the editor is sent" {
   expect_sent("--wide-marks", "“gks…” ※", "“한…” ※")
 }
 
+const f9: Str = "\u{1b}[20~"
+
+test "a mark takes its consonant off the syllable before it" {
+  expect_sent("", "dksldir{f9}1rkfr{f9}2", "아니야…갈―")
+}
+
+test "the marks are built in, whatever the tables" {
+  expect_sent("--tables doubling", "gag{f9}1", "가…")
+}
+
+test "--choices adds to them" {
+  expect_sent("--choices hanja", "rja{f9} \u{1b}[C1rl{f9}\rr{f9}{f9}1", "劍氣……")
+}
+
+test "--pick frees F9 for the editor" {
+  expect_sent("--pick ctrl-t", "r\u{14}1r{f9}\u{14}", "…ㄱ{f9}\u{14}")
+}
+
+test "it can be Ctrl-Space, if the toggle isn't" {
+  expect_sent("--pick ctrl-space --toggle ctrl-t", "r\u{0}1\u{14}r", "…r")
+}
+
 fn refusal(message: Str) -> CommandResult {
   CommandResult { exit_code: 2, stderr: "hanrelay: {message}\n" }
 }
@@ -83,6 +107,11 @@ test "a mistake is reported before the editor starts" {
     expect run_command("--tables absent ed") == refusal("\"absent\": no such file or folder")
     expect run_command("ed") == refusal("standard input and output have to be a terminal")
     expect run_command("--toggle ctrl-m ed").exit_code == 2
+    expect run_command("--pick ctrl-space ed", has_terminal: true).exit_code == 2
+    expect run_command("--pick ctrl-t --toggle ctrl-t ed").stderr.contains("the same key")
+    expect run_command("--choices faulty ed")
+      == refusal("line 3 of the choices: expected `reading:text:meaning`")
+    expect run_command("--choices absent ed") == refusal("\"absent\": no such file or folder")
     expect run_command("").exit_code == 2
     expect Exec.calls.is_empty()
   })

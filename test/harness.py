@@ -10,6 +10,7 @@ import time
 PROGRAM = os.environ["PROGRAM"]
 PATIENCE = 30  # seconds
 QUESTION = b"\x1b[6n"  # where the cursor is
+F9 = "\x1b[20~"
 
 
 def raw(script):

@@ -6,7 +6,12 @@ import select
 import subprocess
 import time
 
-from harness import PROGRAM, Terminal, contents, expect, raw, run_all
+from harness import F9, PROGRAM, Terminal, contents, expect, raw, run_all
+
+
+def processor_seconds(process):
+    fields = contents(f"/proc/{process.pid}/stat").split()
+    return (int(fields[13]) + int(fields[14])) / os.sysconf("SC_CLK_TCK")
 
 
 def test_syllables_reach_the_editor():
@@ -25,6 +30,30 @@ def test_escape_is_sent_with_no_key_after_it():
         terminal.type("gks\x1b")
         expect(terminal.exit_code(), 0)
         expect(contents("escape"), "한\x1b".encode())
+
+
+def test_leaving_the_list_loses_no_letter():
+    expected = f"하나\r{F9}하\r가\r".encode()
+    with Terminal(*raw("cat > left")) as terminal:
+        terminal.wait_for("ready")
+        terminal.type(f"gks{F9}\x1b")
+        terminal.wait_for("한")
+        time.sleep(0.5)
+        expect(contents("left"), b"")
+        terminal.type(f"k{F9}\r{F9}gks{F9}\x7f\x7f\rr{F9}k\r")
+        terminal.wait_until(lambda: contents("left") == expected)
+
+
+def test_a_whole_dictionary_loads_within_a_second():
+    # All of its lines are for one syllable, so that its list is as long as can be.
+    with open("hanja", "w", encoding="utf-8") as file:
+        file.writelines(f"기:氣{number}:기운 기\r\n" for number in range(300_000))
+    with Terminal("--choices", "hanja", *raw("head -c 9 > picked")) as terminal:
+        terminal.wait_for("ready")
+        assert processor_seconds(terminal.process) < 1
+        terminal.type(f"rl{F9}\x1b[D\r")
+        expect(terminal.exit_code(), 0)
+        expect(contents("picked"), "氣299999".encode())
 
 
 def test_the_terminal_erases_a_whole_finished_syllable():
@@ -159,8 +188,7 @@ def test_an_idle_relay_uses_no_processor_time():
         terminal.wait_for("ready")
         terminal.type("gk")
         time.sleep(1)
-        fields = contents(f"/proc/{terminal.process.pid}/stat").split()
-        assert int(fields[13]) + int(fields[14]) < os.sysconf("SC_CLK_TCK") / 5
+        assert processor_seconds(terminal.process) < 0.2
 
 
 run_all(globals())

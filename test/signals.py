@@ -6,7 +6,7 @@ import signal
 import termios
 import time
 
-from harness import PATIENCE, PROGRAM, Terminal, contents, expect, raw, run_all
+from harness import F9, PATIENCE, PROGRAM, Terminal, contents, expect, raw, run_all
 
 
 def recovering(name):
@@ -69,6 +69,16 @@ def test_so_does_closing_the_terminal():
         terminal.process.wait(30)
         expect(contents("closed.keys"), "한글".encode())
         expect(contents("closed"), "한글".encode())
+
+
+def test_the_whole_syllable_is_sent_even_if_its_list_is_open():
+    with Terminal(*recovering("listed")) as terminal:
+        terminal.wait_for("ready")
+        terminal.type(f"r{F9}\x1b[200~12\x1b[201~s{F9}\x13dir{F9}")
+        terminal.wait_for("약")
+        terminal.process.terminate()
+        expect(terminal.exit_code(), -signal.SIGTERM)
+        expect(contents("listed"), "ㄱ12ㄴ\x13약".encode())
 
 
 def check_saves_while_frozen(name, before, saving):
