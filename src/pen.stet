@@ -105,6 +105,11 @@ pub fn Pen.underlined(self) -> Pen {
   pen
 }
 
+pub fn Pen.with_reverse(take self, is_on: Bool) -> Pen {
+  @set_attributes(if is_on { "7" } else { "27" })
+  self
+}
+
 fn Pen.only(self, attributes: [Attribute]) -> Pen {
   var pen = Pen.plain()
   for attribute in attributes { pen.codes[Int(attribute)] = @codes[Int(attribute)] }
