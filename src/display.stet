@@ -1,6 +1,8 @@
-// Passes the editor's output to the terminal, and shows the unfinished syllable over it.
+// Passes the editor's output to the terminal, and shows the unfinished syllable and its list over
+// it.
 import ./dialect { Dialect }
 import ./lexer { Lexer, Token }
+import ./page { Page }
 import ./preview { Preview }
 import ./resizing { Resize }
 import ./screen { Dimension, Screen }
@@ -99,23 +101,23 @@ pub fn Display.resize(
   if has_preview { repainted } else { [] }
 }
 
-// Takes what the editor printed and the unfinished syllable, and returns the bytes for the
-// terminal. The editor's output never meets the preview, so it can't scroll or copy it.
-pub fn Display.update(edit self, output: [u8], unfinished: Char?) -> List<u8> {
-  claim if @preview is some(preview) { preview.char == unfinished }
+// Takes what the editor printed, the unfinished syllable and its list, and returns the bytes for
+// the terminal. The editor's output never meets the preview, so it can't scroll or copy it.
+pub fn Display.update(edit self, output: [u8], unfinished: Char?, page: Page? = none) -> List<u8> {
+  claim if @preview is some(preview) { preview.char == unfinished and preview.page == page }
 
-  if output.is_empty() and @preview?.char == unfinished { return [] }
+  if output.is_empty() and @preview?.char == unfinished and @preview?.page == page { return [] }
   var shown = @erase_preview()
   shown.append(@pass_on(output))
   @preview = if unfinished is some(char) and @lexer.is_between_tokens() {
-    Preview.place(@screen, char)
+    Preview.place(@screen, char, page)
   } else {
     none
   }
 
   if @preview is some(preview) {
     shown.append(preview.draw(@screen))
-    @screen.note_use(preview.covered.end)
+    if preview.patches.last() is some(patch) { @screen.note_use(patch.covered.end) }
   }
 
   shown

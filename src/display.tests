@@ -328,3 +328,57 @@ test "after a shell has had the screen, the editor's old text isn't painted on i
   _ = pane.push(display.enter() + display.update([], '한') + display.update([], none))
   expect pane.frame(0).text() == "abcdef\n$ fg\n\n"
 }
+
+// The list takes from 2 cells to more than a row. Its letters would show a wrong character set.
+fn list_of(size: Count) -> Page {
+  texts: List<Text> = ["q", "劍", "e\u{301}x"]
+  Page {
+    texts: texts[..size / 3 + 1],
+    current: 0,
+    meaning: "x".repeat(size % 3 * 2),
+    number: 1,
+    count: 1,
+  }
+}
+
+fn rows_with_list(output: Str, size: Count = 0, height: Dimension = 3) -> Text {
+  var display = Display(columns, height), pane = tui.Pane.new(columns, height, 0)
+  _ = pane.push(display.update(output.replace("^", "\u{1b}"), '한', list_of(size)))
+  pane.frame(0).text().replace("\n", "/")
+}
+
+test "on the alternate screen, the list is under the preview, or above it on the last row" {
+  start = "^[?1049h{each("", "^[1;2r", "^[1;2r^[?6h")}"
+  expect rows_with_list("{start}\nab") == "/ab한/  1q"
+  expect rows_with_list("{start}\nabcdef", 1) == "/abcde한/  1q xx"
+  expect rows_with_list("{start}^[?6l^[3Hab") == "/  1q/ab한"
+}
+
+test "otherwise it follows the preview, which gives way only if the row can't hold both" {
+  expect rows_with_list("ab") == "ab한1q//"
+  expect rows_with_list("^[?1049hab^(0", height: 1) == "ab한1q"
+  expect rows_with_list("abcdef") == "abc한1q//"
+  expect rows_with_list("abcdef", 3) == "a1q 2劍//"
+}
+
+test "it's underlined, with the current entry in reverse video" {
+  var display = Display(columns, rows)
+  pane = pane_after(display.update("\u{1b}[?1049h\n\u{1b}[7mstatus\u{1b}[H", '한', list_of(3)))
+  expect pane.frame(0).runs()[1] == [
+    tui.Run { text: "1q", style: tui.Style { underline: true, reverse: true } },
+    tui.Run { text: " 2劍", style: tui.Style { underline: true } },
+  ]
+}
+
+test "the list leaves nothing behind" (strokes: List<(Stroke, Count)>) {
+  start = each("", "\u{1b}[?1049h")
+  var display = Display(columns, rows)
+  var pane = pane_after(display.update(start, none)), alone = pane_after(start)
+  for (stroke, size) in strokes {
+    _ = alone.push(output_of([stroke]))
+    _ = pane.push(display.update([], '한', list_of(8 - size)))
+    _ = pane.push(display.update(output_of([stroke]), '한', list_of(size)))
+    _ = pane.push(display.update([], none))
+    expect appearance(pane) == appearance(alone)
+  }
+}

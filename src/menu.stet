@@ -2,6 +2,7 @@
 import ./choices { Choice }
 import ./hangul { Syllable }
 import ./input { Kind }
+import ./page { Page }
 
 const page_size = 9
 
@@ -67,6 +68,24 @@ pub fn Menu.picked_by(self, action: Action) -> Entry? {
     :pick_current => @entries[@current]
     :pick_numbered(digit) if digit > 0 => @page_entries().get(digit - 1)
     else => none
+  }
+}
+
+pub fn Menu.page(self) -> Page {
+  // Each digit is shown with the choice that it picks, and Enter picks the one that stands out.
+  claim every at in 0..9 {
+    result.texts.get(at) == @picked_by(:pick_numbered(at + 1))?.choice.text
+  }
+
+  claim result.texts.size <= 9
+  claim @picked_by(:pick_numbered(result.current + 1)) == @picked_by(:pick_current)
+
+  Page {
+    texts: @page_entries().map(entry => entry.choice.text),
+    current: @current % page_size,
+    meaning: @entries[@current].choice.meaning,
+    number: @current / page_size + 1,
+    count: @entries.size.ceil_div(page_size),
   }
 }
 

@@ -1,42 +1,76 @@
-// Draws the unfinished syllable over the editor's screen, and paints those cells back. It stays on
-// the cursor's row, except after a resize, and leaves alone the terminal's saved cursor, which is
-// the editor's to use.
+// Draws the unfinished syllable and its list over the editor's screen, and paints those cells back.
+// On the normal screen it stays on the cursor's row, except after a resize. It leaves alone the
+// terminal's saved cursor, which is the editor's to use.
 import ./grid { Cell, Place, Span }
+import ./page { Page, cells_of }
 import ./pen { Pen }
 import ./screen { Screen }
 
 // Every Korean letter and syllable is this wide.
 const width = 2
 
-// `covered` has the two cells from `column`, and the rest of any wide character or flag in them.
-pub data Preview { char: Char, column: Place, covered: Span }
+// `page` is what the list shows, if it's open. The last patch is on the cursor's row.
+pub data Preview { char: Char, page: Page?, patches: List<Patch> }
+
+// What's drawn on one row. `covered` has its cells, and the rest of any wide character or flag in
+// them.
+pub data Patch { row: Place, column: Place, cells: List<Cell>, covered: Span }
+  where covered.start <= column and column + cells.size <= covered.end
 
 // Puts a preview at the cursor, or as near as it fits. Returns none if it can't be drawn safely.
-pub fn Preview.place(screen: Screen, char: Char) -> Preview? {
+pub fn Preview.place(screen: Screen, char: Char, page: Page?) -> Preview? {
   // It never passes the right edge, where it would wrap or scroll the screen.
   claim if result is some(preview) {
-    preview.covered.start <= preview.column
-      and preview.column + width <= preview.covered.end <= screen.columns
+    every patch in preview.patches { patch.covered.end <= screen.columns }
   }
 
   if screen.has_narrow_margins() { return none }
   row = screen.cursor.row
-  column = try Place.of(min(screen.cursor.column, screen.columns - width))
-  after = column + width
+  start = try Place.of(min(screen.cursor.column, screen.columns - width))
+  pen = screen.grid.cell(row, start).pen.underlined()
+  syllable = cells_of("{char}", width, pen, screen.marks)
+  list = page.map(open => open.line(screen.columns, pen, screen.marks)) else []
+  patches: List<Patch> = if page is not none and row_for_list(screen) is some(own_row) {
+    [try Patch.place(screen, own_row, start, list), try Patch.place(screen, row, start, syllable)]
+  } else {
+    [
+      try (Patch.place(screen, row, start, syllable + list)
+        else Patch.place(screen, row, start, list)),
+    ]
+  }
+
+  Preview { char, page, patches }
+}
+
+// Returns none if the list has to share the cursor's row.
+fn row_for_list(screen: Screen) -> Place? {
+  if not screen.is_alternate { return none }
+  row = screen.cursor.row
+  if row + 1 < screen.rows { row + 1 } else { Place.of(row - 1) }
+}
+
+// Starts the cells at `start`, or further left to fit. Returns none if the row can't hold them.
+fn Patch.place(screen: Screen, row: Place, start: Place, take cells: List<Cell>) -> Patch? {
+  column = try Place.of(min(start, screen.columns - cells.size))
+  after = column + cells.size
   is_split = after < screen.columns and screen.grid.is_second_half(row, after)
   covered = Span {
     start: if column > 0 and screen.grid.is_second_half(row, column) { column - 1 } else { column },
     end: if is_split { after + 1 } else { after },
   }
 
-  Preview { char, column, covered }
+  Patch { row, column, cells, covered }
 }
 
 pub fn Preview.draw(self, screen: Screen) -> List<u8> {
-  pen = screen.grid.cell(screen.cursor.row, @column).pen.underlined()
   var brush = Brush(screen)
-  brush.erase(@covered.start, @covered.end - @covered.start, pen)
-  brush.write(@column, "{@char}", width, pen)
+  for patch in @patches {
+    first = patch.cells.first() else continue
+    brush.move_to_row(patch.row, screen)
+    brush.erase(patch.covered.start, patch.covered.end - patch.covered.start, first.pen)
+    for at, cell in patch.cells { brush.paint(patch.column + at, cell) }
+  }
+
   brush.move_to(screen.cursor.column)
   brush.finish(screen)
 }
@@ -44,7 +78,11 @@ pub fn Preview.draw(self, screen: Screen) -> List<u8> {
 // The screen has to be the one that the preview was drawn on.
 pub fn Preview.erase(self, screen: Screen) -> List<u8> {
   var brush = Brush(screen)
-  brush.restore(@covered, screen)
+  for patch in @patches {
+    brush.move_to_row(patch.row, screen)
+    brush.restore(patch.covered, screen)
+  }
+
   brush.return_to_cursor(screen)
   brush.finish(screen)
 }
@@ -230,10 +268,30 @@ fn Brush.move_to(edit self, column: Place) {
 }
 
 fn Brush.move_to_row(edit self, row: Place, screen: Screen) {
-  if row < @row { @bytes.extend("\u{1b}[{@row - row}A") }
-  if row > @row { @bytes.extend("\u{1b}[{row - @row}B") }
+  if row != @row and screen.is_alternate {
+    @jump_to_row(row, screen)
+  } else if row < @row {
+    @bytes.extend("\u{1b}[{@row - row}A")
+  } else if row > @row {
+    @bytes.extend("\u{1b}[{row - @row}B")
+  }
+
   @row = row
   @is_continued = screen.grid.is_continued(row)
+}
+
+// The list may be just outside the scrolling region, where a relative move can't reach. Nor can any
+// while rows count from that region, so that's turned off until the brush is back.
+fn Brush.jump_to_row(edit self, row: Place, screen: Screen) {
+  var top = 0
+  if screen.cursor.counts_from_region {
+    is_back = row == screen.cursor.row
+    @bytes.extend(if is_back { "\u{1b}[?6h" } else { "\u{1b}[?6l" })
+    if is_back { top = min(screen.region.start, row) }
+  }
+
+  @bytes.extend("\u{1b}[{row - top + 1}H")
+  @column = 0
 }
 
 fn Brush.delete_row(edit self, row: Place, screen: Screen) {

@@ -35,7 +35,7 @@ pub fn Cursor.next_column(self) -> Size {
 
 pub type Screen {
   pub readonly dialect: Dialect,
-  marks: Marks,
+  pub readonly marks: Marks,
   pub readonly columns: Dimension,
   pub readonly rows: Dimension,
   pub readonly grid: Grid = Grid(),
@@ -49,7 +49,7 @@ pub type Screen {
   tab_stops: List<Bool>,
 
   // The rows and columns that scroll. There are margins only while the editor has enabled them.
-  region: Span,
+  pub readonly region: Span,
   margins: Span? = none,
 
   // The normal screen while the alternate one is shown, and the other way round.

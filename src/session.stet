@@ -125,12 +125,18 @@ pub fn Session.draw(edit self, output: [u8]) -> List<u8> {
   claim @types_as(old self) and @answers_owed() == (old self).answers_owed()
   claim terminates
 
-  // The only thing that's ever shown over the editor's screen is the unfinished syllable.
+  // All that's ever shown over the editor's screen is the unfinished syllable, and its open list.
   claim if @display.preview is some(preview) {
-    @keyboard.pending() is some(syllable) and preview.char == syllable.char()
+    @keyboard.pending() is some(syllable)
+      and preview.char == syllable.char()
+      and preview.page == @keyboard.menu.map(menu => menu.page())
   }
 
-  @display.update(output, @keyboard.pending().map(syllable => syllable.char()))
+  @display.update(
+    output,
+    @keyboard.pending().map(syllable => syllable.char()),
+    @keyboard.menu.map(menu => menu.page()),
+  )
 }
 
 // Takes what the terminal sent, and returns the bytes for the editor.

@@ -1,5 +1,6 @@
 import unicode
 import extra/tui
+import ./choices
 import ./drawing { columns, pane_after, rows }
 import ./tables
 
@@ -80,6 +81,35 @@ test "the preview follows the cursor as the editor echoes" {
   }
 
   expect seen == ["ㄷ", "다", "달", "닭", "달가", "달ㄱ", "달"]
+}
+
+const f9: Str = "\u{1b}[20~"
+
+// Returns the first row after each group of keys, with an editor that echoes.
+fn rows_after(groups: [Str]) -> List<Text> {
+  hanja = choices.parse("검:劍:칼 검\n검:檢:검사할 검\n기:氣:기운 기")
+  var session = Session(Settings { tables: tables.dubeolsik, choices: hanja }, 80, 1)
+  var pane = tui.Pane.new(80, 1, 0)
+  groups.map(keys => {
+    _ = pane.push(session.draw(session.type_bytes(keys)))
+    pane.frame(0).text()
+  })
+}
+
+test "the list shows one page of marks at a time" {
+  first = "ㄴ1“ 2” 3‘ 4’ 5「 6」 7『 8』 9\u{ff02} 1/2"
+  second = "ㄴ1〈 2〉 3《 4》 5【 6】 7〔 8〕 2/2"
+  expect rows_after(["s{f9}", " ", "90", "3", "s{f9}\u{1b}[D", "\r"])
+    == [first, second, second, "《", "《{second}", "《〕"]
+}
+
+test "and the meaning of the current Hanja" {
+  expect rows_after(["rja{f9}", " ", "\u{1b}[C", "1rl{f9}"]) == [
+    "검1※ 2★ 3☆ 4○ 5● 6◆ 7■ 8♡ 9♪ 1/2",
+    "검1劍 2檢 2/2 칼 검",
+    "검1劍 2檢 2/2 검사할 검",
+    "劍기1氣 기운 기",
+  ]
 }
 
 test "the answer to the relay's question reaches neither the editor nor the syllable" {

@@ -6,6 +6,7 @@ import unicodedata
 
 from harness import PROGRAM, contents, expect, run_all
 from tmux_harness import press, screen, skip_without, tmux, wait_until
+from vim_harness import check_list_leaves_nothing
 
 skip_without("tmux", "vim", "gcc")
 
@@ -18,8 +19,8 @@ def is_ambiguous(char):
 
 def start_tmux_with_wide_marks():
     """tmux asks the C library how wide a character is, so this stands in for that function."""
-    is_mark = " || ".join(f"c == {ord(char)}" for char in set(LINE) if is_ambiguous(char))
-    source = f"int wcwidth(int c) {{ return {is_mark} || (c >= 0x3131 && c <= 0xd7a3) ? 2 : 1; }}"
+    is_mark = " || ".join(f"c == {ord(char)}" for char in set(LINE + "‘’") if is_ambiguous(char))
+    source = f"int wcwidth(int c) {{ return {is_mark} || (c >= 0x3000 && c <= 0xff60) ? 2 : 1; }}"
     subprocess.run(["gcc", "-shared", "-fPIC", "-xc", "-", "-o", "wide.so"], input=source.encode(), check=True)
     os.environ["LD_PRELOAD"] = os.path.abspath("wide.so")
     tmux("new-session", "-d", "sleep 120", ";", "set-environment", "-gr", "LD_PRELOAD")
@@ -61,6 +62,10 @@ def test_a_row_that_marks_have_filled():
     tmux("send-keys", "-l", "※.")
     wait_until(lambda: tmux("capture-pane", "-p").startswith("……………\nx\n"))
     expect(contents("typed"), "※.".encode())
+
+
+def test_the_list():
+    check_list_leaves_nothing("--wide-marks", ambiwidth="double")
 
 
 start_tmux_with_wide_marks()

@@ -20,9 +20,9 @@ def tmux(*words):
     return subprocess.run(command, check=True, capture_output=True, encoding="utf-8").stdout
 
 
-def screen():
+def screen(window=":"):
     """Returns the text with its colors, and the cursor's place."""
-    return tmux("capture-pane", "-e", "-p", ";", "display", "-p", "#{cursor_x},#{cursor_y}")
+    return tmux("capture-pane", "-t", window, "-e", "-p", ";", "display", "-t", window, "-p", "#{cursor_x},#{cursor_y}")
 
 
 def wait_until(condition):
