@@ -382,3 +382,15 @@ test "the list leaves nothing behind" (strokes: List<(Stroke, Count)>) {
     expect appearance(pane) == appearance(alone)
   }
 }
+
+test "the list is taken away wherever a new width has put it" {
+  output = "{each("", "\u{1b}[?1049h")}{each_place_in_text()}"
+  var display = Display(columns, rows), alone = pane_after(output)
+  var pane = pane_after(display.update(output, '한', list_of(each(0, 1, 3))))
+  for width in [each(3, 4, 5, 9), 16] {
+    alone.resize(width, 20)
+    display.resize_pane(edit pane, width, 20)
+    expect appearance(pane) == appearance(alone)
+    _ = pane.push(display.update([], '한', list_of(1)))
+  }
+}

@@ -87,6 +87,11 @@ pub fn Grid.text_of(self, row: Int) -> [Cell] {
 
 pub fn Grid.is_continued(self, row: Int) -> Bool { @lines.get(row)?.is_continued == true }
 
+// Whether the row before this one goes on in it, even from the scrollback.
+pub fn Grid.is_continuation(self, row: Place) -> Bool {
+  if row == 0 { @scrollback.last()?.is_continued == true } else { @is_continued(row - 1) }
+}
+
 // Returns how many cells of text a row has, if it's continued.
 pub fn Grid.wraps_after(self, row: Place) -> Size? {
   if @is_continued(row) { @text_of(row).size } else { none }

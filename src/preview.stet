@@ -92,11 +92,12 @@ pub fn Preview.erase(self, screen: Screen) -> List<u8> {
 pub fn repaint(take shown: Screen, wanted: Screen) -> List<u8> {
   var brush = Brush(shown)
 
-  // Deleting a row that only the preview needed also ends the line where it should end.
+  // Deleting the rows that only the preview needed also ends the line where it should end.
   first_row = min(shown.cursor.row, wanted.cursor.row)
-  last_row = shown.grid.end_of_line(first_row)
-  if last_row > wanted.grid.end_of_line(first_row) {
-    brush.delete_row(last_row, shown)
+  (last_shown, last_wanted) =
+    (shown.grid.end_of_line(first_row), wanted.grid.end_of_line(first_row))
+  if last_shown > last_wanted {
+    brush.delete_rows(last_wanted + 1, last_shown - last_wanted, shown)
     shown.apply_all(brush.bytes)
   }
 
@@ -132,6 +133,7 @@ type Brush {
   bytes: List<u8>,
   row: Place,
   is_continued: Bool,  // whether that row's text goes on in the next
+  is_continuation: Bool,  // whether the row before goes on in it
   column: Place?,  // none after printing in the last column, from where terminals move differently
   columns: Place,
   pen: Pen,
@@ -145,6 +147,7 @@ fn Brush.new(screen: Screen) -> Brush {
     bytes: if screen.inserts { copy "\u{1b}[4l".bytes } else { [] },
     row: cursor.row,
     is_continued: screen.grid.is_continued(cursor.row),
+    is_continuation: screen.grid.is_continuation(cursor.row),
     column: if cursor.is_wrap_pending { none } else { cursor.column },
     columns: screen.columns,
     pen: cursor.pen.value,
@@ -216,8 +219,7 @@ fn Brush.wrap_again(edit self, row: Place, screen: Screen) {
   @paint(start, before)
   @column = 0
   @paint(0, after)
-  @row = below
-  @is_continued = screen.grid.is_continued(below)
+  @note_row(below, screen)
 }
 
 fn Brush.paint(edit self, column: Place, cell: Cell) {
@@ -244,7 +246,15 @@ fn Brush.erase(edit self, column: Place, count: Place, pen: Pen) {
 
   @move_to(column)
   @use_pen(pen)
-  @bytes.extend("\u{1b}[{count}X")
+
+  // In tmux, erasing a whole row at once would part it from the row before.
+  if @is_continuation and count >= max(@columns, 2) {
+    @bytes.extend("\u{1b}[X")
+    @move_to(1)
+    @bytes.extend("\u{1b}[{count - 1}X")
+  } else {
+    @bytes.extend("\u{1b}[{count}X")
+  }
 }
 
 fn Brush.write(edit self, column: Place, text: Str, text_width: Place, pen: Pen) {
@@ -276,8 +286,13 @@ fn Brush.move_to_row(edit self, row: Place, screen: Screen) {
     @bytes.extend("\u{1b}[{row - @row}B")
   }
 
+  @note_row(row, screen)
+}
+
+fn Brush.note_row(edit self, row: Place, screen: Screen) {
   @row = row
   @is_continued = screen.grid.is_continued(row)
+  @is_continuation = screen.grid.is_continuation(row)
 }
 
 // The list may be just outside the scrolling region, where a relative move can't reach. Nor can any
@@ -294,10 +309,10 @@ fn Brush.jump_to_row(edit self, row: Place, screen: Screen) {
   @column = 0
 }
 
-fn Brush.delete_row(edit self, row: Place, screen: Screen) {
+fn Brush.delete_rows(edit self, row: Place, count: Place, screen: Screen) {
   @move_to_row(row, screen)
   @use_pen(Pen.plain())
-  @bytes.extend("\u{1b}[M")
+  @bytes.extend("\u{1b}[{count}M")
   @column = none
 }
 
