@@ -168,7 +168,12 @@ fn Brush.finish(take self, screen: Screen) -> List<u8> {
 fn Brush.restore(edit self, columns: Span, screen: Screen) {
   // What's there goes first and whole, since terminals differ in what they do with half of it.
   @erase(columns.start, columns.end - columns.start, screen.cursor.pen)
+
+  // With wrapping off, tmux would put an accent in the last column on the character before.
+  needs_wrapping = columns.end == screen.columns and not screen.wraps and screen.dialect is :tmux
+  if needs_wrapping { @bytes.extend("\u{1b}[?7h") }
   for column in columns.start..columns.end { @paint(column, screen.grid.cell(@row, column)) }
+  if needs_wrapping { @bytes.extend("\u{1b}[?7l") }
 }
 
 // Only printing a character again can leave a wrap pending, or make it the one to be repeated. But

@@ -1,11 +1,11 @@
 #!/usr/bin/env python3
-"""Shows drawn output on a real terminal (tmux), with and without a preview that came and went."""
+"""Shows drawn output on a real terminal (tmux), with and without a preview or a list that came and went."""
 import itertools
 import os
 import random
 import sys
 
-from harness import Terminal
+from harness import F9, Terminal
 from tmux_harness import skip_without, tmux, wait_until
 
 skip_without("tmux")
@@ -24,15 +24,19 @@ SEQUENCES = """^M ^D ^E ^7 ^8 ^c ^[K ^[1K ^[2K ^[J ^[1J ^[2J ^[A ^[B ^[C ^[2C ^[
 turns = itertools.count()
 
 
-def through_relay(output):
+def through_relay(output, opens_list):
     """Returns what the relay sends a terminal, if a letter is typed and erased after the output."""
     with open("output", "wb") as file:
         file.write(output + b"\x1b]2;ready\a")
     editor = "stty raw -echo; cat output; head -c 1 > /dev/null"
     with Terminal("sh", "-c", editor, size=(COLUMNS, ROWS)) as terminal:
         terminal.wait_for("ready\a")
-        terminal.type("g")
-        terminal.wait_for("ㅎ")
+        terminal.type("s")
+        terminal.wait_for("ㄴ")
+        if opens_list:
+            terminal.type(F9)
+            terminal.wait_for("“")
+            terminal.type("\x7f")
         terminal.type("\x7f ")
         terminal.exit_code()
     os.close(terminal.master)
@@ -50,14 +54,19 @@ def shown(output):
     return tmux("capture-pane", "-p", "-S", "-", ";", "display", "-p", "#{cursor_x},#{cursor_y}")
 
 
+def check(pieces, opens_list):
+    output = "".join(pieces).replace("^", "\x1b").encode()
+    alone, relayed = shown(output), shown(through_relay(output, opens_list))
+    assert relayed == alone, f"after {pieces}, expected\n{alone}but got\n{relayed}"
+
+
 os.environ["TERM"] = "tmux-256color"
 random.seed(SEED)
 tmux("new-session", "-d", "sleep 60", ";", "set", "-g", "default-size", f"{COLUMNS}x{ROWS}")
 try:
-    for _ in range(COUNT):
+    for turn in range(COUNT):
         pieces = [random.choice(random.choice([TEXT, SEQUENCES])) for _ in range(random.randint(2, 9))]
-        output = "".join(pieces).replace("^", "\x1b").encode()
-        alone, relayed = shown(output), shown(through_relay(output))
-        assert relayed == alone, f"after {pieces}, expected\n{alone}but got\n{relayed}"
+        check(pieces, opens_list=False)
+        check(["^[?1049h"] * (turn % 2) + pieces, opens_list=True)
 finally:
     tmux("kill-server")
