@@ -125,6 +125,7 @@ pub fn Display.update(edit self, output: [u8], unfinished: Char?, page: Page? = 
 
 fn Display.erase_preview(edit self) -> List<u8> {
   preview = @preview.take() else return []
+  if preview.renews_row(@screen) { @screen.forget_use() }
   preview.erase(@screen)
 }
 

@@ -80,11 +80,25 @@ pub fn Preview.erase(self, screen: Screen) -> List<u8> {
   var brush = Brush(screen)
   for patch in @patches {
     brush.move_to_row(patch.row, screen)
-    brush.restore(patch.covered, screen)
+    if @renews_row(screen) { brush.renew_row(screen) } else { brush.restore(patch.covered, screen) }
   }
 
   brush.return_to_cursor(screen)
   brush.finish(screen)
+}
+
+// tmux counts the cells that a list has been in as text, and would wrap them at the next resize,
+// until their whole row is erased. This says whether `erase` does that. It can't if the row may
+// have a shell's prompt, or couldn't be joined to the one before it again.
+pub fn Preview.renews_row(self, screen: Screen) -> Bool {
+  row = screen.cursor.row
+  @page is not none
+    and screen.dialect is :tmux
+    and not screen.is_alternate
+    and not screen.grid.is_continued(row)
+    and (screen.cursor.column == 0 or screen.grid.cell(row, 0).content is not :erased)
+    and (not screen.grid.is_continuation(row)
+      or (row > 0 and wrap_point(screen, row - 1) is not none))
 }
 
 // Returns the bytes that turn `shown` into `wanted`, which differ only by a preview and what it
@@ -176,6 +190,19 @@ fn Brush.restore(edit self, columns: Span, screen: Screen) {
   if needs_wrapping { @bytes.extend("\u{1b}[?7l") }
 }
 
+// Erases the brush's whole row, and paints it as the screen has it.
+fn Brush.renew_row(edit self, screen: Screen) {
+  row = @row
+  @use_pen(Pen.plain())
+  @bytes.extend("\r\u{1b}[2K")
+  @column = 0
+  if screen.grid.text_of(row).find_last_where(cell => cell != screen.grid.untouched) is some(last) {
+    @restore(Span { start: 0, end: min(last + 1, screen.columns) }, screen)
+  }
+
+  if row > 0 { @wrap_again(row - 1, screen) }
+}
+
 // Only printing a character again can leave a wrap pending, or make it the one to be repeated. But
 // printing part of a joined emoji again would break it.
 fn Brush.return_to_cursor(edit self, screen: Screen) {
@@ -207,24 +234,25 @@ fn Brush.return_to_cursor(edit self, screen: Screen) {
 
 // Only printing across the right edge can tell the terminal where a row's text goes on in the next.
 fn Brush.wrap_again(edit self, row: Place, screen: Screen) {
-  length = screen.grid.wraps_after(row) else return
-  last = Place.of(length - 1) else return
-  below = Place.of(row + 1) else return
-  start = screen.grid.start_of_character(row, last)
-  (before, after) = (screen.grid.cell(row, start), screen.grid.cell(below, 0))
-  if not (screen.wraps
-      and below < screen.rows
-      and length + after.width() > screen.columns
-      and before.content is :character(_)
-      and after.content is :character(_)) {
-    return
-  }
-
+  start = wrap_point(screen, row) else return
   @move_to_row(row, screen)
-  @paint(start, before)
+  @paint(start, screen.grid.cell(row, start))
   @column = 0
-  @paint(0, after)
-  @note_row(below, screen)
+  @paint(0, screen.grid.cell(row + 1, 0))
+  @note_row(row + 1, screen)
+}
+
+// Returns the column of a row's last character, if printing it and the next would wrap as they did.
+fn wrap_point(screen: Screen, row: Place) -> Place? {
+  length = try screen.grid.wraps_after(row)
+  if not screen.wraps or row + 1 >= screen.rows { return none }
+  if row + 1 == screen.region.start or row + 1 == screen.region.end { return none }
+  start = screen.grid.start_of_character(row, try Place.of(length - 1))
+  (before, after) = (screen.grid.cell(row, start), screen.grid.cell(row + 1, 0))
+  wraps = length + after.width() > screen.columns
+    and before.content is :character(_)
+    and after.content is :character(_)
+  if wraps { start } else { none }
 }
 
 fn Brush.paint(edit self, column: Place, cell: Cell) {

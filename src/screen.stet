@@ -216,6 +216,9 @@ pub fn Screen.note_use(edit self, end: Size) { @grid.note_use(@cursor.row, end) 
 // Stops counting the cells after the cursor as text, if only a preview has been in them.
 pub fn Screen.disown_preview(edit self) { @grid.limit_use(@cursor.row, @cursor.next_column()) }
 
+// The cursor's row has been erased, and just its text has been printed again.
+pub fn Screen.forget_use(edit self) { @grid.limit_use(@cursor.row, 0) }
+
 // Takes the cells of another copy of the same size.
 pub fn Screen.take_cells(edit self, other: Screen) { @grid = other.grid }
 

@@ -64,6 +64,7 @@ os.environ["TERM"] = "tmux-256color"
 random.seed(SEED)
 tmux("new-session", "-d", "sleep 60", ";", "set", "-g", "default-size", f"{COLUMNS}x{ROWS}")
 try:
+    check(["^[2;3r", "efghijkl", "a"], opens_list=True)  # a line that runs into the scrolling region
     for turn in range(COUNT):
         pieces = [random.choice(random.choice([TEXT, SEQUENCES])) for _ in range(random.randint(2, 9))]
         check(pieces, opens_list=False)

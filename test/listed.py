@@ -1,10 +1,14 @@
 #!/usr/bin/env python3
 """Works the list on a real terminal (tmux), and compares it with a window that has the editor alone."""
 from harness import PROGRAM, contents, run_all
+from resize_harness import resize_both, shown, start_both
 from tmux_harness import press, screen, skip_without, tmux, wait_until
 from vim_harness import VIM, check_list_leaves_nothing
 
 skip_without("tmux", "vim")
+
+# After these, the list starts a row, follows text, covers it, and is on a line's second row.
+TEXTS = ["", "abc", "abcdefghij" * 7, "가나다라마" * 9]
 
 
 def test_marks_are_typed_in_vim():
@@ -17,6 +21,16 @@ def test_marks_are_typed_in_vim():
 
 def test_resizing_vim():
     check_list_leaves_nothing()
+
+
+def test_a_closed_list_takes_no_room_in_a_narrower_window():
+    for text in TEXTS:
+        start_both(text, (80, 24))
+        press("s F9", "“")
+        tmux("send-keys", "BSpace", "BSpace")
+        wait_until(lambda: screen(":0") == screen(":1"))
+        resize_both((12, 24))
+        wait_until(lambda: shown(":0") == shown(":1"))
 
 
 tmux("new-session", "-d", "sleep 600")

@@ -4,7 +4,7 @@ window that had the editor alone."""
 import random
 import sys
 
-from harness import PROGRAM, contents
+from resize_harness import resize_both, shown, start_both
 from tmux_harness import press, skip_without, tmux, wait_until
 
 skip_without("tmux")
@@ -12,42 +12,11 @@ skip_without("tmux")
 # To search further, give it another seed and a larger count. NOTES.md lists what that still finds.
 SEED, COUNT = map(int, sys.argv[1:] or (11, 120))
 
-# It never redraws. It notes each resize, which the relay passes on once it has followed it.
-EDITOR = r"""
-trap 'echo >> resized' WINCH
-stty -echo
-cat output - < /dev/tty &
-while kill -0 $!; do wait; done
-"""
-
-
-def start(window, *command):
-    tmux("new-window", "-k", "-t", window, *command, "sh", "-c", EDITOR)
-    wait_until(lambda: tmux("display", "-p", "#{pane_title}") == "ready\n")
-
-
-def resize(window, columns, rows):
-    before = contents("resized")
-    tmux("resize-window", "-t", window, "-x", str(columns), "-y", str(rows))
-    wait_until(lambda: contents("resized") != before)
-
-
-def shown(window):
-    """Returns the text, with what has scrolled off, and the cursor."""
-    text = tmux("capture-pane", "-p", "-S", "-", "-t", window).rstrip()
-    return text + tmux("display", "-p", "-t", window, "\n#{cursor_x},#{e|+:#{history_size},#{cursor_y}}")
-
 
 def check(output, size, new_sizes):
-    with open("output", "w", encoding="utf-8") as file:
-        file.write(output + "\x1b]2;ready\a")
-    tmux("set", "-g", "default-size", "{}x{}".format(*size))
-    start(":1")
-    start(":0", PROGRAM)
+    start_both(output, size)
     press("g k s", "한")
-    for new_size in new_sizes:
-        resize(":1", *new_size)
-        resize(":0", *new_size)
+    resize_both(*new_sizes)
     press("BSpace BSpace", "ㅎ")
     tmux("send-keys", "BSpace")
     try:

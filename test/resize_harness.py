@@ -1,0 +1,43 @@
+"""Resizes windows of tmux, with an editor that never redraws."""
+from harness import PROGRAM, contents
+from tmux_harness import tmux, wait_until
+
+# It notes each resize, which the relay passes on once it has followed it.
+EDITOR = r"""
+trap 'echo >> resized' WINCH
+stty -echo
+cat output - < /dev/tty &
+while kill -0 $!; do wait; done
+"""
+
+
+def start(window, *command):
+    tmux("new-window", "-k", "-t", window, *command, "sh", "-c", EDITOR)
+    wait_until(lambda: tmux("display", "-p", "#{pane_title}") == "ready\n")
+
+
+def resize(window, columns, rows):
+    before = contents("resized")
+    tmux("resize-window", "-t", window, "-x", str(columns), "-y", str(rows))
+    wait_until(lambda: contents("resized") != before)
+
+
+def shown(window):
+    """Returns the text, with what has scrolled off, and the cursor."""
+    text = tmux("capture-pane", "-p", "-S", "-", "-t", window).rstrip()
+    return text + tmux("display", "-p", "-t", window, "\n#{cursor_x},#{e|+:#{history_size},#{cursor_y}}")
+
+
+def start_both(output, size):
+    """The editor prints the output alone in window 1, and behind the relay in window 0."""
+    with open("output", "w", encoding="utf-8") as file:
+        file.write(output + "\x1b]2;ready\a")
+    tmux("set", "-g", "default-size", "{}x{}".format(*size))
+    start(":1")
+    start(":0", PROGRAM)
+
+
+def resize_both(*sizes):
+    for size in sizes:
+        resize(":1", *size)
+        resize(":0", *size)
