@@ -89,7 +89,7 @@ pub fn Display.resize(
   }
 
   var shown = copy @screen
-  has_preview = @preview is not none
+  has_preview = @preview is not none or @screen.grid.clean_scrollback is not none
   if @preview.take() is some(preview) {
     shown.apply_all(preview.draw(@screen))
     @screen.disown_preview()
@@ -98,7 +98,7 @@ pub fn Display.resize(
   change = Resize { columns, rows, reported }
   @manner = change.manner_shown(shown, @manner)
   repainted = change.follow(shown, edit @screen, @manner)
-  if has_preview { repainted } else { [] }
+  if has_preview and @lexer.is_between_tokens() { repainted } else { [] }
 }
 
 // Takes what the editor printed, the unfinished syllable and its list, and returns the bytes for

@@ -54,11 +54,17 @@ pub fn Line.text_size(self) -> Size {
   max(@used, last + 1)
 }
 
+fn Line.printed(self) -> List<Cell> { @cells.filter(cell => not cell.is_blank()) }
+
 // Lines and cells are added as they're needed, and those that are missing are `untouched`.
 pub type Grid {
   pub readonly lines: List<Line> = [],
   pub readonly untouched: Cell,
   pub readonly scrollback: Deque<Line> = Deque(),  // the editor's rows that have gone off the top
+
+  // A resize may push part of the list off the top too, where nothing can erase it. Then this is
+  // the scrollback as it should have been, for when another resize brings those rows back.
+  pub readonly clean_scrollback: Deque<Line>? = none,
 }
 
 pub fn Grid.new(take lines: List<Line> = []) -> Grid {
@@ -140,12 +146,33 @@ pub fn Grid.remember(edit self, rows: Span) {
   for row in rows.start..rows.end {
     // A row that comes before any of the editor's text may have a shell's on it.
     if @scrollback.is_empty() and @lines[row].text_size() == 0 { continue }
+    if edit @clean_scrollback is some(clean) {
+      if clean.size >= max_scrollback { _ = clean.pop_front() }
+      clean.push_back(@lines[row])
+    }
+
     spare = if @scrollback.size >= max_scrollback { @scrollback.pop_front() } else { none }
     @scrollback.push_back(replace(edit @lines[row], spare else Line {}))
   }
 }
 
-pub fn Grid.forget_scrollback(edit self) { @scrollback.clear() }
+pub fn Grid.forget_scrollback(edit self) {
+  @scrollback.clear()
+  @clean_scrollback = none
+}
+
+// Takes the scrollback to be as it should have been.
+pub fn Grid.disown_scrollback(edit self) {
+  if @clean_scrollback.take() is some(clean) { @scrollback = clean }
+}
+
+// Takes the rows that the terminal has, and keeps its own scrollback too if that reads differently.
+pub fn Grid.take_rows(edit self, shown: Grid) {
+  own = replace(edit @scrollback, shown.scrollback)
+  is_same = own.map(line => line.printed()) == @scrollback.map(line => line.printed())
+  @clean_scrollback = if is_same { none } else { own }
+  @lines = shown.lines
+}
 
 // Whether the character at this column is an emoji that some terminals join to the one before it,
 // or widen. Those count the columns after it differently.

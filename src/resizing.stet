@@ -8,6 +8,9 @@ import ./wrapping { Manner, Position }
 // `reported` is where the terminal says that its cursor is now.
 pub data Resize { columns: Dimension, rows: Dimension, reported: Position? }
 
+// tmux puts its cursor here if the cursor's row has gone off the top.
+const top_left = Position { row: 0, column: 0 }
+
 // Returns the manner that would put the cursor in the column where it is. If several would, or
 // none, the best guess is tmux's own in tmux, and elsewhere the one that was seen last. Even tmux
 // may seem to have another, if it went through widths that it never told of.
@@ -16,6 +19,7 @@ pub fn Resize.manner_shown(self, shown: Screen, last_seen: Manner) -> Manner {
   if not shown.grid.scrollback.is_empty() { return :rejoins }
   guess: Manner = if shown.dialect is :tmux { :rejoins } else { last_seen }
   reported = @reported else return guess
+  if shown.dialect is :tmux and reported == top_left { return guess }
   manners: List<Manner> = [guess] + Manner.all
   manners.first_where(manner => {
     var tried = copy shown
@@ -30,8 +34,24 @@ pub fn Resize.follow(self, take shown: Screen, edit wanted: Screen, manner: Mann
   claim wanted.columns == @columns and wanted.rows == @rows
 
   draws_on_scrollback = @columns > shown.columns and not shown.grid.scrollback.is_empty()
+  is_scrollback_clean = shown.grid.clean_scrollback is none
+  filled_rows = min(@rows, shown.rows + shown.grid.scrollback.size)
+  is_rejoined = manner is :rejoins and @columns != shown.columns
+  wanted.disown_scrollback()
   @set_columns(edit shown, manner)
   @set_columns(edit wanted, manner)
+
+  // tmux makes room for new rows by scrolling, which may take the cursor's row off the top. The
+  // cursor is put back if only the list did that.
+  is_cursor_lost = is_rejoined and @reported == top_left and lose_cursor(edit shown, filled_rows)
+  if is_cursor_lost { _ = lose_cursor(edit wanted, filled_rows) }
+
+  // These rows above the cursor have only what's left of a list.
+  extra_rows = if is_scrollback_clean and not is_cursor_lost {
+    0
+  } else {
+    max(shown.cursor.row - wanted.cursor.row, 0)
+  }
 
   // While tmux has scrollback to fill the screen with, its last row stays at the bottom. That's
   // surer than its cursor, which may have left the screen, or been moved by a line that the copy
@@ -49,7 +69,7 @@ pub fn Resize.follow(self, take shown: Screen, edit wanted: Screen, manner: Mann
     if rows_above is none { dropped = i32(shown.cursor.row - row) }
     if Place.of(dropped + row) is some(actual) and actual != shown.cursor.row {
       shown.displace_cursor(actual, reported.column)
-      wanted.displace_cursor(actual, reported.column)
+      wanted.displace_cursor(max(actual - extra_rows, 0), reported.column)
     } else if column != shown.cursor.column {
       // The terminal has text that the copy lacks, or counts it differently.
       wanted.correct_cursor(shown.cursor, column, manner is not :crops)
@@ -60,7 +80,7 @@ pub fn Resize.follow(self, take shown: Screen, edit wanted: Screen, manner: Mann
   shown.set_rows(@rows, dropped)
 
   // If the preview has pushed the cursor's own row off the top, that row is painted again.
-  wanted.set_rows(@rows, i32(min(dropped, wanted.cursor.row)))
+  wanted.set_rows(@rows, i32(min(max(dropped - extra_rows, min(dropped, 0)), wanted.cursor.row)))
   repainted = preview.repaint(shown, wanted)
 
   // tmux remembers what the preview did to its rows, and that counts at the next resize.
@@ -70,6 +90,15 @@ pub fn Resize.follow(self, take shown: Screen, edit wanted: Screen, manner: Mann
   }
 
   repainted
+}
+
+// Moves the cursor to the first of the last `rows` rows, if it's above them. Returns whether it
+// was.
+fn lose_cursor(edit screen: Screen, rows: Size) -> Bool {
+  top = Place.of(screen.grid.lines.size - rows) else return false
+  if top <= screen.cursor.row { return false }
+  screen.displace_cursor(top, 0)
+  true
 }
 
 fn Resize.set_columns(self, edit screen: Screen, manner: Manner) {

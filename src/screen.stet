@@ -216,11 +216,13 @@ pub fn Screen.note_use(edit self, end: Size) { @grid.note_use(@cursor.row, end) 
 // Stops counting the cells after the cursor as text, if only a preview has been in them.
 pub fn Screen.disown_preview(edit self) { @grid.limit_use(@cursor.row, @cursor.next_column()) }
 
+pub fn Screen.disown_scrollback(edit self) { @grid.disown_scrollback() }
+
 // The cursor's row has been erased, and just its text has been printed again.
 pub fn Screen.forget_use(edit self) { @grid.limit_use(@cursor.row, 0) }
 
 // Takes the cells of another copy of the same size.
-pub fn Screen.take_cells(edit self, other: Screen) { @grid = other.grid }
+pub fn Screen.take_cells(edit self, other: Screen) { @grid.take_rows(other.grid) }
 
 // The terminal has put its cursor here, and no text has moved with it.
 pub fn Screen.displace_cursor(edit self, row: Place, column: Size) {

@@ -33,6 +33,33 @@ def test_a_closed_list_takes_no_room_in_a_narrower_window():
         wait_until(lambda: shown(":0") == shown(":1"))
 
 
+def resize_under_list(output, *sizes):
+    start_both(output, (80, 24))
+    press("s F9", "“")
+    resize_both(*sizes)
+    press("Space", "〈")
+    tmux("send-keys", "BSpace", "BSpace")
+
+
+def test_a_narrower_window_may_push_the_list_off_the_top():
+    for text in "", "abc":
+        resize_under_list(text, (12, 24))
+        wait_until(lambda: screen(":0") == screen(":1"))
+
+
+def test_it_is_taken_away_when_a_wider_one_brings_it_back():
+    for text in ["", "abc"] + ["\n" * 12 + text for text in TEXTS[:3]]:
+        resize_under_list(text, (12, 24), (80, 24))
+        wait_until(lambda: shown(":0") == shown(":1"))
+
+
+def test_even_if_it_has_been_closed_by_then():
+    resize_under_list("abc", (12, 24))
+    wait_until(lambda: screen(":0") == screen(":1"))
+    resize_both((20, 24), (80, 24))
+    wait_until(lambda: shown(":0") == shown(":1"))
+
+
 tmux("new-session", "-d", "sleep 600")
 try:
     run_all(globals())
