@@ -87,15 +87,18 @@ pub fn Preview.erase(self, screen: Screen) -> List<u8> {
   brush.finish(screen)
 }
 
-// tmux counts the cells that a list has been in as text, and would wrap them at the next resize,
-// until their whole row is erased. This says whether `erase` does that. It can't if the row may
-// have a shell's prompt, or couldn't be joined to the one before it again.
+// Whether `erase` erases the cursor's whole row, so that the list takes no room at the next resize.
 pub fn Preview.renews_row(self, screen: Screen) -> Bool {
   row = screen.cursor.row
-  @page is not none
-    and screen.dialect is :tmux
+  @page is not none and not screen.grid.is_continued(row) and can_renew(screen, row)
+}
+
+// tmux counts the cells that a list has been in as text, until their whole row is erased. That
+// can't be done if the row may have a shell's prompt, or couldn't be joined to the one before it
+// again.
+fn can_renew(screen: Screen, row: Place) -> Bool {
+  screen.dialect is :tmux
     and not screen.is_alternate
-    and not screen.grid.is_continued(row)
     and (screen.cursor.column == 0 or screen.grid.cell(row, 0).content is not :erased)
     and (not screen.grid.is_continuation(row)
       or (row > 0 and wrap_point(screen, row - 1) is not none))
@@ -116,7 +119,13 @@ pub fn repaint(take shown: Screen, wanted: Screen) -> List<u8> {
   }
 
   for row in 0..wanted.rows {
-    if differing_columns(shown, wanted, row) is some(columns) {
+    // The list may have filled a cell that a wide character skips, which would become a blank.
+    is_gap_filled = shown.grid.wraps_after(row) == wanted.columns
+      and wanted.grid.wraps_after(row) == wanted.columns - 1
+    if is_gap_filled and can_renew(wanted, row) and wrap_point(wanted, row) is not none {
+      brush.move_to_row(row, wanted)
+      brush.renew_row(wanted)
+    } else if differing_columns(shown, wanted, row) is some(columns) {
       brush.move_to_row(row, wanted)
       brush.restore(columns, wanted)
     }

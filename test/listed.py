@@ -48,7 +48,7 @@ def test_a_narrower_window_may_push_the_list_off_the_top():
 
 
 def test_it_is_taken_away_when_a_wider_one_brings_it_back():
-    for text in ["", "abc"] + ["\n" * 12 + text for text in TEXTS[:3]]:
+    for text in ["", "abc"] + ["\n" * 12 + text for text in TEXTS + ["가나다라마a" * 6]]:
         resize_under_list(text, (12, 24), (80, 24))
         wait_until(lambda: shown(":0") == shown(":1"))
 
