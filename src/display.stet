@@ -89,16 +89,18 @@ pub fn Display.resize(
   }
 
   var shown = copy @screen
-  has_preview = @preview is not none or @screen.grid.clean_scrollback is not none
-  if @preview.take() is some(preview) {
+  removed = @preview.take()
+  has_traces = removed is not none or @screen.grid.clean_scrollback is not none
+  if removed is some(preview) {
     shown.apply_all(preview.draw(@screen))
     @screen.disown_preview()
   }
 
   change = Resize { columns, rows, reported }
   @manner = change.manner_shown(shown, @manner)
-  repainted = change.follow(shown, edit @screen, @manner)
-  if has_preview and @lexer.is_between_tokens() { repainted } else { [] }
+  var repainted = change.follow(shown, edit @screen, @manner)
+  if removed is some(preview) { repainted = preview.erase_hidden(@screen) + repainted }
+  if has_traces and @lexer.is_between_tokens() { repainted } else { [] }
 }
 
 // Takes what the editor printed, the unfinished syllable and its list, and returns the bytes for

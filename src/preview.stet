@@ -87,6 +87,25 @@ pub fn Preview.erase(self, screen: Screen) -> List<u8> {
   brush.finish(screen)
 }
 
+// On its alternate screen, tmux keeps what a narrower window hides, and shows it again in a wider
+// one. Only erasing a whole row reaches that part of a list. `screen` has just been resized.
+pub fn Preview.erase_hidden(self, screen: Screen) -> List<u8> {
+  if @page is none or screen.dialect is not :tmux or not screen.is_alternate { return [] }
+  cursor_row = @patches.last()?.row else return []
+  var brush = Brush(screen)
+  for patch in @patches {
+    row = Place.of(screen.cursor.row + patch.row - cursor_row) else continue
+    if row < screen.rows and patch.covered.end > screen.columns {
+      brush.move_to_row(row, screen)
+      brush.renew_row(screen)
+    }
+  }
+
+  brush.move_to_row(screen.cursor.row, screen)
+  brush.return_to_cursor(screen)
+  brush.finish(screen)
+}
+
 // Whether `erase` erases the cursor's whole row, so that the list takes no room at the next resize.
 pub fn Preview.renews_row(self, screen: Screen) -> Bool {
   row = screen.cursor.row

@@ -60,6 +60,12 @@ def test_even_if_it_has_been_closed_by_then():
     wait_until(lambda: shown(":0") == shown(":1"))
 
 
+def test_none_of_it_hides_past_the_edge_of_the_alternate_screen():
+    for column in 1, 8, 70:
+        resize_under_list(f"\x1b[?1049habc\ndef\x1b[1;{column}H", (12, 24), (80, 24))
+        wait_until(lambda: tmux("capture-pane", "-p").rstrip() == "abc\ndef")
+
+
 tmux("new-session", "-d", "sleep 600")
 try:
     run_all(globals())
