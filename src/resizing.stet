@@ -35,6 +35,7 @@ pub fn Resize.follow(self, take shown: Screen, edit wanted: Screen, manner: Mann
 
   draws_on_scrollback = @columns > shown.columns and not shown.grid.scrollback.is_empty()
   is_scrollback_clean = shown.grid.clean_scrollback is none
+  added_rows = @rows - shown.rows
   filled_rows = min(@rows, shown.rows + shown.grid.scrollback.size)
   is_rejoined = manner is :rejoins and @columns != shown.columns
   wanted.disown_scrollback()
@@ -66,7 +67,11 @@ pub fn Resize.follow(self, take shown: Screen, edit wanted: Screen, manner: Mann
   if @reported is some(reported) {
     row = min(reported.row, @rows - 1)
     column = min(reported.column, @columns - 1)
-    if rows_above is none { dropped = i32(shown.cursor.row - row) }
+
+    // In a taller window, tmux may bring back fewer rows than it has, and add empty ones instead.
+    above_cursor = i32(shown.cursor.row - row)
+    is_padded = column == shown.cursor.column and 0 < above_cursor - dropped <= added_rows
+    if rows_above is none or is_padded { dropped = above_cursor }
     if Place.of(dropped + row) is some(actual) and actual != shown.cursor.row {
       shown.displace_cursor(actual, reported.column)
       wanted.displace_cursor(max(actual - extra_rows, 0), reported.column)
@@ -79,7 +84,8 @@ pub fn Resize.follow(self, take shown: Screen, edit wanted: Screen, manner: Mann
 
   shown.set_rows(@rows, dropped)
 
-  // If the preview has pushed the cursor's own row off the top, that row is painted again.
+  // If the preview has pushed the cursor's own row off the top, that row is painted again. Rows
+  // that the copy lacks aren't brought back to fill the place of the extra ones.
   wanted.set_rows(@rows, i32(min(max(dropped - extra_rows, min(dropped, 0)), wanted.cursor.row)))
   repainted = preview.repaint(shown, wanted)
 
@@ -92,8 +98,7 @@ pub fn Resize.follow(self, take shown: Screen, edit wanted: Screen, manner: Mann
   repainted
 }
 
-// Moves the cursor to the first of the last `rows` rows, if it's above them. Returns whether it
-// was.
+// Moves the cursor to the first of the last `rows` rows, or returns false if it isn't above them.
 fn lose_cursor(edit screen: Screen, rows: Size) -> Bool {
   top = Place.of(screen.grid.lines.size - rows) else return false
   if top <= screen.cursor.row { return false }

@@ -60,6 +60,14 @@ def test_even_if_it_has_been_closed_by_then():
     wait_until(lambda: shown(":0") == shown(":1"))
 
 
+def test_a_taller_window_that_gets_only_some_rows_back():
+    start_both("x\n" * 8 + "c다df 가나ffef다가 fc다ff e 나b", (20, 8))
+    press("s F9", "“")
+    resize_both((9, 8), (12, 11))
+    tmux("send-keys", "BSpace", "BSpace")
+    wait_until(lambda: shown(":0") == shown(":1"))
+
+
 def test_none_of_it_hides_past_the_edge_of_the_alternate_screen():
     for column in 1, 8, 70:
         resize_under_list(f"\x1b[?1049habc\ndef\x1b[1;{column}H", (12, 24), (80, 24))
