@@ -87,7 +87,9 @@ pub fn Composer.split_ending(self) -> (Syllable, Letter)? {
 
   // The two are the whole syllable, so no letter is lost or doubled.
   claim if result is some((rest, last)) {
-    last is :consonant(_) and @tables.extended(rest, last) == @pending()
+    last is :consonant(_)
+      and last == @steps.last()?.letter
+      and @tables.extended(rest, last) == @pending()
   }
 
   [.., before, last] = @steps else return none

@@ -92,7 +92,13 @@ spec fn Press.is_for_list(self) -> Bool {
 
 spec fn Press.works_list_rightly(self) -> Bool {
   menu = @before.menu else return @keeps_syllable() and @before.is_new_list(@after.menu)
-  action = action_for(@input.kind) else Action.move(:next_page)
+  action: Action = match @input.kind {
+    :control('\r') | :keypad('\r') => :pick_current
+    :character(digit) | :keypad(digit) => :pick_numbered(Int(digit) - Int('0'))
+    :arrow(direction) => :move(if direction is :right | :down { :next } else { :previous })
+    :escape | :backspace => :close
+    else => :move(:next_page)
+  }
 
   // The choice goes in place of its letters. They're then gone, and so is the list.
   if menu.picked_by(action) is some(entry) {

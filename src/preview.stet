@@ -24,6 +24,16 @@ pub fn Preview.place(screen: Screen, char: Char, page: Page?) -> Preview? {
     every patch in preview.patches { patch.covered.end <= screen.columns }
   }
 
+  // It ends on the cursor's row, and any other row is beside that one, on the alternate screen.
+  claim if result is some(preview) {
+    preview.patches.last()?.row == screen.cursor.row and every patch in preview.patches {
+      patch.row == screen.cursor.row
+        or (screen.is_alternate
+          and patch.row
+            == screen.cursor.row + if screen.cursor.row + 1 < screen.rows { 1 } else { -1 })
+    }
+  }
+
   if screen.has_narrow_margins() { return none }
   row = screen.cursor.row
   start = try Place.of(min(screen.cursor.column, screen.columns - width))
@@ -33,10 +43,8 @@ pub fn Preview.place(screen: Screen, char: Char, page: Page?) -> Preview? {
   patches: List<Patch> = if page is not none and row_for_list(screen) is some(own_row) {
     [try Patch.place(screen, own_row, start, list), try Patch.place(screen, row, start, syllable)]
   } else {
-    [
-      try (Patch.place(screen, row, start, syllable + list)
-        else Patch.place(screen, row, start, list)),
-    ]
+    cells = if syllable.size + list.size <= screen.columns { syllable + list } else { list }
+    [try Patch.place(screen, row, start, cells)]
   }
 
   Preview { char, page, patches }

@@ -85,6 +85,61 @@ test "the preview follows the cursor as the editor echoes" {
 
 const f9: Str = "\u{1b}[20~"
 
+table ListKey | bytes: Str {
+  pick        | "\u{1b}[20~"
+  space       | " "
+  right       | "\u{1b}[C"
+  up          | "\u{1b}OA"
+  zero        | "0"
+}
+
+type Exit = pick_first | pick_current | escape | backspace | next_letter
+
+// Each added choice is its own reading in brackets, so the editor's text shows what it stood for.
+const bracketed: choices.Choices = choices.parse(
+  "ㄱㄹㅅㄸㅏ가각갈갓갃갉갌고라로사소따".char_list()
+    .map(char => "{char}:({char}):\n".repeat(5))
+    .join("")
+) catch _ {
+  panic("these choices are valid")
+}
+
+test "a choice comes once for each pick, in place of just its letters" (
+  turns: List<(Key, Key, List<ListKey>, Exit)>,
+) {
+  var session = Session(Settings { tables: tables.dubeolsik, choices: bracketed }, columns, rows)
+  var got = List<u8>(), letters = "", picks = 0
+  for (first, second, list_keys, exit) in turns {
+    for key in [Key.g, Key.a, first, second].filter(key => not key.letter.is_empty()) {
+      got.append(session.type_bytes(key.bytes))
+      letters.add(key.letter)
+    }
+
+    expect session.type_bytes(f9) == []
+    if session.keyboard.menu is none { continue }
+    for key in list_keys {
+      _ = session.draw("output") + session.resize(5, 2) + session.resize(columns, rows)
+      expect session.type_bytes(key.bytes) == []
+    }
+
+    if exit is :pick_first | :pick_current { picks += 1 }
+    last_key: Str = match exit {
+      :pick_first => "1"
+      :pick_current => "\r"
+      :escape => "\u{1b}"
+      :backspace => "\u{7f}"
+      :next_letter => ""
+    }
+
+    got.append(session.type_bytes(last_key) + session.time_out())
+  }
+
+  var text = (got + session.finish()).utf8_lossy()
+  for mark in "…―·‥～！？、。".chars { text = text.replace("{mark}", "(ㄱ)") }
+  expect text.count("(") == picks
+  expect letters_of(text.replace("(", "").replace(")", "")) == letters_of(letters)
+}
+
 // Returns the first row after each group of keys, with an editor that echoes.
 fn rows_after(groups: [Str]) -> List<Text> {
   hanja = choices.parse("검:劍:칼 검\n검:檢:검사할 검\n기:氣:기운 기")
