@@ -1,6 +1,9 @@
 # Notes
 
 ## Open questions about the spec
+- Rule 9 can't be kept in one case: outside the alternate screen, narrowing the window can push part of
+  an open list into the scrollback, where no sequence erases it. Should the relay clear the whole
+  scrollback then? For now it doesn't. The last lines under "The list" say what's left.
 - When the list follows the preview and has to move left, should it cover the preview? For now the
   preview moves left with it, and is hidden only if the window can't hold both.
 - Is a faulty line of the choices skipped if its reading is long, as in `검기:劍氣`? For now it's refused.
@@ -59,6 +62,12 @@ The list:
   those before it. If the current entry alone is too wide, its end is cut off.
 - Invisible characters in a choice, such as an emoji's joiner, are sent but left out of the list, since
   terminals differ over how wide they make it.
+- If narrowing tmux pushes the list off the top, the cursor's row is painted again. The scrollback then
+  has part of the list, or a row twice, until a resize brings those rows back. That line may gain or
+  lose a blank.
+- The preview's traces at a resize, below, apply to the list too, and may be several rows.
+- On tmux's alternate screen, narrowing the window under the list erases what's past the new edge in
+  its rows, and keeps the cursor inside. That shows only if the editor doesn't redraw when it's widened.
 
 The screen:
 - The terminals to follow are xterm and tmux, each with its own way of counting emoji such as 👍🏽. The
@@ -72,8 +81,8 @@ The screen:
   character another, or joins emoji that the relay doesn't, the wrong cells may be painted back on that
   line until the editor redraws it.
 - In tmux, the same can follow text that's printed at the right edge with wrapping off or in insert
-  mode, inserted in the middle of a wide character, or moved by a line inserted outside the scrolling
-  region.
+  mode, printed or inserted in the middle of a wide character, or moved by a line inserted outside the
+  scrolling region.
 - The relay asks the terminal where its cursor is at the start, after `fg`, and at a resize outside the
   alternate screen. The editor waits up to a second for that, and never gets the answer. A terminal that
   doesn't answer isn't asked again, and counts as starting at the top left and wrapping its lines again.

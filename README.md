@@ -15,6 +15,8 @@ Ctrl-Z and `fg` work as they do with the editor alone.
 |-|-|
 | `--vi` | Starts in Latin, and goes back to it at Escape, for an editor whose commands are letters |
 | `--toggle KEY` | Switches with another Ctrl key, as Emacs users will want |
+| `--pick KEY` | Opens the list of marks and Hanja with a Ctrl key, in place of F9 |
+| `--choices FILE` | Adds to that list, from lines of `reading:text:meaning`, as in the usual Hanja dictionary |
 | `--tables FILE` | Uses other keys and combinations. [tables/dubeolsik.txt](tables/dubeolsik.txt) is the built-in set, and shows the format |
 | `--wide-marks` | Says that your terminal shows “ ” … ※ two cells wide, as Korean ones often do |
 
@@ -26,14 +28,41 @@ If the two bars line up, you need it, and vim needs `:set ambiwidth=double`. If 
 the 5, you don't.
 
 It exits with the editor's code, with 126 or 127 if the editor can't be started, and with 2 for a
-wrong option, wrong tables or no terminal. [NOTES.md](NOTES.md) has the finer rules.
+wrong option, wrong tables or choices, or no terminal. [NOTES.md](NOTES.md) has the finer rules.
+
+## Marks and Hanja
+**F9** lists the choices for the unfinished syllable. These are built in:
+
+| Letter | Key | Choices |
+|-|-|-|
+| ㄱ | `r` | … ― · ‥ ～ ！ ？ 、 。 |
+| ㄴ | `s` | “ ” ‘ ’ 「 」 『 』 ＂ 〈 〉 《 》 【 】 〔 〕 |
+| ㅁ | `a` | ※ ★ ☆ ○ ● ◆ ■ ♡ ♪ |
+
+1 to 9 pick from the page, and Enter picks the current entry. The arrows move, Space and F9 turn the
+page, and Escape and Backspace close the list. Any other key closes it and then does its usual job.
+
+For “그건……”, type `s` F9 `1`, `rmrjs`, `r` F9 `1`, `r` F9 `1` and `s` F9 `2`. If the letter lands in the
+syllable before it, as ㄱ does after 야, picking a mark pulls it off again: 약 becomes 야….
+
+For 劍氣, start with `--choices hanja.txt`, where that file has these lines:
+
+    검:劍:칼 검
+    기:氣:기운 기
+
+Type `rja` F9, Space to get past ㅁ's marks, and `1`. Then type `rl` F9 `1`.
 
 ## What's proved
-Typing, with any tables. This is proved of the calls that the loop makes for each read of the
-keyboard, for a timeout and at the end:
+Typing, with any tables and choices. This is proved of the calls that the loop makes for each read of
+the keyboard, for a timeout and at the end:
 - The terminal's bytes are split into keys with none lost, doubled or reordered, and the editor is
   sent just what comes of each key, in order. The only other thing that's kept from it is one cursor
   position for each time that the relay asked.
+- The pick key, with an unfinished syllable, lists the choices of its ending's last consonant and then
+  its own. While that list is open, its keys do as described above, and never reach the editor. Only a
+  pick sends anything: the choice, after the rest of the syllable if it's the consonant's. The syllable
+  and the list are then gone. Until then the syllable stays whole, and the mode is never changed.
+- Any other key closes the list. The next three rules are about those keys.
 - In Korean, each key that the tables have types its letter. That letter becomes the syllable's next
   part, or joins its last part as the tables say, or else finishes it. A vowel after an ending pulls
   just the last consonant into the new syllable. No letter is lost, doubled or reordered, and no two
@@ -45,14 +74,16 @@ keyboard, for a timeout and at the end:
 - Only the terminal's markers begin and end a paste. A read of just a marker does so, whatever is
   unfinished before it. Nothing between them is taken for a key, and no timeout is set there.
 - Only the toggle changes the mode, and with `--vi`, Escape.
-- Drawing, resizing and suspending change neither the unfinished syllable nor the mode.
+- Drawing, resizing and suspending don't change the unfinished syllable, its list or the mode.
 
 These proofs take each key as the decoder has named it. In a read with no escape sequence, it's proved
-which bytes are characters and which are Backspace. What the sequences mean is only tested.
+which bytes are characters and which are Backspace. Which are Space, Enter or a Ctrl key, and what the
+sequences mean, is only tested.
 
 The screen:
-- The only character that's chosen for the preview is the unfinished syllable, and its place is never
-  past the right edge. What the bytes that draw it do to a terminal is only tested.
+- All that's chosen to be shown is the unfinished syllable and the open list's page, whose entries are
+  those that 1 to 9 pick, in order. Their place is never past the right edge, and only the alternate
+  screen has a second row used. How the line reads, and what its bytes do to a terminal, is only tested.
 - `--wide-marks` only ever makes a character of one cell count as two. Which ones is only tested.
 - No ASCII control code is taken for a printed character, and setting the terminal up never cuts into
   a character or a sequence. Where the editor's characters and sequences end is only tested.
@@ -71,14 +102,15 @@ That the loop takes those steps at the right time, for each key, signal and time
 ## What's only tested
 - The built-in tables and the reading of others, and that each syllable is the character that Unicode
   gives it: all 11,172 are typed.
+- The built-in marks, and reading and looking up `--choices`. 300,000 lines take about 0.1 seconds.
 - Which escape sequence is which key, or an answer from the terminal, and that the answer which is kept
   from the editor is the relay's own.
 - That the editor's output reaches the terminal whole, and can't stop it from marking pastes.
-- That the preview leaves nothing behind. Generated output, with emoji and 24-bit colors and cut at any
-  byte, is shown on an independent terminal emulator with and without previews, and resized under one.
-  In tmux, drawn output is compared in the same way, vim is run, with wide marks too, and drawn lines
-  are widened under a preview. xterm is only emulated. [NOTES.md](NOTES.md) lists the cases that still
-  leave a trace.
+- That the preview and the list leave nothing behind. Generated output, with emoji and 24-bit colors,
+  is shown on an independent terminal emulator with and without them, and that's resized under them.
+  For the preview, the output is also cut at any byte. In tmux, drawn output is compared in the same
+  way, vim is run, with wide marks too, and drawn lines are widened under a preview. xterm is only
+  emulated. [NOTES.md](NOTES.md) lists the cases that still leave a trace.
 - The width that `--wide-marks` gives each character, against Python's copy of Unicode's data.
 - The loop as a whole: timeouts, a paste of 10 MB, resizing, signals, and a closed or frozen terminal.
   Scripts in test/ run it on real pseudo-terminals.
@@ -88,8 +120,9 @@ That the loop takes those steps at the right time, for each key, signal and time
 A few of the system's answers, such as that an exit code fits in a byte, are checked at run time.
 
 ## The code
-Keys go through `decoder`, `input`, `keyboard` and `composer`. The editor's output goes through
-`display`, which follows it with `lexer` and `screen` so that `preview` can paint cells back.
-`widths` says how wide a character is, and `wrapping`, `rejoining` and `resizing` follow the terminal
-to a new size. `session` joins the two directions. `leader` is the process between the relay and the
-editor. Only it, `main`, `relay`, `editor` and `output` use the operating system.
+Keys go through `decoder`, `input`, `keyboard` and `composer`. `menu` is the open list of `choices`,
+and `page` lays out its line. The editor's output goes through `display`, which follows it with
+`lexer` and `screen` so that `preview` can paint cells back. `widths` says how wide a character is,
+and `wrapping`, `rejoining` and `resizing` follow the terminal to a new size. `session` joins the two
+directions. `leader` is the process between the relay and the editor. Only it, `main`, `relay`,
+`editor` and `output` use the operating system.
