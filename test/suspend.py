@@ -30,6 +30,7 @@ import os, select, signal, sys, termios, tty
 def tidy_up(*_):
     os.kill(0, signal.SIGSTOP)
     termios.tcflush(0, termios.TCIFLUSH)
+    os.write(1, b"tidied")
 if "keys" in sys.argv[1]:
     tty.setcbreak(0)
 if "tidy" in sys.argv[1]:
@@ -136,7 +137,8 @@ def test_no_letter_is_lost_however_the_editor_reads_and_wherever_it_is_stopped()
                 else:
                     shell.suspend(keys)
                     shell.resume()
-                    time.sleep(0.3 if "tidy" in name else 0)
+                    if "tidy" in name:
+                        shell.wait_for("tidied")
             shell.send("rmf\r", "prompt> ")
             expect(contents(name).decode(), "".join(text for _, text in typed) + "글\n")
 
