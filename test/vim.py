@@ -64,6 +64,7 @@ try:
     press("a C-Space r m f", "한글")
     tmux("send-keys", "Escape")
     enter(":wq", "prompt>")
+    wait_until(lambda: tmux("capture-pane", "-p").rstrip().endswith("prompt>"))  # not the earlier one
     enter("echo code $?", "code 0")
     expect(contents("a.txt"), "한글\n".encode())
 finally:
