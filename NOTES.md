@@ -1,12 +1,12 @@
 # Notes
 
 ## Open questions about the spec
-- Rule 9 can't be kept in one case: outside the alternate screen, narrowing the window can push part of
-  an open list into the scrollback, where no sequence erases it. Should the relay clear the whole
-  scrollback then? For now it doesn't. The last lines under "The list" say what's left.
-- When the list follows the preview and has to move left, should it cover the preview? For now the
-  preview moves left with it, and is hidden only if the window can't hold both.
-- Is a faulty line of the choices skipped if its reading is long, as in `검기:劍氣`? For now it's refused.
+- Should straight quotes in a paste or a picked choice be curled too? For now they aren't, by rules 4
+  and 8, so they can still get into a chapter that way.
+- Should a quote open after the window has lost the focus, which is a command key otherwise? For now
+  that doesn't count, so I can look at another window and then close my quote.
+- Is a no-break or a full-width space (U+00A0, U+3000) a space, before a quote? For now only the
+  ordinary one is, so a quote closes after those.
 
 ## Rules that must always hold
 1. Every letter that I type ends up in my text once and in order, unless I erase it or pick a choice in
@@ -23,7 +23,11 @@
 8. A choice reaches the editor only when I pick it, exactly once, in place of just the letters that it
    stands for. The keys that work the list never reach the editor, and leaving it any other way loses
    no letter.
-9. The list, like the preview, leaves nothing behind.
+9. The list, like the preview, leaves nothing behind, except what a narrower window pushes into the
+   scrollback. The relay never clears the scrollback.
+10. A quote key that's curled sends exactly one quote, of its own kind, double or single.
+11. In Latin, or without `--curly-quotes`, no quote is curled, and the option changes nothing else that
+    the editor is sent.
 
 ## Other rules
 Typing:
@@ -55,9 +59,11 @@ The list:
   key, and so is any key within 50 ms of Escape.
 - In `--choices`, blank lines, `#` lines and readings of more than one code point are skipped. Any colon
   after the second is part of the meaning, and a repeated choice is listed again. A line with under two
-  colons, an empty reading or text, or a control character, such as a tab, is refused by its number.
+  colons, an empty reading or text, or a control character, such as a tab, is refused by its number,
+  even if its reading is long, as in `검기:劍氣`.
 - On the alternate screen the list starts under the preview, or above it on the last row. Otherwise, or
   with only one row, it follows the preview. It moves left to fit, and takes the preview's colors.
+- A preview in the list's row moves left with it, and is hidden only if the window can't hold both.
 - Too narrow a window drops the meaning, then the page, then entries after the current one, and then
   those before it. If the current entry alone is too wide, its end is cut off.
 - Invisible characters in a choice, such as an emoji's joiner, are sent but left out of the list, since
@@ -68,6 +74,16 @@ The list:
 - The preview's traces at a resize, below, apply to the list too, and may be several rows.
 - On tmux's alternate screen, narrowing the window under the list erases what's past the new edge in
   its rows, and keeps the cursor inside. That shows only if the editor doesn't redraw when it's widened.
+
+Quotes, with `--curly-quotes`:
+- What the editor is never sent doesn't count: an erased letter, the Backspace that erased it, and the
+  list's keys. Nor does an empty paste. A picked choice counts by its last character.
+- A quote within 50 ms of Escape is a key with Alt, and stays straight.
+- Dragging and the wheel count as clicks.
+- A key that comes as a sequence, such as the keypad's period, counts as the character that it types.
+  If the terminal names only Shift and `'` or `9`, that's `"` or `(`, as on a Korean keyboard.
+- F3 with Shift, Ctrl or Alt looks like a cursor position, so it doesn't count while the editor is
+  waiting for one.
 
 The screen:
 - The terminals to follow are xterm and tmux, each with its own way of counting emoji such as 👍🏽. The
