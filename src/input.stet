@@ -26,6 +26,11 @@ pub type Direction = up | down | right | left
 // One key, report or piece of a paste, with the bytes that it came as.
 pub data Input { kind: Kind, bytes: List<u8> }
 
+// Returns the visible character that a key types, if it types one.
+pub fn Input.character(self) -> Char? {
+  if @kind is :character(key) | :keypad(key) and key != '\r' { key } else { none }
+}
+
 // Reads the terminal's answer to ESC [ 6 n, which counts from 1.
 pub fn Input.cursor_position(self) -> Position? {
   // No letter, Backspace, control key or pasted text is taken for one.

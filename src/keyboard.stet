@@ -4,6 +4,7 @@ import ./composer { Composer, is_handed_on, is_split_rightly }
 import ./hangul { Letter, Syllable }
 import ./input { Input }
 import ./menu { Action, Entry, Menu, action_for }
+import ./quotes { Context }
 import ./tables { Tables }
 import ./control_key { ControlKey, ctrl_space }
 
@@ -14,6 +15,7 @@ pub data Settings {
   pick: ControlKey? = none,  // the key that opens the list in place of F9
   // whether Escape switches to Latin, for an editor whose commands are letters
   is_modal: Bool = false,
+  curls_quotes: Bool = false,
 }
 
 pub type Keyboard {
@@ -24,6 +26,8 @@ pub type Keyboard {
   toggle: ControlKey,
   pick: ControlKey?,
   is_modal: Bool,
+  curls_quotes: Bool,
+  context: Context = Context(),
 
   // Fixed when a paste starts, so that the editor gets both of its markers or neither.
   marks_paste: Bool = false,
@@ -35,8 +39,16 @@ pub fn Keyboard.new(take settings: Settings) -> Keyboard {
   claim result.pending() is none and result.is_korean == not (old settings).is_modal
   claim identical(result.settings(), old settings)
 
-  Settings { tables, choices, toggle, pick, is_modal } = take settings
-  Keyboard { composer: Composer(tables), is_korean: not is_modal, choices, toggle, pick, is_modal }
+  Settings { tables, choices, toggle, pick, is_modal, curls_quotes } = take settings
+  Keyboard {
+    composer: Composer(tables),
+    is_korean: not is_modal,
+    choices,
+    toggle,
+    pick,
+    is_modal,
+    curls_quotes,
+  }
 }
 
 pub spec fn Keyboard.settings(self) -> Settings {
@@ -46,6 +58,7 @@ pub spec fn Keyboard.settings(self) -> Settings {
     toggle: @toggle,
     pick: @pick,
     is_modal: @is_modal,
+    curls_quotes: @curls_quotes,
   }
 }
 
@@ -204,10 +217,10 @@ pub fn Keyboard.press(edit self, input: Input, wants_markers: Bool) -> List<u8> 
     return []
   }
 
-  if @letter_for(input) is some(typed) { return encoded(@composer.add(typed)) }
+  if @letter_for(input) is some(typed) { return @noted(encoded(@composer.add(typed))) }
   is_passed_on = match input.kind {
     :report => return input.bytes
-    :backspace => return if @composer.remove_letter() { [] } else { input.bytes }
+    :backspace => if @composer.remove_letter() { return [] } else { true }
     :control(code) if code == @toggle.code => {
       @is_korean = not @is_korean
       false
@@ -224,9 +237,36 @@ pub fn Keyboard.press(edit self, input: Input, wants_markers: Bool) -> List<u8> 
     :character(_) | :space | :control(_) | :keypad(_) | :arrow(_) | :f9 | :other | :pasted => true
   }
 
-  var bytes = @finish()
+  var bytes = @noted(@finish())
+  if @quote_for(input) is some(quote) { return bytes + @noted(copy quote.bytes) }
+  @note_input(input)
   if is_passed_on { bytes.extend(input.bytes) }
   bytes
+}
+
+fn Keyboard.quote_for(self, input: Input) -> Str? {
+  if @curls_quotes and @is_korean { @context.curled(try input.character()) } else { none }
+}
+
+// Returns text that's on its way to the editor, and remembers it for the next quote.
+fn Keyboard.noted(edit self, take text: List<u8>) -> List<u8> {
+  @context.add(text)
+  text
+}
+
+// Remembers a key, or a piece of a paste, for the next quote.
+fn Keyboard.note_input(edit self, input: Input) {
+  match input.kind {
+    :paste_start | :paste_end => {}
+    :pasted => @context.add(input.bytes)
+    :other if input.bytes.size == 1 => @context.add(input.bytes)  // text that isn't ASCII
+    :backspace => @context.add([0x7f])  // It types no text, but a quote closes after it.
+    else => if input.character() is some(char) {
+      @context.add("{char}")
+    } else {
+      @context = Context()
+    }
+  }
 }
 
 fn Keyboard.offered(self) -> List<Entry> {
@@ -247,7 +287,7 @@ fn Keyboard.work_list(edit self, action: Action) -> List<u8> {
   edit menu = @menu else return []
   if menu.picked_by(action) is some(entry) {
     _ = @finish()
-    return encoded(entry.rest) + entry.choice.text.bytes
+    return @noted(encoded(entry.rest) + entry.choice.text.bytes)
   }
 
   if action is :move(move) { menu.move(move) }

@@ -6,8 +6,14 @@ const hanja: Choices = choices.parse("검:劍:\n검:檢:\n기:氣:\nㄱ:……:"
 
 // Types the keys, in which ^ is Escape, < is Backspace, _ is Ctrl-Space and # is F9. Returns what
 // the editor gets, and then a bar and the unfinished syllable, if there is one.
-fn sent(keys: Str, wants_markers: Bool = false, is_modal: Bool = false) -> Text {
-  var keyboard = Keyboard(Settings { tables: tables.dubeolsik, choices: hanja, is_modal })
+fn sent(
+  keys: Str,
+  wants_markers: Bool = false,
+  is_modal: Bool = false,
+  curls_quotes: Bool = false,
+) -> Text {
+  var keyboard =
+    Keyboard(Settings { tables: tables.dubeolsik, choices: hanja, is_modal, curls_quotes })
   var decoder = Decoder(), bytes = List<u8>()
   typed = keys.replace("#", "^[20~").replace("^", "\u{1b}")
   for byte in typed.replace("<", "\u{7f}").replace("_", "\u{0}").bytes {
@@ -137,3 +143,58 @@ test "any other key, or a paste, does what it would have done with no list" {
 }
 
 test "a report leaves the list open" { expect sent("s#^[C^[5;9R\r") == "^[5;9R”" }
+
+// Checks that each kind of quote, typed after these keys, adds just itself to what they send.
+fn expect_quotes(keys: Str, double: Str, single: Str) {
+  wants_markers = each(false, true)
+  before = sent(keys, wants_markers).replace("|", "")
+  expect sent("{keys}\"", wants_markers, curls_quotes: true) == before + double
+  expect sent("{keys}'", wants_markers, curls_quotes: true) == before + single
+}
+
+fn expect_opening(keys: Str) { expect_quotes(keys, "“", "‘") }
+
+fn expect_closing(keys: Str) { expect_quotes(keys, "”", "’") }
+
+fn typed_or_pasted(characters: Str) -> Text {
+  char = each(characters.char_list())
+  each("rk{char}", "rk^[200~x{char}^[201~")
+}
+
+test "a quote opens after a blank or an opening mark" {
+  expect_opening(typed_or_pasted(" \t\r\n([\{“‘「『〈《【〔"))
+}
+
+test "and closes after other text" {
+  // 갌 ends in the same byte as 「.
+  expect_closing(typed_or_pasted(")]}”’」』〉》】〕.?1r…é갌👍"))
+}
+
+test "it opens after a key that types no text" {
+  key = each("\u{13}", "^[D", "^[3~", "^OP", "^OM", "^x", "^[27u", ".#", "^[M rk", "__")
+  expect_opening("rk{key}")
+}
+
+test "but closes after Backspace, in any form" {
+  expect_closing(" {each("<", "\u{8}", "^[127u", "r<<")}")
+}
+
+test "what the editor isn't sent doesn't count, and nor does a report or an empty paste" {
+  unseen = each("", "rk<<", "r#<<", "s# ^[C^[27u<", "^[5;9R", "^[32;1:3u", "^[MCrk", "^[200~^[201~")
+  expect_opening(unseen)
+  expect_opening("({unseen}")
+  expect_closing(".{unseen}")
+}
+
+test "a syllable counts once it's sent, even if the next is erased" { expect_closing(" rksk<<") }
+
+test "a choice counts by its last character" {
+  expect_opening("rks#1")
+  expect_closing(each(" s#2", " rl#1"))
+}
+
+test "a quote stays straight in a paste, with Alt, and after a modal editor's Escape" {
+  expect sent(`^[200~"a'^[201~"`, curls_quotes: true) == `"a'”`
+  expect sent(`^"^'`, curls_quotes: true) == `^"^'`
+  expect sent(`"_"^[27u"a'a`, is_modal: true, curls_quotes: true) == `"“^[27u"a'a`
+}

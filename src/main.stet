@@ -18,6 +18,7 @@ data Options {
   toggle: ControlKey = ctrl_space,  // the key that switches between Korean and Latin
   pick: ControlKey?,  // the key that opens the list of marks and Hanja, in place of F9
   vi: Bool,  // start in Latin, and go back to it at Escape
+  curly_quotes: Bool,  // in Korean, type “ ” ‘ ’ with the quote keys
   wide_marks: Bool,  // this terminal shows “ ” … ※ two cells wide
   editor: cli.Setting,  // the editor, or any other program
   arguments: cli.Rest,  // passed on to it
@@ -63,6 +64,7 @@ fn main() -> u8 {
     toggle: options.toggle,
     pick: options.pick,
     is_modal: options.vi,
+    curls_quotes: options.curly_quotes,
   }
 
   role = leader.own_role()

@@ -8,6 +8,8 @@ import server/scenarios { CommandResult, HostProcess, becomes_true, run_command,
 
 with scenarios
 
+const built_in_tables: Str = embed "../tables/dubeolsik.txt"
+
 // A script can't write to the leader's socket, so the editor's group is named there beforehand.
 fn main_with_leader() -> u8 {
   :ok(near, far) = Sockets.pair() else panic("there are sockets to spare")
@@ -24,6 +26,7 @@ fn with_files(program: concurrent fn() -> u8, scene: fn()) {
       ("doubling", "key g ㄱ\nkey a ㅏ\nopening ㄱ ㄱ ㄲ\n"),
       ("wrong", "key g ㄱ\nvowel ㅏ ㄱ ㅐ\n"),
       ("empty", ""),
+      ("apostrophe", "{built_in_tables}key ' ㅌ\n"),
       ("hanja", "# Hanja\n검:劍:칼 검\n검:檢:검사할 검\n검기:劍氣:\n기:氣:기운 기\nㄱ:……:\n"),
       ("faulty", "# Hanja\n기:氣:\n검:劍\n"),
     ],
@@ -94,6 +97,39 @@ test "--pick frees F9 for the editor" {
 
 test "it can be Ctrl-Space, if the toggle isn't" {
   expect_sent("--pick ctrl-space --toggle ctrl-t", "r\u{0}1\u{14}r", "…r")
+}
+
+test "--curly-quotes curls both kinds of quote" {
+  keys = "\"dkssud.\"\rrmsms 'rja'dmf"
+  expect_sent("--curly-quotes", keys, "“안녕.”\r그는 ‘검’을")
+}
+
+test "without it they're straight" {
+  expect_sent("", "\"dkssud.\"\rrmsms 'rja'dmf", "\"안녕.\"\r그는 '검'을")
+}
+
+test "a quote opens after an opening quote or bracket" {
+  expect_sent("--curly-quotes", `"'rk'" ('sk')`, "“‘가’” (‘나’)")
+}
+
+test "it opens after an arrow, and closes after a Backspace that the editor gets" {
+  expect_sent("--curly-quotes", "rk\u{1b}[C\"\u{7f}\" r\u{7f}\"", "가\u{1b}[C“\u{7f}” “")
+}
+
+test "it goes by a picked mark, and closes an open list" {
+  expect_sent("--curly-quotes", "s{f9}5'dir{f9}'", "「‘약’")
+}
+
+test "it's straight in Latin, opens after the toggle, and goes by the end of a paste" {
+  expect_sent("--curly-quotes", "rk\u{0}it's\u{0}\"\u{1b}[200~검기\u{1b}[201~\"", "가it's“검기”")
+}
+
+test "a mouse move before it doesn't count" {
+  expect_sent("--curly-quotes", "rk.\u{1b}[<35;3;4M\"", "가.\u{1b}[<35;3;4M”")
+}
+
+test "a quote key that the tables give a letter types that letter" {
+  expect_sent("--curly-quotes --tables apostrophe", `"'k"`, "“타”")
 }
 
 fn refusal(message: Str) -> CommandResult {

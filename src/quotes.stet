@@ -1,0 +1,50 @@
+// Guesses whether a quote opens or closes, from what the editor was sent just before it.
+
+// The last three bytes of text that the editor was sent, which can hold any opening mark.
+pub type Context {
+  tail: [u8; 3] = [' ', ' ', ' '],
+
+  // All of that text, since the start or the latest key that typed none.
+  pub readonly text: ProofOnly<List<u8>> = proof_only([]),
+}
+  claim every back in 1..=3 {
+    @tail[3 - back] == if back <= @text.size { @text[@text.size - back] } else { ' ' }
+  }
+
+pub fn Context.new() -> Context { Context {} }
+
+pub fn Context.add(edit self, text: [u8]) {
+  claim @text == old @text + text
+
+  for at, byte in text {
+    invariant @text == old @text + text[..at]
+
+    @tail = [@tail[1], @tail[2], byte]
+    @text = proof_only(@text + [byte])
+  }
+}
+
+// Returns the curly quote for a key, or none if the key isn't a quote.
+pub fn Context.curled(self, key: Char) -> Str? {
+  match key {
+    '"' => if @is_opening() { "“" } else { "”" }
+    '\'' => if @is_opening() { "‘" } else { "’" }
+    else => none
+  }
+}
+
+pub spec fn opens_after(text: [u8]) -> Bool {
+  text.size == 0
+    or text[text.size - 1] is ' ' | '\t' | '\r' | '\n' | '(' | '[' | '{'
+    or (text.size >= 3 and any mark in ["“", "‘", "「", "『", "〈", "《", "【", "〔"] {
+      text[text.size - 3..] == mark.bytes
+    })
+}
+
+const openers: List<Text> = " \t\r\n([\{“‘「『〈《【〔".char_list().map(char => "{char}")
+
+fn Context.is_opening(self) -> Bool {
+  claim result == opens_after(@text)
+
+  openers.any(opener => @tail.ends_with(opener))
+}
