@@ -6,13 +6,13 @@ pub const paste_start: Str = "\u{1b}[200~"
 pub const paste_end: Str = "\u{1b}[201~"
 
 pub type Kind =
-  | character(Char)  // a visible ASCII character
+  | character(Char)  // a visible character that's ASCII, or that a sequence names
   | space
   | backspace
   | escape
   | alt           // a key with Alt, which is sent as Escape and then that key
   | control(u8)   // any other key that's an ASCII control code, such as Enter or Ctrl-S
-  | keypad(Char)  // a digit or Enter, if the editor has asked for those as sequences
+  | keypad(Char)  // a digit, a sign or Enter, if the editor has asked for those as sequences
   | arrow(Direction)
   | f9
   | other   // any other key, a click, or a byte of text that isn't ASCII
@@ -28,7 +28,21 @@ pub data Input { kind: Kind, bytes: List<u8> }
 
 // Returns the visible character that a key types, if it types one.
 pub fn Input.character(self) -> Char? {
-  if @kind is :character(key) | :keypad(key) and key != '\r' { key } else { none }
+  match @kind {
+    // These are the two keys whose Shift matters to a quote.
+    :character('\'') if @is_named_unshifted() => '"'
+    :character('9') if @is_named_unshifted() => '('
+    :character(key) => key
+    :keypad(key) if key != '\r' => key
+    else => none
+  }
+}
+
+// Whether it's in kitty's form with Shift held, but doesn't say what Shift makes of the key.
+pub fn Input.is_named_unshifted(self) -> Bool {
+  @bytes.strip_prefix("\u{1b}[")?.strip_suffix("u") is some(body)
+    and fields_of(body) is [[_], [some(modifiers), ..], ..]
+    and held_keys(modifiers) == 1
 }
 
 // Reads the terminal's answer to ESC [ 6 n, which counts from 1.
@@ -62,7 +76,8 @@ pub fn kind_of(bytes: [u8]) -> Kind {
   match bytes {
     [byte] => kind_of_byte(byte)
     [_, _] => :alt
-    [_, 'O', final] if final is 'M' | 'p'..='y' => :keypad(Char(final - 0x40))
+    [_, 'O', final] if final is 'M' | 'j'..='y' => :keypad(Char(final - 0x40))
+    [_, 'O', 'X'] => :keypad('=')
     [_, 'O', final] => arrow_for(final) else :other
     [_, '[', ..] => kind_of_control_sequence(bytes)
     [_, ']' | 'P' | '_', ..] => :report
@@ -124,7 +139,7 @@ fn is_hover(button: Int) -> Bool { (button & 0b1110_0011) == 0b0010_0011 }
 // may have those modifiers too. Returns none if the sequence is in none of these forms.
 fn kind_of_extended_key(body: [u8], final: u8) -> Kind? {
   if body.first() is not some('0'..='9') { return none }
-  fields = body.split(';').map(field => field.split(':').map(part => part.parse_digits(10)))
+  fields = fields_of(body)
   if fields is [_, [_, some(3)], ..] { return :report }  // A key was released.
   modifiers = if fields is [_, [some(number), ..], ..] { number } else { 1 }
   match (fields[..], final) {
@@ -137,6 +152,10 @@ fn kind_of_extended_key(body: [u8], final: u8) -> Kind? {
   }
 }
 
+fn fields_of(body: [u8]) -> List<List<Int?>> {
+  body.split(';').map(field => field.split(':').map(part => part.parse_digits(10)))
+}
+
 // Returns the sum of 1 for Shift, 2 for Alt, 4 for Ctrl and so on. `modifiers` is one more than
 // that, and has two more bits for Caps Lock and Num Lock.
 fn held_keys(modifiers: Int) -> Int? {
@@ -146,8 +165,7 @@ fn held_keys(modifiers: Int) -> Int? {
 // kitty has numbers of its own for the keypad.
 fn kind_of_keypad_key(key: Int) -> Kind? {
   match key {
-    57399..=57408 => :keypad(Char('0' + u8(key - 57399)))
-    57414 => :keypad('\r')
+    57399..=57416 => :keypad(Char("0123456789./*-+\r=,"[key - 57399]))
     57417 => :arrow(:left)
     57418 => :arrow(:right)
     57419 => :arrow(:up)
@@ -161,6 +179,8 @@ fn kind_of_key(key: Int, shifted: Int?, modifiers: Int) -> Kind {
   if key is 57358..=57360 | 57441..=57454 { return :report }
   held = held_keys(modifiers) else return :other
   if held == 0 and kind_of_keypad_key(key) is some(kind) { return kind }
+  if held == 0 and beyond_ascii(key) is some(char) { return :character(char) }
+  if held == 1 and beyond_ascii(shifted else key) is some(char) { return :character(char) }
   byte = u8.of(key) else return :other
   match (held, byte.upper_ascii()) {
     (0, _) => kind_of_byte(byte)
@@ -178,4 +198,9 @@ fn kind_of_key(key: Int, shifted: Int?, modifiers: Int) -> Kind {
     }
     else => :other
   }
+}
+
+// Returns a key's character, if that isn't ASCII. kitty's keys in the private area type none.
+fn beyond_ascii(key: Int) -> Char? {
+  if key < 0xa0 or key is 0xe000..=0xf8ff { none } else { Char.of(try u32.of(key)) }
 }

@@ -17,7 +17,9 @@ test "so are kitty's" {
   expect kind_of_sequence(each("32;5u", "32;133:1u")) == :control(0)
   expect kind_of_sequence("27u") == :escape
   expect kind_of_sequence("127u") == :backspace
-  expect kind_of_sequence(each("114;9u", "114;0u", "233u", "54620u", "3;5~")) == :other
+  expect kind_of_sequence("233u") == :character('é')
+  expect kind_of_sequence("54620u") == :character('한')
+  expect kind_of_sequence(each("114;9u", "114;0u", "233;5u", "57376u", "55296u", "3;5~")) == :other
 }
 
 test "a release, or Shift by itself, isn't a key" {

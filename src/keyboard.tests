@@ -198,3 +198,15 @@ test "a quote stays straight in a paste, with Alt, and after a modal editor's Es
   expect sent(`^"^'`, curls_quotes: true) == `^"^'`
   expect sent(`"_"^[27u"a'a`, is_modal: true, curls_quotes: true) == `"“^[27u"a'a`
 }
+
+test "a quote key that comes as a sequence is sent as one quote of its kind" {
+  double = each("^[27;2;34~", "^[34;2u", "^[39:34;2u", "^[39;2u", "^[39;66:2;34u")
+  single = each("^[39u", "^[39;65:2u", "^[27;2;39~", "^[35:39;2u")
+  expect sent("{double}{single}rk{single}{double}", curls_quotes: true) == "“‘가’”"
+  expect sent("{double}{single}") == "{double}{single}"
+}
+
+test "another key that comes as a sequence counts as its character" {
+  expect_opening(".{each("^[32u", "^[91u", "^[57;2u", "^[27;2;40~", "^[12300u", "^[91:12300;2u")}")
+  expect_closing(each("^[57u", "^[233u", "^[27;2;201~", "^Oq", "^On", "^OX", "^[57409u"))
+}
