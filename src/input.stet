@@ -4,6 +4,7 @@ import ./wrapping { Position }
 pub const escape: u8 = 0x1b
 pub const paste_start: Str = "\u{1b}[200~"
 pub const paste_end: Str = "\u{1b}[201~"
+pub const focus_lost: Str = "\u{1b}[O"
 
 pub type Kind =
   | character(Char)  // a visible character that's ASCII, or that a sequence names

@@ -2,7 +2,7 @@
 import ./choices { Choices }
 import ./composer { Composer, is_handed_on, is_split_rightly }
 import ./hangul { Letter, Syllable }
-import ./input { Input }
+import ./input { Input, focus_lost }
 import ./menu { Action, Entry, Menu, action_for }
 import ./quotes { Context }
 import ./tables { Tables }
@@ -69,6 +69,7 @@ pub spec data Press {
   before: Keyboard,
   input: Input,
   wants_markers: Bool,
+  awaits_position: Bool,
   sent: List<u8>,
   after: Keyboard,
 }
@@ -203,9 +204,22 @@ spec fn Press.switches_rightly(self) -> Bool {
   }
 }
 
-// Returns the bytes for the editor. `wants_markers` is whether it has asked for bracketed paste.
-pub fn Keyboard.press(edit self, input: Input, wants_markers: Bool) -> List<u8> {
-  claim Press { before: old self, input, wants_markers, sent: result, after: self }.keeps_rules()
+// Returns the bytes for the editor. `wants_markers` is whether it has asked for bracketed paste,
+// and `awaits_position` whether it's waiting to hear where the cursor is.
+pub fn Keyboard.press(
+  edit self,
+  input: Input,
+  wants_markers: Bool,
+  awaits_position: Bool = false,
+) -> List<u8> {
+  claim Press {
+    before: old self,
+    input,
+    wants_markers,
+    awaits_position,
+    sent: result,
+    after: self,
+  }.keeps_rules()
 
   is_pick_key = input.kind == if @pick is some(key) { :control(key.code) } else { :f9 }
   if @menu is not none {
@@ -239,7 +253,7 @@ pub fn Keyboard.press(edit self, input: Input, wants_markers: Bool) -> List<u8> 
 
   var bytes = @noted(@finish())
   if @quote_for(input) is some(quote) { return bytes + @noted(copy quote.bytes) }
-  @note_input(input)
+  @note_input(input, awaits_position)
   if is_passed_on { bytes.extend(input.bytes) }
   bytes
 }
@@ -255,9 +269,13 @@ fn Keyboard.noted(edit self, take text: List<u8>) -> List<u8> {
 }
 
 // Remembers a key, or a piece of a paste, for the next quote.
-fn Keyboard.note_input(edit self, input: Input) {
+fn Keyboard.note_input(edit self, input: Input, awaits_position: Bool) {
   match input.kind {
+    // These finish a syllable, but nobody pressed them.
     :paste_start | :paste_end => {}
+    :other if input.bytes == focus_lost.bytes => {}
+    :other if awaits_position and input.cursor_position() is not none => {}
+
     :pasted => @context.add(input.bytes)
     :other if input.bytes.size == 1 => @context.add(input.bytes)  // text that isn't ASCII
     :backspace => @context.add([0x7f])  // It types no text, but a quote closes after it.

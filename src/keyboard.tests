@@ -210,3 +210,8 @@ test "another key that comes as a sequence counts as its character" {
   expect_opening(".{each("^[32u", "^[91u", "^[57;2u", "^[27;2;40~", "^[12300u", "^[91:12300;2u")}")
   expect_closing(each("^[57u", "^[233u", "^[27;2;201~", "^Oq", "^On", "^OX", "^[57409u"))
 }
+
+test "looking at another window doesn't count" {
+  expect_closing("rk^[O^[I")
+  expect_opening("rk ^[O^[I")
+}

@@ -195,6 +195,7 @@ fn Session.press_all(edit self, inputs: [Input]) -> List<u8> {
     }
 
     spec before = @keyboard
+    spec awaits_position = @display.awaits_position()
     bytes = @press(each)
     @presses = proof_only(
       @presses + [
@@ -202,6 +203,7 @@ fn Session.press_all(edit self, inputs: [Input]) -> List<u8> {
           before,
           input: each,
           wants_markers: @display.wants_markers,
+          awaits_position,
           sent: bytes,
           after: @keyboard,
         },
@@ -214,6 +216,7 @@ fn Session.press_all(edit self, inputs: [Input]) -> List<u8> {
 }
 
 fn Session.press(edit self, input: Input) -> List<u8> {
+  awaits_position = @display.awaits_position()
   if input.cursor_position() is some(position) {
     if @question is :awaited | :overdue {
       @question = if @question is :awaited { :answered(position) } else { :not_asked }
@@ -223,5 +226,5 @@ fn Session.press(edit self, input: Input) -> List<u8> {
     @display.note_answer()
   }
 
-  @keyboard.press(input, @display.wants_markers)
+  @keyboard.press(input, @display.wants_markers, awaits_position)
 }

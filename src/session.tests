@@ -241,3 +241,17 @@ test "a terminal that doesn't answer is asked only once" {
   _ = session.ask(5, rows) + session.resize(5, rows)
   expect session.ask(6, rows) == [] and not session.awaits_answer()
 }
+
+fn curling_session() -> Session {
+  Session(Settings { tables: tables.dubeolsik, curls_quotes: true }, columns, rows)
+}
+
+test "a quote opens after Shift-F3, but an answer that looks the same doesn't count" {
+  var session = curling_session()
+  keys = ".\u{1b}[1;2R\""
+  _ = session.ask(5, rows)
+  expect session.type_bytes(keys) == ".”".bytes
+  _ = session.draw("\u{1b}[6n")
+  expect session.type_bytes(keys) == ".\u{1b}[1;2R”".bytes
+  expect session.type_bytes(keys) == ".\u{1b}[1;2R“".bytes
+}
