@@ -255,3 +255,38 @@ test "a quote opens after Shift-F3, but an answer that looks the same doesn't co
   expect session.type_bytes(keys) == ".\u{1b}[1;2R”".bytes
   expect session.type_bytes(keys) == ".\u{1b}[1;2R“".bytes
 }
+
+table Stroke | bytes: Str {
+  double     | "\""
+  single     | "'"
+  consonant  | "s"
+  vowel      | "k"
+  digit      | "5"
+  space      | " "
+  bracket    | "《"
+  backspace  | "\u{7f}"
+  enter      | "\r"
+  left       | "\u{1b}[D"
+  pick       | "\u{1b}[20~"
+  hover      | "\u{1b}[<35;3;4M"
+  paste      | "\u{1b}[200~(\"\u{1b}[201~"
+}
+
+test "the option changes only quote keys, each by what the editor has had" (strokes: List<Stroke>) {
+  var curling = curling_session(), plain = new_session(), had = ""
+  for stroke in strokes {
+    var expected = plain.type_bytes(stroke.bytes).utf8_lossy()
+    if stroke is :double | :single {
+      _ = expected.pop()
+      before = (had + expected).replace(Stroke.hover.bytes, "")
+      opens = before.is_empty()
+        or " \r“‘「『〈《【〔".chars.any(char => before.ends_with("{char}"))
+        or [Stroke.left, Stroke.pick].any(key => before.ends_with(key.bytes))
+      (opening, closing) = if stroke is :double { ('“', '”') } else { ('‘', '’') }
+      expected.push_char(if opens { opening } else { closing })
+    }
+
+    expect curling.type_bytes(stroke.bytes) == expected.bytes
+    had.add(expected)
+  }
+}

@@ -87,6 +87,15 @@ def test_a_whole_novel_can_be_pasted_while_the_editor_echoes_it():
         assert novel in terminal.output
 
 
+def test_a_pasted_novel_keeps_its_quotes_and_counts_by_its_end():
+    novel = """"그날 밤," it's open.\r「""".encode() * 350_000  # about 10 MB
+    with Terminal("--curly-quotes", *raw(f"head -c {len(novel) + 3} > quoted")) as terminal:
+        terminal.wait_for("ready")
+        terminal.type(b"\x1b[200~" + novel + b"\x1b[201~'")
+        expect(terminal.exit_code(), 0)
+        expect(contents("quoted"), novel + "‘".encode())
+
+
 def test_a_paste_waits_in_the_terminal_while_the_editor_isnt_reading():
     with Terminal(*raw("exec sleep 30")) as terminal:
         terminal.wait_for("ready")

@@ -67,5 +67,14 @@ try:
     wait_until(lambda: tmux("capture-pane", "-p").rstrip().endswith("prompt>"))  # not the earlier one
     enter("echo code $?", "code 0")
     expect(contents("a.txt"), "한글\n".encode())
+
+    # Quotes are curled in the text, and straight in vim's commands.
+    tmux("new-window", PROGRAM, "--vi", "--curly-quotes", *vim, "b.txt")
+    wait_until(lambda: "[New]" in screen())
+    press('i C-Space " d h o ? "', "“왜?”")
+    tmux("send-keys", "Escape")
+    wait_until(lambda: "INSERT" not in screen())
+    tmux("send-keys", '"ayy"ap:wq', "Enter")
+    wait_until(lambda: contents("b.txt") == "“왜?”\n“왜?”\n".encode())
 finally:
     tmux("kill-server")
