@@ -251,15 +251,19 @@ pub fn Keyboard.press(
     :character(_) | :space | :control(_) | :keypad(_) | :arrow(_) | :f9 | :other | :pasted => true
   }
 
-  var bytes = @noted(@finish())
-  if @quote_for(input) is some(quote) { return bytes + @noted(copy quote.bytes) }
-  @note_input(input, awaits_position)
+  var bytes = @finish()
+  if @curls_quotes {
+    @context.add(bytes)
+    if @quote_for(input) is some(quote) { return bytes + @noted(copy quote.bytes) }
+    @note_input(input, awaits_position)
+  }
+
   if is_passed_on { bytes.extend(input.bytes) }
   bytes
 }
 
 fn Keyboard.quote_for(self, input: Input) -> Str? {
-  if @curls_quotes and @is_korean { @context.curled(try input.character()) } else { none }
+  if @is_korean { @context.curled(try input.character()) } else { none }
 }
 
 // Returns text that's on its way to the editor, and remembers it for the next quote.
