@@ -29,6 +29,10 @@ pub data Input { kind: Kind, bytes: List<u8> }
 
 // Returns the visible character that a key types, if it types one.
 pub fn Input.character(self) -> Char? {
+  // So no other key, and no pasted text, is ever curled.
+  claim if result is not none { @kind is :character(_) | :keypad(_) }
+  claim if @kind is :character(key) and @bytes.size == 1 { result == key }
+
   match @kind {
     // These are the two keys whose Shift matters to a quote.
     :character('\'') if @is_named_unshifted() => '"'
@@ -40,7 +44,7 @@ pub fn Input.character(self) -> Char? {
 }
 
 // Whether it's in kitty's form with Shift held, but doesn't say what Shift makes of the key.
-pub fn Input.is_named_unshifted(self) -> Bool {
+fn Input.is_named_unshifted(self) -> Bool {
   @bytes.strip_prefix("\u{1b}[")?.strip_suffix("u") is some(body)
     and fields_of(body) is [[_], [some(modifiers), ..], ..]
     and held_keys(modifiers) == 1

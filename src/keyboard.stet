@@ -4,7 +4,7 @@ import ./composer { Composer, is_handed_on, is_split_rightly }
 import ./hangul { Letter, Syllable }
 import ./input { Input, focus_lost }
 import ./menu { Action, Entry, Menu, action_for }
-import ./quotes { Context }
+import ./quotes { Context, opens_after }
 import ./tables { Tables }
 import ./control_key { ControlKey, ctrl_space }
 
@@ -27,7 +27,7 @@ pub type Keyboard {
   pick: ControlKey?,
   is_modal: Bool,
   curls_quotes: Bool,
-  context: Context = Context(),
+  context: Context = Context(),  // only kept up to date if quotes are curled
 
   // Fixed when a paste starts, so that the editor gets both of its markers or neither.
   marks_paste: Bool = false,
@@ -38,6 +38,7 @@ pub type Keyboard {
 pub fn Keyboard.new(take settings: Settings) -> Keyboard {
   claim result.pending() is none and result.is_korean == not (old settings).is_modal
   claim identical(result.settings(), old settings)
+  claim result.context.text.is_empty()
 
   Settings { tables, choices, toggle, pick, is_modal, curls_quotes } = take settings
   Keyboard {
@@ -85,6 +86,7 @@ pub spec fn Press.keeps_rules(self) -> Bool {
       and @sends_rightly()
       and @switches_rightly()
   })
+    and (if @before.curls_quotes { @after.context.text == @text_for_next_quote() })
     and identical(@after.settings(), @before.settings())
     // The editor gets both of a paste's markers or neither.
     and @after.marks_paste
@@ -174,6 +176,8 @@ spec fn Press.sends_rightly(self) -> Bool {
     }
   }
 
+  if @quote() is some(quote) { return @sends_syllable_then(quote.bytes) }
+
   match @input.kind {
     // The terminal's answers don't cut a syllable short.
     :report => @sent == @input.bytes and new_steps == steps
@@ -187,6 +191,39 @@ spec fn Press.sends_rightly(self) -> Bool {
 
     // Any other key, and a paste's text, goes unchanged.
     else => @sends_syllable_then(@input.bytes)
+  }
+}
+
+// What a quote key that isn't a letter is curled to. It goes by the syllable that it finishes, too.
+spec fn Press.quote(self) -> Str? {
+  if not (@before.curls_quotes and @before.is_korean) { return none }
+  opens = opens_after(@before.context.text + encoded(@before.pending()))
+  match (try @input.character(), opens) {
+    ('"', true) => "“"
+    ('"', false) => "”"
+    ('\'', true) => "‘"
+    ('\'', false) => "’"
+    else => none
+  }
+}
+
+// The text that the editor has had since the toggle, or another key that types none.
+spec fn Press.text_for_next_quote(self) -> [u8] {
+  text = @before.context.text
+  if @is_for_list() or @before.letter_for(@input) is not none or @quote() is not none {
+    return text + @sent
+  }
+
+  with_syllable = text + encoded(@before.pending())
+  match @input.kind {
+    :report => text
+    :backspace => if @before.pending() is none { text + [0x7f] } else { text }
+    :paste_start | :paste_end => with_syllable
+    :other if @input.bytes == "\u{1b}[O".bytes => with_syllable
+    :other if @awaits_position and @input.cursor_position() is not none => with_syllable
+    :pasted => text + @sent
+    :other if @input.bytes.size == 1 => text + @sent
+    else => if @input.character() is some(char) { with_syllable + "{char}".bytes } else { [] }
   }
 }
 
@@ -220,6 +257,20 @@ pub fn Keyboard.press(
     sent: result,
     after: self,
   }.keeps_rules()
+
+  // A quote is never lost, doubled or of the other kind, and is straight unless I asked otherwise.
+  claim if input.character() is some(key)
+      and key is '"' | '\''
+      and (old self).letter_for(input) is none {
+    syllable = encoded((old self).pending())
+    if not (@curls_quotes and old @is_korean) {
+      result == syllable + input.bytes
+    } else if key == '"' {
+      result == syllable + "“".bytes or result == syllable + "”".bytes
+    } else {
+      result == syllable + "‘".bytes or result == syllable + "’".bytes
+    }
+  }
 
   is_pick_key = input.kind == if @pick is some(key) { :control(key.code) } else { :f9 }
   if @menu is not none {
