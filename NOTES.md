@@ -26,7 +26,7 @@
 9. The list, like the preview, leaves nothing behind, except what a narrower window pushes into the
    scrollback. The relay never clears the scrollback.
 10. A quote key that's curled sends exactly one quote, of its own kind, double or single.
-11. In Latin, or without `--curly-quotes`, no quote is curled, and the option changes nothing else that
+11. In Latin, or without `--curly-quotes`, no quote is curled. The option changes nothing else that
     the editor is sent.
 
 ## Other rules

@@ -17,6 +17,7 @@ Ctrl-Z and `fg` work as they do with the editor alone.
 | `--toggle KEY` | Switches with another Ctrl key, as Emacs users will want |
 | `--pick KEY` | Opens the list of marks and Hanja with a Ctrl key, in place of F9 |
 | `--choices FILE` | Adds to that list, from lines of `reading:text:meaning`, as in the usual Hanja dictionary |
+| `--curly-quotes` | Makes `"` and `'` type “ ” and ‘ ’ while Korean is on |
 | `--tables FILE` | Uses other keys and combinations. [tables/dubeolsik.txt](tables/dubeolsik.txt) is the built-in set, and shows the format |
 | `--wide-marks` | Says that your terminal shows “ ” … ※ two cells wide, as Korean ones often do |
 
@@ -52,6 +53,23 @@ For 劍氣, start with `--choices hanja.txt`, where that file has these lines:
 
 Type `rja` F9, Space to get past ㅁ's marks, and `1`. Then type `rl` F9 `1`.
 
+## Curly quotes
+With `--curly-quotes`, type `"dkssud."` for “안녕.” Whether a quote opens or closes goes by what the
+editor was sent just before it, which may be the syllable that the quote finishes. It opens:
+- if nothing has been sent since the start or the last toggle;
+- after a space, a tab or a line end;
+- after one of ( [ { “ ‘ 「 『 〈 《 【 〔;
+- after a key that types no text, such as an arrow, Ctrl-S or a click, except Backspace.
+
+Otherwise it closes. A paste counts by its last character. The terminal's answers, key releases, mouse
+moves and changes of focus don't count.
+
+The relay can't see your text, so this is a guess. If you move to a line's end and get an opening
+quote, erase it and type it again for a closing one.
+
+For a straight quote, switch to Latin. Quotes in a paste or a choice stay as they are, and a key that
+the tables give a letter still types that letter.
+
 ## What's proved
 Typing, with any tables and choices. This is proved of the calls that the loop makes for each read of
 the keyboard, for a timeout and at the end:
@@ -62,7 +80,7 @@ the keyboard, for a timeout and at the end:
   its own. While that list is open, its keys do as described above, and never reach the editor. Only a
   pick sends anything: the choice, after the rest of the syllable if it's the consonant's. The syllable
   and the list are then gone. Until then the syllable stays whole, and the mode is never changed.
-- Any other key closes the list. The next three rules are about those keys.
+- Any other key closes the list. The next four rules are about those keys.
 - In Korean, each key that the tables have types its letter. That letter becomes the syllable's next
   part, or joins its last part as the tables say, or else finishes it. A vowel after an ending pulls
   just the last consonant into the new syllable. No letter is lost, doubled or reordered, and no two
@@ -70,7 +88,9 @@ the keyboard, for a timeout and at the end:
 - Backspace takes exactly one letter off an unfinished syllable and sends nothing. With no such
   syllable, it's passed on.
 - A command key or a paste sends the unfinished syllable first, and the syllable is then gone. The
-  key, unless it's the toggle, or the pasted text follows unchanged.
+  key, unless it's the toggle or a curled quote, or the pasted text follows unchanged.
+- A quote key that isn't a letter is curled just when `--curly-quotes` is set and Korean is on. It then
+  sends exactly one quote, of its own kind, which opens or closes by the rule above.
 - Only the terminal's markers begin and end a paste. A read of just a marker does so, whatever is
   unfinished before it. Nothing between them is taken for a key, and no timeout is set there.
 - Only the toggle changes the mode, and with `--vi`, Escape.
@@ -78,7 +98,8 @@ the keyboard, for a timeout and at the end:
 
 These proofs take each key as the decoder has named it. In a read with no escape sequence, it's proved
 which bytes are characters and which are Backspace. Which are Space, Enter or a Ctrl key, and what the
-sequences mean, is only tested.
+sequences mean, is only tested. That includes which character a sequence types, and whether one is
+Shift-F3 or an answer that the editor is waiting for.
 
 The screen:
 - All that's chosen to be shown is the unfinished syllable and the open list's page, whose entries are
@@ -121,8 +142,8 @@ A few of the system's answers, such as that an exit code fits in a byte, are che
 
 ## The code
 Keys go through `decoder`, `input`, `keyboard` and `composer`. `menu` is the open list of `choices`,
-and `page` lays out its line. The editor's output goes through `display`, which follows it with
-`lexer` and `screen` so that `preview` can paint cells back. `widths` says how wide a character is,
-and `wrapping`, `rejoining` and `resizing` follow the terminal to a new size. `session` joins the two
-directions. `leader` is the process between the relay and the editor. Only it, `main`, `relay`,
-`editor` and `output` use the operating system.
+and `page` lays out its line. `quotes` says whether a quote opens. The editor's output goes through
+`display`, which follows it with `lexer` and `screen` so that `preview` can paint cells back. `widths`
+says how wide a character is, and `wrapping`, `rejoining` and `resizing` follow the terminal to a new
+size. `session` joins the two directions. `leader` is the process between the relay and the editor.
+Only it, `main`, `relay`, `editor` and `output` use the operating system.
