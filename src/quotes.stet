@@ -16,9 +16,7 @@ pub fn Context.new() -> Context { Context {} }
 pub fn Context.add(edit self, text: [u8]) {
   claim @text == old @text + text
 
-  for at, byte in text {
-    invariant @text == old @text + text[..at]
-
+  for byte in text {
     @tail = [@tail[1], @tail[2], byte]
     @text = proof_only(@text + [byte])
   }
