@@ -71,15 +71,15 @@ For a straight quote, switch to Latin. Quotes in a paste or a choice stay as the
 the tables give a letter still types that letter.
 
 ## What's proved
-Typing, with any tables and choices. This is proved of the calls that the loop makes for each read of
-the keyboard, for a timeout and at the end:
-- The terminal's bytes are split into keys with none lost, doubled or reordered, and the editor is
-  sent just what comes of each key, in order. The only other thing that's kept from it is one cursor
-  position for each time that the relay asked.
-- The pick key, with an unfinished syllable, lists the choices of its ending's last consonant and then
-  its own. While that list is open, its keys do as described above, and never reach the editor. Only a
-  pick sends anything: the choice, after the rest of the syllable if it's the consonant's. The syllable
-  and the list are then gone. Until then the syllable stays whole, and the mode is never changed.
+Typing, with any tables and choices:
+- What the terminal sends is split into keys with none lost, doubled or reordered, and the editor is
+  sent just what comes of each key, in order. The one exception is that each time the relay asks where
+  the cursor is, it keeps one answer for itself.
+- The pick key lists the choices for the unfinished syllable's last consonant, if it has an ending, and
+  then the syllable's own. The list's keys do as described above, never reach the editor, and never
+  change the mode.
+- The syllable stays whole until you pick. A pick sends the choice, after the rest of the syllable if
+  it's the consonant's. The syllable and the list are then gone.
 - Any other key closes the list. The next four rules are about those keys.
 - In Korean, each key that the tables have types its letter. That letter becomes the syllable's next
   part, or joins its last part as the tables say, or else finishes it. A vowel after an ending pulls
@@ -87,38 +87,44 @@ the keyboard, for a timeout and at the end:
   syllables are sent as the same character.
 - Backspace takes exactly one letter off an unfinished syllable and sends nothing. With no such
   syllable, it's passed on.
-- A command key or a paste sends the unfinished syllable first, and the syllable is then gone. The
-  key, unless it's the toggle or a curled quote, or the pasted text follows unchanged.
+- A command key or a paste sends the unfinished syllable first, exactly once. The key or the pasted text
+  follows unchanged, unless the key is the toggle or a curled quote.
 - A quote key that isn't a letter is curled just when `--curly-quotes` is set and Korean is on. It then
   sends exactly one quote, of its own kind, which opens or closes by the rule above.
-- Only the terminal's markers begin and end a paste. A read of just a marker does so, whatever is
-  unfinished before it. Nothing between them is taken for a key, and no timeout is set there.
-- Only the toggle changes the mode, and with `--vi`, Escape.
+- Only the terminal's paste markers begin and end a paste. Once one has begun, nothing in it is taken
+  for a key, however slowly it comes. That a marker is noticed is proved only if it arrives by itself.
+- Only the toggle changes the mode, except that with `--vi`, Escape or a key with Alt switches to Latin.
 - Drawing, resizing and suspending don't change the unfinished syllable, its list or the mode.
 
-These proofs take each key as the decoder has named it. In a read with no escape sequence, it's proved
-which bytes are characters and which are Backspace. Which are Space, Enter or a Ctrl key, and what the
-sequences mean, is only tested. That includes which character a sequence types, and whether one is
-Shift-F3 or an answer that the editor is waiting for.
+These rules hold once the relay has told which key you pressed. That's proved for plain letters, digits,
+signs and Backspace, when no escape sequence arrives with them. It's only tested for all other keys,
+and for telling a key from a mouse move or an answer of the terminal's. So is reading the options.
+
+Telling keys apart can go wrong. In tmux, a key within half a second of Escape counts as a key with
+Alt, so an Escape that was meant for the list reaches the editor, unless tmux has
+`set -s escape-time 0`. [REVIEWS.md](REVIEWS.md) has the other known cases.
 
 The screen:
-- All that's chosen to be shown is the unfinished syllable and the open list's page, whose entries are
-  those that 1 to 9 pick, in order. Their place is never past the right edge, and only the alternate
-  screen has a second row used. How the line reads, and what its bytes do to a terminal, is only tested.
+- The relay picks nothing to show but the unfinished syllable and the open list's page, whose entries
+  are those that 1 to 9 pick, in order. It never places them past the right edge, and uses a second row
+  only on the alternate screen, where editors such as vim draw. That they do appear, and how they look,
+  is only tested.
 - `--wide-marks` only ever makes a character of one cell count as two. Which ones is only tested.
-- No ASCII control code is taken for a printed character, and setting the terminal up never cuts into
-  a character or a sequence. Where the editor's characters and sequences end is only tested.
-- No keys, output of the editor's or size can make the code that composes, follows the screen and
-  draws the preview panic or loop for ever. How much time and memory it takes isn't proved.
+- No ASCII control code in the editor's output is taken for text, and turning paste markers on never
+  cuts into one of the editor's characters or sequences. Finding where those end is only tested.
+- No keys, editor's output or window size can make the code that composes, follows the screen and
+  draws the preview crash or loop for ever. How much time and memory it takes isn't proved.
 
-The loop:
-- Only what was made of the keys is queued for the editor. Sending takes just the bytes that were
-  written off that queue, unless the editor's terminal has closed, and reading takes none.
-- At a resize, the copy of the screen gets the new size before the editor does.
-- Before the relay stops for the shell, it writes the bytes that take away the preview and bracketed
-  paste. Before it hangs up on the editor, it queues the unfinished syllable.
+Sending, stopping and ending:
+- Only what comes of your keys is queued for the editor. It stays in the queue until it has been
+  written, or the editor's terminal has closed.
+- At a resize, the relay's copy of the screen gets the new size before the editor is told of it.
+- Before the relay stops for the shell, it takes its step for tidying the terminal. That this removes
+  the preview and turns paste markers off is only tested.
+- Before it hangs up on the editor, it queues the unfinished syllable. That the editor reads it in time
+  is only tested.
 
-That the loop takes those steps at the right time, for each key, signal and timeout, is only tested.
+That the relay acts on each key, signal and timeout at the right time is only tested.
 
 ## What's only tested
 - The built-in tables and the reading of others, and that each syllable is the character that Unicode
