@@ -73,3 +73,57 @@ Each is in NOTES.md or README.md, and each was seen.
   with a byte order mark, with CR LF or in CP949, and tables and choices from a pipe.
 - Not tried: a real xterm, `--wide-marks` on a terminal of that kind, an editor that's too busy to read
   at Ctrl-Z, and a relay that another program stops.
+
+## 2027-01-07, a second review, at 348d2ef
+
+This looked where the first one didn't, and doesn't repeat what that found.
+
+### Bugs, worst first
+
+**1. Ctrl-C loses the unfinished syllable, in vim and in curses programs.** Many people leave vim's
+insert mode with that key.
+- Input: run `hanrelay --vi vim --clean a.txt`. Type `i`, Ctrl-Space and `gksrmf`, so that 한글 shows.
+  Wait a second, and press Ctrl-C. Then type Ctrl-Space, `:wq` and Enter.
+- Right: the file has `한글`. SPEC.md says that a command key always sends the pending syllable first, and
+  rule 1 that every letter ends up in my text. vim alone, given 한, 글 and Ctrl-C, saves `한글`.
+- Seen: the file has `한`, every time, with no warning. So it is without `--vi`, and with the list open.
+  A Python curses program that catches Ctrl-C and carries on never gets 글 either, though it does alone.
+- NOTES.md says that Ctrl-C throws away text that the editor hasn't read yet, such as cat's unfinished
+  line. But these editors were idle, and read each key as it came.
+- The text is right if Ctrl-Space comes before the Ctrl-C.
+
+**2. In tmux, the preview leaves a trace after two rare kinds of output.** Only the screen is wrong. The
+output came from a script, in tmux 3.3a, and no real editor was seen to print it.
+- Input: the editor prints `─`, `ESC [5b` and `ESC [4G`. Type `s` and Backspace.
+  Right: `─`, as before the preview, by rule 5. Seen: `─  ──`. With `-` in place of `─`, it's right.
+- Input: the editor prints `abcd`, `ESC [?6h` and `ESC [2;3r`. Type `s` and Backspace.
+  Right: `abcd`. Seen: `  cd`. With the list, on the alternate screen, the cursor also ends a row lower.
+
+### Gaps that could hurt, for the owner to decide
+Each was seen. The first three aren't spelled out in NOTES.md or README.md, but could be meant.
+- **Quitting the editor kills what it started in the background,** with no warning. In vim, run
+  `:!(sleep 3; cp a.txt backup.txt) &` and then `:q`. vim alone leaves a backup, and under the relay
+  there's none. A job under `nohup` or `setsid` survives.
+- **With `--vi`, Ctrl-C leaves Korean on,** though vim has left insert mode. `:wq` then types `:ㅈㅂ`.
+- **Only the last `--choices` counts.** With `--choices names.txt --choices hanja.txt`, the first file
+  is ignored with no warning, even if it doesn't exist.
+- **A busy editor loses the syllable at Ctrl-Z.** A curses program that takes half a second over each
+  key kept only 한 of 한글. It loses 글 without the relay too.
+- **If another program stops the relay,** `fg` shows the preview under the shell's lines, on vim's
+  screen. The saved text was right.
+
+### Tried, with nothing found
+- 630 previews and lists in tmux, over bash, sqlite3, gdb's full-screen mode, a curses program, less, a
+  split tmux, and vim with xterm's TERM, with no alternate screen, and with `:terminal`. 450 more were
+  over vim with `--wide-marks`, in a tmux that was made to show marks wide. None left a trace.
+- Drawn output with colors, line-drawing sets, repeats and origin mode, compared in tmux. Apart from
+  bug 2, the visible differences that were looked into seemed to come from printing over half of a wide
+  character, which NOTES.md names, or from switches to and from the alternate screen that don't pair up.
+- Seven idle minutes with an unfinished syllable, a terminal frozen for 75 seconds under heavy output,
+  and one left non-blocking. After 140,000 single keys, memory and open files hadn't grown.
+- Keys typed before the start, and an editor that turns paste markers off in the middle of a paste.
+- The editor's environment, umask, privileges and terminal modes, odd values of PATH, and a deleted
+  folder. The editor gets no `STET_` variables, its errors go to the terminal despite `2>file`, and a
+  script with no `#!` line is refused. None of those seemed likely to hurt.
+- Tables with CR LF, a byte order mark or a repeated key, choices in UTF-16, and odd toggles.
+- Not tried: a real xterm, nano and Emacs, none of which is installed.
