@@ -76,5 +76,19 @@ try:
     wait_until(lambda: "INSERT" not in screen())
     tmux("send-keys", '"ayy"ap:wq', "Enter")
     wait_until(lambda: contents("b.txt") == "“왜?”\n“왜?”\n".encode())
+
+    # Leaving insert mode with Ctrl-C keeps the syllable, even if its list is open.
+    clean_vim = ["vim", "--clean", "--cmd", "set encoding=utf-8"]
+    for name, keys, shown, text in ("c.txt", "m f", "한글", "한글"), ("d.txt", "n r F9", "1…", "한국"):
+        tmux("new-window", PROGRAM, "--vi", *clean_vim, name)
+        wait_until(lambda: "[New]" in screen())
+        press("i", "INSERT")
+        press("C-Space g k s r", "한ㄱ")
+        press(keys, shown)
+        tmux("send-keys", "C-c")
+        wait_until(lambda: "INSERT" not in screen())
+        tmux("send-keys", "C-Space", ":wq", "Enter")
+        wait_until(lambda: contents(name))
+        expect(contents(name).decode(), f"{text}\n")
 finally:
     tmux("kill-server")
