@@ -28,6 +28,8 @@
 10. A quote key that's curled sends exactly one quote, of its own kind, double or single.
 11. In Latin, or without `--curly-quotes`, no quote is curled. The option changes nothing else that
     the editor is sent.
+12. An editor that's waiting for my keys keeps my unfinished syllable, once, whichever command key
+    follows it.
 
 ## Other rules
 Typing:
@@ -116,14 +118,19 @@ The screen:
 - The copy of the screen takes about 40 bytes for each cell that the terminal says it has, and in tmux
   for each cell of those 500 rows. Following 16 KB of `ESC [65535b` takes about 3 seconds.
 
-Stopping and ending:
+Interrupting, stopping and ending:
+- The first Ctrl key after a syllable waits until the editor has read what came before it, and then 20 ms
+  more, since it may be an interrupt. So does any key that `stty` gives a signal. Later keys wait behind
+  it. A paste waits only if it finishes a syllable, and then just at the first of `stty`'s keys in it.
+- An editor that hasn't read its keys after half a second is busy. It's then sent the rest at once, and
+  may lose what it hasn't read, as it would alone.
 - Whenever the editor alone would have stopped, the relay stops too, with no preview left and the
   terminal as the shell expects it. `fg` resumes both, in the same mode and at the window's present
   size. Where there's no shell to go back to, the editor is continued at once.
 - Ctrl-Z keeps text that the editor hasn't read yet, such as cat's unfinished line, which a terminal
   would throw away. So `stty` may show `noflsh` afterwards, but Ctrl-C still throws that text away. An
-  editor that's too busy to read for 50 ms, and drops its unread keys itself when it resumes, still
-  loses them.
+  editor that's too busy to read for 50 ms, or half a second after a syllable, and drops its unread keys
+  itself when it resumes, still loses them.
 - If another program stops the relay itself, the preview stays, and `fg` may paint old text on the
   shell's line.
 - The editor's parent is a second process, `hanrelay-leader`, which needs /proc to start. It ignores

@@ -4,7 +4,8 @@ import exec
 import net
 import tasks
 import unix
-import ./leader { ProcessId, Status }
+import ./leader { Leader, ProcessId, Status }
+import ./outbox { Outbox }
 
 const read_size = 16 << 10
 
@@ -12,12 +13,13 @@ const read_size = 16 << 10
 const time_before_stop = 50ms
 
 pub type Editor {
-  leader: exec.Child,  // which stops and ends as the editor does
+  leader: Leader,
   group: ProcessId,
   terminal: net.ConnId,
-  pub readonly unsent: List<u8> = [],  // what the pseudo-terminal hasn't had room for
-  is_open: Bool = true,                // whether any process had the other side at the last read
-  has_set_noflsh: Bool = false,        // whether that mode of the terminal's was the relay's doing
+  pub readonly unsent: Outbox = Outbox(),  // what's waiting for room, or for a pause to end
+  awaits_progress: Bool = false,  // whether the leader has been asked about this pause
+  is_open: Bool = true,  // whether any process had the other side at the last read
+  has_set_noflsh: Bool = false,  // whether that mode of the terminal's was the relay's doing
 }
 
 pub fn Editor.start(own_copy: Command, columns: Int, rows: Int) -> Editor {
@@ -29,8 +31,8 @@ pub fn Editor.start(own_copy: Command, columns: Int, rows: Int) -> Editor {
     terminal_modes: own_terminal_modes(),
   }
 
-  (child, terminal, group) = leader.start(own_copy, options)
-  Editor { leader: child, group, terminal }
+  (started, terminal, group) = leader.start(own_copy, options)
+  Editor { leader: started, group, terminal }
 }
 
 // Returns the user's settings, such as the erase key, or none if they can't be read.
@@ -42,7 +44,7 @@ fn own_terminal_modes() -> exec.TerminalModes? {
   modes
 }
 
-// Waits until `read` or `send` may have something to do.
+// Waits until `read`, `send` or `follow_pause` may have something to do.
 pub fn Editor.wait_for_terminal(self) {
   // A closed terminal is always ready, and nothing says when it's opened again.
   if not @is_open {
@@ -51,54 +53,83 @@ pub fn Editor.wait_for_terminal(self) {
   }
 
   var targets: List<exec.Awaited> = [:readable(@terminal)]
-  if not @unsent.is_empty() { targets.push(:writable(@terminal)) }
+  if @awaits_progress {
+    targets.push(:readable(@leader.answers.id()))
+  } else if not @unsent.bytes.is_empty() {
+    targets.push(:writable(@terminal))
+  }
+
   if Exec.wait_for_any(targets) is :unknown { _ = tasks.sleep(5ms) }
 }
 
-pub fn Editor.queue(edit self, bytes: [u8]) {
-  claim @unsent == old @unsent + bytes
+pub fn Editor.queue(edit self, more: Outbox) {
+  claim @unsent.bytes == old @unsent.bytes + more.bytes
 
-  @unsent.extend(bytes)
+  @unsent.append(more)
 }
 
-// Writes as much of the queue as there's room for, up to a key that would stop the editor.
+// Writes as much of the queue as there's room for, up to a pause or a key that stops the editor.
 pub fn Editor.send(edit self) {
   // Just the bytes that were written leave the queue.
-  claim Net.write_some.calls.size == if (old @unsent).is_empty() { 0 } else { 1 }
-  claim if (old @unsent).is_empty() { @unsent.is_empty() }
+  claim Net.write_some.calls.size == if (old @unsent).ready().is_empty() { 0 } else { 1 }
+  claim if (old @unsent).ready().is_empty() { @unsent == old @unsent }
   claim before Net.write_some(_, bytes) {
-    not bytes.is_empty() and (old @unsent).starts_with(bytes)
+    not bytes.is_empty() and (old @unsent).ready().starts_with(bytes)
   }
 
   claim every Net.write_some returned answer {
-    if answer is :sent(count) { @unsent == (old @unsent)[count..] }
+    if answer is :sent(count) { @unsent.bytes == (old @unsent.bytes)[count..] }
   }
 
-  if @unsent.is_empty() { return }
+  if @unsent.ready().is_empty() { return }
   size = @prepare_to_send()
-  is_before_stop = size < @unsent.size
-  match Net.write_some(@terminal, @unsent[..size]) {
+  is_before_stop = size < @unsent.ready().size
+  match Net.write_some(@terminal, @unsent.ready()[..size]) {
     :sent(count) => {
-      @unsent.remove_range(0, count)
+      @unsent.remove_first(count)
 
       // Some editors drop what they haven't read when they're stopped, as curses does.
       if is_before_stop and count == size { _ = tasks.sleep(time_before_stop) }
     }
-    :closed => @unsent.clear()  // Nobody is left to read it.
+    :closed => @unsent = Outbox()  // Nobody is left to read it.
     :secured => panic("a terminal has no TLS")
   }
+}
+
+// Begins the pause that `send` has come to, or ends it if the leader has answered.
+pub fn Editor.follow_pause(edit self) {
+  claim @unsent.bytes == old @unsent.bytes
+
+  if @awaits_progress {
+    match @leader.progress() else return {
+      :caught_up => @unsent.resume()
+      :busy => @unsent.drop_pauses()  // or they would add up, and hold an interrupt back
+    }
+
+    @awaits_progress = false
+  } else if @unsent.is_paused() {
+    @leader.ask_for_progress()
+    @awaits_progress = true
+  }
+}
+
+// Returns the keys that the terminal makes signals of, whenever the editor lets it.
+pub fn Editor.signal_keys(self) -> List<u8> {
+  :ok(modes) = Exec.modes(@terminal) else return []
+  [modes.character(:intr), modes.character(:quit), modes.character(:susp)].filter(key => key != 0)
 }
 
 // A terminal that turns Ctrl-Z into a signal throws away what's unread, unless it has the mode
 // noflsh. So this sets that for Ctrl-Z, and takes it back for Ctrl-C and Ctrl-\. Returns how many
 // of the queue's bytes to write together.
 fn Editor.prepare_to_send(edit self) -> Size {
-  require not @unsent.is_empty()
-  claim 0 < result <= @unsent.size and @unsent == old @unsent
+  require not @unsent.ready().is_empty()
+  claim 0 < result <= @unsent.ready().size and @unsent == old @unsent
 
-  :ok(modes) = Exec.modes(@terminal) else return @unsent.size
-  size = 1 + (find_key(@unsent[1..], :susp, modes) else @unsent.size - 1)
-  bytes = @unsent[..size]
+  ready = @unsent.ready()
+  :ok(modes) = Exec.modes(@terminal) else return ready.size
+  size = 1 + (find_key(ready[1..], :susp, modes) else ready.size - 1)
+  bytes = ready[..size]
   if find_key(bytes, :susp, modes) is not none {
     if not modes.has(:noflsh) {
       @set_noflsh(modes, true)
@@ -143,13 +174,13 @@ pub fn Editor.read(edit self) -> List<u8> {
 }
 
 // Waits for the editor to stop or end, or for a cancel.
-pub fn Editor.wait_for_status(self) -> Status { leader.wait_for_status(@leader) }
+pub fn Editor.wait_for_status(self) -> Status { leader.wait_for_status(@leader.process) }
 
 // The system tells the editor of a new size. This can fail only once there's no editor to tell.
 pub fn Editor.resize(self, columns: Int, rows: Int) { _ = Exec.resize(@terminal, rows, columns) }
 
 // Signals the editor's process group, which may have ended already.
 pub fn Editor.signal(self, kind: unix.SignalKind) {
-  if kind is :cont { _ = Exec.signal(@leader, :cont, false) }
+  if kind is :cont { _ = Exec.signal(@leader.process, :cont, false) }
   _ = ProcessControl.signal_group(@group, kind)
 }

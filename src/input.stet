@@ -1,4 +1,5 @@
 // What the terminal can send, and what each sequence of bytes means.
+import ./control_key { needs_ctrl }
 import ./wrapping { Position }
 
 pub const escape: u8 = 0x1b
@@ -48,6 +49,17 @@ fn Input.is_named_unshifted(self) -> Bool {
   @bytes.strip_prefix("\u{1b}[")?.strip_suffix("u") is some(body)
     and fields_of(body) is [[_], [some(modifiers), ..], ..]
     and held_keys(modifiers) == 1
+}
+
+// Whether the editor or its terminal may take this for an interrupt, and throw away what came with
+// it. Each editor picks its own Ctrl keys for that, and `signal_keys` are the terminal's.
+pub fn Input.may_interrupt(self, signal_keys: [u8]) -> Bool {
+  match @kind {
+    :report => false
+    :control(code) if needs_ctrl(code) => true
+    :alt if @bytes.any(needs_ctrl) => true
+    else => @bytes.any(byte => signal_keys.has(byte))
+  }
 }
 
 // Reads the terminal's answer to ESC [ 6 n, which counts from 1.

@@ -34,9 +34,9 @@ fn with_files(program: concurrent fn() -> u8, scene: fn()) {
   )
 }
 
-// The script stands in for both the editor and its leader.
+// The script stands in for both the editor and its leader, which outlives the signal for a pause.
 fn register_editor(steps: List<exec.ScriptStep>, code: Int = 0) {
-  Exec.register("/proc/self/exe", Script { steps, code }, ["ed"])
+  Exec.register("/proc/self/exe", Script { steps, code, ignores_signals: true }, ["ed"])
 }
 
 // Starts the relay, and answers its first question as a terminal does.

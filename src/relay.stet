@@ -76,7 +76,7 @@ fn terminal_size() -> (Dimension, Dimension) {
 fn Relay.carry(edit self, signals: SignalQueue) -> u8 {
   @take_terminal()
   loop {
-    is_reading = @editor.unsent.size < max_unsent_bytes
+    is_reading = @editor.unsent.bytes.size < max_unsent_bytes
     time_left = @time_left()
     (_, keys, signal, status) = tasks.race(
       () => @editor.wait_for_terminal(),
@@ -104,9 +104,9 @@ fn Relay.carry(edit self, signals: SignalQueue) -> u8 {
 
 fn Relay.type_keys(edit self, keys: Keys) {
   // Keys that were read go to the session, and what it makes of them is queued once.
-  claim if keys is :bytes(bytes) { Session.type_bytes(_, bytes) called }
+  claim if keys is :bytes(bytes) { Session.type_bytes(_, bytes, _) called }
   claim after read_keys returned late {
-    if late is :bytes(bytes) { Session.type_bytes(_, bytes) called }
+    if late is :bytes(bytes) { Session.type_bytes(_, bytes, _) called }
   }
 
   claim after Session.type_bytes returned sent { Editor.queue(_, sent) called }
@@ -118,9 +118,9 @@ fn Relay.type_keys(edit self, keys: Keys) {
   match if is_due and keys is :quiet { read_keys(1ms) } else { keys } {
     :bytes(bytes) => {
       @last_typed = Clock.monotonic()
-      @editor.queue(@session.type_bytes(bytes))
+      @editor.queue(@session.type_bytes(bytes, @editor.signal_keys()))
     }
-    :quiet => if is_due { @editor.queue(@session.time_out()) }
+    :quiet => if is_due { @editor.queue(@session.time_out(@editor.signal_keys())) }
     :lost => fail Interrupted {}
   }
 }
@@ -132,6 +132,7 @@ fn Relay.exchange(edit self) -> List<u8> {
   claim after Editor.read returned printed { Session.draw(_, printed) returned result }
 
   @editor.send()
+  @editor.follow_pause()
   @session.draw(@editor.read())
 }
 
@@ -161,7 +162,7 @@ fn Relay.ask_terminal(edit self) {
   (columns, rows) = terminal_size()
   @output.show(@session.ask(columns, rows))
   deadline = Clock.monotonic() + time_to_answer
-  while @session.awaits_answer() and @editor.unsent.size < max_unsent_bytes {
+  while @session.awaits_answer() and @editor.unsent.bytes.size < max_unsent_bytes {
     wait = deadline - Clock.monotonic()
     if wait <= 0s { return }
     @type_keys(read_keys(min(wait, @time_left())))

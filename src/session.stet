@@ -6,6 +6,7 @@ import ./dialect { Dialect }
 import ./display { Display }
 import ./input { Input }
 import ./keyboard { Keyboard, Press, Settings, encoded }
+import ./outbox { Outbox }
 import ./screen { Dimension }
 import ./widths { Marks }
 import ./wrapping { Position }
@@ -20,6 +21,7 @@ pub type Session {
   keyboard: Keyboard,
   display: Display,
   question: Question = :not_asked,
+  has_composed: Bool = false,  // whether there's been an unfinished syllable since the last pause
 
   // What the latest `type_bytes` or `time_out` did with each input.
   presses: ProofOnly<List<Press>> = proof_only([]),
@@ -139,21 +141,22 @@ pub fn Session.draw(edit self, output: [u8]) -> List<u8> {
   )
 }
 
-// Takes what the terminal sent, and returns the bytes for the editor.
-pub fn Session.type_bytes(edit self, bytes: [u8]) -> List<u8> {
+// Takes what the terminal sent, and returns the bytes for the editor. `signal_keys` are those that
+// the editor's terminal may make signals of.
+pub fn Session.type_bytes(edit self, bytes: [u8], signal_keys: [u8]) -> Outbox {
   claim is_decoded(old @decoder, bytes, @inputs(), @decoder)
   claim if (old @decoder).are_plain_keys(bytes) { are_keys_of(@inputs(), bytes) }
   claim if bytes == (old @decoder).next_marker() { @decoder.is_pasting != old @decoder.is_pasting }
 
-  claim @has_pressed(old self, result)
+  claim @has_pressed(old self, result.bytes)
   claim terminates
 
   // Until a paste ends, its text reaches the editor as it came, however the reads cut it.
   claim if (old @keyboard).pending() is none and @inputs().all(each => each.kind is :pasted) {
-    result + @decoder.held == old @decoder.held + bytes
+    result.bytes + @decoder.held == old @decoder.held + bytes
   }
 
-  @press_all(@decoder.push_all(bytes))
+  @press_all(@decoder.push_all(bytes), signal_keys)
 }
 
 // Returns how long after the terminal's last bytes `time_out` is due, if it is.
@@ -165,34 +168,38 @@ pub fn Session.patience(self) -> Duration? {
 }
 
 // Stops waiting for the rest of an escape sequence, and returns the bytes for the editor.
-pub fn Session.time_out(edit self) -> List<u8> {
+pub fn Session.time_out(edit self, signal_keys: [u8]) -> Outbox {
   claim is_decoded(old @decoder, [], @inputs(), @decoder) and @decoder.held.is_empty()
-  claim @has_pressed(old self, result)
+  claim @has_pressed(old self, result.bytes)
 
-  @press_all(@decoder.flush())
+  @press_all(@decoder.flush(), signal_keys)
 }
 
 // Returns the unfinished syllable's bytes for the editor, when no more keys will come.
-pub fn Session.finish(edit self) -> List<u8> {
-  claim result == encoded((old @keyboard).pending()) and @keyboard.pending() is none
+pub fn Session.finish(edit self) -> Outbox {
+  claim result.bytes == encoded((old @keyboard).pending()) and @keyboard.pending() is none
 
-  @keyboard.finish()
+  Outbox(@keyboard.finish())
 }
 
-fn Session.press_all(edit self, inputs: [Input]) -> List<u8> {
-  claim @inputs() == inputs and @has_pressed(old self, result) and @decoder == old @decoder
+fn Session.press_all(edit self, inputs: [Input], signal_keys: [u8]) -> Outbox {
+  claim @inputs() == inputs and @has_pressed(old self, result.bytes) and @decoder == old @decoder
   claim if (old @keyboard).pending() is none and inputs.all(each => each.kind is :pasted) {
-    result == bytes_of(inputs)
+    result.bytes == bytes_of(inputs)
   }
 
-  var sent = List<u8>()
+  var sent = Outbox()
   @presses = proof_only([])
   for at, each in inputs {
     // The record has each input so far, and accounts for all that has been sent.
-    invariant @inputs() == inputs[..at] and @has_pressed(old self, sent)
+    invariant @inputs() == inputs[..at] and @has_pressed(old self, sent.bytes)
     invariant if (old @keyboard).pending() is none and inputs.all(each => each.kind is :pasted) {
-      sent == bytes_of(inputs[..at]) and @keyboard.pending() is none
+      sent.bytes == bytes_of(inputs[..at]) and @keyboard.pending() is none
     }
+
+    // A paste only ever waits for the syllable that it finishes.
+    if each.kind is :paste_start { @has_composed = false }
+    if @keyboard.pending() is not none { @has_composed = true }
 
     spec before = @keyboard
     spec awaits_position = @display.awaits_position()
@@ -209,7 +216,17 @@ fn Session.press_all(edit self, inputs: [Input]) -> List<u8> {
         },
       ]
     )
-    sent.append(bytes)
+
+    if @has_composed
+        and each.may_interrupt(signal_keys)
+        and bytes.strip_suffix(each.bytes) is some(syllable) {
+      sent.add(syllable)
+      sent.add_pause()
+      sent.add(each.bytes)
+      @has_composed = false
+    } else {
+      sent.add(bytes)
+    }
   }
 
   sent

@@ -8,6 +8,10 @@ fn new_session() -> Session {
   Session(Settings { tables: tables.dubeolsik }, columns, rows)
 }
 
+fn Session.sent_for(edit self, keys: [u8]) -> List<u8> { @type_bytes(keys, []).bytes }
+
+fn Session.sent_at_timeout(edit self) -> List<u8> { @time_out([]).bytes }
+
 // Few letters, so that they often combine.
 table Key   | bytes: Str | letter: Str = "" {
   g         | "r"        | "ㄱ"
@@ -46,7 +50,7 @@ test "the editor gets every letter once and in order, unless it was erased" (key
   var session = new_session(), got = List<u8>(), expected = ""
   for key in keys {
     is_unfinished = letters_of(got.utf8_lossy()) != letters_of(expected)
-    got.append(session.type_bytes(key.bytes))
+    got.append(session.sent_for(key.bytes))
     if key == :backspace and is_unfinished {
       _ = expected.pop()
     } else if key.letter.is_empty() {
@@ -57,7 +61,7 @@ test "the editor gets every letter once and in order, unless it was erased" (key
     }
   }
 
-  got.append(session.finish())
+  got.append(session.finish().bytes)
   expect letters_of(got.utf8_lossy()) == letters_of(expected)
 }
 
@@ -68,13 +72,13 @@ test "in Latin, the editor gets whatever the terminal sent" (typed: List<u8>) {
 
   var session = Session(Settings { tables: tables.dubeolsik, is_modal: true }, columns, rows)
   _ = session.draw("\u{1b}[?2004h")
-  expect session.type_bytes(typed) + session.time_out() == typed
+  expect session.sent_for(typed) + session.sent_at_timeout() == typed
 }
 
 test "the preview follows the cursor as the editor echoes" {
   var session = new_session(), pane = pane_after(""), seen = List<Text>()
   for key in "ekfrk\u{7f}\u{7f}".bytes {
-    echo = session.type_bytes([key])
+    echo = session.sent_for([key])
     _ = pane.push(session.draw([]))
     _ = pane.push(session.draw(echo))
     seen.push(copy pane.frame(0).text().trim())
@@ -111,15 +115,15 @@ test "a choice comes once for each pick, in place of just its letters" (
   var got = List<u8>(), letters = "", picks = 0
   for (first, second, list_keys, exit) in turns {
     for key in [Key.g, Key.a, first, second].filter(key => not key.letter.is_empty()) {
-      got.append(session.type_bytes(key.bytes))
+      got.append(session.sent_for(key.bytes))
       letters.add(key.letter)
     }
 
-    expect session.type_bytes(f9) == []
+    expect session.sent_for(f9) == []
     if session.keyboard.menu is none { continue }
     for key in list_keys {
       _ = session.draw("output") + session.resize(5, 2) + session.resize(columns, rows)
-      expect session.type_bytes(key.bytes) == []
+      expect session.sent_for(key.bytes) == []
     }
 
     if exit is :pick_first | :pick_current { picks += 1 }
@@ -131,10 +135,10 @@ test "a choice comes once for each pick, in place of just its letters" (
       :next_letter => ""
     }
 
-    got.append(session.type_bytes(last_key) + session.time_out())
+    got.append(session.sent_for(last_key) + session.sent_at_timeout())
   }
 
-  var text = (got + session.finish()).utf8_lossy()
+  var text = (got + session.finish().bytes).utf8_lossy()
   for mark in "…―·‥～！？、。".chars { text = text.replace("{mark}", "(ㄱ)") }
   expect text.count("(") == picks
   expect letters_of(text.replace("(", "").replace(")", "")) == letters_of(letters)
@@ -146,7 +150,7 @@ fn rows_after(groups: [Str]) -> List<Text> {
   var session = Session(Settings { tables: tables.dubeolsik, choices: hanja }, 80, 1)
   var pane = tui.Pane.new(80, 1, 0)
   groups.map(keys => {
-    _ = pane.push(session.draw(session.type_bytes(keys)))
+    _ = pane.push(session.draw(session.sent_for(keys)))
     pane.frame(0).text()
   })
 }
@@ -169,7 +173,7 @@ test "and the meaning of the current Hanja" {
 
 test "the answer to the relay's question reaches neither the editor nor the syllable" {
   var session = new_session()
-  expect session.type_bytes("gk") == []
+  expect session.sent_for("gk") == []
   expect session.ask(5, rows) == "\u{1b}[6n".bytes
   is_late = each(true, false)
   if is_late { _ = session.resize(5, rows) }
@@ -177,7 +181,7 @@ test "the answer to the relay's question reaches neither the editor nor the syll
 
   // One question has one answer, so the next is the editor's.
   answer = each("\u{1b}[2;3R", "\u{1b}[1;3R")
-  expect session.type_bytes("{answer}s\u{1b}[4;1R\r") == "\u{1b}[4;1R한\r".bytes
+  expect session.sent_for("{answer}s\u{1b}[4;1R\r") == "\u{1b}[4;1R한\r".bytes
   expect not session.awaits_answer()
 }
 
@@ -185,7 +189,7 @@ test "the editor gets the answer to its own question, even if a resize comes fir
   var session = new_session(), pane = pane_after("")
   var answers = pane.push(session.draw("\u{1b}[6nabc"))
   answers += pane.push(session.ask(5, rows))
-  expect session.type_bytes(answers) == "\u{1b}[1;1R".bytes
+  expect session.sent_for(answers) == "\u{1b}[1;1R".bytes
 }
 
 type Event = editor_asks | editor_prints | relay_asks | relay_resizes | answer_arrives
@@ -206,14 +210,14 @@ test "however questions and slow answers cross, the editor gets just its own" (
       }
       :relay_asks => shown = session.ask(201, 1)
       :relay_resizes => shown = session.resize(200, 1)
-      :answer_arrives => got.append(session.type_bytes(on_the_way.pop_front() else ""))
+      :answer_arrives => got.append(session.sent_for(on_the_way.pop_front() else ""))
     }
 
     answer = pane.push(shown)
     if not answer.is_empty() { on_the_way.push_back(answer) }
   }
 
-  for answer in on_the_way { got.append(session.type_bytes(answer)) }
+  for answer in on_the_way { got.append(session.sent_for(answer)) }
   expect got == expected.bytes
 
   // Once nothing is on its way, the relay can ask again.
@@ -224,7 +228,7 @@ test "however questions and slow answers cross, the editor gets just its own" (
 test "what looks like an answer in a paste is pasted" {
   var session = new_session()
   _ = session.ask(5, rows)
-  expect session.type_bytes("\u{1b}[200~\u{1b}[2;3R\u{1b}[201~") == "\u{1b}[2;3R".bytes
+  expect session.sent_for("\u{1b}[200~\u{1b}[2;3R\u{1b}[201~") == "\u{1b}[2;3R".bytes
   expect session.awaits_answer()
 }
 
@@ -250,10 +254,10 @@ test "a quote opens after Shift-F3, but an answer that looks the same doesn't co
   var session = curling_session()
   keys = ".\u{1b}[1;2R\""
   _ = session.ask(5, rows)
-  expect session.type_bytes(keys) == ".”".bytes
+  expect session.sent_for(keys) == ".”".bytes
   _ = session.draw("\u{1b}[6n")
-  expect session.type_bytes(keys) == ".\u{1b}[1;2R”".bytes
-  expect session.type_bytes(keys) == ".\u{1b}[1;2R“".bytes
+  expect session.sent_for(keys) == ".\u{1b}[1;2R”".bytes
+  expect session.sent_for(keys) == ".\u{1b}[1;2R“".bytes
 }
 
 table Stroke | bytes: Str {
@@ -275,7 +279,7 @@ table Stroke | bytes: Str {
 test "the option changes only quote keys, each by what the editor has had" (strokes: List<Stroke>) {
   var curling = curling_session(), plain = new_session(), had = ""
   for stroke in strokes {
-    var expected = plain.type_bytes(stroke.bytes).utf8_lossy()
+    var expected = plain.sent_for(stroke.bytes).utf8_lossy()
     if stroke is :double | :single {
       _ = expected.pop()
       before = (had + expected).replace(Stroke.hover.bytes, "")
@@ -286,7 +290,30 @@ test "the option changes only quote keys, each by what the editor has had" (stro
       expected.push_char(if opens { opening } else { closing })
     }
 
-    expect curling.type_bytes(stroke.bytes) == expected.bytes
+    expect curling.sent_for(stroke.bytes) == expected.bytes
     had.add(expected)
   }
+}
+
+// Returns what the editor is sent, with a bar at each pause. Its terminal makes a signal of ~.
+fn with_pauses(keys: Str) -> Text {
+  var session = new_session()
+  sent = session.type_bytes(keys, "~")
+  var bytes = copy sent.bytes
+  for pause in reverse sent.pauses { bytes.insert(pause, '|') }
+  bytes.utf8_lossy()
+}
+
+test "only the first key after a syllable that may interrupt waits for the editor" {
+  key = each("\u{3}", "\u{7}", "\u{1b}\u{3}", "\u{1b}[99;5u", "~")
+  expect with_pauses("{key}gks{key}{key}rk {key}") == "{key}한|{key}{key}가 |{key}"
+}
+
+test "ordinary typing never waits" {
+  expect not with_pauses("rk rk\rrk\trk\nrk\u{1b}[Drk\u{1b}xrk\u{0}a\u{8}").contains("|")
+}
+
+test "nor does a paste, unless it would throw away the syllable that it finishes" {
+  paste = "\u{1b}[200~a\u{3}~~\u{1b}[201~"
+  expect with_pauses("rk.{paste}rk{paste}") == "가.a\u{3}~~가a\u{3}|~~"
 }

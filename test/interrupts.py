@@ -35,7 +35,7 @@ while keys := os.read(0, 4096):
 """
 
 CTRL_KEYS = [chr(code) for code in range(1, 32) if chr(code) != "\b"]
-OTHER_KEYS = [" ", "~", "\x1b\x03", "\x1bx", "\x1b[27;5;99~", "\x1b[99;5u", "\x1b[D", "\x1bOP"]
+OTHER_KEYS = [" ", "@", "\x1b\x03", "\x1bx", "\x1b[27;5;99~", "\x1b[99;5u", "\x1b[D", "\x1bOP"]
 SYLLABLES = [("g", "ㅎ"), ("gks", "한"), ("ekfrk", "달가"), ("rk.gksr\x7fk", "가.한ㅏ"), (f"s{F9}\x7f", "ㄴ")]
 
 
@@ -64,7 +64,7 @@ def test_a_waiting_editor_keeps_the_syllable_whichever_key_follows():
     keys = CTRL_KEYS + OTHER_KEYS
     check_keeps_syllables("raw", "", [], keys)
     check_keeps_syllables("usual", "isig", ["\x03", "\x1c", "\x1a"], [key for key in keys if key != "\x1b\x03"])
-    check_keeps_syllables("odd", "isig intr ^G quit '~' susp ^I", ["\x07", "~", "\t"], keys)
+    check_keeps_syllables("odd", "isig intr ^G quit @ susp ^I", ["\x07", "@", "\t"], keys)
 
 
 def test_so_does_one_that_looks_for_keys_only_now_and_then():
