@@ -99,6 +99,11 @@ test "it can be Ctrl-Space, if the toggle isn't" {
   expect_sent("--pick ctrl-space --toggle ctrl-t", "r\u{0}1\u{14}r", "…r")
 }
 
+test "the Escape that closes the list is a key of its own, even if the next comes with it" {
+  keys = "s{f9}\u{1b}1s{f9}\u{1b}k\u{1b}fs{f9}\u{1b}OC\r"
+  expect_sent("", keys, "ㄴ1나\u{1b}f”")
+}
+
 test "--curly-quotes curls both kinds of quote" {
   keys = "\"dkssud.\"\rrmsms 'rja'dmf"
   expect_sent("--curly-quotes", keys, "“안녕.”\r그는 ‘검’을")

@@ -3,7 +3,7 @@
 import shlex
 import time
 
-from harness import PROGRAM, contents, expect
+from harness import F9, PROGRAM, Terminal, contents, expect
 from tmux_harness import press, screen, skip_without, tmux, wait_until
 
 skip_without("tmux", "vim")
@@ -90,5 +90,22 @@ try:
         tmux("send-keys", "C-Space", ":wq", "Enter")
         wait_until(lambda: contents(name))
         expect(contents(name).decode(), f"{text}\n")
+
+    # tmux holds an attached client's Escape back, and sends it together with the next key.
+    with open("e.txt", "w", encoding="utf-8") as file:
+        file.write("첫 줄\n둘째 줄\n")
+    tmux("new-window", PROGRAM, "--vi", *clean_vim, "e.txt")
+    with Terminal("TERM=xterm", "tmux", "-u", "-S", "socket", "attach", program="env") as client:
+        client.wait_for("둘째")
+        client.type(f"A\0 s{F9}")
+        client.wait_for("「")
+        client.type("\x1b")
+        time.sleep(0.3)
+        client.type("dd\x1b")
+        client.wait_until(lambda: "INSERT" not in screen())
+        time.sleep(1)
+        client.type(":w\r")
+        client.wait_for("written")
+        expect(contents("e.txt").decode(), "첫 줄 ㄴㅇㅇ\n둘째 줄\n")
 finally:
     tmux("kill-server")
