@@ -40,6 +40,10 @@ spec fn Session.has_pressed(self, before: Session, sent: [u8]) -> Bool {
     // Each keeps the rules of typing, apart from one answer if the relay is owed one.
     and (every press in @presses { press.keeps_rules() or is_answer(press) })
     and @presses.count(press => not press.keeps_rules()) + @answers_owed() == before.answers_owed()
+    // The Escape that closes the list is never taken for the next key's Alt.
+    and every press in @presses {
+      if press.before.menu is not none and press.input.kind is :alt { press.input.bytes.size != 2 }
+    }
 }
 
 spec fn keyboard_after(first: Keyboard, presses: [Press]) -> Keyboard {

@@ -144,6 +144,43 @@ test "a choice comes once for each pick, in place of just its letters" (
   expect letters_of(text.replace("(", "").replace(")", "")) == letters_of(letters)
 }
 
+// Opens ㄴ's list in a modal editor. Returns what that's sent for these reads, and then for ㅏ.
+fn sent_from_list(reads: [List<u8>]) -> List<u8> {
+  var session = Session(Settings { tables: tables.dubeolsik, is_modal: true }, columns, rows)
+  var got = session.sent_for(concat(["\u{0}s{f9}", reads[0]]))
+  for keys in reads[1..] { got.append(session.sent_for(keys)) }
+  got + session.sent_at_timeout() + session.sent_for("k") + session.finish().bytes
+}
+
+// Backspace only closes the list too, and can't be mistaken for the start of anything.
+fn expect_escape_only_closes(keys: [u8]) {
+  typed = concat(["\u{1b}", keys])
+  for cut in 0..=typed.size {
+    expect sent_from_list([typed[..cut], typed[cut..]])
+      == sent_from_list([concat(["\u{7f}", keys])])
+  }
+}
+
+test "Escape only closes the list, whichever key comes with it" {
+  for key in 0..256 { expect_escape_only_closes([u8(key)]) }
+}
+
+test "and whatever follows that key" (first: Stroke, rest: List<u8>) {
+  expect_escape_only_closes(concat([first.bytes, rest]))
+}
+
+test "even if the keys look like the start of a sequence" {
+  start = each("[", "O", "]", "P", "_", "[1;", "[ ", "[[", "[M", "O2", "]1rk", "Plrk", "_Grk")
+  next = each("", "\r", "\u{7f}", "é", "\u{1b}", "\u{1b}x", "\u{1b}[A", "\u{1b}[200~a\u{1b}[201~")
+  expect_escape_only_closes(start + next)
+}
+
+test "but a whole sequence is still that sequence, however it's cut" {
+  key = "\u{1b}{each("OP", "[3~", "[1;3A", "[[A", "[3$", "[M rk")}"
+  cut = each(0..key.size)
+  expect sent_from_list([key.bytes[..cut], key.bytes[cut..]]) == "ㄴ{key}ㅏ".bytes
+}
+
 // Returns the first row after each group of keys, with an editor that echoes.
 fn rows_after(groups: [Str]) -> List<Text> {
   hanja = choices.parse("검:劍:칼 검\n검:檢:검사할 검\n기:氣:기운 기")
