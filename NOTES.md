@@ -30,6 +30,7 @@
     the editor is sent.
 12. An editor that's waiting for my keys keeps my unfinished syllable, once, whichever command key
     follows it.
+13. The Escape that closes the list never reaches the editor, and the key after it is never lost.
 
 ## Other rules
 Typing:
@@ -47,7 +48,7 @@ Typing:
 - The toggle sends the unfinished syllable, and never reaches the editor. Nothing on the screen says
   which mode is on.
 - Escape reaches the editor 50 ms late, in case it begins a sequence. A key within that time counts
-  as that key with Alt, and isn't composed. After Alt-[ the wait is a second.
+  as that key with Alt, and isn't composed, unless the list is open. After Alt-[ the wait is a second.
 - A paste is known by the terminal's bracketed paste markers, which the editor gets only if it asked
   for them. On a terminal that has none, switch to Latin before pasting Latin letters. A paste is also
   composed if the connection stalls for 50 ms just after the first byte of its marker.
@@ -58,7 +59,9 @@ The list:
 - A syllable with an ending lists its last consonant's choices first. That's the letter that a vowel
   would pull off, so ㄱ for 닭 but ㄲ for 밖. Picking one sends the rest of the syllable before it.
 - The keypad's digits and Enter work the list too. An arrow or F9 with Shift, Ctrl or Alt is another
-  key, and so is any key within 50 ms of Escape.
+  key.
+- Escape and keys that could begin a sequence, such as `[`, leave the list open for up to a second after
+  the last of them, and are then taken one by one.
 - In `--choices`, blank lines, `#` lines and readings of more than one code point are skipped. Any colon
   after the second is part of the meaning, and a repeated choice is listed again. A line with under two
   colons, an empty reading or text, or a control character, such as a tab, is refused by its number,
@@ -80,7 +83,7 @@ The list:
 Quotes, with `--curly-quotes`:
 - What the editor is never sent doesn't count: an erased letter, the Backspace that erased it, and the
   list's keys. Nor does an empty paste. A picked choice counts by its last character.
-- A quote within 50 ms of Escape is a key with Alt, and stays straight.
+- A quote within 50 ms of Escape is a key with Alt, and stays straight, unless the list is open.
 - Dragging and the wheel count as clicks.
 - A key that comes as a sequence, such as the keypad's period, counts as the character that it types.
   If the terminal names only Shift and `'` or `9`, that's `"` or `(`, as on a Korean keyboard.

@@ -100,9 +100,10 @@ These rules hold once the relay has told which key you pressed. That's proved fo
 signs and Backspace, when no escape sequence arrives with them. It's only tested for all other keys,
 and for telling a key from a mouse move or an answer of the terminal's. So is reading the options.
 
-Telling keys apart can go wrong. In tmux, a key within half a second of Escape counts as a key with
-Alt, so an Escape that was meant for the list reaches the editor, unless tmux has
-`set -s escape-time 0`. [REVIEWS.md](REVIEWS.md) has the other known cases.
+Telling keys apart has a limit. While the list is open, Escape and the key after it are two keys,
+however close they come, and so is a key with Alt. But bytes that make a whole sequence still count as
+that sequence. So Escape, `O` and `C` together are the right arrow, and a key with Alt that the terminal
+sends as one sequence, such as `ESC [1;3A`, reaches the editor. [NOTES.md](NOTES.md) has the other limits.
 
 The screen:
 - The relay picks nothing to show but the unfinished syllable and the open list's page, whose entries

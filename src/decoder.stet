@@ -34,13 +34,36 @@ pub spec fn is_rightly_named(input: Input, is_pasting: Bool) -> Bool {
   }
 }
 
+pub spec fn are_rightly_named(inputs: [Input], was_pasting: Bool) -> Bool {
+  every at in 0..inputs.size {
+    is_rightly_named(inputs[at], is_pasting_after(was_pasting, inputs[..at]))
+  }
+}
+
 // Whether `inputs` are what's complete of the held bytes and then `bytes`, once and in order.
 pub spec fn is_decoded(before: Decoder, bytes: [u8], inputs: [Input], after: Decoder) -> Bool {
   bytes_of(inputs) + after.held == before.held + bytes
     and after.is_pasting == is_pasting_after(before.is_pasting, inputs)
-    and every at in 0..inputs.size {
-      is_rightly_named(inputs[at], is_pasting_after(before.is_pasting, inputs[..at]))
+    and are_rightly_named(inputs, before.is_pasting)
+}
+
+// Whether `keys` have the same bytes and pastes as `inputs`, some of which may have been split.
+pub spec fn is_split_of(keys: [Input], inputs: [Input]) -> Bool {
+  bytes_of(keys) == bytes_of(inputs)
+    and (if inputs.all(each => each.bytes.size == 1) { keys == inputs })
+    and every was_pasting: Bool {
+      is_pasting_after(was_pasting, keys) == is_pasting_after(was_pasting, inputs)
+        and if are_rightly_named(inputs, was_pasting) { are_rightly_named(keys, was_pasting) }
     }
+}
+
+pub proof fn splits_next(keys: [Input], inputs: [Input], parts: [Input], next: Input) {
+  require is_split_of(keys, inputs)
+  require parts == [next]
+    or (may_be_several_keys(next)
+      and are_keys_of(parts, next.bytes)
+      and bytes_of(parts) == next.bytes)
+  claim is_split_of(keys + parts, inputs + [next])
 }
 
 // Whether each of the bytes is a key by itself, since no sequence or paste has begun.
@@ -188,6 +211,23 @@ pub fn Decoder.flush(edit self) -> List<Input> {
   }
 
   string + [Input { kind, bytes: @held.take() }]
+}
+
+// Whether this may be Escape and then a key for each byte, since it's no whole sequence.
+pub fn may_be_several_keys(input: Input) -> Bool {
+  input.kind is :alt | :other and match input.bytes {
+    [_, _] => true
+    [_, _, .., last] => fit_in_sequence(input.bytes[..input.bytes.size - 1], last) is not :ends
+    else => false
+  }
+}
+
+pub fn each_as_key(bytes: [u8]) -> List<Input> {
+  claim are_keys_of(result, bytes) and bytes_of(result) == bytes
+
+  var keys = List<Input>()
+  for byte in bytes { keys.push(Input { kind: kind_of([byte]), bytes: [byte] }) }
+  keys
 }
 
 fn fit_in_paste(held: [u8], byte: u8) -> Fit {

@@ -9,7 +9,12 @@ pub fn Outbox.new(take bytes: List<u8> = []) -> Outbox { Outbox { bytes } }
 
 pub fn Outbox.add(edit self, bytes: [u8]) { @bytes.extend(bytes) }
 
-pub fn Outbox.add_pause(edit self) { @pauses.push(@bytes.size) }
+pub fn Outbox.add_with_pause(edit self, bytes: [u8], pause: Size) {
+  require pause <= bytes.size
+
+  @pauses.push(@bytes.size + pause)
+  @bytes.extend(bytes)
+}
 
 pub fn Outbox.append(edit self, more: Outbox) {
   claim @bytes == old @bytes + more.bytes

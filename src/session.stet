@@ -1,7 +1,10 @@
 // All that the relay knows between the terminal and the editor. It does no input or output.
 must not panic
 
-import ./decoder { Decoder, are_keys_of, bytes_of, is_decoded }
+import ./decoder {
+  Decoder, are_keys_of, bytes_of, is_decoded, is_split_of, each_as_key, splits_next,
+  may_be_several_keys,
+}
 import ./dialect { Dialect }
 import ./display { Display }
 import ./input { Input }
@@ -33,6 +36,7 @@ spec fn Session.inputs(self) -> [Input] { @presses.map(press => press.input) }
 spec fn Session.has_pressed(self, before: Session, sent: [u8]) -> Bool {
   sent == @presses.flat_map(press => press.sent)
     and identical(@keyboard, keyboard_after(before.keyboard, @presses))
+    and @display.wants_markers == before.display.wants_markers
     and (every at in 0..@presses.size {
       identical(@presses[at].before, keyboard_after(before.keyboard, @presses[..at]))
         and @presses[at].wants_markers == before.display.wants_markers
@@ -187,8 +191,9 @@ pub fn Session.finish(edit self) -> Outbox {
 }
 
 fn Session.press_all(edit self, inputs: [Input], signal_keys: [u8]) -> Outbox {
-  claim @inputs() == inputs and @has_pressed(old self, result.bytes) and @decoder == old @decoder
-  claim if (old @keyboard).pending() is none and inputs.all(each => each.kind is :pasted) {
+  claim is_split_of(@inputs(), inputs)
+  claim @has_pressed(old self, result.bytes) and @decoder == old @decoder
+  claim if (old @keyboard).pending() is none and @inputs().all(each => each.kind is :pasted) {
     result.bytes == bytes_of(inputs)
   }
 
@@ -196,44 +201,68 @@ fn Session.press_all(edit self, inputs: [Input], signal_keys: [u8]) -> Outbox {
   @presses = proof_only([])
   for at, each in inputs {
     // The record has each input so far, and accounts for all that has been sent.
-    invariant @inputs() == inputs[..at] and @has_pressed(old self, sent.bytes)
-    invariant if (old @keyboard).pending() is none and inputs.all(each => each.kind is :pasted) {
+    invariant is_split_of(@inputs(), inputs[..at]) and @has_pressed(old self, sent.bytes)
+    invariant if (old @keyboard).pending() is none and @inputs().all(each => each.kind is :pasted) {
       sent.bytes == bytes_of(inputs[..at]) and @keyboard.pending() is none
     }
 
-    // A paste only ever waits for the syllable that it finishes.
-    if each.kind is :paste_start { @has_composed = false }
-    if @keyboard.pending() is not none { @has_composed = true }
+    spec earlier = @inputs()
 
-    spec before = @keyboard
-    spec awaits_position = @display.awaits_position()
-    bytes = @press(each)
-    @presses = proof_only(
-      @presses + [
-        Press {
-          before,
-          input: each,
-          wants_markers: @display.wants_markers,
-          awaits_position,
-          sent: bytes,
-          after: @keyboard,
-        },
-      ]
-    )
+    // tmux holds Escape back, and sends it together with the next key.
+    if @keyboard.menu is not none and may_be_several_keys(each) {
+      keys = each_as_key(each.bytes)
+      proof splits_next(earlier, inputs[..at], keys, each)
+      for place, key in keys {
+        invariant @inputs() == earlier + keys[..place] and @has_pressed(old self, sent.bytes)
 
-    if @has_composed
-        and each.may_interrupt(signal_keys)
-        and bytes.strip_suffix(each.bytes) is some(syllable) {
-      sent.add(syllable)
-      sent.add_pause()
-      sent.add(each.bytes)
-      @has_composed = false
+        @press_into(edit sent, key, signal_keys)
+      }
     } else {
-      sent.add(bytes)
+      proof splits_next(earlier, inputs[..at], [each], each)
+      @press_into(edit sent, each, signal_keys)
     }
   }
 
   sent
+}
+
+fn Session.press_into(edit self, edit sent: Outbox, input: Input, signal_keys: [u8]) {
+  proved require if @keyboard.menu is not none { not may_be_several_keys(input) }
+  claim @inputs() == (old self).inputs() + [input] and @decoder == old @decoder
+  claim every start: Session {
+    if (old self).has_pressed(start, old sent.bytes) { @has_pressed(start, sent.bytes) }
+  }
+
+  claim if (old @keyboard).pending() is none and input.kind is :pasted {
+    sent.bytes == old sent.bytes + input.bytes and @keyboard.pending() is none
+  }
+
+  // A paste only ever waits for the syllable that it finishes.
+  if input.kind is :paste_start { @has_composed = false }
+  if @keyboard.pending() is not none { @has_composed = true }
+
+  spec before = @keyboard
+  spec awaits_position = @display.awaits_position()
+  bytes = @press(input)
+  @presses = proof_only(
+    @presses + [
+      Press {
+        before,
+        input,
+        wants_markers: @display.wants_markers,
+        awaits_position,
+        sent: bytes,
+        after: @keyboard,
+      },
+    ]
+  )
+
+  if @has_composed and input.may_interrupt(signal_keys) and bytes.ends_with(input.bytes) {
+    sent.add_with_pause(bytes, bytes.size - input.bytes.size)
+    @has_composed = false
+  } else {
+    sent.add(bytes)
+  }
 }
 
 fn Session.press(edit self, input: Input) -> List<u8> {
