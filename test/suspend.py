@@ -1,13 +1,12 @@
 #!/usr/bin/env python3
 """Checks that Ctrl-Z reaches the shell, and that `fg` brings the editor back with nothing lost."""
-import contextlib
 import itertools
 import os
-import shlex
 import sys
 import time
 
-from harness import PATIENCE, PROGRAM, Terminal, contents, expect, raw, run_all
+from harness import PROGRAM, Terminal, contents, expect, raw, run_all
+from shell_harness import Shell, own_processes, wait_until
 
 # It records its keys. At Ctrl-Z it stops its process group, and waits to be continued.
 RECORDER = r"""
@@ -50,27 +49,6 @@ def python(name, source):
     with open(f"{name}.py", "w") as file:
         file.write(source)
     return [sys.executable, f"{name}.py", name]
-
-
-class Shell(Terminal):
-    """An interactive bash, which has been given one command."""
-
-    def __init__(self, *command):
-        super().__init__("PS1=prompt> ", "bash", "--norc", "--noediting", "+o", "history", "-i", program="env")
-        self.wait_for("prompt> ")
-        self.send(shlex.join(command) + "\n")
-
-    def send(self, keys, *answers):
-        self.output.clear()
-        self.type(keys)
-        for answer in answers:
-            self.wait_for(answer)
-
-    def suspend(self, keys=""):
-        self.send(keys + "\x1a", "Stopped", "prompt> ")
-
-    def resume(self):
-        self.send("fg\n", "\x1b[?2004h")
 
 
 def test_an_editor_that_waits_to_be_continued():
@@ -164,24 +142,6 @@ def test_the_shell_sees_just_what_it_would_of_the_editor_alone():
         for setup in "", f"trap '' {name}; ", f"trap : {name}; ":
             editor = ["bash", "-c", f"{setup}kill -{name} {target}; exit 3"]
             assert first_report(PROGRAM, *editor) == first_report(*editor), editor
-
-
-def wait_until(condition):
-    """Waits without reading the terminal, which may have been closed."""
-    deadline = time.monotonic() + PATIENCE
-    while not condition():
-        assert time.monotonic() < deadline, "timed out"
-        time.sleep(0.01)
-
-
-def own_processes():
-    """Returns the processes that run the program in this script's folder."""
-    found = []
-    for pid in filter(str.isdigit, os.listdir("/proc")):
-        with contextlib.suppress(OSError):
-            if os.path.samefile(f"/proc/{pid}/exe", PROGRAM) and os.path.samefile(f"/proc/{pid}/cwd", "."):
-                found.append(int(pid))
-    return found
 
 
 def test_the_relay_leaves_no_process_however_it_ends():
