@@ -1,8 +1,9 @@
 #!/usr/bin/env python3
 """Checks what becomes of the processes that the editor started, once it has ended."""
+import itertools
 import os
 
-from harness import PROGRAM, contents, expect, run_all
+from harness import PROGRAM, Terminal, contents, expect, run_all
 from shell_harness import Shell, own_processes, wait_until
 from tmux_harness import skip_without
 
@@ -20,6 +21,41 @@ def test_a_backup_that_vim_started_is_made_after_it_quits():
         expect(own_processes(), [])
         shell.send("echo code $?\n", "code 0")
         wait_until(lambda: contents("backup.txt") == b"draft\n")
+
+
+def job(name):
+    """Returns a command that prints "ready", and records its fate once it's asked or hung up on."""
+    wait = f"for _ in $(seq 600); do [ -e {name}.asked ] && break; sleep 0.05; done"
+    return f"(trap 'echo hung up > {name}; exit' HUP; echo re''ady; {wait}; echo late; echo lived > {name})"
+
+
+def fate(name):
+    open(f"{name}.asked", "w").close()
+    wait_until(lambda: contents(name))
+    return contents(name).decode().strip()
+
+
+def test_a_job_lives_on_as_it_would_alone_however_it_starts_and_the_editor_ends():
+    starts = ["{} &", "({} &);", "set -m; {} &", "{} | cat &"]
+    ends = [("exit 0", "\r", 0), ("exit 3", "\r", 3), ("kill -HUP $$", "\r", 129), ("kill -9 $$", "\r", 137), (":", "\x03", 130)]
+    for number, (start, (end, key, code), relay) in enumerate(itertools.product(starts, ends, [[], [PROGRAM]])):
+        name = f"job{number}"
+        command = [*relay, "sh", "-c", f"{start.format(job(name))} read _; {end}"]
+        with Shell(*command) as shell:
+            shell.wait_for("ready")
+            shell.send(key, "prompt> ")
+            expect(own_processes(), [])
+            shell.send("echo code $?.\n", f"code {code}.")
+            assert fate(name) == "lived", (relay, start, end)
+
+
+def test_what_has_the_terminal_is_still_hung_up_on_if_the_relay_ends_first():
+    for name, start in ("shared", "{} & wait"), ("own", "set -m; {}; true"):
+        with Terminal("sh", "-c", start.format(job(name))) as terminal:
+            terminal.wait_for("ready")
+            terminal.process.terminate()
+            terminal.exit_code()
+            expect(fate(name), "hung up")
 
 
 run_all(globals())
