@@ -136,8 +136,9 @@ Interrupting, stopping and ending:
   itself when it resumes, still loses them.
 - If another program stops the relay itself, the preview stays, and `fg` may paint old text on the
   shell's line.
-- The editor's parent is a second process, `hanrelay-leader`, which needs /proc to start. It ignores
+- The editor's parent is a second process, `hanrelay-leader`, which needs /proc to start. It outlives
   SIGTERM, SIGHUP, SIGINT and SIGQUIT, and goes when the relay does, however that ends.
 - If the terminal closes or the relay gets SIGTERM, SIGHUP, SIGINT or SIGQUIT, the editor is sent the
-  unfinished syllable and then SIGHUP. It's killed if it's still there 10 seconds later.
-  Meanwhile, a terminal that takes over a second for one write is shown nothing more.
+  unfinished syllable and then SIGHUP, which the jobs in its process group get too. It's killed if it's
+  still there 10 seconds later. Meanwhile, a terminal that takes over a second for one write is shown
+  nothing more.

@@ -31,6 +31,10 @@ the 5, you don't.
 It exits with the editor's code, with 126 or 127 if the editor can't be started, and with 2 for a
 wrong option, wrong tables or choices, or no terminal. [NOTES.md](NOTES.md) has the finer rules.
 
+Jobs that the editor started in the background live on when it quits, and the relay doesn't wait for
+them. Their terminal has gone, though, so what they then print to it may be lost or fail. Send that to
+a file.
+
 ## Marks and Hanja
 **F9** lists the choices for the unfinished syllable. These are built in:
 

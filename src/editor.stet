@@ -181,6 +181,6 @@ pub fn Editor.resize(self, columns: Int, rows: Int) { _ = Exec.resize(@terminal,
 
 // Signals the editor's process group, which may have ended already.
 pub fn Editor.signal(self, kind: unix.SignalKind) {
-  if kind is :cont { _ = Exec.signal(@leader.process, :cont, false) }
+  if kind is :cont | :hup { _ = Exec.signal(@leader.process, kind, false) }
   _ = ProcessControl.signal_group(@group, kind)
 }

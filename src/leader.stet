@@ -80,6 +80,22 @@ pub fn Leader.progress(self) -> Progress? {
 
 // The leader's work. It stops when the editor stops, and ends with its code.
 pub fn lead(own_copy: Command) -> u8 {
+  terminal = own_terminal(:input)
+
+  // What these do is up to the relay, even if they're sent to every process of that name.
+  sockets.ignore_signals<u8, NotStarted>([:term, :int, :quit], () => {
+    sockets.receive_signals([:hup], hangups => {
+      code = run_editor(own_copy, terminal)
+
+      // As the leader ends, the system hangs up on the foreground group, where the editor's jobs
+      // are. They live on, unless the relay has hung up.
+      if hangups.next(wait: 0s) is none { _ = Exec.reclaim_foreground(terminal) }
+      tasks.quit(code)  // while Ctrl-C, which now comes here, is still ignored
+    })
+  })
+}
+
+fn run_editor(own_copy: Command, terminal: net.ConnId) -> u8 {
   options = exec.Start {
     input: :inherit,
     output: :inherit,
@@ -90,21 +106,11 @@ pub fn lead(own_copy: Command) -> u8 {
     parent_death_signal: :hup,
   }
 
-  terminal = own_terminal(:input)
-
-  // What these do is up to the relay, even if they're sent to every process of that name.
-  sockets.ignore_signals([:term, :hup, :int, :quit], () => {
-    sockets.receive_signals([:usr1], questions => {
-      (editor, errors) = start_copy(own_copy, options)
-      failure = first_line(errors)
-      _ = Stderr.write(if failure.is_empty() { concat(["{Exec.pid(editor)}\n"]) } else { failure })
-      tasks.cancel_when(
-        () => follow(editor),
-        () => {
-          while questions.next() is not none { _ = Stderr.write(wait_for_progress(terminal).name) }
-        },
-      )
-    })
+  sockets.receive_signals([:usr1], questions => {
+    (editor, errors) = start_copy(own_copy, options)
+    failure = first_line(errors)
+    _ = Stderr.write(if failure.is_empty() { concat(["{Exec.pid(editor)}\n"]) } else { failure })
+    tasks.cancel_when(() => follow(editor), () => answer_all(questions, terminal))
   })
 }
 
@@ -119,6 +125,10 @@ fn follow(editor: exec.Child) -> u8 {
       :running => {}
     }
   }
+}
+
+fn answer_all(questions: sockets.SignalQueue, terminal: net.ConnId) {
+  while questions.next() is not none { _ = Stderr.write(wait_for_progress(terminal).name) }
 }
 
 fn wait_for_progress(terminal: net.ConnId) -> Progress {

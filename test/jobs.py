@@ -49,6 +49,15 @@ def test_a_job_lives_on_as_it_would_alone_however_it_starts_and_the_editor_ends(
             assert fate(name) == "lived", (relay, start, end)
 
 
+def test_the_code_is_the_editors_even_if_ctrl_c_comes_as_it_ends():
+    editor = ["sh", "-c", "trap '' INT; stty isig; echo ready; sleep 0.05; exit 3"]
+    for _ in range(20):
+        with Terminal("-c", 'stty -isig; exec "$@"', "sh", PROGRAM, *editor, program="sh") as terminal:
+            terminal.wait_for("ready")
+            terminal.wait_until(lambda: terminal.type("\x03") or terminal.process.poll() is not None, pause=0)
+            expect(terminal.exit_code(), 3)
+
+
 def test_what_has_the_terminal_is_still_hung_up_on_if_the_relay_ends_first():
     for name, start in ("shared", "{} & wait"), ("own", "set -m; {}; true"):
         with Terminal("sh", "-c", start.format(job(name))) as terminal:
