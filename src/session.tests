@@ -229,6 +229,32 @@ test "the editor gets the answer to its own question, even if a resize comes fir
   expect session.sent_for(answers) == "\u{1b}[1;1R".bytes
 }
 
+test "an editor that asks where the cursor is after each echo gets whole syllables" {
+  var session = Session(Settings { tables: tables.dubeolsik }, 80, 2)
+  var pane = tui.Pane.new(80, 2, 0), got = ""
+  _ = pane.push(session.draw(each("> ", "\r\n> ")))
+  for key in "dkssudgktpdy.".bytes {
+    echo = session.sent_for([key]).utf8_lossy()
+    if echo.is_empty() { continue }
+    answer = pane.push(session.draw("{echo}\u{1b}[6n"))
+    got += echo + session.sent_for(answer).utf8_lossy().trim_suffix(answer)
+  }
+
+  expect got == "안녕하세요."
+}
+
+test "each question takes one answer, and what looks like another is Ctrl-F3" {
+  var session = new_session()
+  _ = session.draw("\u{1b}[6n")
+  expect session.sent_for("rk\u{1b}[1;5Rs\u{1b}[1;5R") == "\u{1b}[1;5R간\u{1b}[1;5R".bytes
+}
+
+test "an answer that looks like Shift-F3 leaves the list open" {
+  var session = new_session()
+  _ = session.draw("\u{1b}[6n")
+  expect session.sent_for("s{f9}\u{1b}[1;2R1") == "\u{1b}[1;2R“".bytes
+}
+
 type Event = editor_asks | editor_prints | relay_asks | relay_resizes | answer_arrives
 
 test "however questions and slow answers cross, the editor gets just its own" (
