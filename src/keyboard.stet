@@ -78,6 +78,12 @@ pub spec data Press {
 // All the rules of typing.
 pub spec fn Press.keeps_rules(self) -> Bool {
   opaque
+
+  // The answer that the editor is waiting for reaches it, and changes nothing, whatever it says.
+  if @awaits_position and @input.cursor_position() is not none {
+    return @sent == @input.bytes and identical(@after, @before)
+  }
+
   (if @is_for_list() {
     @works_list_rightly() and @after.is_korean == @before.is_korean
   } else {
@@ -220,7 +226,6 @@ spec fn Press.text_for_next_quote(self) -> [u8] {
     :backspace => if @before.pending() is none { text + [0x7f] } else { text }
     :paste_start | :paste_end => with_syllable
     :other if @input.bytes == "\u{1b}[O".bytes => with_syllable
-    :other if @awaits_position and @input.cursor_position() is not none => with_syllable
     :pasted => text + @sent
     :other if @input.bytes.size == 1 => text + @sent
     else => if @input.character() is some(char) { with_syllable + "{char}".bytes } else { [] }

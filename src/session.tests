@@ -255,6 +255,25 @@ test "an answer that looks like Shift-F3 leaves the list open" {
   expect session.sent_for("s{f9}\u{1b}[1;2R1") == "\u{1b}[1;2R“".bytes
 }
 
+type Place = Int where 1 <= it <= 30
+
+test "answers change nothing that's typed, wherever the cursor is" (
+  turns: List<(Stroke, List<(Place, Place)>)>,
+) {
+  var asking = curling_session(), quiet = curling_session()
+  for (stroke, places) in turns {
+    _ = asking.draw("\u{1b}[6n".repeat(places.size))
+    expect asking.sent_for(stroke.bytes) == quiet.sent_for(stroke.bytes)
+    for (row, column) in places {
+      answer = "\u{1b}[{row};{column}R"
+      expect asking.sent_for(answer) == answer.bytes
+    }
+  }
+
+  // No question is left, so this is a key.
+  expect asking.sent_for("s\u{1b}[1;2R") == quiet.sent_for("s\u{1b}[1;2R")
+}
+
 type Event = editor_asks | editor_prints | relay_asks | relay_resizes | answer_arrives
 
 test "however questions and slow answers cross, the editor gets just its own" (
