@@ -31,6 +31,7 @@
 12. An editor that's waiting for my keys keeps my unfinished syllable, once, whichever command key
     follows it.
 13. The Escape that closes the list never reaches the editor, and the key after it is never lost.
+14. The terminal's answer to the editor never finishes my syllable, wherever the cursor is.
 
 ## Other rules
 Typing:
@@ -45,6 +46,8 @@ Typing:
 - Every key that isn't a letter or Backspace, and doesn't open or work the list, is a command key. So
   are a click and the window's loss of focus. The terminal's answers, key releases and mouse moves are
   passed on, and leave the syllable unfinished and the list open.
+- While the editor is waiting for a cursor position, what looks like one is the answer, and each question
+  takes one. Otherwise `ESC [1;2R` to `ESC [1;16R` are F3 with Shift, Ctrl or Alt.
 - The toggle sends the unfinished syllable, and never reaches the editor. Nothing on the screen says
   which mode is on.
 - Escape reaches the editor 50 ms late, in case it begins a sequence. A key within that time counts
@@ -87,8 +90,6 @@ Quotes, with `--curly-quotes`:
 - Dragging and the wheel count as clicks.
 - A key that comes as a sequence, such as the keypad's period, counts as the character that it types.
   If the terminal names only Shift and `'` or `9`, that's `"` or `(`, as on a Korean keyboard.
-- F3 with Shift, Ctrl or Alt looks like a cursor position, so it doesn't count while the editor is
-  waiting for one.
 
 The screen:
 - The terminals to follow are xterm and tmux, each with its own way of counting emoji such as 👍🏽. The

@@ -277,6 +277,9 @@ pub fn Keyboard.press(
     }
   }
 
+  // On the top row, an answer can have the bytes of F3 with a modifier.
+  if awaits_position and input.cursor_position() is not none { return input.bytes }
+
   is_pick_key = input.kind == if @pick is some(key) { :control(key.code) } else { :f9 }
   if @menu is not none {
     if is_pick_key { return @work_list(:move(:next_page)) }
@@ -311,7 +314,7 @@ pub fn Keyboard.press(
   if @curls_quotes {
     @context.add(bytes)
     if @quote_for(input) is some(quote) { return bytes + @noted(copy quote.bytes) }
-    @note_input(input, awaits_position)
+    @note_input(input)
   }
 
   if is_passed_on { bytes.extend(input.bytes) }
@@ -329,12 +332,11 @@ fn Keyboard.noted(edit self, take text: List<u8>) -> List<u8> {
 }
 
 // Remembers a key, or a piece of a paste, for the next quote.
-fn Keyboard.note_input(edit self, input: Input, awaits_position: Bool) {
+fn Keyboard.note_input(edit self, input: Input) {
   match input.kind {
     // These finish a syllable, but nobody pressed them.
     :paste_start | :paste_end => {}
     :other if input.bytes == focus_lost.bytes => {}
-    :other if awaits_position and input.cursor_position() is not none => {}
 
     :pasted => @context.add(input.bytes)
     :other if input.bytes.size == 1 => @context.add(input.bytes)  // text that isn't ASCII
