@@ -27,6 +27,7 @@ fn with_files(program: concurrent fn() -> u8, scene: fn()) {
       ("wrong", "key g ㄱ\nvowel ㅏ ㄱ ㅐ\n"),
       ("empty", ""),
       ("apostrophe", "{built_in_tables}key ' ㅌ\n"),
+      ("signs", "{built_in_tables}key ' ㅌ\nkey : ㅋ\n"),
       ("hanja", "# Hanja\n검:劍:칼 검\n검:檢:검사할 검\n검기:劍氣:\n기:氣:기운 기\nㄱ:……:\n"),
       ("faulty", "# Hanja\n기:氣:\n검:劍\n"),
     ],
@@ -135,6 +136,14 @@ test "a mouse move before it doesn't count" {
 
 test "a quote key that the tables give a letter types that letter" {
   expect_sent("--curly-quotes --tables apostrophe", `"'k"`, "“타”")
+}
+
+test "Shift-1 in kitty's short form doesn't pick, and closes the list" {
+  expect_sent("", "s{f9}\u{1b}[49;2u1", "ㄴ\u{1b}[49;2u1")
+}
+
+test "the tables and quotes take such a key as shifted too" {
+  expect_sent("--curly-quotes --tables signs", "\u{1b}[39;2u\u{1b}[59;2uk'k ", "“카타 ")
 }
 
 fn refusal(message: Str) -> CommandResult {
