@@ -399,3 +399,27 @@ test "nor does a paste, unless it would throw away the syllable that it finishes
   paste = "\u{1b}[200~a\u{3}~~\u{1b}[201~"
   expect with_pauses("rk.{paste}rk{paste}") == "가.a\u{3}~~가a\u{3}|~~"
 }
+
+// Each word is what a key of a Korean keyboard types, without Shift and then with it.
+const key_caps: Str = """
+  `~ 1! 2@ 3# 4$ 5% 6^ 7& 8* 9( 0) -_ =+
+  qQ wW eE rR tT yY uU iI oO pP [\{ ]} \\|
+  aA sS dD fF gG hH jJ kK lL ;: '"
+  zZ xX cC vV bB nN mM ,< .> /?
+  """
+
+test "a key with Shift does just what its character would, in any form and any place" {
+  cap = each(key_caps.words().list())
+  (key, shifted) = (cap[0], cap[1])
+  letters = each("", "key {Char(key)} ㅗ", "key {Char(shifted)} ㅜ")
+  nieun = if key == 's' { "d" } else { "s" }
+  settings = Settings { tables: tables.parse("key {nieun} ㄴ\n{letters}"), curls_quotes: true }
+  short_forms = ["{key};2u", "{key};130:2u", "{key}::{key};2u", "{key};2;{shifted}u"]
+  for form in short_forms[..] + ["{key}:{shifted};2u", "{shifted};2u", "27;2;{shifted}~"] {
+    for before in ["", "{nieun}", "{nieun}{f9}"] {
+      var extended = Session(settings, columns, rows), plain = copy extended
+      got = extended.sent_for("{before}\u{1b}[{form}'\"")
+      expect got.replace("\u{1b}[{form}", [shifted]) == plain.sent_for("{before}{Char(shifted)}'\"")
+    }
+  }
+}
