@@ -48,6 +48,8 @@ Typing:
   passed on, and leave the syllable unfinished and the list open.
 - While the editor is waiting for a cursor position, what looks like one is the answer, and each question
   takes one. Otherwise `ESC [1;2R` to `ESC [1;16R` are F3 with Shift, Ctrl or Alt.
+- If kitty's form names only Shift and an ASCII key, that counts as what Shift makes of it on a standard
+  Korean keyboard, for the list, the tables and quotes alike. A key that's passed on keeps its bytes.
 - The toggle sends the unfinished syllable, and never reaches the editor. Nothing on the screen says
   which mode is on.
 - Escape reaches the editor 50 ms late, in case it begins a sequence. A key within that time counts
@@ -89,7 +91,6 @@ Quotes, with `--curly-quotes`:
 - A quote within 50 ms of Escape is a key with Alt, and stays straight, unless the list is open.
 - Dragging and the wheel count as clicks.
 - A key that comes as a sequence, such as the keypad's period, counts as the character that it types.
-  If the terminal names only Shift and `'` or `9`, that's `"` or `(`, as on a Korean keyboard.
 
 The screen:
 - The terminals to follow are xterm and tmux, each with its own way of counting emoji such as 👍🏽. The

@@ -32,23 +32,13 @@ pub data Input { kind: Kind, bytes: List<u8> }
 pub fn Input.character(self) -> Char? {
   // So no other key, and no pasted text, is ever curled.
   claim if result is not none { @kind is :character(_) | :keypad(_) }
-  claim if @kind is :character(key) and @bytes.size == 1 { result == key }
+  claim if @kind is :character(key) { result == key }
 
   match @kind {
-    // These are the two keys whose Shift matters to a quote.
-    :character('\'') if @is_named_unshifted() => '"'
-    :character('9') if @is_named_unshifted() => '('
     :character(key) => key
     :keypad(key) if key != '\r' => key
     else => none
   }
-}
-
-// Whether it's in kitty's form with Shift held, but doesn't say what Shift makes of the key.
-fn Input.is_named_unshifted(self) -> Bool {
-  @bytes.strip_prefix("\u{1b}[")?.strip_suffix("u") is some(body)
-    and fields_of(body) is [[_], [some(modifiers), ..], ..]
-    and held_keys(modifiers) == 1
 }
 
 // Whether the editor or its terminal may take this for an interrupt, and throw away what came with
@@ -152,21 +142,32 @@ const markers = ascii_set("<?>")
 fn is_hover(button: Int) -> Bool { (button & 0b1110_0011) == 0b0010_0011 }
 
 // Editors such as vim, Neovim and Helix ask the terminal to send some ordinary keys as sequences.
-// xterm's form is 27;MODIFIERS;KEY~ and kitty's is KEY:SHIFTED;MODIFIERS:EVENT u. F9 and the arrows
-// may have those modifiers too. Returns none if the sequence is in none of these forms.
+// xterm's form is 27;MODIFIERS;KEY~ and kitty's is KEY:SHIFTED;MODIFIERS:EVENT;TEXT u. F9 and the
+// arrows may have those modifiers too. Returns none if the sequence is in none of these forms.
 fn kind_of_extended_key(body: [u8], final: u8) -> Kind? {
   if body.first() is not some('0'..='9') { return none }
   fields = fields_of(body)
   if fields is [_, [_, some(3)], ..] { return :report }  // A key was released.
   modifiers = if fields is [_, [some(number), ..], ..] { number } else { 1 }
+  text: Int? = if fields is [_, _, [code]] { code } else { none }
   match (fields[..], final) {
     ([[some(27)], _, [some(key)]], '~') => kind_of_key(key, none, modifiers)
-    ([[some(key)], ..], 'u') => kind_of_key(key, none, modifiers)
-    ([[some(key), shifted, ..], ..], 'u') => kind_of_key(key, shifted, modifiers)
+    ([[some(key), some(shifted), ..], ..], 'u') => kind_of_key(key, shifted, modifiers)
+    ([[some(key), ..], ..], 'u') => kind_of_key(key, shifted_sign(key, text), modifiers)
     ([[some(20)], ..], '~') if held_keys(modifiers) == 0 => :f9
     ([[some(1)], ..], _) if held_keys(modifiers) == 0 => arrow_for(final)
     else => none
   }
+}
+
+// The digits and signs of a standard Korean keyboard, and what Shift makes of each.
+const plain_signs: Str = "`1234567890-=[]\\;',./"
+const shifted_signs: Str = "~!@#$%^&*()_+\{}|:\"<>?"
+
+// Returns what such a key types with Shift. `text` is what it typed, if the terminal says.
+fn shifted_sign(key: Int, text: Int?) -> Int? {
+  at = try plain_signs.bytes.find(try u8.of(key))
+  text else Int(shifted_signs[at])
 }
 
 fn fields_of(body: [u8]) -> List<List<Int?>> {
