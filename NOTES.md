@@ -1,12 +1,9 @@
 # Notes
 
 ## Open questions about the spec
-- Should straight quotes in a paste or a picked choice be curled too? For now they aren't, by rules 4
-  and 8, so they can still get into a chapter that way.
-- Should a quote open after the window has lost the focus, which is a command key otherwise? For now
-  that doesn't count, so I can look at another window and then close my quote.
-- Is a no-break or a full-width space (U+00A0, U+3000) a space, before a quote? For now only the
-  ordinary one is, so a quote closes after those.
+- Should a key with Alt that comes as one sequence count as Escape and that key, while the list is open?
+  tmux makes `ESC [1;3A` of Escape and an arrow within half a second. For now that's a whole sequence, so
+  it sends the syllable and reaches the editor as Alt-Up.
 
 ## Rules that must always hold
 1. Every letter that I type ends up in my text once and in order, unless I erase it or pick a choice in
@@ -57,6 +54,12 @@ Typing:
 - A paste is known by the terminal's bracketed paste markers, which the editor gets only if it asked
   for them. On a terminal that has none, switch to Latin before pasting Latin letters. A paste is also
   composed if the connection stalls for 50 ms just after the first byte of its marker.
+- A paste whose end marker is lost goes on until the next paste ends. Meanwhile letters stay Latin, and
+  the toggle goes to the editor.
+- With `--vi`, Ctrl-C leaves Korean on, though vim has left insert mode. So does an Escape that makes a
+  sequence with the next keys: `Oh` at once, as on a slow link, or `[` at once and `s` within a second.
+- In xterm's mouse mode 1015, a move counts as a key. In mode 1005, an event past column or row 95 has
+  its last bytes taken for keys, which can type something that nobody pressed.
 
 The list:
 - The pick key opens the unfinished syllable's list, or does nothing if it has no choices. With no
@@ -71,6 +74,8 @@ The list:
   after the second is part of the meaning, and a repeated choice is listed again. A line with under two
   colons, an empty reading or text, or a control character, such as a tab, is refused by its number,
   even if its reading is long, as in `검기:劍氣`.
+- Only the last `--choices` counts. Nothing warns of that, or of a skipped reading, which may be a single
+  syllable in the decomposed form that some Mac tools write.
 - On the alternate screen the list starts under the preview, or above it on the last row. Otherwise, or
   with only one row, it follows the preview. It moves left to fit, and takes the preview's colors.
 - A preview in the list's row moves left with it, and is hidden only if the window can't hold both.
@@ -90,6 +95,7 @@ Quotes, with `--curly-quotes`:
   list's keys. Nor does an empty paste. A picked choice counts by its last character.
 - A quote within 50 ms of Escape is a key with Alt, and stays straight, unless the list is open.
 - Dragging and the wheel count as clicks.
+- U+00A0 and U+3000 count as spaces, so a quote opens after them. Other blanks, such as U+2003, don't.
 - A key that comes as a sequence, such as the keypad's period, counts as the character that it types.
 
 The screen:
@@ -105,7 +111,8 @@ The screen:
   line until the editor redraws it.
 - In tmux, the same can follow text that's printed at the right edge with wrapping off or in insert
   mode, printed or inserted in the middle of a wide character, or moved by a line inserted outside the
-  scrolling region.
+  scrolling region. So it can after a repeat (`ESC [5b`) of a character that isn't ASCII, or a scrolling
+  region that's set in origin mode, where the list may also leave the cursor a row lower.
 - The relay asks the terminal where its cursor is at the start, after `fg`, and at a resize outside the
   alternate screen. The editor waits up to a second for that, and never gets the answer. A terminal that
   doesn't answer isn't asked again, and counts as starting at the top left and wrapping its lines again.
@@ -138,6 +145,8 @@ Interrupting, stopping and ending:
   itself when it resumes, still loses them.
 - If another program stops the relay itself, the preview stays, and `fg` may paint old text on the
   shell's line.
+- The editor gets no `STET_` variables, and its errors go to the terminal despite `2>file`. A script with
+  no `#!` line is refused.
 - The editor's parent is a second process, `hanrelay-leader`, which needs /proc to start. It outlives
   SIGTERM, SIGHUP, SIGINT and SIGQUIT, and goes when the relay does, however that ends.
 - If the terminal closes or the relay gets SIGTERM, SIGHUP, SIGINT or SIGQUIT, the editor is sent the
