@@ -162,12 +162,12 @@ fn typed_or_pasted(characters: Str) -> Text {
 }
 
 test "a quote opens after a blank or an opening mark" {
-  expect_opening(typed_or_pasted(" \t\r\n([\{“‘「『〈《【〔"))
+  expect_opening(typed_or_pasted(" \u{a0}\u{3000}\t\r\n([\{“‘「『〈《【〔"))
 }
 
 test "and closes after other text" {
-  // 갌 ends in the same byte as 「.
-  expect_closing(typed_or_pasted(")]}”’」』〉》】〕.?1r…é갌👍"))
+  // 갌 ends in the same byte as 「, à as U+00A0, and 가 as U+3000.
+  expect_closing(typed_or_pasted(")]}”’」』〉》】〕.?1r…é갌à가👍"))
 }
 
 test "it opens after a key that types no text" {

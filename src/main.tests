@@ -130,6 +130,11 @@ test "it's straight in Latin, opens after the toggle, and goes by the end of a p
   expect_sent("--curly-quotes", "rk\u{0}it's\u{0}\"\u{1b}[200~검기\u{1b}[201~\"", "가it's“검기”")
 }
 
+test "it opens after a full-width or a no-break space" {
+  keys = "\u{3000}\"sk\"\u{1b}[200~가\u{a0}\u{1b}[201~'sk'"
+  expect_sent("--curly-quotes", keys, "\u{3000}“나”가\u{a0}‘나’")
+}
+
 test "a mouse move before it doesn't count" {
   expect_sent("--curly-quotes", "rk.\u{1b}[<35;3;4M\"", "가.\u{1b}[<35;3;4M”")
 }

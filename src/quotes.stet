@@ -34,12 +34,14 @@ pub fn Context.curled(self, key: Char) -> Str? {
 pub spec fn opens_after(text: [u8]) -> Bool {
   text.size == 0
     or text[text.size - 1] is ' ' | '\t' | '\r' | '\n' | '(' | '[' | '{'
-    or (text.size >= 3 and any mark in ["“", "‘", "「", "『", "〈", "《", "【", "〔"] {
+    or (text.size >= 2 and text[text.size - 2..] == "\u{a0}".bytes)
+    or (text.size >= 3 and any mark in ["\u{3000}", "“", "‘", "「", "『", "〈", "《", "【", "〔"] {
       text[text.size - 3..] == mark.bytes
     })
 }
 
-const openers: List<Text> = " \t\r\n([\{“‘「『〈《【〔".char_list().map(char => "{char}")
+const openers: List<Text> =
+  " \u{a0}\u{3000}\t\r\n([\{“‘「『〈《【〔".char_list().map(char => "{char}")
 
 fn Context.is_opening(self) -> Bool {
   claim result == opens_after(@text)
