@@ -97,7 +97,12 @@ pub fn Decoder.push_all(edit self, bytes: [u8]) -> List<Input> {
         and (if 1 < at < bytes.size { @held == bytes[..at] })
     }
 
-    inputs.append(@push(byte))
+    // Most bytes are in no sequence, and a long paste would be slow if each had a list made for it.
+    if @held.is_empty() and byte != escape {
+      inputs.push(single_byte(byte, @is_pasting))
+    } else {
+      inputs.append(@push(byte))
+    }
   }
 
   inputs
@@ -154,18 +159,15 @@ pub fn Decoder.push(edit self, byte: u8) -> List<Input> {
     }
     :breaks => {
       inputs.append(@flush())
-      if byte == escape {
-        @held = [byte]
-      } else {
-        inputs.push(Input {
-          kind: if @is_pasting { :pasted } else { kind_of([byte]) },
-          bytes: [byte],
-        })
-      }
+      if byte == escape { @held = [byte] } else { inputs.push(single_byte(byte, @is_pasting)) }
     }
   }
 
   inputs
+}
+
+fn single_byte(byte: u8, is_pasted: Bool) -> Input {
+  Input { kind: if is_pasted { :pasted } else { kind_of([byte]) }, bytes: [byte] }
 }
 
 // An Escape in a string is either half of its end, ESC \, or the start of the next input. Once it's
@@ -226,7 +228,7 @@ pub fn each_as_key(bytes: [u8]) -> List<Input> {
   claim are_keys_of(result, bytes) and bytes_of(result) == bytes
 
   var keys = List<Input>()
-  for byte in bytes { keys.push(Input { kind: kind_of([byte]), bytes: [byte] }) }
+  for byte in bytes { keys.push(single_byte(byte, false)) }
   keys
 }
 
