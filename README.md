@@ -9,7 +9,8 @@ editor each finished one. The terminal and the editor have to use UTF-8.
     out/hanrelay --toggle ctrl-t --tables tables/dubeolsik.txt cat
 
 Type `gksrmf` for 한글. **Ctrl-Space** switches between Korean and Latin. Options go before the editor.
-Ctrl-Z and `fg` work as they do with the editor alone.
+Ctrl-C, Ctrl-Z and `fg` work as they do with the editor alone. An editor that's waiting for keys keeps
+the unfinished syllable, and a busy one is still interrupted within a second.
 
 | Option | What it does |
 |-|-|
@@ -61,7 +62,7 @@ Type `rja` F9, Space to get past ㅁ's marks, and `1`. Then type `rl` F9 `1`.
 With `--curly-quotes`, type `"dkssud."` for “안녕.” Whether a quote opens or closes goes by what the
 editor was sent just before it, which may be the syllable that the quote finishes. It opens:
 - if nothing has been sent since the start or the last toggle;
-- after a space, a tab or a line end;
+- after a space (ordinary, no-break or full-width), a tab or a line end;
 - after one of ( [ { “ ‘ 「 『 〈 《 【 〔;
 - after a key that types no text, such as an arrow, Ctrl-S or a click, except Backspace.
 
@@ -84,6 +85,10 @@ Typing, with any tables and choices:
   change the mode.
 - The syllable stays whole until you pick. A pick sends the choice, after the rest of the syllable if
   it's the consonant's. The syllable and the list are then gone.
+- While the list is open, the two bytes of Escape and a key never count as that key with Alt. Longer
+  runs of keys after Escape are only tested.
+- While the editor is waiting for a cursor position, one that comes is passed on, and leaves the
+  syllable, the list and the next quote as they were. Counting its questions is only tested.
 - Any other key closes the list. The next four rules are about those keys.
 - In Korean, each key that the tables have types its letter. That letter becomes the syllable's next
   part, or joins its last part as the tables say, or else finishes it. A vowel after an ending pulls
@@ -122,7 +127,8 @@ The screen:
 
 Sending, stopping and ending:
 - Only what comes of your keys is queued for the editor. It stays in the queue until it has been
-  written, or the editor's terminal has closed.
+  written, or the editor's terminal has closed. No write goes past a pause, where the editor has to
+  catch up before an interrupt. Where pauses go, and when they end, is only tested.
 - At a resize, the relay's copy of the screen gets the new size before the editor is told of it.
 - Before the relay stops for the shell, it takes its step for tidying the terminal. That this removes
   the preview and turns paste markers off is only tested.
@@ -147,7 +153,9 @@ That the relay acts on each key, signal and timeout at the right time is only te
 - The loop as a whole: timeouts, a paste of 10 MB, resizing, signals, and a closed or frozen terminal.
   Scripts in test/ run it on real pseudo-terminals.
 - That the editor stops just when it would alone, with a shell or none, that no letter is lost there,
-  and that the relay leaves no process behind.
+  and that the relay leaves none of its own processes behind.
+- That a waiting editor keeps the syllable whichever key follows it, that a stuck one is interrupted in
+  time, and that the editor's jobs live on.
 
 A few of the system's answers, such as that an exit code fits in a byte, are checked at run time.
 
@@ -156,5 +164,6 @@ Keys go through `decoder`, `input`, `keyboard` and `composer`. `menu` is the ope
 and `page` lays out its line. `quotes` says whether a quote opens. The editor's output goes through
 `display`, which follows it with `lexer` and `screen` so that `preview` can paint cells back. `widths`
 says how wide a character is, and `wrapping`, `rejoining` and `resizing` follow the terminal to a new
-size. `session` joins the two directions. `leader` is the process between the relay and the editor.
-Only it, `main`, `relay`, `editor` and `output` use the operating system.
+size. `session` joins the two directions, and `outbox` holds what it makes for the editor. `leader` is
+the process between the relay and the editor. Only it, `main`, `relay`, `editor` and `output` use the
+operating system.
