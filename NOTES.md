@@ -1,40 +1,29 @@
 # Notes
 
-## Open questions about the spec
-- Should a key with Alt that comes as one sequence count as Escape and that key, while the list is open?
-  tmux makes `ESC [1;3A` of Escape and an arrow within half a second. For now that's a whole sequence, so
-  it sends the syllable and reaches the editor as Alt-Up.
-
 ## Rules that must always hold
 1. Every letter that I type ends up in my text once and in order, unless I erase it or pick a choice in
-   its place. That holds when a vowel pulls the last consonant into a new syllable, too.
+   its place. That holds when a vowel pulls the last consonant into a new syllable, when I leave the
+   list, and when I stop and resume the editor.
 2. Backspace takes one letter off my unfinished syllable, and touches finished text only when there's
    no unfinished syllable. With the list open, it only closes that.
-3. A command key sends my unfinished syllable first, exactly once, and then does its job.
-4. What I paste reaches the editor exactly as it was.
-5. The preview leaves nothing behind: once it's gone, the screen is as the editor alone would have
-   drawn it. That holds with `--wide-marks` on a terminal of that kind, and when I widen the window.
-6. Nothing that I type, or that the editor prints, crashes or hangs the relay and loses my work.
-7. Ctrl-Z sends my unfinished syllable first, exactly once, and stopping and resuming never hang the
-   editor or lose a letter.
+3. A command key sends my unfinished syllable first, exactly once, and then does its job. An editor
+   that's waiting for my keys keeps that syllable, even if the key is Ctrl-C or Ctrl-Z.
+4. The terminal's answer to the editor never finishes my syllable, wherever the cursor is.
+5. What I paste reaches the editor exactly as it was.
+6. The preview and the list leave nothing behind: once they're gone, the screen is as the editor alone
+   would have drawn it. That holds with `--wide-marks` on a terminal of that kind, and when I widen the
+   window. What a narrower window pushes into the scrollback stays, since the relay never clears that.
+7. Nothing that I type, or that the editor prints, crashes or hangs the relay and loses my work.
+   Stopping and resuming never hang the editor.
 8. A choice reaches the editor only when I pick it, exactly once, in place of just the letters that it
-   stands for. The keys that work the list never reach the editor, and leaving it any other way loses
-   no letter.
-9. The list, like the preview, leaves nothing behind, except what a narrower window pushes into the
-   scrollback. The relay never clears the scrollback.
-10. A quote key that's curled sends exactly one quote, of its own kind, double or single.
-11. In Latin, or without `--curly-quotes`, no quote is curled. The option changes nothing else that
-    the editor is sent.
-12. An editor that's waiting for my keys keeps my unfinished syllable, once, whichever command key
-    follows it.
-13. The Escape that closes the list never reaches the editor, and the key after it is never lost.
-14. The terminal's answer to the editor never finishes my syllable, wherever the cursor is.
+   stands for. The keys that work the list never reach the editor, and the key after the list's Escape
+   is never lost. A key with Alt that comes as one sequence isn't one of the list's keys, so it sends
+   the syllable and reaches the editor.
+9. A quote key that's curled sends exactly one quote, of its own kind, double or single. Nothing else is
+   curled, and no quote is in Latin or without `--curly-quotes`.
 
 ## Other rules
 Typing:
-- The standard two-set (Dubeolsik) keys and combinations are built in, and `--tables FILE` supplies
-  others in their place.
-- Ctrl-Space is the toggle between Korean and Latin, unless `--toggle` names another key.
 - A letter that never gets to be a syllable is sent by itself, as in ㅋㅋ or ㅠㅠ.
 - A letter, for Backspace, is what one key typed. So ㅘ and ㄺ take two presses, and ㄲ takes one.
   Ctrl-H counts as Backspace.
@@ -46,7 +35,7 @@ Typing:
 - While the editor is waiting for a cursor position, what looks like one is the answer, and each question
   takes one. Otherwise `ESC [1;2R` to `ESC [1;16R` are F3 with Shift, Ctrl or Alt.
 - If kitty's form names only Shift and an ASCII key, that counts as what Shift makes of it on a standard
-  Korean keyboard, for the list, the tables and quotes alike. A key that's passed on keeps its bytes.
+  Korean keyboard, for the list, the tables and quotes alike.
 - The toggle sends the unfinished syllable, and never reaches the editor. Nothing on the screen says
   which mode is on.
 - Escape reaches the editor 50 ms late, in case it begins a sequence. A key within that time counts
@@ -62,10 +51,10 @@ Typing:
   its last bytes taken for keys, which can type something that nobody pressed.
 
 The list:
-- The pick key opens the unfinished syllable's list, or does nothing if it has no choices. With no
-  unfinished syllable, it's passed on. `--pick` can't name the toggle.
-- A syllable with an ending lists its last consonant's choices first. That's the letter that a vowel
-  would pull off, so ㄱ for 닭 but ㄲ for 밖. Picking one sends the rest of the syllable before it.
+- The pick key does nothing if the unfinished syllable has no choices. With no unfinished syllable, it's
+  passed on. `--pick` can't name the toggle.
+- The last consonant, whose choices come first, is the letter that a vowel would pull off. So it's ㄱ
+  for 닭, but ㄲ for 밖.
 - The keypad's digits and Enter work the list too. An arrow or F9 with Shift, Ctrl or Alt is another
   key.
 - Escape and keys that could begin a sequence, such as `[`, leave the list open for up to a second after
@@ -95,7 +84,6 @@ Quotes, with `--curly-quotes`:
   list's keys. Nor does an empty paste. A picked choice counts by its last character.
 - A quote within 50 ms of Escape is a key with Alt, and stays straight, unless the list is open.
 - Dragging and the wheel count as clicks.
-- U+00A0 and U+3000 count as spaces, so a quote opens after them. Other blanks, such as U+2003, don't.
 - A key that comes as a sequence, such as the keypad's period, counts as the character that it types.
 
 The screen:
@@ -105,7 +93,7 @@ The screen:
 - Only what the editor drew can be painted back. Text from before it started comes back blank. So does
   text that a resize has brought back from the scrollback, except the editor's last 500 rows in tmux.
 - With `--wide-marks`, each character whose East Asian Width is Ambiguous, and that would count as one
-  cell, counts as two. That changes nothing that the editor is sent, and the relay never guesses it.
+  cell, counts as two. The relay never guesses that setting.
 - Otherwise the relay assumes Unicode's usual width for each code point. If the terminal gives some
   character another, or joins emoji that the relay doesn't, the wrong cells may be painted back on that
   line until the editor redraws it.
