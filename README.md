@@ -159,6 +159,9 @@ That the relay acts on each key, signal and timeout at the right time is only te
 
 A few of the system's answers, such as that an exit code fits in a byte, are checked at run time.
 
+Nobody has tried the relay with a real xterm, kitty, nano or Emacs, or on a terminal that has wide marks
+of its own.
+
 ## The code
 Keys go through `decoder`, `input`, `keyboard` and `composer`. `menu` is the open list of `choices`,
 and `page` lays out its line. `quotes` says whether a quote opens. The editor's output goes through
