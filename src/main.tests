@@ -29,6 +29,8 @@ fn with_files(program: concurrent fn() -> u8, scene: fn()) {
       ("apostrophe", "{built_in_tables}key ' ㅌ\n"),
       ("signs", "{built_in_tables}key ' ㅌ\nkey : ㅋ\n"),
       ("hanja", "# Hanja\n검:劍:칼 검\n검:檢:검사할 검\n검기:劍氣:\n기:氣:기운 기\nㄱ:……:\n"),
+      ("a.txt", "기:氣:기운 기\n"),
+      ("b.txt", "도:刀:칼 도\n"),
       ("faulty", "# Hanja\n기:氣:\n검:劍\n"),
     ],
     scene,
@@ -78,6 +80,11 @@ test "--wide-marks changes nothing that the editor is sent" {
   expect_sent("--wide-marks", "“gks…” ※", "“한…” ※")
 }
 
+test "a paste that loses its end marker goes on until the next paste ends" {
+  keys = "gks\u{1b}[200~a\u{0}rk\u{1b}[200~b\u{1b}[201~rk "
+  expect_sent("", keys, "한a\u{0}rk\u{1b}[200~b가 ")
+}
+
 const f9: Str = "\u{1b}[20~"
 
 test "a mark takes its consonant off the syllable before it" {
@@ -92,6 +99,10 @@ test "--choices adds to them" {
   expect_sent("--choices hanja", "rja{f9} \u{1b}[C1rl{f9}\rr{f9}{f9}1", "劍氣……")
 }
 
+test "only the last --choices counts" {
+  expect_sent("--choices a.txt --choices b.txt", "rl{f9}1eh{f9}1", "기1刀")
+}
+
 test "--pick frees F9 for the editor" {
   expect_sent("--pick ctrl-t", "r\u{14}1r{f9}\u{14}", "…ㄱ{f9}\u{14}")
 }
@@ -103,6 +114,10 @@ test "it can be Ctrl-Space, if the toggle isn't" {
 test "the Escape that closes the list is a key of its own, even if the next comes with it" {
   keys = "s{f9}\u{1b}1s{f9}\u{1b}k\u{1b}fs{f9}\u{1b}OC\r"
   expect_sent("", keys, "ㄴ1나\u{1b}f”")
+}
+
+test "with the list open, a key with Alt that comes as one sequence is a command key" {
+  expect_sent("--vi", "\u{0}s{f9}\u{1b}[120;3urk", "ㄴ\u{1b}[120;3urk")
 }
 
 test "--curly-quotes curls both kinds of quote" {
@@ -137,6 +152,16 @@ test "it opens after a full-width or a no-break space" {
 
 test "a mouse move before it doesn't count" {
   expect_sent("--curly-quotes", "rk.\u{1b}[<35;3;4M\"", "가.\u{1b}[<35;3;4M”")
+}
+
+test "a lost focus closes the list, and doesn't count for the next quote" {
+  (lost, gained) = ("\u{1b}[O", "\u{1b}[I")
+  expect_sent("--curly-quotes", "s{f9}{lost}{gained}1s{f9}{lost}\"", "ㄴ{lost}{gained}1ㄴ{lost}”")
+}
+
+test "a quote opens after a turn of the wheel, and closes after an em space" {
+  wheel = "\u{1b}[<64;3;4M"
+  expect_sent("--curly-quotes", "\"rk{wheel}\"\u{2003}'", "“가{wheel}“\u{2003}’")
 }
 
 test "a quote key that the tables give a letter types that letter" {

@@ -130,6 +130,24 @@ def test_ctrl_c_still_drops_the_line_and_a_quoted_ctrl_z_is_a_key():
         expect(contents("lines").decode(), "글\x1a\n")
 
 
+def line_after_stop_and_signal(setup, key):
+    """Types 한 at a program that reads a line, stops and resumes it, and then types the key and 글."""
+    with Shell(PROGRAM, "sh", "-c", f"{setup}; echo re''ady; head -n 1 > line") as shell:
+        shell.wait_for("ready")
+        shell.suspend("gks")
+        shell.resume()
+        shell.send(f"{key}rmf\r", "prompt> ")
+        return contents("line").decode()
+
+
+def test_ctrl_backslash_drops_the_line_that_ctrl_z_kept():
+    expect(line_after_stop_and_signal("trap '' QUIT", "\x1c"), "글\n")
+
+
+def test_noflsh_stays_on_if_the_editor_set_it():
+    expect(line_after_stop_and_signal("stty noflsh; trap '' INT", "\x03"), "한글\n")
+
+
 def test_the_shell_sees_just_what_it_would_of_the_editor_alone():
     def first_report(*command):
         with Shell(*command) as shell:
