@@ -1,4 +1,5 @@
-import ./decoder { Decoder }
+// Keys reach the keyboard through a session here, as they do in the program.
+import ./session { Session }
 
 const hanja: Choices = choices.parse("검:劍:\n검:檢:\n기:氣:\nㄱ:……:") catch _ {
   panic("these choices are valid")
@@ -12,17 +13,18 @@ fn sent(
   is_modal: Bool = false,
   curls_quotes: Bool = false,
 ) -> Text {
-  var keyboard =
-    Keyboard(Settings { tables: tables.dubeolsik, choices: hanja, is_modal, curls_quotes })
-  var decoder = Decoder(), bytes = List<u8>()
+  settings = Settings { tables: tables.dubeolsik, choices: hanja, is_modal, curls_quotes }
+  var session = Session(settings, 80, 24), bytes = List<u8>()
+  if wants_markers { _ = session.draw("\u{1b}[?2004h") }
   typed = keys.replace("#", "^[20~").replace("^", "\u{1b}")
   for byte in typed.replace("<", "\u{7f}").replace("_", "\u{0}").bytes {
-    for each in decoder.push(byte) { bytes.append(keyboard.press(each, wants_markers)) }
+    bytes.extend(session.type_bytes([byte], []).bytes)
   }
 
-  for each in decoder.flush() { bytes.append(keyboard.press(each, wants_markers)) }
+  bytes.extend(session.time_out([]).bytes)
   text = bytes.utf8_lossy().replace("\u{1b}", "^").replace("\u{7f}", "<").replace("^[20~", "#")
-  if keyboard.pending() is some(pending) { "{text}|{pending.char()}" } else { text }
+  unfinished = session.finish().bytes.utf8_lossy()
+  if unfinished.is_empty() { text } else { "{text}|{unfinished}" }
 }
 
 expect sent("dkssud, tptkd 2!") == "안녕, 세상 2!"
@@ -73,10 +75,9 @@ test "any pasted bytes arrive as they were" (pieces: List<(List<u8>, u8)>) {
   text = pieces.flat_map(((bytes, cut)) => concat([bytes, input.paste_end[..cut % 6]]))
   if text.contains(input.paste_end) { return }
 
-  var keyboard = Keyboard(Settings { tables: tables.dubeolsik })
-  var decoder = Decoder(), got = List<u8>()
+  var session = Session(Settings { tables: tables.dubeolsik }, 80, 24), got = List<u8>()
   for byte in concat(["gks", input.paste_start, text, input.paste_end, "rmf "]) {
-    for each in decoder.push(byte) { got.append(keyboard.press(each, false)) }
+    got.extend(session.type_bytes([byte], []).bytes)
   }
 
   expect got == concat(["한", text, "글 "])
@@ -135,11 +136,27 @@ test "Escape and Backspace only close the list" {
   expect sent("_gks#^[27uk", is_modal: true) == "하|나"
 }
 
-test "any other key, or a paste, does what it would have done with no list" {
-  key = each("k", "r", ".", "é", "_", "\u{13}", "^x", "^1", "^[1;5C", "^[O", "^[200~12^[201~")
+// Checks that `keys` do with 약's list open just what `plain_keys` do with no list.
+fn expect_as_with_no_list(keys: Str, plain_keys: Str) {
   is_modal = each(true, false)
   start = if is_modal { "_dir" } else { "dir" }
-  expect sent("{start}#{key}1r", is_modal: is_modal) == sent("{start}{key}1r", is_modal: is_modal)
+  expect sent("{start}#{keys}1r", is_modal: is_modal)
+    == sent("{start}{plain_keys}1r", is_modal: is_modal)
+}
+
+test "a key that isn't the list's, or a paste, does what it would have done with no list" {
+  key = each("k", "r", ".", "é", "_", "\u{13}", "^[1;5C", "^[O", "^[200~12^[201~")
+  expect_as_with_no_list(key, key)
+}
+
+test "a key with Alt that comes as one sequence does what it would have done with no list" {
+  key = each("^[120;3u", "^[49;3u", "^[27;3;120~", "^[1;3A")
+  expect_as_with_no_list(key, key)
+}
+
+test "a key with Alt that comes as two bytes closes the list, and then counts without Alt" {
+  key = each("x", "1")
+  expect_as_with_no_list("^{key}", key)
 }
 
 test "a report leaves the list open" { expect sent("s#^[C^[5;9R\r") == "^[5;9R”" }
