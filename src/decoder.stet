@@ -174,7 +174,7 @@ fn single_byte(byte: u8, is_pasted: Bool) -> Input {
 // known not to be the first, this returns the string, and holds just the Escape.
 fn Decoder.end_cut_off_string(edit self) -> List<Input> {
   claim is_decoded(old self, [], result, self) and @is_pasting == old @is_pasting
-  claim every each in result { each.kind is :other }
+  claim every each in result { each.kind is :other_key }
   claim if (old @held).last() == escape and not @is_pasting {
     @held == [escape]
   } else {
@@ -184,7 +184,7 @@ fn Decoder.end_cut_off_string(edit self) -> List<Input> {
   if @is_pasting or @held.size < 2 or @held.last() != escape { return [] }
   var string = replace(edit @held, [escape])
   _ = string.pop()
-  [Input { kind: :other, bytes: string }]
+  [Input { kind: :other_key, bytes: string }]
 }
 
 // Returns how long to wait for more bytes before calling `flush`, or none to wait for ever.
@@ -209,7 +209,7 @@ pub fn Decoder.flush(edit self) -> List<Input> {
   } else if @held.size == 2 {
     :alt
   } else {
-    :other
+    :other_key
   }
 
   string + [Input { kind, bytes: @held.take() }]
@@ -217,7 +217,7 @@ pub fn Decoder.flush(edit self) -> List<Input> {
 
 // Whether this may be Escape and then a key for each byte, since it's no whole sequence.
 pub fn may_be_several_keys(input: Input) -> Bool {
-  input.kind is :alt | :other and match input.bytes {
+  input.kind is :alt | :other_key and match input.bytes {
     [_, _] => true
     [_, _, .., last] => fit_in_sequence(input.bytes[..input.bytes.size - 1], last) is not :ends
     else => false

@@ -16,17 +16,19 @@ fn kinds(text: Str) -> List<Kind> {
 }
 
 expect kinds("a\r\u{7f}\u{8} é")
-  == [:character('a'), :control(13), :backspace, :backspace, :space, :other, :other]
+  == [:character('a'), :control(13), :backspace, :backspace, :space, :text_byte, :text_byte]
 
 test "the letters in a key's sequence aren't keystrokes" {
-  key = each("^OP", "^[1;5C", "^[15~", "^[[A", "^[3$", "^[23$", "^[c", "^O2P", "^[1;2R", "^[O")
-  expect kinds("{key}k") == [:other, :character('k')]
+  key = each("^OP", "^[1;5C", "^[15~", "^[[A", "^[3$", "^[23$", "^[c", "^O2P")
+  expect kinds("{key}k") == [:other_key, :character('k')]
+  expect kinds("^[1;2Rk") == [:f3_or_position, :character('k')]
+  expect kinds("^[Ok") == [:focus_lost, :character('k')]
   expect kinds("^[Ak") == [:arrow(:up), :character('k')]
 }
 
 test "nor are those in a click" {
   expect kinds("{each("^[M rk", "^[<0;10;5M", "^[<0;10;5m", "^[<32;1;1M", "^[<99;1;1M")}k")
-    == [:other, :character('k')]
+    == [:other_key, :character('k')]
 }
 
 test "a report isn't a key" {
@@ -58,9 +60,9 @@ test "Alt with a key is one input" {
 }
 
 test "a sequence that's cut off doesn't swallow the next key" {
-  expect kinds("^[1;\r") == [:other, :control(13)]
-  expect kinds("^]11;rgb\u{3}") == [:other, :control(3)]
-  expect kinds("^[1^[A") == [:other, :arrow(:up)]
+  expect kinds("^[1;\r") == [:other_key, :control(13)]
+  expect kinds("^]11;rgb\u{3}") == [:other_key, :control(3)]
+  expect kinds("^[1^[A") == [:other_key, :arrow(:up)]
 }
 
 test "Escape by itself is a key after a short wait" {

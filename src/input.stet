@@ -5,7 +5,7 @@ import ./wrapping { Position }
 pub const escape: u8 = 0x1b
 pub const paste_start: Str = "\u{1b}[200~"
 pub const paste_end: Str = "\u{1b}[201~"
-pub const focus_lost: Str = "\u{1b}[O"
+const focus_lost: Str = "\u{1b}[O"
 
 pub type Kind =
   | character(Char)  // a visible character that's ASCII, or that a sequence names
@@ -17,8 +17,11 @@ pub type Kind =
   | keypad(Char)  // a digit, a sign or Enter, if the editor has asked for those as sequences
   | arrow(Direction)
   | f9
-  | other   // any other key, a click, or a byte of text that isn't ASCII
-  | report  // what nobody pressed, such as the answer to a question of the editor's
+  | f3_or_position  // F3 with a modifier, unless somebody has asked where the cursor is
+  | other_key       // any other key, a click, or a sequence that was cut off
+  | text_byte       // one byte of text that isn't ASCII
+  | focus_lost      // It finishes a syllable as a key does, since an editor may save then.
+  | report          // what else nobody pressed, such as the answer to a question of the editor's
   | paste_start
   | pasted
   | paste_end
@@ -56,10 +59,10 @@ pub fn Input.may_interrupt(self, signal_keys: [u8]) -> Bool {
 pub fn Input.cursor_position(self) -> Position? {
   // No letter, Backspace, control key or pasted text is taken for one.
   claim if result is not none {
-    @kind is :report | :other and @bytes.starts_with("\u{1b}[") and @bytes.ends_with("R")
+    @kind is :report | :f3_or_position and @bytes.starts_with("\u{1b}[") and @bytes.ends_with("R")
   }
 
-  if @kind is not :report | :other { return none }
+  if @kind is not :report | :f3_or_position { return none }
   (row, some(column)) =
     (try (try @bytes.strip_prefix("\u{1b}[")).strip_suffix("R")).cut(';') else return none
   Position { row: try place_numbered(row), column: try place_numbered(column) }
@@ -80,15 +83,20 @@ pub fn kind_of(bytes: [u8]) -> Kind {
   claim (result is :paste_start) == (bytes == paste_start.bytes)
   claim result is not :pasted | :paste_end
 
+  // No key is taken for a lost focus or for text, which count differently for the next quote.
+  claim (result is :focus_lost) == (bytes == "\u{1b}[O".bytes)
+  claim (result is :text_byte) == (bytes is [0x80..=0xff])
+
   match bytes {
+    [0x80..=0xff] => :text_byte
     [byte] => kind_of_byte(byte)
     [_, _] => :alt
     [_, 'O', final] if final is 'M' | 'j'..='y' => :keypad(Char(final - 0x40))
     [_, 'O', 'X'] => :keypad('=')
-    [_, 'O', final] => arrow_for(final) else :other
+    [_, 'O', final] => arrow_for(final) else :other_key
     [_, '[', ..] => kind_of_control_sequence(bytes)
     [_, ']' | 'P' | '_', ..] => :report
-    else => :other
+    else => :other_key
   }
 }
 
@@ -99,7 +107,7 @@ fn kind_of_byte(byte: u8) -> Kind {
     0x00..=0x1f => :control(byte)
     ' ' => :space
     '!'..='~' => :character(Char(byte))
-    else => :other
+    else => :other_key
   }
 }
 
@@ -114,32 +122,33 @@ table arrow_for(final: u8) -> Kind? {
 // What isn't known to be a report counts as a key, since a key must never overtake a syllable.
 fn kind_of_control_sequence(bytes: [u8]) -> Kind {
   if bytes == paste_start.bytes { return :paste_start }
-  if bytes.size < 3 { return :other }
+  if bytes == focus_lost.bytes { return :focus_lost }
+  if bytes.size < 3 { return :other_key }
   if bytes is [_, _, final] and arrow_for(final) is some(arrow) { return arrow }
   body = bytes[2..bytes.size - 1]
   if kind_of_extended_key(body, bytes[bytes.size - 1]) is some(kind) { return kind }
   numbers = body.trim_chars(markers).split(';').map(field => field.parse_digits(10))
-  is_report = match (body.first(), bytes[bytes.size - 1]) {
-    (some('M'), _) => body.get(1) is some(button) and is_hover(Int(button) - 32)
-    (some('<'), _) => numbers.first() is some(some(button)) and is_hover(button)
-    (some('?' | '>'), _) => true
-    (some(_), 'n' | 't' | 'y') => true
-
-    // A cursor position. Those near the start of row 1 can't be told from F3 with modifiers.
-    (_, 'R') => numbers is [some(row), some(column)] and (row != 1 or column == 1 or column > 16)
-
-    // The window has gained the focus. Losing it counts as a key, since an editor may save then.
-    (none, 'I') => true
-    else => false
+  match (body.first(), bytes[bytes.size - 1]) {
+    (some('M'), _) => kind_of_mouse_event(body.get(1).map(button => Int(button) - 32))
+    (some('<'), _) => kind_of_mouse_event(numbers.first() else none)
+    (some('?' | '>'), _) | (some(_), 'n' | 't' | 'y') => :report
+    (_, 'R') if numbers is [some(row), some(column)] => kind_of_position(row, column)
+    (none, 'I') => :report  // The window has gained the focus.
+    else => :other_key
   }
+}
 
-  if is_report { :report } else { :other }
+// A cursor position near the start of row 1 has the same bytes as F3 with modifiers.
+fn kind_of_position(row: Int, column: Int) -> Kind {
+  if row != 1 or column == 1 or column > 16 { :report } else { :f3_or_position }
 }
 
 const markers = ascii_set("<?>")
 
-// Whether a mouse event is a move with no button held.
-fn is_hover(button: Int) -> Bool { (button & 0b1110_0011) == 0b0010_0011 }
+// A move with no button held is a report, and any other event is a click.
+fn kind_of_mouse_event(button: Int?) -> Kind {
+  if button is some(bits) and (bits & 0b1110_0011) == 0b0010_0011 { :report } else { :other_key }
+}
 
 // Editors such as vim, Neovim and Helix ask the terminal to send some ordinary keys as sequences.
 // xterm's form is 27;MODIFIERS;KEY~ and kitty's is KEY:SHIFTED;MODIFIERS:EVENT;TEXT u. F9 and the
@@ -195,14 +204,14 @@ fn kind_of_keypad_key(key: Int) -> Kind? {
 fn kind_of_key(key: Int, shifted: Int?, modifiers: Int) -> Kind {
   // These are Shift, Ctrl, Caps Lock and their like, pressed by themselves.
   if key is 57358..=57360 | 57441..=57454 { return :report }
-  held = held_keys(modifiers) else return :other
+  held = held_keys(modifiers) else return :other_key
   if held == 0 and kind_of_keypad_key(key) is some(kind) { return kind }
   if held == 0 and beyond_ascii(key) is some(char) { return :character(char) }
   if held == 1 and beyond_ascii(shifted else key) is some(char) { return :character(char) }
-  byte = u8.of(key) else return :other
+  byte = u8.of(key) else return :other_key
   match (held, byte.upper_ascii()) {
     (0, _) => kind_of_byte(byte)
-    (1, upper) => kind_of_byte(u8.of(shifted else upper) else return :other)
+    (1, upper) => kind_of_byte(u8.of(shifted else upper) else return :other_key)
     (2 | 3, _) => :alt
     (4, ' ') => :control(0)
     (4, upper) if upper is '@'..='_' => kind_of_byte(upper - 0x40)
@@ -212,9 +221,9 @@ fn kind_of_key(key: Int, shifted: Int?, modifiers: Int) -> Kind {
       some('@' | '2') => :control(0x00)
       some('^' | '6') => :control(0x1e)
       some('_' | '-') => :control(0x1f)
-      else => :other
+      else => :other_key
     }
-    else => :other
+    else => :other_key
   }
 }
 

@@ -19,7 +19,8 @@ test "so are kitty's" {
   expect kind_of_sequence("127u") == :backspace
   expect kind_of_sequence("233u") == :character('é')
   expect kind_of_sequence("54620u") == :character('한')
-  expect kind_of_sequence(each("114;9u", "114;0u", "233;5u", "57376u", "55296u", "3;5~")) == :other
+  expect kind_of_sequence(each("114;9u", "114;0u", "233;5u", "57376u", "55296u", "3;5~"))
+    == :other_key
 }
 
 test "a release, or Shift by itself, isn't a key" {
@@ -52,5 +53,5 @@ test "the list's keys are known in each form that a terminal sends them in" {
 }
 
 test "with Shift, Alt or Ctrl they're other keys" {
-  expect kind_of_sequence(each("20;2~", "20;0~", "1;3A", "1;5D", "57400;5u")) == :other
+  expect kind_of_sequence(each("20;2~", "20;0~", "1;3A", "1;5D", "57400;5u")) == :other_key
 }

@@ -2,7 +2,7 @@
 import ./choices { Choices }
 import ./composer { Composer, is_handed_on, is_split_rightly }
 import ./hangul { Letter, Syllable }
-import ./input { Input, focus_lost }
+import ./input { Input }
 import ./menu { Action, Entry, Menu, action_for }
 import ./quotes { Context, opens_after }
 import ./tables { Tables }
@@ -224,10 +224,8 @@ spec fn Press.text_for_next_quote(self) -> [u8] {
   match @input.kind {
     :report => text
     :backspace => if @before.pending() is none { text + [0x7f] } else { text }
-    :paste_start | :paste_end => with_syllable
-    :other if @input.bytes == "\u{1b}[O".bytes => with_syllable
-    :pasted => text + @sent
-    :other if @input.bytes.size == 1 => text + @sent
+    :paste_start | :paste_end | :focus_lost => with_syllable
+    :pasted | :text_byte => text + @sent
     else => if @input.character() is some(char) { with_syllable + "{char}".bytes } else { [] }
   }
 }
@@ -307,7 +305,7 @@ pub fn Keyboard.press(
       @marks_paste
     }
     :paste_end => @marks_paste
-    :character(_) | :space | :control(_) | :keypad(_) | :arrow(_) | :f9 | :other | :pasted => true
+    else => true
   }
 
   var bytes = @finish()
@@ -335,11 +333,9 @@ fn Keyboard.noted(edit self, take text: List<u8>) -> List<u8> {
 fn Keyboard.note_input(edit self, input: Input) {
   match input.kind {
     // These finish a syllable, but nobody pressed them.
-    :paste_start | :paste_end => {}
-    :other if input.bytes == focus_lost.bytes => {}
+    :paste_start | :paste_end | :focus_lost => {}
 
-    :pasted => @context.add(input.bytes)
-    :other if input.bytes.size == 1 => @context.add(input.bytes)  // text that isn't ASCII
+    :pasted | :text_byte => @context.add(input.bytes)
     :backspace => @context.add([0x7f])  // It types no text, but a quote closes after it.
     else => if input.character() is some(char) {
       @context.add("{char}")

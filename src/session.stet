@@ -55,7 +55,7 @@ spec fn keyboard_after(first: Keyboard, presses: [Press]) -> Keyboard {
 }
 
 spec fn is_answer(press: Press) -> Bool {
-  press.input.kind is :report | :other
+  press.input.kind is :report | :f3_or_position
     and press.input.bytes.starts_with("\u{1b}[")
     and press.input.bytes.ends_with("R")
     and press.sent.is_empty()
