@@ -71,8 +71,8 @@ pub fn Display.should_ask(self, columns: Dimension, rows: Dimension) -> Bool {
 // Whether the editor is waiting for a cursor position.
 pub fn Display.awaits_position(self) -> Bool { @questions > 0 }
 
-// The editor has been sent one.
-pub fn Display.note_answer(edit self) { @questions = @questions.saturating_sub(1) }
+// Counts one of the editor's questions as answered.
+pub fn Display.count_answer(edit self) { @questions = @questions.saturating_sub(1) }
 
 // Returns the bytes that take the preview off a terminal that has just been resized. `reported` is
 // where the terminal says that its cursor is now.

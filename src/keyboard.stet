@@ -70,7 +70,6 @@ pub spec data Press {
   before: Keyboard,
   input: Input,
   wants_markers: Bool,
-  awaits_position: Bool,
   sent: List<u8>,
   after: Keyboard,
 }
@@ -78,11 +77,6 @@ pub spec data Press {
 // All the rules of typing.
 pub spec fn Press.keeps_rules(self) -> Bool {
   opaque
-
-  // The answer that the editor is waiting for reaches it, and changes nothing, whatever it says.
-  if @awaits_position and @input.cursor_position() is not none {
-    return @sent == @input.bytes and identical(@after, @before)
-  }
 
   (if @is_for_list() {
     @works_list_rightly() and @after.is_korean == @before.is_korean
@@ -244,22 +238,9 @@ spec fn Press.switches_rightly(self) -> Bool {
   }
 }
 
-// Returns the bytes for the editor. `wants_markers` is whether it has asked for bracketed paste,
-// and `awaits_position` whether it's waiting to hear where the cursor is.
-pub fn Keyboard.press(
-  edit self,
-  input: Input,
-  wants_markers: Bool,
-  awaits_position: Bool = false,
-) -> List<u8> {
-  claim Press {
-    before: old self,
-    input,
-    wants_markers,
-    awaits_position,
-    sent: result,
-    after: self,
-  }.keeps_rules()
+// Returns the bytes for the editor. `wants_markers` is whether it has asked for bracketed paste.
+pub fn Keyboard.press(edit self, input: Input, wants_markers: Bool) -> List<u8> {
+  claim Press { before: old self, input, wants_markers, sent: result, after: self }.keeps_rules()
 
   // A quote is never lost, doubled or of the other kind, and is straight unless I asked otherwise.
   claim if input.character() is some(key)
@@ -274,9 +255,6 @@ pub fn Keyboard.press(
       result == syllable + "‘".bytes or result == syllable + "’".bytes
     }
   }
-
-  // On the top row, an answer can have the bytes of F3 with a modifier.
-  if awaits_position and input.cursor_position() is not none { return input.bytes }
 
   is_pick_key = input.kind == if @pick is some(key) { :control(key.code) } else { :f9 }
   if @menu is not none {

@@ -27,31 +27,45 @@ pub type Session {
   has_composed: Bool = false,  // whether there's been an unfinished syllable since the last pause
 
   // What the latest `type_bytes` or `time_out` did with each input.
-  presses: ProofOnly<List<Press>> = proof_only([]),
+  turns: ProofOnly<List<Turn>> = proof_only([]),
 }
 
-spec fn Session.inputs(self) -> [Input] { @presses.map(press => press.input) }
+// What came of one input, and whether the editor was waiting for a cursor position at the time.
+spec data Turn { press: Press, awaits_position: Bool }
 
-// Whether the inputs went to the keyboard one after another, and `sent` is just what came of them.
+spec fn Turn.keeps_rules(self) -> Bool {
+  // The answer that the editor is waiting for reaches it, and changes nothing, whatever it says.
+  if @awaits_position and @press.input.cursor_position() is not none {
+    @press.sent == @press.input.bytes and identical(@press.after, @press.before)
+  } else {
+    @press.keeps_rules()
+  }
+}
+
+spec fn Session.inputs(self) -> [Input] { @turns.map(turn => turn.press.input) }
+
+// Whether the inputs were handled one after another, and `sent` is just what came of them.
 spec fn Session.has_pressed(self, before: Session, sent: [u8]) -> Bool {
-  sent == @presses.flat_map(press => press.sent)
-    and identical(@keyboard, keyboard_after(before.keyboard, @presses))
+  sent == @turns.flat_map(turn => turn.press.sent)
+    and identical(@keyboard, keyboard_after(before.keyboard, @turns))
     and @display.wants_markers == before.display.wants_markers
-    and (every at in 0..@presses.size {
-      identical(@presses[at].before, keyboard_after(before.keyboard, @presses[..at]))
-        and @presses[at].wants_markers == before.display.wants_markers
+    and (every at in 0..@turns.size {
+      identical(@turns[at].press.before, keyboard_after(before.keyboard, @turns[..at]))
+        and @turns[at].press.wants_markers == before.display.wants_markers
     })
     // Each keeps the rules of typing, apart from one answer if the relay is owed one.
-    and (every press in @presses { press.keeps_rules() or is_answer(press) })
-    and @presses.count(press => not press.keeps_rules()) + @answers_owed() == before.answers_owed()
+    and (every turn in @turns { turn.keeps_rules() or is_answer(turn.press) })
+    and @turns.count(turn => not turn.keeps_rules()) + @answers_owed() == before.answers_owed()
     // The Escape that closes the list is never taken for the next key's Alt.
-    and every press in @presses {
-      if press.before.menu is not none and press.input.kind is :alt { press.input.bytes.size != 2 }
+    and every turn in @turns {
+      if turn.press.before.menu is not none and turn.press.input.kind is :alt {
+        turn.press.input.bytes.size != 2
+      }
     }
 }
 
-spec fn keyboard_after(first: Keyboard, presses: [Press]) -> Keyboard {
-  if presses.size == 0 { first } else { presses[presses.size - 1].after }
+spec fn keyboard_after(first: Keyboard, turns: [Turn]) -> Keyboard {
+  if turns.size == 0 { first } else { turns[turns.size - 1].press.after }
 }
 
 spec fn is_answer(press: Press) -> Bool {
@@ -198,7 +212,7 @@ fn Session.press_all(edit self, inputs: [Input], signal_keys: [u8]) -> Outbox {
   }
 
   var sent = Outbox()
-  @presses = proof_only([])
+  @turns = proof_only([])
   for at, each in inputs {
     // The record has each input so far, and accounts for all that has been sent.
     invariant is_split_of(@inputs(), inputs[..at]) and @has_pressed(old self, sent.bytes)
@@ -241,22 +255,7 @@ fn Session.press_into(edit self, edit sent: Outbox, input: Input, signal_keys: [
   if input.kind is :paste_start { @has_composed = false }
   if @keyboard.pending() is not none { @has_composed = true }
 
-  spec before = @keyboard
-  spec awaits_position = @display.awaits_position()
-  bytes = @press(input)
-  @presses = proof_only(
-    @presses + [
-      Press {
-        before,
-        input,
-        wants_markers: @display.wants_markers,
-        awaits_position,
-        sent: bytes,
-        after: @keyboard,
-      },
-    ]
-  )
-
+  bytes = @route_and_record(input)
   if @has_composed and input.may_interrupt(signal_keys) and bytes.ends_with(input.bytes) {
     sent.add_with_pause(bytes, bytes.size - input.bytes.size)
     @has_composed = false
@@ -265,16 +264,37 @@ fn Session.press_into(edit self, edit sent: Outbox, input: Input, signal_keys: [
   }
 }
 
-fn Session.press(edit self, input: Input) -> List<u8> {
-  awaits_position = @display.awaits_position()
+// Does just what `route` does, and adds that to the record that the claims read.
+fn Session.route_and_record(edit self, input: Input) -> List<u8> {
+  spec before = @keyboard
+  spec awaits_position = @display.awaits_position()
+  sent = @route(input)
+  spec press = Press {
+    before,
+    input,
+    wants_markers: @display.wants_markers,
+    sent,
+    after: @keyboard,
+  }
+
+  @turns = proof_only(@turns + [Turn { press, awaits_position }])
+  sent
+}
+
+// Gives a cursor position to whoever asked for it, and all else to the keyboard. If both the relay
+// and the editor are waiting, the relay asked first. Returns the bytes for the editor.
+fn Session.route(edit self, input: Input) -> List<u8> {
   if input.cursor_position() is some(position) {
     if @question is :awaited | :overdue {
       @question = if @question is :awaited { :answered(position) } else { :not_asked }
       return []
     }
 
-    @display.note_answer()
+    if @display.awaits_position() {
+      @display.count_answer()
+      return input.bytes
+    }
   }
 
-  @keyboard.press(input, @display.wants_markers, awaits_position)
+  @keyboard.press(input, @display.wants_markers)
 }
