@@ -256,71 +256,60 @@ pub fn Keyboard.press(edit self, input: Input, wants_markers: Bool) -> List<u8> 
     }
   }
 
-  is_pick_key = input.kind == if @pick is some(key) { :control(key.code) } else { :f9 }
-  if @menu is not none {
-    if is_pick_key { return @work_list(:move(:next_page)) }
-    if action_for(input.kind) is some(action) { return @work_list(action) }
-    if input.kind is not :report { @menu = none }
-  } else if is_pick_key and @pending() is not none {
+  if input.kind is :report { return input.bytes }
+  if @list_action(input) is some(action) { return @work_list(action) }
+  if @is_pick_key(input) and @pending() is not none {
     @menu = Menu.open(@offered())
     return []
   }
 
+  @menu = none
   if @letter_for(input) is some(typed) { return @noted(encoded(@composer.add(typed))) }
-  is_passed_on = match input.kind {
-    :report => return input.bytes
-    :backspace => if @composer.remove_letter() { return [] } else { true }
-    :control(code) if code == @toggle.code => {
-      @is_korean = not @is_korean
-      false
-    }
-    :escape | :alt => {
-      if @is_modal { @is_korean = false }
-      true
-    }
-    :paste_start => {
-      @marks_paste = wants_markers
-      @marks_paste
-    }
-    :paste_end => @marks_paste
-    else => true
-  }
+  if input.kind is :backspace and @composer.remove_letter() { return [] }
 
-  var bytes = @finish()
-  if @curls_quotes {
-    @context.add(bytes)
-    if @quote_for(input) is some(quote) { return bytes + @noted(copy quote.bytes) }
-    @note_input(input)
-  }
+  @switch_mode(input)
+  if input.kind is :paste_start { @marks_paste = wants_markers }
+  @send_after_syllable(input)
+}
 
-  if is_passed_on { bytes.extend(input.bytes) }
+fn Keyboard.is_toggle(self, input: Input) -> Bool { input.kind == :control(@toggle.code) }
+
+fn Keyboard.switch_mode(edit self, input: Input) {
+  if @is_toggle(input) { @is_korean = not @is_korean }
+  if @is_modal and input.kind is :escape | :alt { @is_korean = false }
+}
+
+// Returns the unfinished syllable, and then what the editor gets for a command key or a paste.
+fn Keyboard.send_after_syllable(edit self, input: Input) -> List<u8> {
+  var bytes = @noted(@finish())
+  if @quote_for(input) is some(quote) { return bytes + @noted(copy quote.bytes) }
+  if @curls_quotes { @context.add_input(input) }
+  if @is_passed_on(input) { bytes.extend(input.bytes) }
   bytes
 }
 
-fn Keyboard.quote_for(self, input: Input) -> Str? {
-  if @is_korean { @context.curled(try input.character()) } else { none }
+fn Keyboard.is_passed_on(self, input: Input) -> Bool {
+  if input.kind is :paste_start | :paste_end { @marks_paste } else { not @is_toggle(input) }
 }
 
-// Returns text that's on its way to the editor, and remembers it for the next quote.
+fn Keyboard.quote_for(self, input: Input) -> Str? {
+  if @curls_quotes and @is_korean { @context.curled(try input.character()) } else { none }
+}
+
+// Returns text that's on its way to the editor. If quotes are curled, the next one goes by it.
 fn Keyboard.noted(edit self, take text: List<u8>) -> List<u8> {
-  @context.add(text)
+  if @curls_quotes { @context.add(text) }
   text
 }
 
-// Remembers a key, or a piece of a paste, for the next quote.
-fn Keyboard.note_input(edit self, input: Input) {
-  match input.kind {
-    // These finish a syllable, but nobody pressed them.
-    :paste_start | :paste_end | :focus_lost => {}
+fn Keyboard.is_pick_key(self, input: Input) -> Bool {
+  input.kind == if @pick is some(key) { :control(key.code) } else { :f9 }
+}
 
-    :pasted | :text_byte => @context.add(input.bytes)
-    :backspace => @context.add([0x7f])  // It types no text, but a quote closes after it.
-    else => if input.character() is some(char) {
-      @context.add("{char}")
-    } else {
-      @context = Context()
-    }
-  }
+// Returns none unless the list is open, and this is one of its keys.
+fn Keyboard.list_action(self, input: Input) -> Action? {
+  if @menu is none { return none }
+  if @is_pick_key(input) { :move(:next_page) } else { action_for(input.kind) }
 }
 
 fn Keyboard.offered(self) -> List<Entry> {

@@ -1,4 +1,5 @@
 // Guesses whether a quote opens or closes, from what the editor was sent just before it.
+import ./input { Input }
 
 // The last three bytes of text that the editor was sent, which can hold any opening mark.
 pub type Context {
@@ -19,6 +20,16 @@ pub fn Context.add(edit self, text: [u8]) {
   for byte in text {
     @tail = [@tail[1], @tail[2], byte]
     @text = proof_only(@text + [byte])
+  }
+}
+
+// Counts a command key or a piece of a paste. A key that types no text starts afresh.
+pub fn Context.add_input(edit self, input: Input) {
+  match input.kind {
+    :paste_start | :paste_end | :focus_lost | :report => {}  // Nobody pressed these.
+    :pasted | :text_byte => @add(input.bytes)
+    :backspace => @add([0x7f])  // It types no text, but a quote closes after it.
+    else => if input.character() is some(char) { @add("{char}") } else { self = Context() }
   }
 }
 
