@@ -1,5 +1,4 @@
 // What the terminal can send, and what each sequence of bytes means.
-import ./control_key { needs_ctrl }
 import ./wrapping { Position }
 
 pub const escape: u8 = 0x1b
@@ -41,17 +40,6 @@ pub fn Input.character(self) -> Char? {
     :character(key) => key
     :keypad(key) if key != '\r' => key
     else => none
-  }
-}
-
-// Whether the editor or its terminal may take this for an interrupt, and throw away what came with
-// it. Each editor picks its own Ctrl keys for that, and `signal_keys` are the terminal's.
-pub fn Input.may_interrupt(self, signal_keys: [u8]) -> Bool {
-  match @kind {
-    :report => false
-    :control(code) if needs_ctrl(code) => true
-    :alt if @bytes.any(needs_ctrl) => true
-    else => @bytes.any(byte => signal_keys.has(byte))
   }
 }
 

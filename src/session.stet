@@ -10,6 +10,7 @@ import ./display { Display }
 import ./input { Input }
 import ./keyboard { Keyboard, Press, Settings, encoded }
 import ./outbox { Outbox }
+import ./protection { Pacer }
 import ./screen { Dimension }
 import ./widths { Marks }
 import ./wrapping { Position }
@@ -24,7 +25,7 @@ pub type Session {
   keyboard: Keyboard,
   display: Display,
   question: Question = :not_asked,
-  has_composed: Bool = false,  // whether there's been an unfinished syllable since the last pause
+  pacer: Pacer = Pacer(),
 
   // What the latest `type_bytes` or `time_out` did with each input.
   turns: ProofOnly<List<Turn>> = proof_only([]),
@@ -62,6 +63,19 @@ spec fn Session.has_pressed(self, before: Session, sent: [u8]) -> Bool {
         turn.press.input.bytes.size != 2
       }
     }
+}
+
+// Whether the record has gained just these inputs, and still accounts for all that has been sent.
+spec fn Session.has_queued(
+  self,
+  before: Session,
+  inputs: [Input],
+  sent_before: [u8],
+  sent: [u8],
+) -> Bool {
+  @inputs() == before.inputs() + inputs and @decoder == before.decoder and every start: Session {
+    if before.has_pressed(start, sent_before) { @has_pressed(start, sent) }
+  }
 }
 
 spec fn keyboard_after(first: Keyboard, turns: [Turn]) -> Keyboard {
@@ -178,7 +192,7 @@ pub fn Session.type_bytes(edit self, bytes: [u8], signal_keys: [u8]) -> Outbox {
     result.bytes + @decoder.held == old @decoder.held + bytes
   }
 
-  @press_all(@decoder.push_all(bytes), signal_keys)
+  @outbox_for(@decoder.push_all(bytes), signal_keys)
 }
 
 // Returns how long after the terminal's last bytes `time_out` is due, if it is.
@@ -194,7 +208,7 @@ pub fn Session.time_out(edit self, signal_keys: [u8]) -> Outbox {
   claim is_decoded(old @decoder, [], @inputs(), @decoder) and @decoder.held.is_empty()
   claim @has_pressed(old self, result.bytes)
 
-  @press_all(@decoder.flush(), signal_keys)
+  @outbox_for(@decoder.flush(), signal_keys)
 }
 
 // Returns the unfinished syllable's bytes for the editor, when no more keys will come.
@@ -204,7 +218,7 @@ pub fn Session.finish(edit self) -> Outbox {
   Outbox(@keyboard.finish())
 }
 
-fn Session.press_all(edit self, inputs: [Input], signal_keys: [u8]) -> Outbox {
+fn Session.outbox_for(edit self, inputs: [Input], signal_keys: [u8]) -> Outbox {
   claim is_split_of(@inputs(), inputs)
   claim @has_pressed(old self, result.bytes) and @decoder == old @decoder
   claim if (old @keyboard).pending() is none and @inputs().all(each => each.kind is :pasted) {
@@ -220,48 +234,46 @@ fn Session.press_all(edit self, inputs: [Input], signal_keys: [u8]) -> Outbox {
       sent.bytes == bytes_of(inputs[..at]) and @keyboard.pending() is none
     }
 
-    spec earlier = @inputs()
-
-    // tmux holds Escape back, and sends it together with the next key.
-    if @keyboard.menu is not none and may_be_several_keys(each) {
-      keys = each_as_key(each.bytes)
-      proof splits_next(earlier, inputs[..at], keys, each)
-      for place, key in keys {
-        invariant @inputs() == earlier + keys[..place] and @has_pressed(old self, sent.bytes)
-
-        @press_into(edit sent, key, signal_keys)
-      }
+    if @begins_with_list_escape(each) {
+      proof splits_next(@inputs(), inputs[..at], each_as_key(each.bytes), each)
+      @queue_byte_by_byte(edit sent, each.bytes, signal_keys)
     } else {
-      proof splits_next(earlier, inputs[..at], [each], each)
-      @press_into(edit sent, each, signal_keys)
+      proof splits_next(@inputs(), inputs[..at], [each], each)
+      @queue_input(edit sent, each, signal_keys)
     }
   }
 
   sent
 }
 
-fn Session.press_into(edit self, edit sent: Outbox, input: Input, signal_keys: [u8]) {
-  proved require if @keyboard.menu is not none { not may_be_several_keys(input) }
-  claim @inputs() == (old self).inputs() + [input] and @decoder == old @decoder
-  claim every start: Session {
-    if (old self).has_pressed(start, old sent.bytes) { @has_pressed(start, sent.bytes) }
-  }
+// Whether this is the Escape that closes the list, with more keys after it. They can look like one
+// key with Alt, since tmux holds Escape back and sends it together with the next.
+fn Session.begins_with_list_escape(self, input: Input) -> Bool {
+  @keyboard.menu is not none and may_be_several_keys(input)
+}
 
+fn Session.queue_byte_by_byte(edit self, edit sent: Outbox, bytes: [u8], signal_keys: [u8]) {
+  claim @has_queued(old self, each_as_key(bytes), old sent.bytes, sent.bytes)
+
+  keys = each_as_key(bytes)
+  for at, key in keys {
+    invariant @has_queued(old self, keys[..at], old sent.bytes, sent.bytes)
+
+    @queue_input(edit sent, key, signal_keys)
+  }
+}
+
+// Adds what comes of one input to `sent`, with a pause if it needs one.
+fn Session.queue_input(edit self, edit sent: Outbox, input: Input, signal_keys: [u8]) {
+  proved require not @begins_with_list_escape(input)
+  claim @has_queued(old self, [input], old sent.bytes, sent.bytes)
   claim if (old @keyboard).pending() is none and input.kind is :pasted {
     sent.bytes == old sent.bytes + input.bytes and @keyboard.pending() is none
   }
 
-  // A paste only ever waits for the syllable that it finishes.
-  if input.kind is :paste_start { @has_composed = false }
-  if @keyboard.pending() is not none { @has_composed = true }
-
+  @pacer.watch(input, is_composing: @keyboard.pending() is not none)
   bytes = @route_and_record(input)
-  if @has_composed and input.may_interrupt(signal_keys) and bytes.ends_with(input.bytes) {
-    sent.add_with_pause(bytes, bytes.size - input.bytes.size)
-    @has_composed = false
-  } else {
-    sent.add(bytes)
-  }
+  @pacer.queue(edit sent, input, bytes, signal_keys)
 }
 
 // Does just what `route` does, and adds that to the record that the claims read.
