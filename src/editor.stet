@@ -1,16 +1,15 @@
-// The editor, which runs on a pseudo-terminal. Reading and sending never wait, so that an editor
-// that prints while it's sent a long paste can't deadlock with the relay.
+// The editor, which runs on a pseudo-terminal. Reading never waits for output, and sending never
+// waits for room, so an editor that prints while it's sent a long paste can't deadlock with the
+// relay. Sending does sleep briefly before a key that stops the editor, as `protection` explains.
 import exec
 import net
 import tasks
 import unix
 import ./leader { Leader, ProcessId, Status }
 import ./outbox { Outbox }
+import ./protection { NoflshSwitch, SignalKeys, time_before_stop }
 
 const read_size = 16 << 10
-
-// How long an editor gets to read what was typed before the key that stops it.
-const time_before_stop = 50ms
 
 pub type Editor {
   leader: Leader,
@@ -19,7 +18,7 @@ pub type Editor {
   pub readonly unsent: Outbox = Outbox(),  // what's waiting for room, or for a pause to end
   awaits_progress: Bool = false,  // whether the leader has been asked about this pause
   is_open: Bool = true,  // whether any process had the other side at the last read
-  has_set_noflsh: Bool = false,  // whether that mode of the terminal's was the relay's doing
+  noflsh: NoflshSwitch = NoflshSwitch(),
 }
 
 pub fn Editor.start(own_copy: Command, columns: Int, rows: Int) -> Editor {
@@ -81,14 +80,20 @@ pub fn Editor.send(edit self) {
     if answer is :sent(count) { @unsent.bytes == (old @unsent.bytes)[count..] }
   }
 
-  if @unsent.ready().is_empty() { return }
-  size = @prepare_to_send()
-  is_before_stop = size < @unsent.ready().size
-  match Net.write_some(@terminal, @unsent.ready()[..size]) {
+  ready = @unsent.ready()
+  if ready.is_empty() { return }
+  var size = ready.size
+  if Exec.modes(@terminal) is :ok(modes) {
+    size = SignalKeys.of(modes).write_size(ready)
+    if @noflsh.before_write(ready[..size], modes) is some(switched) {
+      _ = Exec.set_modes(@terminal, switched)  // This can fail only once there's no editor.
+    }
+  }
+
+  is_before_stop = size < ready.size
+  match Net.write_some(@terminal, ready[..size]) {
     :sent(count) => {
       @unsent.remove_first(count)
-
-      // Some editors drop what they haven't read when they're stopped, as curses does.
       if is_before_stop and count == size { _ = tasks.sleep(time_before_stop) }
     }
     :closed => @unsent = Outbox()  // Nobody is left to read it.
@@ -116,49 +121,7 @@ pub fn Editor.follow_pause(edit self) {
 // Returns the keys that the terminal makes signals of, whenever the editor lets it.
 pub fn Editor.signal_keys(self) -> List<u8> {
   :ok(modes) = Exec.modes(@terminal) else return []
-  [modes.character(:intr), modes.character(:quit), modes.character(:susp)].filter(key => key != 0)
-}
-
-// A terminal that turns Ctrl-Z into a signal throws away what's unread, unless it has the mode
-// noflsh. So this sets that for Ctrl-Z, and takes it back for Ctrl-C and Ctrl-\. Returns how many
-// of the queue's bytes to write together.
-fn Editor.prepare_to_send(edit self) -> Size {
-  require not @unsent.ready().is_empty()
-  claim 0 < result <= @unsent.ready().size and @unsent == old @unsent
-
-  ready = @unsent.ready()
-  :ok(modes) = Exec.modes(@terminal) else return ready.size
-  size = 1 + (find_key(ready[1..], :susp, modes) else ready.size - 1)
-  bytes = ready[..size]
-  if find_key(bytes, :susp, modes) is not none {
-    if not modes.has(:noflsh) {
-      @set_noflsh(modes, true)
-      @has_set_noflsh = true
-    }
-  } else if @has_set_noflsh
-      and (find_key(bytes, :intr, modes) else find_key(bytes, :quit, modes)) is not none {
-    @set_noflsh(modes, false)
-  }
-
-  size
-}
-
-// Returns the place of the first byte that the terminal would turn into this key's signal.
-fn find_key(bytes: [u8], key: exec.ControlCharacter, modes: exec.TerminalModes) -> Size? {
-  claim if result is some(at) { at < bytes.size }
-
-  if modes.has(:isig) and modes.character(key) != 0 {
-    bytes.find(modes.character(key))
-  } else {
-    none
-  }
-}
-
-// This can fail only once there's no editor.
-fn Editor.set_noflsh(self, current: exec.TerminalModes, is_on: Bool) {
-  var modes = current
-  modes.set([:noflsh], is_on)
-  _ = Exec.set_modes(@terminal, modes)
+  SignalKeys.of(modes).all()
 }
 
 // Returns some of what the editor has printed, which is empty if there's nothing new.

@@ -1,4 +1,5 @@
 // Bytes on their way to the editor, with the places where it has to catch up before it gets more.
+// `protection` decides where those go.
 
 // Each pause is the number of bytes that come before it.
 pub type Outbox { pub readonly bytes: List<u8> = [], pub readonly pauses: List<Size> = [] }
