@@ -5,14 +5,15 @@ import exec
 import net
 import tasks
 import unix
-import ./leader { Leader, ProcessId, Status }
+import ./copies { ProcessId, Status }
+import ./leader_link { LeaderLink }
 import ./outbox { Outbox }
 import ./protection { NoflshSwitch, SignalKeys, time_before_stop }
 
 const read_size = 16 << 10
 
 pub type Editor {
-  leader: Leader,
+  leader: LeaderLink,
   group: ProcessId,
   terminal: net.ConnId,
   pub readonly unsent: Outbox = Outbox(),  // what's waiting for room, or for a pause to end
@@ -30,8 +31,8 @@ pub fn Editor.start(own_copy: Command, columns: Int, rows: Int) -> Editor {
     terminal_modes: own_terminal_modes(),
   }
 
-  (started, terminal, group) = leader.start(own_copy, options)
-  Editor { leader: started, group, terminal }
+  (leader, terminal, group) = leader_link.start(own_copy, options)
+  Editor { leader, group, terminal }
 }
 
 // Returns the user's settings, such as the erase key, or none if they can't be read.
@@ -137,7 +138,7 @@ pub fn Editor.read(edit self) -> List<u8> {
 }
 
 // Waits for the editor to stop or end, or for a cancel.
-pub fn Editor.wait_for_status(self) -> Status { leader.wait_for_status(@leader.process) }
+pub fn Editor.wait_for_status(self) -> Status { copies.wait_for_status(@leader.process) }
 
 // The system tells the editor of a new size. This can fail only once there's no editor to tell.
 pub fn Editor.resize(self, columns: Int, rows: Int) { _ = Exec.resize(@terminal, rows, columns) }

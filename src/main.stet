@@ -5,7 +5,9 @@ import exec
 import io
 import unix
 import ./choices { Choices, InvalidChoices }
+import ./copies
 import ./keyboard { Settings }
+import ./launcher
 import ./leader
 import ./relay
 import ./tables { InvalidTables, Tables }
@@ -67,11 +69,11 @@ fn main() -> u8 {
     curls_quotes: options.curly_quotes,
   }
 
-  role = leader.own_role()
+  role = copies.own_role()
   match role {
     :relay => relay.run(own_copy, settings, if options.wide_marks { :wide } else { :narrow })
     :leader => leader.lead(own_copy)
-    :launcher => leader.become_editor(exec.any_program(options.editor.setting(), arguments))
+    :launcher => launcher.become_editor(exec.any_program(options.editor.setting(), arguments))
   } catch e {
     name = if role is :launcher { options.editor.text() } else { "/proc/self/exe" }
     match e {
