@@ -33,69 +33,64 @@ pub fn Resize.manner_shown(self, shown: Screen, last_seen: Manner) -> Manner {
 pub fn Resize.follow(self, take shown: Screen, edit wanted: Screen, manner: Manner) -> List<u8> {
   claim wanted.columns == @columns and wanted.rows == @rows
 
-  draws_on_scrollback = @columns > shown.columns and not shown.grid.scrollback.is_empty()
-  is_scrollback_clean = shown.grid.clean_scrollback is none
-  added_rows = @rows - shown.rows
-  filled_rows = min(@rows, shown.rows + shown.grid.scrollback.size)
-  is_rejoined = manner is :rejoins and @columns != shown.columns
+  before = Before.of(shown)
   wanted.disown_scrollback()
   @set_columns(edit shown, manner)
   @set_columns(edit wanted, manner)
-
-  // tmux makes room for new rows by scrolling, which may take the cursor's row off the top. The
-  // cursor is put back if only the list did that.
-  is_cursor_lost = is_rejoined and @reported == top_left and lose_cursor(edit shown, filled_rows)
-  if is_cursor_lost { _ = lose_cursor(edit wanted, filled_rows) }
+  is_cursor_lost = manner is :rejoins and @follow_lost_cursor(edit shown, edit wanted, before)
 
   // These rows above the cursor have only what's left of a list.
-  extra_rows = if is_scrollback_clean and not is_cursor_lost {
-    0
-  } else {
+  list_rows = if is_cursor_lost or before.has_list_in_scrollback {
     max(shown.cursor.row - wanted.cursor.row, 0)
-  }
-
-  // While tmux has scrollback to fill the screen with, its last row stays at the bottom. That's
-  // surer than its cursor, which may have left the screen, or been moved by a line that the copy
-  // lacks.
-  rows_above: Place? = if draws_on_scrollback {
-    Place.of(shown.grid.lines.size - @rows)
   } else {
-    none
+    0
   }
 
-  var dropped = if rows_above is some(count) { i32(count) } else { shown.excess_rows(@rows) }
-  if @reported is some(reported) {
-    row = min(reported.row, @rows - 1)
-    column = min(reported.column, @columns - 1)
+  dropped = @dropped_rows(shown, before)
+  @correct_cursors(edit shown, edit wanted, manner, dropped, list_rows)
+  @set_rows(edit shown, edit wanted, dropped, list_rows)
+  repaint(shown, edit wanted, manner)
+}
 
-    // In a taller window, tmux may bring back fewer rows than it has, and add empty ones instead.
-    above_cursor = i32(shown.cursor.row - row)
-    is_padded = column == shown.cursor.column and 0 < above_cursor - dropped <= added_rows
-    if rows_above is none or is_padded { dropped = above_cursor }
-    if Place.of(dropped + row) is some(actual) and actual != shown.cursor.row {
-      shown.displace_cursor(actual, reported.column)
-      wanted.displace_cursor(max(actual - extra_rows, 0), reported.column)
-    } else if column != shown.cursor.column {
-      // The terminal has text that the copy lacks, or counts it differently.
-      wanted.correct_cursor(shown.cursor, column, manner is not :crops)
-      shown.correct_cursor(shown.cursor, column, manner is not :crops)
-    }
+// What the later steps need to know of the terminal as it was at its old size.
+type Before {
+  columns: Dimension,
+  rows: Dimension,
+  scrollback_rows: Size,
+  has_list_in_scrollback: Bool,
+}
+
+fn Before.of(shown: Screen) -> Before {
+  Before {
+    columns: shown.columns,
+    rows: shown.rows,
+    scrollback_rows: shown.grid.scrollback.size,
+    has_list_in_scrollback: shown.grid.clean_scrollback is not none,
   }
+}
 
-  shown.set_rows(@rows, dropped)
+fn Resize.set_columns(self, edit screen: Screen, manner: Manner) {
+  claim screen.columns == @columns
 
-  // If the preview has pushed the cursor's own row off the top, that row is painted again. Rows
-  // that the copy lacks aren't brought back to fill the place of the extra ones.
-  wanted.set_rows(@rows, i32(min(max(dropped - extra_rows, min(dropped, 0)), wanted.cursor.row)))
-  repainted = preview.repaint(shown, wanted)
+  // In a lower window, the rows below the cursor go before tmux joins any.
+  kept = max(@rows, screen.cursor.row + 1)
+  if manner is :rejoins and kept < screen.rows { screen.set_rows(kept, 0) }
+  screen.set_columns(@columns, manner)
+}
 
-  // tmux remembers what the preview did to its rows, and that counts at the next resize.
-  if manner is :rejoins {
-    shown.apply_all(repainted)
-    wanted.take_cells(shown)
-  }
-
-  repainted
+// tmux makes room for new rows by scrolling, which may take the cursor's row off the top. Returns
+// whether it has. `wanted` keeps its cursor if only the list caused that.
+fn Resize.follow_lost_cursor(
+  self,
+  edit shown: Screen,
+  edit wanted: Screen,
+  before: Before,
+) -> Bool {
+  if @columns == before.columns or @reported != top_left { return false }
+  filled_rows = min(@rows, before.rows + before.scrollback_rows)
+  if not lose_cursor(edit shown, filled_rows) { return false }
+  _ = lose_cursor(edit wanted, filled_rows)
+  true
 }
 
 // Moves the cursor to the first of the last `rows` rows, or returns false if it isn't above them.
@@ -106,11 +101,72 @@ fn lose_cursor(edit screen: Screen, rows: Size) -> Bool {
   true
 }
 
-fn Resize.set_columns(self, edit screen: Screen, manner: Manner) {
-  claim screen.columns == @columns
+// Returns how many rows the terminal has dropped from the top, or brought back if it's negative.
+fn Resize.dropped_rows(self, shown: Screen, before: Before) -> i32 {
+  by_last_row = @dropped_by_last_row(shown, before)
+  reported = @reported else return by_last_row else shown.excess_rows(@rows)
+  (row, column) = @inside(reported)
+  by_cursor = i32(shown.cursor.row - row)
+  surer = by_last_row else return by_cursor
 
-  // In a lower window, the rows below the cursor go before tmux joins any.
-  kept = max(@rows, screen.cursor.row + 1)
-  if manner is :rejoins and kept < screen.rows { screen.set_rows(kept, 0) }
-  screen.set_columns(@columns, manner)
+  // In a taller window, tmux may bring back fewer rows than it has, and add empty ones instead.
+  is_padded = column == shown.cursor.column and 0 < by_cursor - surer <= @rows - before.rows
+  if is_padded { by_cursor } else { surer }
+}
+
+// While tmux has scrollback to fill a wider screen with, its last row stays at the bottom. That's
+// surer than its cursor, which may have left the screen, or been moved by a line that the copy
+// lacks. Returns none if the last row says nothing.
+fn Resize.dropped_by_last_row(self, shown: Screen, before: Before) -> i32? {
+  if @columns <= before.columns or before.scrollback_rows == 0 { return none }
+  i32(try Place.of(shown.grid.lines.size - @rows))
+}
+
+// Returns the nearest row and column that are on the new screen.
+fn Resize.inside(self, position: Position) -> (Place, Place) {
+  (min(position.row, @rows - 1), min(position.column, @columns - 1))
+}
+
+// Moves both cursors, if the terminal's isn't where `shown` has it.
+fn Resize.correct_cursors(
+  self,
+  edit shown: Screen,
+  edit wanted: Screen,
+  manner: Manner,
+  dropped: i32,
+  list_rows: Place,
+) {
+  reported = @reported else return
+  (row, column) = @inside(reported)
+  if Place.of(dropped + row) is some(actual) and actual != shown.cursor.row {
+    shown.displace_cursor(actual, reported.column)
+    wanted.displace_cursor(max(actual - list_rows, 0), reported.column)
+  } else if column != shown.cursor.column {
+    // The terminal has text that the copy lacks, or counts it differently.
+    wanted.correct_cursor(shown.cursor, column, manner is not :crops)
+    shown.correct_cursor(shown.cursor, column, manner is not :crops)
+  }
+}
+
+fn Resize.set_rows(self, edit shown: Screen, edit wanted: Screen, dropped: i32, list_rows: Place) {
+  shown.set_rows(@rows, dropped)
+
+  // Rows that the copy lacks aren't brought back to fill the place of the list's.
+  without_list = max(dropped - list_rows, min(dropped, 0))
+
+  // If the preview has pushed the cursor's own row off the top, that row is painted again.
+  wanted.set_rows(@rows, i32(min(without_list, wanted.cursor.row)))
+}
+
+// Returns the bytes that turn `shown` into `wanted`.
+fn repaint(take shown: Screen, edit wanted: Screen, manner: Manner) -> List<u8> {
+  repainted = preview.repaint(shown, wanted)
+
+  // tmux remembers what the preview did to its rows, and that counts at the next resize.
+  if manner is :rejoins {
+    shown.apply_all(repainted)
+    wanted.take_cells(shown)
+  }
+
+  repainted
 }
