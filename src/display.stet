@@ -96,7 +96,7 @@ pub fn Display.resize(
   has_traces = removed is not none or @screen.grid.clean_scrollback is not none
   if removed is some(preview) {
     shown.apply_all(preview.draw(@screen))
-    @screen.disown_preview()
+    @screen.limit_printed_width_to_cursor()
   }
 
   change = Resize { columns, rows, reported }
@@ -122,7 +122,7 @@ pub fn Display.update(edit self, output: [u8], unfinished: Char?, page: Page? = 
 
   if @preview is some(preview) {
     shown.append(preview.draw(@screen))
-    if preview.patches.last() is some(patch) { @screen.note_use(patch.covered.end) }
+    if preview.patches.last() is some(patch) { @screen.extend_printed_width(patch.covered.end) }
   }
 
   shown
@@ -130,7 +130,7 @@ pub fn Display.update(edit self, output: [u8], unfinished: Char?, page: Page? = 
 
 fn Display.erase_preview(edit self) -> List<u8> {
   preview = @preview.take() else return []
-  if preview.renews_row(@screen) { @screen.forget_use() }
+  if preview.renews_row(@screen) { @screen.reset_printed_width() }
   preview.erase(@screen)
 }
 

@@ -38,23 +38,23 @@ const max_mark_bytes = 64
 const max_scrollback = 500
 
 // A row is continued if its text ran past the right edge, and went on in the next row. `gap` is its
-// last column, if that was skipped then by a wide character that didn't fit. `used` counts the
-// cells up to the last that anything has been printed in, even the preview, since the whole row was
-// erased.
+// last column, if that was skipped then by a wide character that didn't fit. `printed_width` counts
+// the cells up to the last that anything has been printed in, even the preview, since the whole row
+// was erased. tmux takes all of those for text when it wraps the line again.
 pub data Line {
   cells: List<Cell> = [],
   is_continued: Bool = false,
   gap: Size? = none,
-  used: Size = 0,
+  printed_width: Size = 0,
 }
 
 // Returns how many of the row's cells tmux counts as text.
 pub fn Line.text_size(self) -> Size {
-  last = @cells.find_last_where(cell => cell.content is not :erased) else return @used
-  max(@used, last + 1)
+  last = @cells.find_last_where(cell => cell.content is not :erased) else return @printed_width
+  max(@printed_width, last + 1)
 }
 
-fn Line.printed(self) -> List<Cell> { @cells.filter(cell => not cell.is_blank()) }
+fn Line.visible_cells(self) -> List<Cell> { @cells.filter(cell => not cell.is_blank()) }
 
 // Lines and cells are added as they're needed, and those that are missing are `untouched`.
 pub type Grid {
@@ -126,17 +126,17 @@ pub fn Grid.end_row(edit self, row: Int) {
 // Ends a row that has been erased from edge to edge.
 pub fn Grid.end_blank_row(edit self, row: Int) {
   @end_row(row)
-  @limit_use(row, 0)
+  @limit_printed_width(row, 0)
 }
 
 // Notes that the terminal has printed something in a row, up to this column.
-pub fn Grid.note_use(edit self, row: Place, end: Size) {
+pub fn Grid.extend_printed_width(edit self, row: Place, end: Size) {
   if row >= @lines.size { @lines.grow_to(row + 1, Line {}) }
-  @lines[row].used = max(@lines[row].used, end)
+  @lines[row].printed_width = max(@lines[row].printed_width, end)
 }
 
-pub fn Grid.limit_use(edit self, row: Int, end: Size) {
-  if edit @lines.get(row) is some(line) { line.used = min(line.used, end) }
+pub fn Grid.limit_printed_width(edit self, row: Int, end: Size) {
+  if edit @lines.get(row) is some(line) { line.printed_width = min(line.printed_width, end) }
 }
 
 // Moves some rows that are about to go off the top into the scrollback. The caller has to erase
@@ -161,15 +161,15 @@ pub fn Grid.forget_scrollback(edit self) {
   @clean_scrollback = none
 }
 
-// Takes the scrollback to be as it should have been.
-pub fn Grid.disown_scrollback(edit self) {
+// Goes back to the scrollback that has no part of a list in it.
+pub fn Grid.restore_clean_scrollback(edit self) {
   if @clean_scrollback.take() is some(clean) { @scrollback = clean }
 }
 
 // Takes the rows that the terminal has, and keeps its own scrollback too if that reads differently.
 pub fn Grid.take_rows(edit self, shown: Grid) {
   own = replace(edit @scrollback, shown.scrollback)
-  is_same = own.map(line => line.printed()) == @scrollback.map(line => line.printed())
+  is_same = own.map(line => line.visible_cells()) == @scrollback.map(line => line.visible_cells())
   @clean_scrollback = if is_same { none } else { own }
   @lines = shown.lines
 }
@@ -215,7 +215,7 @@ pub fn Grid.put(edit self, row: Place, column: Place, take character: Character,
   is_wide = character.is_wide
   end = column + if is_wide { 2 } else { 1 }
   @make_room(row, column, end)
-  @lines[row].used = max(@lines[row].used, end)
+  @lines[row].printed_width = max(@lines[row].printed_width, end)
   @lines[row].cells[column] = Cell { content: :character(character), pen }
   if is_wide {
     @lines[row].cells[column + 1] = Cell { content: :right_half, pen }
@@ -289,7 +289,7 @@ pub fn Grid.crop(edit self, columns: Place, rows: Place) {
   for edit line in @lines {
     cut(edit line.cells, columns)
     line.cells.truncate(columns)
-    line.used = min(line.used, columns)
+    line.printed_width = min(line.printed_width, columns)
   }
 }
 

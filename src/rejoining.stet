@@ -65,9 +65,9 @@ fn cut_before_last_row(
   var start: Size = 0
   for edit row in broken {
     if start >= previous_start { return }
-    if row.used > last_start - start { return }
-    start += row.used
-    if start == last_start and row.used < columns {
+    if row.printed_width > last_start - start { return }
+    start += row.printed_width
+    if start == last_start and row.printed_width < columns {
       row.is_continued = false
       row.gap = none
     }
@@ -80,10 +80,10 @@ fn locate(rows: [Line], line_number: Size, offset: Size?) -> Position {
   for at, row in rows {
     if lines_passed < line_number {
       if not row.is_continued { lines_passed += 1 }
-    } else if not row.is_continued or (left is some(column) and column < row.used) {
-      return Position { row: at, column: left else row.used }
+    } else if not row.is_continued or (left is some(column) and column < row.printed_width) {
+      return Position { row: at, column: left else row.printed_width }
     } else if left is some(column) {
-      left = column - row.used
+      left = column - row.printed_width
     }
   }
 

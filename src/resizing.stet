@@ -34,7 +34,7 @@ pub fn Resize.follow(self, take shown: Screen, edit wanted: Screen, manner: Mann
   claim wanted.columns == @columns and wanted.rows == @rows
 
   before = Before.of(shown)
-  wanted.disown_scrollback()
+  wanted.restore_clean_scrollback()
   @set_columns(edit shown, manner)
   @set_columns(edit wanted, manner)
   is_cursor_lost = manner is :rejoins and @follow_lost_cursor(edit shown, edit wanted, before)

@@ -207,19 +207,23 @@ pub fn Screen.lend_to_shell(edit self) {
 // The terminal has said where a shell left the cursor.
 pub fn Screen.take_from_shell(edit self, cursor: Position) {
   @move_to(cursor.column, cursor.row)
-  @note_use(@cursor.column)
+  @extend_printed_width(@cursor.column)
 }
 
 // The terminal has printed something that the copy lacks in the cursor's row, up to this column.
-pub fn Screen.note_use(edit self, end: Size) { @grid.note_use(@cursor.row, end) }
+pub fn Screen.extend_printed_width(edit self, end: Size) {
+  @grid.extend_printed_width(@cursor.row, end)
+}
 
 // Stops counting the cells after the cursor as text, if only a preview has been in them.
-pub fn Screen.disown_preview(edit self) { @grid.limit_use(@cursor.row, @cursor.next_column()) }
-
-pub fn Screen.disown_scrollback(edit self) { @grid.disown_scrollback() }
+pub fn Screen.limit_printed_width_to_cursor(edit self) {
+  @grid.limit_printed_width(@cursor.row, @cursor.next_column())
+}
 
 // The cursor's row has been erased, and just its text has been printed again.
-pub fn Screen.forget_use(edit self) { @grid.limit_use(@cursor.row, 0) }
+pub fn Screen.reset_printed_width(edit self) { @grid.limit_printed_width(@cursor.row, 0) }
+
+pub fn Screen.restore_clean_scrollback(edit self) { @grid.restore_clean_scrollback() }
 
 // Takes the cells of another copy of the same size.
 pub fn Screen.take_cells(edit self, other: Screen) { @grid.take_rows(other.grid) }

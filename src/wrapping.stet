@@ -58,13 +58,13 @@ pub fn break_into_rows(take text: List<Cell>, columns: Place) -> List<Line> {
         and cell.content is not :right_half
         and cells.size + cell.width() > columns {
       gap: Size? = if cells.size < columns { cells.size } else { none }
-      lines.push(Line { used: cells.size, cells: cells.take(), is_continued: true, gap })
+      lines.push(Line { printed_width: cells.size, cells: cells.take(), is_continued: true, gap })
     }
 
     cells.push(cell)
   }
 
-  lines.push(Line { used: cells.size, cells })
+  lines.push(Line { printed_width: cells.size, cells })
   lines
 }
 
