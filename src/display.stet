@@ -6,7 +6,7 @@ import ./page { Page }
 import ./preview { Preview }
 import ./resizing { Resize }
 import ./screen { Dimension, Screen }
-import ./widths { Marks }
+import ./widths { MarkWidth }
 import ./wrapping { Manner, Position }
 
 // Bracketed paste stays on whatever the editor asks for, since only that tells a paste from typing.
@@ -29,9 +29,9 @@ pub fn Display.new(
   columns: Dimension,
   rows: Dimension,
   dialect: Dialect = :xterm,
-  marks: Marks = :narrow,
+  mark_width: MarkWidth = :narrow,
 ) -> Display {
-  Display { screen: Screen(columns, rows, dialect, marks) }
+  Display { screen: Screen(columns, rows, dialect, mark_width) }
 }
 
 pub fn Display.size(self) -> (Dimension, Dimension) { (@screen.columns, @screen.rows) }

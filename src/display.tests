@@ -124,7 +124,9 @@ test "the preview leaves nothing behind" (strokes: List<Stroke>, reads: List<(Re
 
 // This terminal has no wide marks, so it's shown a syllable in the place of each.
 test "nor does it among wide marks" (strokes: List<Stroke>) {
-  var display = Display(columns, rows, marks: :wide), pane = pane_after(""), alone = pane_after("")
+  var display = Display(columns, rows, mark_width: :wide)
+  var pane = pane_after("")
+  var alone = pane_after("")
   for stroke in strokes {
     output = output_of([stroke])
     shown =

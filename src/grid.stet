@@ -8,9 +8,9 @@ pub type Place = Int where 0 <= it <= 0xffff
 // Some rows or columns, from `start` up to but not including `end`.
 pub data Span { start: Place, end: Place } where start <= end
 
-// `marks` are the characters of no width that followed. `charset` is the byte that names the
-// character set, such as 0 for lines and corners.
-pub data Character { char: Char, marks: Text = "", charset: u8, is_wide: Bool }
+// `accents` are what followed in the same cell, which may be an emoji's joiner too. `charset` is
+// the byte that names the character set, such as 0 for lines and corners.
+pub data Character { char: Char, accents: Text = "", charset: u8, is_wide: Bool }
 
 pub type Content = erased | character(Character) | right_half
 
@@ -23,15 +23,15 @@ pub fn Cell.width(self) -> u8 {
 pub fn Cell.is_blank(self) -> Bool {
   match @content {
     :erased => true
-    :character(character) => character.char == ' ' and character.marks.is_empty()
+    :character(character) => character.char == ' ' and character.accents.is_empty()
     :right_half => false
   }
 }
 
 pub const ascii_charset: u8 = 'B'
 
-// Terminals keep only a few marks for a character, so there's no use in keeping more.
-const max_mark_bytes = 64
+// Terminals keep only a few accents for a character, so there's no use in keeping more.
+const max_accent_bytes = 64
 
 // How many rows to remember once they've scrolled off. It's enough to fill a tall window again when
 // that's made several times as wide.
@@ -178,7 +178,7 @@ pub fn Grid.take_rows(edit self, shown: Grid) {
 // or widen. Those count the columns after it differently.
 pub fn Grid.is_joined_emoji(self, row: Place, column: Place) -> Bool {
   :character(character) = @cell(row, column).content else return false
-  if character.char is '\u{1f3fb}'..='\u{1f3ff}' or character.marks.contains("\u{fe0f}") {
+  if character.char is '\u{1f3fb}'..='\u{1f3ff}' or character.accents.contains("\u{fe0f}") {
     return true
   }
 
@@ -187,7 +187,7 @@ pub fn Grid.is_joined_emoji(self, row: Place, column: Place) -> Bool {
 }
 
 pub fn Grid.ends_in_joiner(self, row: Place, column: Place) -> Bool {
-  @cell(row, column).content is :character(character) and character.marks.ends_with("\u{200d}")
+  @cell(row, column).content is :character(character) and character.accents.ends_with("\u{200d}")
 }
 
 // Whether this column has the right half of a wide character, or the second letter of a flag. Some
@@ -222,12 +222,12 @@ pub fn Grid.put(edit self, row: Place, column: Place, take character: Character,
   }
 }
 
-pub fn Grid.add_mark(edit self, row: Place, column: Place, mark: Char) {
+pub fn Grid.add_accent(edit self, row: Place, column: Place, accent: Char) {
   start = @start_of_character(row, column)
   edit line = @lines.get(row) else return
   edit cell = line.cells.get(start) else return
-  if edit cell.content is :character(character) and character.marks.size < max_mark_bytes {
-    character.marks.push_char(mark)
+  if edit cell.content is :character(character) and character.accents.size < max_accent_bytes {
+    character.accents.push_char(accent)
   }
 }
 

@@ -26,7 +26,7 @@ fn shown(grid: Grid, rows: Place = 1) -> Text {
       row => List
         .filled_by(6, column => match grid.cell(row, column).content {
           :erased => "."
-          :character(character) => "{character.char}{character.marks}"
+          :character(character) => "{character.char}{character.accents}"
           :right_half => ""
         })
         .join(""),
@@ -68,10 +68,10 @@ test "a rectangle scrolls" {
   expect shown(grid, 3) == "....../....../ghopkl"
 }
 
-test "a mark joins the character that covers its cell" {
+test "an accent joins the character that covers its cell" {
   var grid = grid_of(["e한"])
-  grid.add_mark(0, 0, '\u{301}')
-  grid.add_mark(0, 2, '\u{307}')
+  grid.add_accent(0, 0, '\u{301}')
+  grid.add_accent(0, 2, '\u{307}')
   expect shown(grid) == "e\u{301}한\u{307}..."
 }
 

@@ -30,7 +30,7 @@ pub type Keyboard {
   context: Context = Context(),  // only kept up to date if quotes are curled
 
   // Fixed when a paste starts, so that the editor gets both of its markers or neither.
-  marks_paste: Bool = false,
+  passes_markers: Bool = false,
 }
   // A list never outlives its syllable.
   claim if @menu is not none { @composer.steps.size > 0 }
@@ -89,8 +89,8 @@ pub spec fn Press.keeps_rules(self) -> Bool {
     and (if @before.curls_quotes { @after.context.text == @text_for_next_quote() })
     and identical(@after.settings(), @before.settings())
     // The editor gets both of a paste's markers or neither.
-    and @after.marks_paste
-      == if @input.kind is :paste_start { @wants_markers } else { @before.marks_paste }
+    and @after.passes_markers
+      == if @input.kind is :paste_start { @wants_markers } else { @before.passes_markers }
 }
 
 spec fn Press.is_pick_key(self) -> Bool {
@@ -187,7 +187,7 @@ spec fn Press.sends_rightly(self) -> Bool {
 
     // The toggle is kept from the editor, and so is a paste's marker unless the editor wants it.
     :control(code) if code == @before.toggle.code => @sends_syllable_then([])
-    :paste_start | :paste_end if not @after.marks_paste => @sends_syllable_then([])
+    :paste_start | :paste_end if not @after.passes_markers => @sends_syllable_then([])
 
     // Any other key, and a paste's text, goes unchanged.
     else => @sends_syllable_then(@input.bytes)
@@ -268,7 +268,7 @@ pub fn Keyboard.press(edit self, input: Input, wants_markers: Bool) -> List<u8> 
   if input.kind is :backspace and @composer.remove_letter() { return [] }
 
   @switch_mode(input)
-  if input.kind is :paste_start { @marks_paste = wants_markers }
+  if input.kind is :paste_start { @passes_markers = wants_markers }
   @send_after_syllable(input)
 }
 
@@ -289,7 +289,7 @@ fn Keyboard.send_after_syllable(edit self, input: Input) -> List<u8> {
 }
 
 fn Keyboard.is_passed_on(self, input: Input) -> Bool {
-  if input.kind is :paste_start | :paste_end { @marks_paste } else { not @is_toggle(input) }
+  if input.kind is :paste_start | :paste_end { @passes_markers } else { not @is_toggle(input) }
 }
 
 fn Keyboard.quote_for(self, input: Input) -> Str? {

@@ -1,9 +1,14 @@
 // Returns the line, with a bracket wherever reverse video begins or ends.
-fn Page.reads(self, columns: Place = 80, marks: Marks = :narrow, pen: Pen = Pen.plain()) -> Text {
+fn Page.reads(
+  self,
+  columns: Place = 80,
+  mark_width: MarkWidth = :narrow,
+  pen: Pen = Pen.plain(),
+) -> Text {
   var text = ""
-  for cell in @line(columns, pen, marks) {
+  for cell in @line(columns, pen, mark_width) {
     :character(character) = cell.content else continue
-    shown = "{character.char}{character.marks}"
+    shown = "{character.char}{character.accents}"
     text.add(if Pen.plain().change_to(cell.pen).contains("[7m") { "[{shown}]" } else { shown })
   }
 

@@ -38,8 +38,8 @@ pub fn Preview.place(screen: Screen, char: Char, page: Page?) -> Preview? {
   row = screen.cursor.row
   start = try Place.of(min(screen.cursor.column, screen.columns - width))
   pen = screen.grid.cell(row, start).pen.underlined()
-  syllable = cells_of("{char}", width, pen, screen.marks)
-  list = page.map(open => open.line(screen.columns, pen, screen.marks)) else []
+  syllable = cells_of("{char}", width, pen, screen.mark_width)
+  list = page.map(open => open.line(screen.columns, pen, screen.mark_width)) else []
   patches: List<Patch> = if page is not none and row_for_list(screen) is some(own_row) {
     [try Patch.place(screen, own_row, start, list), try Patch.place(screen, row, start, syllable)]
   } else {
@@ -298,7 +298,7 @@ fn Brush.paint(edit self, column: Place, cell: Cell) {
       @use_charset(character.charset)
       @write(
         column,
-        "{character.char}{character.marks}",
+        "{character.char}{character.accents}",
         if character.is_wide { 2 } else { 1 },
         cell.pen,
       )

@@ -9,7 +9,7 @@ import ./keyboard { Settings }
 import ./output { Interrupted, Output }
 import ./screen { Dimension }
 import ./session { Session }
-import ./widths { Marks }
+import ./widths { MarkWidth }
 
 const read_size = 4 << 10
 
@@ -27,7 +27,7 @@ const time_to_answer = 1s
 type Relay { editor: Editor, session: Session, output: Output, last_typed: MonotonicTime }
 
 // Runs the editor to its end, and returns its exit code. `own_copy` starts the editor's leader.
-pub fn run(own_copy: Command, settings: Settings, marks: Marks) -> u8 {
+pub fn run(own_copy: Command, settings: Settings, mark_width: MarkWidth) -> u8 {
   // The editor is sent nothing but what the session has just made of the keys.
   claim before Editor.queue(_, bytes) {
     (last Session.type_bytes returned typed and typed == bytes)
@@ -43,7 +43,13 @@ pub fn run(own_copy: Command, settings: Settings, marks: Marks) -> u8 {
         (columns, rows) = terminal_size()
         var relay = Relay {
           editor: Editor.start(own_copy, columns, rows),
-          session: Session(settings, columns, rows, Dialect.named(Env.get("TERM") else ""), marks),
+          session: Session(
+            settings,
+            columns,
+            rows,
+            Dialect.named(Env.get("TERM") else ""),
+            mark_width,
+          ),
           output: Output(),
           last_typed: Clock.monotonic(),
         }

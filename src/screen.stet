@@ -6,7 +6,7 @@ import ./grid { Cell, Character, Grid, Place, Span, ascii_charset, erased_by }
 import ./lexer { Lexer, Sequence, Token }
 import ./pen { Pen }
 import ./rejoining
-import ./widths { Marks }
+import ./widths { MarkWidth }
 import ./wrapping { Manner, Position }
 
 const max_rows = 0xffff
@@ -35,7 +35,7 @@ pub fn Cursor.next_column(self) -> Size {
 
 pub type Screen {
   pub readonly dialect: Dialect,
-  pub readonly marks: Marks,
+  pub readonly mark_width: MarkWidth,
   pub readonly columns: Dimension,
   pub readonly rows: Dimension,
   pub readonly grid: Grid = Grid(),
@@ -62,11 +62,11 @@ pub fn Screen.new(
   columns: Dimension,
   rows: Dimension,
   dialect: Dialect = :xterm,
-  marks: Marks = :narrow,
+  mark_width: MarkWidth = :narrow,
 ) -> Screen {
   Screen {
     dialect,
-    marks,
+    mark_width,
     columns,
     rows,
     tab_stops: List.filled_by(columns, is_usual_tab_stop),
@@ -99,7 +99,7 @@ pub fn Screen.apply_all(edit self, output: [u8]) {
 // Whether text would wrap at a margin, and not at the screen's edge.
 pub fn Screen.has_narrow_margins(self) -> Bool { @scrolling_columns() != @all_columns() }
 
-// Returns the column of the character that a mark would join, if there's one.
+// Returns the column of the character that an accent would join, if there's one.
 pub fn Screen.column_before_cursor(self) -> Place? {
   last = if @cursor.is_wrap_pending { @cursor.column } else { try Place.of(@cursor.column - 1) }
   @grid.start_of_character(@cursor.row, last)
@@ -236,11 +236,11 @@ pub fn Screen.displace_cursor(edit self, row: Place, column: Size) {
 }
 
 fn Screen.print(edit self, char: Char) {
-  width = widths.cell_count(char, @marks)
+  width = widths.cell_count(char, @mark_width)
   if width == 0 or @is_joined(char) {
     is_control = char is '\u{80}'..='\u{9f}'
     if not is_control and @column_before_cursor() is some(column) {
-      @grid.add_mark(@cursor.row, column, char)
+      @grid.add_accent(@cursor.row, column, char)
     }
 
     return
@@ -298,7 +298,7 @@ fn Screen.apply_escape(edit self, intermediate: u8?, final: u8) {
     (none, 'E') => @next_line()
     (none, 'H') => @set_tab_stop(true)
     (none, 'M') => @reverse_line_feed()
-    (none, 'c') => self = Screen(@columns, @rows, @dialect, @marks)
+    (none, 'c') => self = Screen(@columns, @rows, @dialect, @mark_width)
     else => {}
   }
 }

@@ -23,7 +23,7 @@ fn Screen.text(self) -> Text {
       row => copy List
         .filled_by(@columns, column => match @grid.cell(row, column).content {
           :erased => " "
-          :character(character) => "{appearance(character)}{character.marks}"
+          :character(character) => "{appearance(character)}{character.accents}"
           :right_half => ""
         })
         .join("")

@@ -12,7 +12,7 @@ import ./keyboard { Keyboard, Press, Settings, encoded }
 import ./outbox { Outbox }
 import ./protection { Pacer }
 import ./screen { Dimension }
-import ./widths { Marks }
+import ./widths { MarkWidth }
 import ./wrapping { Position }
 
 const where_is_the_cursor: Str = "\u{1b}[6n"
@@ -104,7 +104,7 @@ pub fn Session.new(
   columns: Dimension,
   rows: Dimension,
   dialect: Dialect = :xterm,
-  marks: Marks = :narrow,
+  mark_width: MarkWidth = :narrow,
 ) -> Session {
   claim identical(result.keyboard, Keyboard(old settings))
   claim result.decoder.held.is_empty()
@@ -114,7 +114,7 @@ pub fn Session.new(
   Session {
     decoder: Decoder(),
     keyboard: Keyboard(settings),
-    display: Display(columns, rows, dialect, marks),
+    display: Display(columns, rows, dialect, mark_width),
   }
 }
 

@@ -2,17 +2,17 @@
 import unicode
 
 // Korean terminals are often set to show “ ” … ※ and their like two cells wide.
-pub type Marks = narrow | wide
+pub type MarkWidth = narrow | wide
 
-pub fn cell_count(char: Char, marks: Marks) -> Int {
+pub fn cell_count(char: Char, mark_width: MarkWidth) -> Int {
   claim 0 <= result <= 2
 
   // The setting only ever turns one cell into two.
   claim result == unicode.char_width(char)
-    or (marks is :wide and unicode.char_width(char) == 1 and result == 2)
+    or (mark_width is :wide and unicode.char_width(char) == 1 and result == 2)
 
   usual = unicode.char_width(char)
-  if marks is :wide and usual == 1 and is_ambiguous(char) { 2 } else { usual }
+  if mark_width is :wide and usual == 1 and is_ambiguous(char) { 2 } else { usual }
 }
 
 expect cell_count(each('“', '…', '※', '①', 'é'), :wide) == 2
