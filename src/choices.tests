@@ -9,7 +9,7 @@ test "the marks are built in" {
   expect built_in.listed(each('ㄲ', 'ㅏ', '검')) == ""
 }
 
-test "a file's choices come after them, in its order" {
+test "a file's choices come after the built-in marks, in the file's order" {
   choices = parse("검:檢:\nㄱ:……:\n기:氣:\n검:劍:\n검:檢:")
   expect choices.listed('검') == "檢 劍 檢"
   expect choices.listed('ㄱ') == "{built_in.listed('ㄱ')} ……"

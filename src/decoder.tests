@@ -26,7 +26,7 @@ test "the letters in a key's sequence aren't keystrokes" {
   expect kinds("^[Ak") == [:arrow(:up), :character('k')]
 }
 
-test "nor are those in a click" {
+test "the letters in a click's sequence aren't keystrokes" {
   expect kinds("{each("^[M rk", "^[<0;10;5M", "^[<0;10;5m", "^[<32;1;1M", "^[<99;1;1M")}k")
     == [:other_key, :character('k')]
 }

@@ -16,7 +16,7 @@ test "bracketed paste stays on, and the editor's wish is remembered" {
 
 fn marks_pastes(take pane: tui.Pane) -> Bool { pane.push("\u{1b}[?2004$p") == "\u{1b}[?2004;1$y" }
 
-test "so it does after a soft reset" {
+test "bracketed paste stays on after a soft reset" {
   var display = Display(columns, rows)
   expect marks_pastes(pane_after(display.enter() + display.update("\u{1b}[!p", none)))
 }
@@ -123,7 +123,7 @@ test "the preview leaves nothing behind" (strokes: List<Stroke>, reads: List<(Re
 }
 
 // This terminal has no wide marks, so it's shown a syllable in the place of each.
-test "nor does it among wide marks" (strokes: List<Stroke>) {
+test "the preview leaves nothing behind among wide marks" (strokes: List<Stroke>) {
   var display = Display(columns, rows, mark_width: :wide)
   var pane = pane_after("")
   var alone = pane_after("")
@@ -137,7 +137,7 @@ test "nor does it among wide marks" (strokes: List<Stroke>) {
   }
 }
 
-test "nothing else that the relay writes cuts into the editor's output" (strokes: List<Stroke>) {
+test "the relay's setup and questions never cut into the editor's output" (strokes: List<Stroke>) {
   output = output_of(strokes) + "\u{1b}[?25h"
   var display = Display(columns, rows), pane = pane_after("")
   for at in 0..output.size {
@@ -165,7 +165,7 @@ fn Display.resize_pane(edit self, edit pane: tui.Pane, width: Dimension, height:
 
 type Count = Int where 0 <= it <= 8
 
-test "nor does it wherever a shell has left the cursor" (
+test "the preview leaves nothing behind, wherever a shell has left the cursor" (
   row: Count,
   column: Count,
   strokes: List<Stroke>,
@@ -182,7 +182,11 @@ test "nor does it wherever a shell has left the cursor" (
   }
 }
 
-test "nor does it after a resize" (before: List<Stroke>, width: Width, after: List<Stroke>) {
+test "the preview leaves nothing behind after a resize" (
+  before: List<Stroke>,
+  width: Width,
+  after: List<Stroke>,
+) {
   var display = Display(columns, rows), pane = pane_after(""), alone = pane_after("")
 
   // A preview at the cursor hides what the terminal would have done with the blanks before it.
@@ -238,17 +242,17 @@ test "the preview is taken away wherever a new width has put it" {
   ])
 }
 
-test "so it is over a gap whose wide character has since been replaced" {
+test "the preview leaves nothing over a gap whose wide character has since been replaced" {
   expect_no_trace(Display(columns, rows), pane_after(""), "abcdef한\rxy\u{1b}[1;6H", [columns])
 }
 
-test "so it is on a terminal that cuts its rows off" {
+test "a resize takes the preview away on a terminal that cuts its rows off" {
   // This terminal does that on its alternate screen, and the display isn't told that it's there.
   var display = Display(columns, rows), pane = pane_after("\u{1b}[?1049h")
   expect_no_trace(display, pane, "abcdef\r\n{each("abcde", "a가나", "abcdefg")}", [4, 3, 9])
 }
 
-test "so it is on the alternate screen" {
+test "a resize takes the preview away on the alternate screen" {
   output = "\u{1b}[?1049h{each_place_in_text()}"
   expect_no_trace(Display(columns, rows), pane_after(""), output, [each(3, 4, 5, 9), 16])
 }
@@ -269,7 +273,7 @@ test "a preview that's pushed off the last row leaves the screen scrolled" {
   expect pane.frame(0).text() == "2\n3\nabcd\n"
 }
 
-test "a row that it has pushed off the top is painted again, if the cursor belongs there" {
+test "a row that the preview pushed off the top is painted again, if the cursor belongs there" {
   var display = Display(columns, rows)
   _ = display.update("abc", '한')
 
@@ -284,7 +288,7 @@ test "the terminal's answer corrects a copy that lacks the start of the line" {
   expect_no_trace(Display(columns, rows), pane_after("$ "), "abcd", [each(4, 5, 9)])
 }
 
-test "or whose start has scrolled off" {
+test "the terminal's answer corrects a line whose start has scrolled off" {
   var display = Display(columns, 1), pane = tui.Pane.new(columns, 1, 9)
   _ = pane.push(display.update("0123456789abcd", '한'))
   display.resize_pane(edit pane, 16, 1)
@@ -356,14 +360,14 @@ test "on the alternate screen, the list is under the preview, or above it on the
   expect rows_with_list("{start}^[?6l^[3Hab") == "/  1q/ab한"
 }
 
-test "otherwise it follows the preview, which gives way only if the row can't hold both" {
+test "a list with no row of its own follows the preview, and hides it only if both don't fit" {
   expect rows_with_list("ab") == "ab한1q//"
   expect rows_with_list("^[?1049hab^(0", height: 1) == "ab한1q"
   expect rows_with_list("abcdef") == "abc한1q//"
   expect rows_with_list("abcdef", 3) == "a1q 2劍//"
 }
 
-test "it's underlined, with the current entry in reverse video" {
+test "the list is underlined, with the current entry in reverse video" {
   var display = Display(columns, rows)
   pane = pane_after(display.update("\u{1b}[?1049h\n\u{1b}[7mstatus\u{1b}[H", '한', list_of(3)))
   expect pane.frame(0).runs()[1] == [

@@ -91,6 +91,7 @@ table Final    | letter: Str {
   back_tab     | "Z"
 }
 
+// One piece of the editor's output.
 pub type Stroke =
   | print(Glyph, Glyph)
   | fixed(Fixed)

@@ -9,7 +9,7 @@ test "xterm's extended keys are the keys that they stand for" {
   expect kind_of_sequence("27;2;127~") == :backspace
 }
 
-test "so are kitty's" {
+test "kitty's extended keys are the keys that they stand for" {
   expect kind_of_sequence("114u") == :character('r')
   expect kind_of_sequence("114;65:2u") == :character('r')
   expect kind_of_sequence(each("114;2u", "114:82;2;82u", "114::114;2u")) == :character('R')
@@ -52,6 +52,6 @@ test "the list's keys are known in each form that a terminal sends them in" {
   expect kind_of("\u{1b}{each("OM", "[57414u")}") == :keypad('\r')
 }
 
-test "with Shift, Alt or Ctrl they're other keys" {
+test "with Shift, Alt or Ctrl, the list's keys are other keys" {
   expect kind_of_sequence(each("20;2~", "20;0~", "1;3A", "1;5D", "57400;5u")) == :other_key
 }

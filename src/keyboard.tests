@@ -115,7 +115,7 @@ test "the last consonant's choices come first, and picking one pulls it off" {
   expect sent("qkR#1") == "밖1"
 }
 
-test "the arrows move across pages, and round the ends" {
+test "the arrows move across the list's pages, and round its ends" {
   (next, previous) = each(("^[C", "^[D"), ("^OB", "^OA"))
   expect sent("s#{next}{next}{previous}\r") == "”"
   expect sent("s#{next.repeat(9)}2") == "〉"
@@ -182,30 +182,32 @@ test "a quote opens after a blank or an opening mark" {
   expect_opening(typed_or_pasted(" \u{a0}\u{3000}\t\r\n([\{“‘「『〈《【〔"))
 }
 
-test "and closes after other text" {
+test "a quote closes after text that's neither a blank nor an opening mark" {
   // 갌 ends in the same byte as 「, à as U+00A0, and 가 as U+3000.
   expect_closing(typed_or_pasted(")]}”’」』〉》】〕.?1r…é갌à가👍"))
 }
 
-test "it opens after a key that types no text" {
+test "a quote opens after a key that types no text" {
   key = each("\u{13}", "^[D", "^[3~", "^OP", "^OM", "^x", "^[27u", ".#", "^[M rk", "__")
   expect_opening("rk{key}")
 }
 
-test "but closes after Backspace, in any form" {
+test "a quote closes after Backspace, in any form" {
   expect_closing(" {each("<", "\u{8}", "^[127u", "r<<")}")
 }
 
-test "what the editor isn't sent doesn't count, and nor does a report or an empty paste" {
+test "a quote doesn't go by a report, an empty paste or what the editor isn't sent" {
   unseen = each("", "rk<<", "r#<<", "s# ^[C^[27u<", "^[5;9R", "^[32;1:3u", "^[MCrk", "^[200~^[201~")
   expect_opening(unseen)
   expect_opening("({unseen}")
   expect_closing(".{unseen}")
 }
 
-test "a syllable counts once it's sent, even if the next is erased" { expect_closing(" rksk<<") }
+test "a quote goes by a syllable that was sent, even if the next is erased" {
+  expect_closing(" rksk<<")
+}
 
-test "a choice counts by its last character" {
+test "a quote goes by a choice's last character" {
   expect_opening("rks#1")
   expect_closing(each(" s#2", " rl#1"))
 }
@@ -223,12 +225,12 @@ test "a quote key that comes as a sequence is sent as one quote of its kind" {
   expect sent("{double}{single}") == "{double}{single}"
 }
 
-test "another key that comes as a sequence counts as its character" {
+test "a quote goes by the character of a key that comes as a sequence" {
   expect_opening(".{each("^[32u", "^[91u", "^[57;2u", "^[27;2;40~", "^[12300u", "^[91:12300;2u")}")
   expect_closing(each("^[57u", "^[233u", "^[27;2;201~", "^Oq", "^On", "^OX", "^[57409u"))
 }
 
-test "looking at another window doesn't count" {
+test "looking at another window doesn't change the next quote" {
   expect_closing("rk^[O^[I")
   expect_opening("rk ^[O^[I")
 }

@@ -51,7 +51,7 @@ test "there's no gap inside a token" {
   }
 }
 
-test "a sequence's numbers" {
+test "a sequence's missing number is 0, and one that's too large is 65535" {
   [:sequence(parsed)] = tokens("\u{1b}[5;;4:3;99999999999999999999m") else panic("it's a sequence")
   expect parsed.numbers() == [5, 0, 4, 65535]
 }

@@ -95,7 +95,7 @@ test "the marks are built in, whatever the tables" {
   expect_sent("--tables doubling", "gag{f9}1", "가…")
 }
 
-test "--choices adds to them" {
+test "--choices adds to the built-in marks" {
   expect_sent("--choices hanja", "rja{f9} \u{1b}[C1rl{f9}\rr{f9}{f9}1", "劍氣……")
 }
 
@@ -107,7 +107,7 @@ test "--pick frees F9 for the editor" {
   expect_sent("--pick ctrl-t", "r\u{14}1r{f9}\u{14}", "…ㄱ{f9}\u{14}")
 }
 
-test "it can be Ctrl-Space, if the toggle isn't" {
+test "--pick can be Ctrl-Space, if the toggle isn't" {
   expect_sent("--pick ctrl-space --toggle ctrl-t", "r\u{0}1\u{14}r", "…r")
 }
 
@@ -125,7 +125,7 @@ test "--curly-quotes curls both kinds of quote" {
   expect_sent("--curly-quotes", keys, "“안녕.”\r그는 ‘검’을")
 }
 
-test "without it they're straight" {
+test "without --curly-quotes, quotes are straight" {
   expect_sent("", "\"dkssud.\"\rrmsms 'rja'dmf", "\"안녕.\"\r그는 '검'을")
 }
 
@@ -133,24 +133,24 @@ test "a quote opens after an opening quote or bracket" {
   expect_sent("--curly-quotes", `"'rk'" ('sk')`, "“‘가’” (‘나’)")
 }
 
-test "it opens after an arrow, and closes after a Backspace that the editor gets" {
+test "a quote opens after an arrow, and closes after a Backspace that the editor gets" {
   expect_sent("--curly-quotes", "rk\u{1b}[C\"\u{7f}\" r\u{7f}\"", "가\u{1b}[C“\u{7f}” “")
 }
 
-test "it goes by a picked mark, and closes an open list" {
+test "a quote goes by a picked mark, and closes an open list" {
   expect_sent("--curly-quotes", "s{f9}5'dir{f9}'", "「‘약’")
 }
 
-test "it's straight in Latin, opens after the toggle, and goes by the end of a paste" {
+test "a quote is straight in Latin, opens after the toggle, and goes by the end of a paste" {
   expect_sent("--curly-quotes", "rk\u{0}it's\u{0}\"\u{1b}[200~검기\u{1b}[201~\"", "가it's“검기”")
 }
 
-test "it opens after a full-width or a no-break space" {
+test "a quote opens after a full-width or a no-break space" {
   keys = "\u{3000}\"sk\"\u{1b}[200~가\u{a0}\u{1b}[201~'sk'"
   expect_sent("--curly-quotes", keys, "\u{3000}“나”가\u{a0}‘나’")
 }
 
-test "a mouse move before it doesn't count" {
+test "a mouse move doesn't change the next quote" {
   expect_sent("--curly-quotes", "rk.\u{1b}[<35;3;4M\"", "가.\u{1b}[<35;3;4M”")
 }
 
@@ -172,7 +172,7 @@ test "Shift-1 in kitty's short form doesn't pick, and closes the list" {
   expect_sent("", "s{f9}\u{1b}[49;2u1", "ㄴ\u{1b}[49;2u1")
 }
 
-test "the tables and quotes take such a key as shifted too" {
+test "the tables and quotes apply Shift to a key in kitty's short form" {
   expect_sent("--curly-quotes --tables signs", "\u{1b}[39;2u\u{1b}[59;2uk'k ", "“카타 ")
 }
 
@@ -261,7 +261,7 @@ test "the preview follows its text when the terminal wraps its lines again" {
   expect_after_narrowing(window, ["{text}한", "{text}하", "{text}ㅎ", text])
 }
 
-test "and goes to the edge when the terminal cuts them off" {
+test "the preview goes to the edge when the terminal cuts its rows off" {
   // This terminal does that on its alternate screen.
   var window = Window { pane: tui.Pane.new(80, 24, 0), answers: true }
   _ = window.pane.push("\u{1b}[?1049h")

@@ -36,16 +36,16 @@ test "a narrow window drops the meaning, then the page, and then other entries" 
   expect swords(1).reads(each(1..=2)) == "[2]"
 }
 
-test "wide marks take two cells of it" {
+test "a wide mark takes two cells of the list" {
   expect only("………").reads(4) == "[1………]"
   expect only("………").reads(4, :wide) == "[1…]"
 }
 
-test "an accent takes none, and what's invisible is left out" {
+test "an accent takes no cell of the list, and what's invisible is left out" {
   expect only("e\u{301}").reads(2) == "[1e\u{301}]"
   expect only("👩\u{200d}💻❤\u{fe0f}\u{202e}").reads() == "[1👩💻❤]"
 }
 
-test "only the current entry is in reverse video, even over text that is" {
+test "only the current entry is in reverse video, even over reversed text" {
   expect swords(0).reads(7, pen: Pen.plain().with_reverse(true)) == "[1劍] 2檢"
 }

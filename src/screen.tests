@@ -136,7 +136,11 @@ test "the text and the cursor are those of another terminal" (strokes: List<Stro
   expect_same(screen_after(output), pane_after(output))
 }
 
-test "so they are after a resize" (strokes: List<Stroke>, width: Width, height: Height) {
+test "after a resize, the text and the cursor are those of another terminal" (
+  strokes: List<Stroke>,
+  width: Width,
+  height: Height,
+) {
   if (width, height) == (columns, rows) { return }
   output = output_of(strokes) + "\u{1b}[?25h"
   var screen = screen_after(output), pane = pane_after(output)

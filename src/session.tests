@@ -165,17 +165,20 @@ test "Escape only closes the list, whichever key comes with it" {
   for key in 0..256 { expect_escape_only_closes([u8(key)]) }
 }
 
-test "and whatever follows that key" (first: Stroke, rest: List<u8>) {
+test "Escape only closes the list, however many keys come with it" (
+  first: SampleInput,
+  rest: List<u8>,
+) {
   expect_escape_only_closes(concat([first.bytes, rest]))
 }
 
-test "even if the keys look like the start of a sequence" {
+test "Escape only closes the list, even if the keys after it look like the start of a sequence" {
   start = each("[", "O", "]", "P", "_", "[1;", "[ ", "[[", "[M", "O2", "]1rk", "Plrk", "_Grk")
   next = each("", "\r", "\u{7f}", "é", "\u{1b}", "\u{1b}x", "\u{1b}[A", "\u{1b}[200~a\u{1b}[201~")
   expect_escape_only_closes(start + next)
 }
 
-test "but a whole sequence is still that sequence, however it's cut" {
+test "with the list open, a whole sequence is still that sequence, however it's cut" {
   key = "\u{1b}{each("OP", "[3~", "[1;3A", "[[A", "[3$", "[M rk")}"
   cut = each(0..key.size)
   expect sent_from_list([key.bytes[..cut], key.bytes[cut..]]) == "ㄴ{key}ㅏ".bytes
@@ -199,7 +202,7 @@ test "the list shows one page of marks at a time" {
     == [first, second, second, "《", "《{second}", "《〕"]
 }
 
-test "and the meaning of the current Hanja" {
+test "the list shows the meaning of the current Hanja" {
   expect rows_after(["rja{f9}", " ", "\u{1b}[C", "1rl{f9}"]) == [
     "검1※ 2★ 3☆ 4○ 5● 6◆ 7■ 8♡ 9♪ 1/2",
     "검1劍 2檢 2/2 칼 검",
@@ -258,12 +261,12 @@ test "an answer that looks like Shift-F3 leaves the list open" {
 type Place = Int where 1 <= it <= 30
 
 test "answers change nothing that's typed, wherever the cursor is" (
-  turns: List<(Stroke, List<(Place, Place)>)>,
+  turns: List<(SampleInput, List<(Place, Place)>)>,
 ) {
   var asking = curling_session(), quiet = curling_session()
-  for (stroke, places) in turns {
+  for (sample, places) in turns {
     _ = asking.draw("\u{1b}[6n".repeat(places.size))
-    expect asking.sent_for(stroke.bytes) == quiet.sent_for(stroke.bytes)
+    expect asking.sent_for(sample.bytes) == quiet.sent_for(sample.bytes)
     for (row, column) in places {
       answer = "\u{1b}[{row};{column}R"
       expect asking.sent_for(answer) == answer.bytes
@@ -342,37 +345,40 @@ test "a quote opens after Shift-F3, but an answer that looks the same doesn't co
   expect session.sent_for(keys) == ".\u{1b}[1;2R“".bytes
 }
 
-table Stroke | bytes: Str {
-  double     | "\""
-  single     | "'"
-  consonant  | "s"
-  vowel      | "k"
-  digit      | "5"
-  space      | " "
-  bracket    | "《"
-  backspace  | "\u{7f}"
-  enter      | "\r"
-  left       | "\u{1b}[D"
-  pick       | "\u{1b}[20~"
-  hover      | "\u{1b}[<35;3;4M"
-  paste      | "\u{1b}[200~(\"\u{1b}[201~"
+// Some of each kind of input that the terminal sends.
+table SampleInput | bytes: Str {
+  double          | "\""
+  single          | "'"
+  consonant       | "s"
+  vowel           | "k"
+  digit           | "5"
+  space           | " "
+  bracket         | "《"
+  backspace       | "\u{7f}"
+  enter           | "\r"
+  left            | "\u{1b}[D"
+  pick            | "\u{1b}[20~"
+  hover           | "\u{1b}[<35;3;4M"
+  paste           | "\u{1b}[200~(\"\u{1b}[201~"
 }
 
-test "the option changes only quote keys, each by what the editor has had" (strokes: List<Stroke>) {
+test "curling changes only quote keys, each by what the editor has had" (
+  samples: List<SampleInput>,
+) {
   var curling = curling_session(), plain = new_session(), had = ""
-  for stroke in strokes {
-    var expected = plain.sent_for(stroke.bytes).utf8_lossy()
-    if stroke is :double | :single {
+  for sample in samples {
+    var expected = plain.sent_for(sample.bytes).utf8_lossy()
+    if sample is :double | :single {
       _ = expected.pop()
-      before = (had + expected).replace(Stroke.hover.bytes, "")
+      before = (had + expected).replace(SampleInput.hover.bytes, "")
       opens = before.is_empty()
         or " \r“‘「『〈《【〔".chars.any(char => before.ends_with("{char}"))
-        or [Stroke.left, Stroke.pick].any(key => before.ends_with(key.bytes))
-      (opening, closing) = if stroke is :double { ('“', '”') } else { ('‘', '’') }
+        or [SampleInput.left, SampleInput.pick].any(key => before.ends_with(key.bytes))
+      (opening, closing) = if sample is :double { ('“', '”') } else { ('‘', '’') }
       expected.push_char(if opens { opening } else { closing })
     }
 
-    expect curling.sent_for(stroke.bytes) == expected.bytes
+    expect curling.sent_for(sample.bytes) == expected.bytes
     had.add(expected)
   }
 }
@@ -395,7 +401,7 @@ test "ordinary typing never waits" {
   expect not with_pauses("rk rk\rrk\trk\nrk\u{1b}[Drk\u{1b}xrk\u{0}a\u{8}").contains("|")
 }
 
-test "nor does a paste, unless it would throw away the syllable that it finishes" {
+test "a paste never waits, unless it would throw away the syllable that it finishes" {
   paste = "\u{1b}[200~a\u{3}~~\u{1b}[201~"
   expect with_pauses("rk.{paste}rk{paste}") == "가.a\u{3}~~가a\u{3}|~~"
 }

@@ -67,16 +67,16 @@ def test_a_waiting_editor_keeps_the_syllable_whichever_key_follows():
     check_keeps_syllables("odd", "isig intr ^G quit @ susp ^I", ["\x07", "@", "\t"], keys)
 
 
-def test_so_does_one_that_looks_for_keys_only_now_and_then():
+def test_an_editor_that_looks_for_keys_only_now_and_then_keeps_the_syllable():
     check_keeps_syllables("slow", "isig", ["\x03", "\x1c", "\x1a"], ["\x03", "\x1c", "\x1a", "\x07"], rest=0.15)
 
 
-def test_or_if_the_interrupt_is_in_a_paste():
+def test_the_editor_keeps_the_syllable_if_the_interrupt_is_in_a_paste():
     paste = "\x1b[200~\x03\x1b[201~"
     check_keeps_syllables("pasted", "isig", [paste], [paste] * 3)
 
 
-def test_or_if_a_slow_link_brings_many_syllables_and_interrupts_at_once():
+def test_the_editor_keeps_each_syllable_if_many_come_at_once_with_interrupts():
     with Terminal(*hasty("many")) as terminal:
         terminal.wait_for("ready")
         terminal.type(f"gks\x03rk\0\x03\0s{F9}1\x03" * 15 + ".")
@@ -106,7 +106,7 @@ def test_a_program_that_reads_nothing_is_interrupted_within_a_second():
         assert time.monotonic() - start < 1
 
 
-def test_so_is_a_stuck_editor_however_many_keys_come_before():
+def test_a_stuck_editor_is_interrupted_within_a_second_however_many_keys_come_before():
     for modes in "icanon", "-icanon":
         with Terminal("sh", "-c", f"stty {modes}; trap '' QUIT; printf ready; exec sleep 100") as terminal:
             terminal.wait_for("ready")

@@ -19,7 +19,7 @@ def test_marks_are_typed_in_vim():
     wait_until(lambda: contents("a.txt") == "“그건……”\n".encode())
 
 
-def test_resizing_vim():
+def test_the_list_leaves_nothing_over_vim_when_it_is_resized():
     check_list_leaves_nothing()
 
 
@@ -47,20 +47,20 @@ def test_a_narrower_window_may_push_the_list_off_the_top():
         wait_until(lambda: screen(":0") == screen(":1"))
 
 
-def test_it_is_taken_away_when_a_wider_one_brings_it_back():
+def test_a_list_that_a_wider_window_brings_back_is_taken_away():
     for text in ["", "abc"] + ["\n" * 12 + text for text in TEXTS + ["가나다라마a" * 6]]:
         resize_under_list(text, (12, 24), (80, 24))
         wait_until(lambda: shown(":0") == shown(":1"))
 
 
-def test_even_if_it_has_been_closed_by_then():
+def test_a_closed_list_that_a_wider_window_brings_back_is_taken_away():
     resize_under_list("abc", (12, 24))
     wait_until(lambda: screen(":0") == screen(":1"))
     resize_both((20, 24), (80, 24))
     wait_until(lambda: shown(":0") == shown(":1"))
 
 
-def test_a_taller_window_that_gets_only_some_rows_back():
+def test_the_list_leaves_nothing_in_a_taller_window_that_gets_only_some_rows_back():
     start_both("x\n" * 8 + "c다df 가나ffef다가 fc다ff e 나b", (20, 8))
     press("s F9", "“")
     resize_both((9, 8), (12, 11))
@@ -68,7 +68,7 @@ def test_a_taller_window_that_gets_only_some_rows_back():
     wait_until(lambda: shown(":0") == shown(":1"))
 
 
-def test_none_of_it_hides_past_the_edge_of_the_alternate_screen():
+def test_none_of_the_list_hides_past_the_edge_of_the_alternate_screen():
     for column in 1, 8, 70:
         resize_under_list(f"\x1b[?1049habc\ndef\x1b[1;{column}H", (12, 24), (80, 24))
         wait_until(lambda: tmux("capture-pane", "-p").rstrip() == "abc\ndef")

@@ -35,7 +35,7 @@ def cursor():
     return tmux("display", "-p", "#{cursor_x},#{cursor_y}").strip()
 
 
-def test_each_place_in_a_line_of_a_novel():
+def test_the_preview_leaves_nothing_anywhere_in_a_line_with_wide_marks():
     with open("chapter.txt", "w", encoding="utf-8") as file:
         file.write(LINE + "\n")
     options = "set encoding=utf-8 ambiwidth=double showmode"
@@ -53,7 +53,7 @@ def test_each_place_in_a_line_of_a_novel():
         column += 1 if char.isascii() else 2
 
 
-def test_a_row_that_marks_have_filled():
+def test_a_row_that_wide_marks_have_filled_still_wraps_after_a_preview():
     script = "stty raw -echo; printf ……………; head -c 4 > typed; printf x; cat"
     start(10, "--wide-marks", "sh", "-c", script)
     wait_until(lambda: "……………" in screen())
@@ -64,7 +64,7 @@ def test_a_row_that_marks_have_filled():
     expect(contents("typed"), "※.".encode())
 
 
-def test_the_list():
+def test_the_list_leaves_nothing_among_wide_marks():
     check_list_leaves_nothing("--wide-marks", ambiwidth="double")
 
 

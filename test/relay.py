@@ -156,7 +156,7 @@ def test_the_editors_last_output_is_shown():
         assert "".join(f"{n}\r\n" for n in range(1, 100001)).encode() in terminal.output
 
 
-def test_a_slow_terminal_gets_all_of_it():
+def test_a_slow_terminal_gets_all_of_the_editors_output():
     with Terminal("seq", "100000") as terminal:
         terminal.wait_for("1\r\n")
         time.sleep(2.5)

@@ -40,7 +40,7 @@ def test_the_relay_takes_the_terminal_again_after_it_was_stopped():
         assert not terminal.modes()[3] & termios.ICANON
 
 
-def test_taking_it_again_doesnt_cut_into_the_editors_output():
+def test_taking_the_terminal_again_doesnt_cut_into_the_editors_output():
     with Terminal(*raw(r"printf '\355\225'; head -c 1 > /dev/null; printf '\234!'; cat")) as terminal:
         terminal.wait_until(lambda: terminal.output.endswith(b"\355\225"))
         termios.tcsetattr(terminal.slave, termios.TCSANOW, terminal.first_modes)
@@ -62,7 +62,7 @@ def test_a_signal_sends_the_syllable_and_lets_the_editor_save():
             assert terminal.output.endswith(b"\x1b[?2004l")
 
 
-def test_so_does_closing_the_terminal():
+def test_closing_the_terminal_sends_the_syllable_and_lets_the_editor_save():
     with Terminal(*recovering("closed")) as terminal:
         start_typing(terminal)
         os.close(terminal.master)
@@ -98,11 +98,11 @@ def check_saves_while_frozen(name, before, saving):
         expect(terminal.modes(), terminal.first_modes)
 
 
-def test_so_does_a_signal_while_the_terminal_takes_no_output():
+def test_a_signal_lets_the_editor_save_while_the_terminal_is_frozen():
     check_saves_while_frozen("frozen", "echo more", "true")
 
 
-def test_whenever_the_editor_prints_to_that_terminal_and_however_much():
+def test_the_editor_saves_whenever_and_however_much_it_prints_to_a_frozen_terminal():
     for number, (before, saving) in enumerate([("true", "seq 100000"), ("seq 100000", "seq 100000")]):
         check_saves_while_frozen(f"frozen{number}", before, saving)
 

@@ -51,7 +51,7 @@ def python(name, source):
     return [sys.executable, f"{name}.py", name]
 
 
-def test_an_editor_that_waits_to_be_continued():
+def test_fg_continues_an_editor_that_stopped_itself_at_ctrl_z():
     with Shell(PROGRAM, *python("waits", RECORDER)) as shell:
         shell.wait_for("ready")
         shell.suspend("gks")
@@ -61,7 +61,7 @@ def test_an_editor_that_waits_to_be_continued():
         expect(contents("waits"), "한\x1a글\r".encode())
 
 
-def test_it_carries_on_where_there_is_no_shell():
+def test_an_editor_that_stops_at_ctrl_z_carries_on_where_there_is_no_shell():
     with Terminal(*python("alone", RECORDER)) as terminal:
         terminal.wait_for("ready")
         start = time.monotonic()
