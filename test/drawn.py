@@ -6,7 +6,7 @@ import random
 import sys
 
 from harness import F9, Terminal
-from tmux_harness import skip_without, tmux, wait_until
+from tmux_harness import open_window, skip_without, tmux, tmux_server, wait_for_title
 
 skip_without("tmux")
 
@@ -46,11 +46,11 @@ def through_relay(output, opens_list):
 
 def shown(output):
     """Returns the text and the cursor, after two more letters that show whether a wrap is pending."""
-    title = f"{next(turns)}\n"
+    title = next(turns)
     with open("shown", "wb") as file:
-        file.write(output + f"xy\x1b]2;{title.strip()}\a".encode())
-    tmux("new-window", "-k", "-t", ":0", "sh", "-c", "stty raw; cat shown; exec sleep 60")
-    wait_until(lambda: tmux("display", "-p", "#{pane_title}") == title)
+        file.write(output + f"xy\x1b]2;{title}\a".encode())
+    open_window("sh", "-c", "stty raw; cat shown; exec sleep 60")
+    wait_for_title(title)
     return tmux("capture-pane", "-p", "-S", "-", ";", "display", "-p", "#{cursor_x},#{cursor_y}")
 
 
@@ -62,12 +62,9 @@ def check(pieces, opens_list):
 
 os.environ["TERM"] = "tmux-256color"
 random.seed(SEED)
-tmux("new-session", "-d", "sleep 60", ";", "set", "-g", "default-size", f"{COLUMNS}x{ROWS}")
-try:
+with tmux_server((COLUMNS, ROWS)):
     check(["^[2;3r", "efghijkl", "a"], opens_list=True)  # a line that runs into the scrolling region
     for turn in range(COUNT):
         pieces = [random.choice(random.choice([TEXT, SEQUENCES])) for _ in range(random.randint(2, 9))]
         check(pieces, opens_list=False)
         check(["^[?1049h"] * (turn % 2) + pieces, opens_list=True)
-finally:
-    tmux("kill-server")

@@ -30,6 +30,13 @@ def expect(got, expected):
     assert got == expected, f"expected {expected!r:.300}, but got {got!r:.300}"
 
 
+def wait_until(condition, meanwhile=lambda: time.sleep(0.02)):
+    deadline = time.monotonic() + PATIENCE
+    while not condition():
+        assert time.monotonic() < deadline, "timed out"
+        meanwhile()
+
+
 def run_all(tests):
     for name, test in list(tests.items()):
         if name.startswith("test_"):
@@ -56,7 +63,9 @@ class Terminal:
     def __enter__(self):
         return self
 
-    def __exit__(self, *_):
+    def __exit__(self, failure, *_):
+        if failure:
+            print(f"The terminal's last output was {bytes(self.output[-300:])!r}", flush=True)
         self.process.kill()
         self.process.wait()
 
@@ -88,19 +97,16 @@ class Terminal:
                 select.select([self.master], [self.master], [], 0.1)
             return not rest
 
-        self.wait_until(is_written, pause=0)
+        self.read_until(is_written, pause=0)
 
-    def wait_until(self, condition, pause=0.01):
-        deadline = time.monotonic() + PATIENCE
-        while not condition():
-            assert time.monotonic() < deadline, f"timed out, after {bytes(self.output[-300:])!r}"
-            self.read(pause)
+    def read_until(self, condition, pause=0.01):
+        wait_until(condition, meanwhile=lambda: self.read(pause))
 
     def wait_for(self, text):
-        self.wait_until(lambda: text.encode() in self.output)
+        self.read_until(lambda: text.encode() in self.output)
 
     def exit_code(self):
-        self.wait_until(lambda: self.process.poll() is not None)
+        self.read_until(lambda: self.process.poll() is not None)
         while self.read(0):
             pass
         return self.process.returncode

@@ -55,7 +55,7 @@ def check_keeps_syllables(name, modes, signal_keys, keys, rest=0):
             time.sleep(draw.choice([0, 0.02]))
             terminal.type(key)
             effect = "!" if key in signal_keys else key
-            terminal.wait_until(lambda: contents(name)[len(expected.encode()) :].endswith(effect.encode()))
+            terminal.read_until(lambda: contents(name)[len(expected.encode()) :].endswith(effect.encode()))
             expected += text + effect
             expect(contents(name).decode(), expected)
 
@@ -80,7 +80,7 @@ def test_the_editor_keeps_each_syllable_if_many_come_at_once_with_interrupts():
     with Terminal(*hasty("many")) as terminal:
         terminal.wait_for("ready")
         terminal.type(f"gks\x03rk\0\x03\0s{F9}1\x03" * 15 + ".")
-        terminal.wait_until(lambda: contents("many").endswith(b"."))
+        terminal.read_until(lambda: contents("many").endswith(b"."))
         expect(contents("many").decode(), "한\x03가\x03“\x03" * 15 + ".")
 
 
@@ -90,7 +90,7 @@ def test_curses_keeps_the_syllable_and_gets_each_signal_once():
         for keys in "gksrmf", "\x03", "rk", "\x1c", ".":
             terminal.type(keys)
             time.sleep(0.2)
-        terminal.wait_until(lambda: contents("keys").endswith(b"."))
+        terminal.read_until(lambda: contents("keys").endswith(b"."))
         expect(contents("keys").decode(), "한글가.")
         expect(contents("signals"), b"2 3 ")
 

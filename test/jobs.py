@@ -3,8 +3,8 @@
 import itertools
 import os
 
-from harness import PROGRAM, Terminal, contents, expect, run_all
-from shell_harness import Shell, own_processes, wait_until
+from harness import PROGRAM, Terminal, contents, expect, run_all, wait_until
+from shell_harness import Shell, own_processes
 from tmux_harness import skip_without
 
 skip_without("vim")
@@ -54,7 +54,7 @@ def test_the_code_is_the_editors_even_if_ctrl_c_comes_as_it_ends():
     for _ in range(20):
         with Terminal("-c", 'stty -isig; exec "$@"', "sh", PROGRAM, *editor, program="sh") as terminal:
             terminal.wait_for("ready")
-            terminal.wait_until(lambda: terminal.type("\x03") or terminal.process.poll() is not None, pause=0)
+            terminal.read_until(lambda: terminal.type("\x03") or terminal.process.poll() is not None, pause=0)
             expect(terminal.exit_code(), 3)
 
 

@@ -1,8 +1,8 @@
 #!/usr/bin/env python3
 """Works the list on a real terminal (tmux), and compares it with a window that has the editor alone."""
-from harness import PROGRAM, contents, run_all
+from harness import PROGRAM, contents, run_all, wait_until
 from resize_harness import resize_both, shown, start_both
-from tmux_harness import press, screen, skip_without, tmux, wait_until
+from tmux_harness import open_window, press, screen, skip_without, tmux, tmux_server
 from vim_harness import VIM, check_list_leaves_nothing
 
 skip_without("tmux", "vim")
@@ -12,7 +12,7 @@ TEXTS = ["", "abc", "abcdefghij" * 7, "가나다라마" * 9]
 
 
 def test_marks_are_typed_in_vim():
-    tmux("new-window", PROGRAM, "--vi", *VIM, "a.txt")
+    open_window(PROGRAM, "--vi", *VIM, "a.txt")
     wait_until(lambda: "[New]" in screen())
     press("i C-Space s F9 1 rmrjsr F9 1 r F9 Enter s F9 2", "“그건……”")
     tmux("send-keys", "Escape", ":wq", "Enter")
@@ -74,8 +74,5 @@ def test_none_of_the_list_hides_past_the_edge_of_the_alternate_screen():
         wait_until(lambda: tmux("capture-pane", "-p").rstrip() == "abc\ndef")
 
 
-tmux("new-session", "-d", "sleep 600")
-try:
+with tmux_server():
     run_all(globals())
-finally:
-    tmux("kill-server")

@@ -4,8 +4,8 @@ import os
 import subprocess
 import unicodedata
 
-from harness import PROGRAM, contents, expect, run_all
-from tmux_harness import press, screen, skip_without, tmux, wait_until
+from harness import PROGRAM, contents, expect, run_all, wait_until
+from tmux_harness import open_window, press, screen, set_size, skip_without, tmux, tmux_server
 from vim_harness import check_list_leaves_nothing
 
 skip_without("tmux", "vim", "gcc")
@@ -17,18 +17,17 @@ def is_ambiguous(char):
     return unicodedata.east_asian_width(char) == "A"
 
 
-def start_tmux_with_wide_marks():
-    """tmux asks the C library how wide a character is, so this stands in for that function."""
+def build_wide_wcwidth():
+    """tmux asks the C library how wide a character is, so this builds a library to stand in for that."""
     is_mark = " || ".join(f"c == {ord(char)}" for char in set(LINE + "‘’") if is_ambiguous(char))
     source = f"int wcwidth(int c) {{ return {is_mark} || (c >= 0x3000 && c <= 0xff60) ? 2 : 1; }}"
     subprocess.run(["gcc", "-shared", "-fPIC", "-xc", "-", "-o", "wide.so"], input=source.encode(), check=True)
-    os.environ["LD_PRELOAD"] = os.path.abspath("wide.so")
-    tmux("new-session", "-d", "sleep 120", ";", "set-environment", "-gr", "LD_PRELOAD")
-    del os.environ["LD_PRELOAD"]
+    return os.path.abspath("wide.so")
 
 
 def start(columns, *arguments):
-    tmux("set", "-g", "default-size", f"{columns}x5", ";", "new-window", "-k", "-t", ":0", PROGRAM, *arguments)
+    set_size(columns, 5)
+    open_window(PROGRAM, *arguments)
 
 
 def cursor():
@@ -68,8 +67,5 @@ def test_the_list_leaves_nothing_among_wide_marks():
     check_list_leaves_nothing("--wide-marks", ambiwidth="double")
 
 
-start_tmux_with_wide_marks()
-try:
+with tmux_server(LD_PRELOAD=build_wide_wcwidth()):
     run_all(globals())
-finally:
-    tmux("kill-server")

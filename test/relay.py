@@ -41,7 +41,7 @@ def test_leaving_the_list_loses_no_letter():
         time.sleep(0.5)
         expect(contents("left"), b"")
         terminal.type(f"k{F9}\r{F9}gks{F9}\x7f\x7f\rr{F9}k\r")
-        terminal.wait_until(lambda: contents("left") == expected)
+        terminal.read_until(lambda: contents("left") == expected)
 
 
 def test_a_whole_dictionary_loads_within_a_second():

@@ -1,6 +1,6 @@
 """Resizes windows of tmux, with an editor that never redraws."""
-from harness import PROGRAM, contents
-from tmux_harness import tmux, wait_until
+from harness import PROGRAM, contents, wait_until
+from tmux_harness import open_window, set_size, tmux, wait_for_title
 
 # It notes each resize, which the relay passes on once it has followed it.
 EDITOR = r"""
@@ -12,8 +12,8 @@ while kill -0 $!; do wait; done
 
 
 def start(window, *command):
-    tmux("new-window", "-k", "-t", window, *command, "sh", "-c", EDITOR)
-    wait_until(lambda: tmux("display", "-p", "#{pane_title}") == "ready\n")
+    open_window(*command, "sh", "-c", EDITOR, window=window)
+    wait_for_title("ready")
 
 
 def resize(window, columns, rows):
@@ -32,7 +32,7 @@ def start_both(output, size):
     """The editor prints the output alone in window 1, and behind the relay in window 0."""
     with open("output", "w", encoding="utf-8") as file:
         file.write(output + "\x1b]2;ready\a")
-    tmux("set", "-g", "default-size", "{}x{}".format(*size))
+    set_size(*size)
     start(":1")
     start(":0", PROGRAM)
 

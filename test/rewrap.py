@@ -1,7 +1,7 @@
 #!/usr/bin/env python3
 """Resizes a real terminal (tmux) under the preview, with an editor that never redraws."""
-from harness import PROGRAM, contents, expect
-from tmux_harness import press, skip_without, tmux, wait_until
+from harness import PROGRAM, contents, expect, wait_until
+from tmux_harness import open_window, press, set_size, skip_without, tmux, tmux_server, wait_for_title
 
 skip_without("tmux")
 
@@ -31,8 +31,8 @@ def resize(*widths):
 def check(text, widths, expected):
     """Types the text and 한, resizes, erases 한 and types a dot."""
     print(text, widths, flush=True)
-    tmux("new-window", "-k", "-t", ":0", PROGRAM, "sh", "-c", EDITOR)
-    wait_until(lambda: tmux("display", "-p", "#{pane_title}") == "ready\n")
+    open_window(PROGRAM, "sh", "-c", EDITOR)
+    wait_for_title("ready")
     # tmux scrolls to make room for a new row, so the text starts lower down.
     tmux("send-keys", "Enter", "Enter", "Enter", ";", "send-keys", "-l", text)
     press("g k s", "한")
@@ -50,8 +50,9 @@ def check(text, widths, expected):
 def check_cut_line(text, columns, widths, expected):
     """Does the same with a line that tmux cuts in two, at some widths."""
     print(text, widths, flush=True)
-    tmux("set", "-g", "default-size", f"{columns}x12", ";", "new-window", "-k", "-t", ":0", PROGRAM, "sh", "-c", EDITOR)
-    wait_until(lambda: tmux("display", "-p", "#{pane_title}") == "ready\n")
+    set_size(columns, 12)
+    open_window(PROGRAM, "sh", "-c", EDITOR)
+    wait_for_title("ready")
     tmux("send-keys", "-l", text)
     press("g k s", "한")
     resize(*widths)
@@ -60,8 +61,7 @@ def check_cut_line(text, columns, widths, expected):
     wait_until(lambda: rows() == expected)
 
 
-tmux("new-session", "-d", "-x", "40", "-y", "12", "sleep 120", ";", "set", "-g", "default-size", "40x12")
-try:
+with tmux_server((40, 12)):
     # Well inside a row, and each way that the preview can meet the old edge or the new one.
     for size in 30, 18, 19, 20, 38, 39, 40, 41:
         text = DIGITS[:size]
@@ -71,6 +71,5 @@ try:
     check("가나다라마바사아자차카타파 ", [21], ["가나다라마바사아자차", "카타파 ."])
     for widths in [80], [60, 80]:
         check_cut_line("가나다 " * 14, 40, widths, ["가나다 " * 11 + "가", "나다 가나다 가나다"])
-    check_cut_line("1" * 19 + "가2345", 10, [20], ["1" * 19, "가2345"])
-finally:
-    tmux("kill-server")
+    for columns in 10, 40:
+        check_cut_line("1" * 19 + "가2345", columns, [20], ["1" * 19, "가2345"])

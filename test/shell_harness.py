@@ -2,9 +2,8 @@
 import contextlib
 import os
 import shlex
-import time
 
-from harness import PATIENCE, PROGRAM, Terminal
+from harness import PROGRAM, Terminal
 
 
 class Shell(Terminal):
@@ -26,14 +25,6 @@ class Shell(Terminal):
 
     def resume(self):
         self.send("fg\n", "\x1b[?2004h")
-
-
-def wait_until(condition):
-    """Waits without reading the terminal, which may have been closed."""
-    deadline = time.monotonic() + PATIENCE
-    while not condition():
-        assert time.monotonic() < deadline, "timed out"
-        time.sleep(0.01)
 
 
 def own_processes():

@@ -42,10 +42,10 @@ def test_the_relay_takes_the_terminal_again_after_it_was_stopped():
 
 def test_taking_the_terminal_again_doesnt_cut_into_the_editors_output():
     with Terminal(*raw(r"printf '\355\225'; head -c 1 > /dev/null; printf '\234!'; cat")) as terminal:
-        terminal.wait_until(lambda: terminal.output.endswith(b"\355\225"))
+        terminal.read_until(lambda: terminal.output.endswith(b"\355\225"))
         termios.tcsetattr(terminal.slave, termios.TCSANOW, terminal.first_modes)
         terminal.process.send_signal(signal.SIGCONT)
-        terminal.wait_until(lambda: not terminal.modes()[3] & termios.ICANON)
+        terminal.read_until(lambda: not terminal.modes()[3] & termios.ICANON)
         terminal.type(" ")
         terminal.wait_for("!")
         expect(bytes(terminal.output.partition(b"ready")[2]), "한\x1b[?2004h!".encode())
@@ -112,9 +112,9 @@ def test_the_editor_can_save_even_if_the_relay_is_killed():
     for name in (f"killed{turn}" for turn in range(20)):
         with Terminal(*recovering(name)) as terminal:
             start_typing(terminal)
-            terminal.wait_until(lambda: contents(f"{name}.keys") == "한".encode())
+            terminal.read_until(lambda: contents(f"{name}.keys") == "한".encode())
             terminal.process.kill()
-            terminal.wait_until(lambda: contents(name) == "한".encode())
+            terminal.read_until(lambda: contents(name) == "한".encode())
 
 
 def test_an_editor_that_ignores_the_hangup_doesnt_hold_the_relay():
@@ -161,7 +161,7 @@ def test_the_shell_gets_neither_the_preview_nor_bracketed_paste():
         terminal.wait_for("\x1b[?2004h")
         terminal.wait_for("한")
         terminal.type("k\r")
-        terminal.wait_until(lambda: contents("later") == "하나\n".encode())
+        terminal.read_until(lambda: contents("later") == "하나\n".encode())
 
 
 def test_a_resize_while_the_shell_had_the_terminal_is_followed():
@@ -175,7 +175,7 @@ def test_a_stopped_relay_can_be_ended():
     script = 'trap "echo saved > stopped; exit" HUP; kill -STOP 0; sleep 20'
     with shell_with_stopped_editor(script) as terminal:
         terminal.type("kill %1\n")
-        terminal.wait_until(lambda: contents("stopped") == b"saved\n")
+        terminal.read_until(lambda: contents("stopped") == b"saved\n")
 
 
 def test_a_stopped_editor_carries_on_where_there_is_no_shell():

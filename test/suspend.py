@@ -5,8 +5,8 @@ import os
 import sys
 import time
 
-from harness import PROGRAM, Terminal, contents, expect, raw, run_all
-from shell_harness import Shell, own_processes, wait_until
+from harness import PROGRAM, Terminal, contents, expect, raw, run_all, wait_until
+from shell_harness import Shell, own_processes
 
 # It records its keys. At Ctrl-Z it stops its process group, and waits to be continued.
 RECORDER = r"""
@@ -81,7 +81,7 @@ def test_the_terminal_is_left_alone_where_there_is_no_shell():
             typed += "1\r"
             terminal.read(0.002)
         terminal.type(".")
-        terminal.wait_until(lambda: contents("steady").endswith(b"."))
+        terminal.read_until(lambda: contents("steady").endswith(b"."))
         expect(contents("steady").decode(), typed + ".")
         expect(bytes(terminal.output), b"\x1b[?2004hreadyover")
 
@@ -93,7 +93,7 @@ def test_cat_is_stopped_by_the_key_itself():
         shell.suspend()
         shell.resume()
         shell.send("rmf\r")
-        shell.wait_until(lambda: shell.output.count("글\r\n".encode()) == 2)  # the echo, and cat's line
+        shell.read_until(lambda: shell.output.count("글\r\n".encode()) == 2)  # the echo, and cat's line
 
 
 def test_the_line_that_cat_hasnt_read_yet_is_kept():

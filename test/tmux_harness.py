@@ -1,11 +1,11 @@
 """Runs the built program on a real terminal, tmux, and looks at the screen."""
+import contextlib
 import os
 import shutil
 import subprocess
 import sys
-import time
 
-from harness import PATIENCE
+from harness import wait_until
 
 
 def skip_without(*programs):
@@ -15,9 +15,9 @@ def skip_without(*programs):
         sys.exit()
 
 
-def tmux(*words):
+def tmux(*words, env=None):
     command = ["tmux", "-u", "-S", "socket", "-f", os.devnull, *words]
-    return subprocess.run(command, check=True, capture_output=True, encoding="utf-8").stdout
+    return subprocess.run(command, env=env, check=True, capture_output=True, encoding="utf-8").stdout
 
 
 def screen(window=":"):
@@ -25,11 +25,35 @@ def screen(window=":"):
     return tmux("capture-pane", "-t", window, "-e", "-p", ";", "display", "-t", window, "-p", "#{cursor_x},#{cursor_y}")
 
 
-def wait_until(condition):
-    deadline = time.monotonic() + PATIENCE
-    while not condition():
-        assert time.monotonic() < deadline, "timed out, at\n" + screen()
-        time.sleep(0.02)
+@contextlib.contextmanager
+def tmux_server(size=(80, 24), **variables):
+    """Runs tmux with these variables, which its windows don't inherit. A failure prints the screen."""
+    # A spare window keeps tmux running when a test's editor ends.
+    tmux("new-session", "-d", "sleep 600", ";", "move-window", "-t", ":9", env={**os.environ, **variables})
+    try:
+        for name in variables:
+            tmux("set-environment", "-gr", name)
+        set_size(*size)
+        yield
+    except AssertionError:
+        print("The screen was\n" + screen(), flush=True)
+        raise
+    finally:
+        tmux("kill-server")
+
+
+def set_size(columns, rows):
+    """Sets the size of the windows that are opened from now on."""
+    tmux("set", "-g", "default-size", f"{columns}x{rows}")
+
+
+def open_window(*command, window=":0"):
+    """Runs the command in place of whatever the window had, and makes that the current window."""
+    tmux("new-window", "-k", "-t", window, *command)
+
+
+def wait_for_title(title):
+    wait_until(lambda: tmux("display", "-p", "#{pane_title}") == f"{title}\n")
 
 
 def press(keys, shown):

@@ -1,7 +1,7 @@
 #!/usr/bin/env python3
 """Shows the preview on a real terminal (tmux), erases it, and looks for what it left behind."""
-from harness import PROGRAM, run_all
-from tmux_harness import press, screen, skip_without, tmux, wait_until
+from harness import PROGRAM, run_all, wait_until
+from tmux_harness import open_window, press, screen, skip_without, tmux, tmux_server, wait_for_title
 
 skip_without("tmux")
 
@@ -13,8 +13,8 @@ def check(output, prompt="", editor="cat output -"):
     with open("output", "w", encoding="utf-8") as file:
         file.write(output.replace("^", "\x1b") + "\x1b]2;ready\a")
     script = 'printf %s "$1"; exec "$0" sh -c "$2"'
-    tmux("new-window", "-k", "-t", ":0", "sh", "-c", script, PROGRAM, prompt, editor)
-    wait_until(lambda: tmux("display", "-p", "#{pane_title}") == "ready\n")
+    open_window("sh", "-c", script, PROGRAM, prompt, editor)
+    wait_for_title("ready")
     before = screen()
     press("g", "ㅎ")
     tmux("send-keys", "BSpace")
@@ -45,8 +45,5 @@ def test_the_preview_leaves_nothing_on_text_after_a_joined_emoji():
     check("👩\u200d💻abcdefgh^[8G")
 
 
-tmux("new-session", "-d", "sleep 120", ";", "set", "-g", "default-size", f"{COLUMNS}x5")
-try:
+with tmux_server((COLUMNS, 5)):
     run_all(globals())
-finally:
-    tmux("kill-server")

@@ -3,8 +3,8 @@
 import shlex
 import time
 
-from harness import F9, PROGRAM, Terminal, contents, expect
-from tmux_harness import press, screen, skip_without, tmux, wait_until
+from harness import F9, PROGRAM, Terminal, contents, expect, wait_until
+from tmux_harness import open_window, press, screen, skip_without, tmux, tmux_server
 
 skip_without("tmux", "vim")
 
@@ -34,8 +34,8 @@ with open("chapter.txt", "w", encoding="utf-8") as file:
 
 vim = ["vim", "-u", "NONE", "-N", "-i", "NONE", "-n", "--cmd", "set encoding=utf-8 showmode backspace=2"]
 colors = "hi Door cterm=bold,underline ctermfg=1 ctermbg=11 | match Door /door/"
-tmux("new-session", "-d", "-x", "40", "-y", "8", PROGRAM, "--vi", *vim, "-c", colors, "chapter.txt")
-try:
+with tmux_server((40, 8)):
+    open_window(PROGRAM, "--vi", *vim, "-c", colors, "chapter.txt")
     wait_until(lambda: FULL_LINE in screen())
 
     # Over colored text, over half of a wide character, and at the right edge.
@@ -55,7 +55,7 @@ try:
     wait_until(lambda: contents("chapter.txt") == expected)
 
     # Ctrl-Z goes to the shell, and fg comes back.
-    tmux("new-window", "-k", "-t", ":0", "env", "PS1=prompt> ", "bash", "--norc", "+o", "history")
+    open_window("env", "PS1=prompt> ", "bash", "--norc", "+o", "history")
     enter(shlex.join([PROGRAM, "--vi", *vim, "a.txt"]), "[New]")
     press("i C-Space g k s", "한")
     press("Escape C-z", "Stopped")
@@ -69,7 +69,7 @@ try:
     expect(contents("a.txt"), "한글\n".encode())
 
     # Quotes are curled in the text, and straight in vim's commands.
-    tmux("new-window", PROGRAM, "--vi", "--curly-quotes", *vim, "b.txt")
+    open_window(PROGRAM, "--vi", "--curly-quotes", *vim, "b.txt")
     wait_until(lambda: "[New]" in screen())
     press('i C-Space " d h o ? "', "“왜?”")
     tmux("send-keys", "Escape")
@@ -80,7 +80,7 @@ try:
     # Leaving insert mode with Ctrl-C keeps the syllable, even if its list is open.
     clean_vim = ["vim", "--clean", "--cmd", "set encoding=utf-8"]
     for name, keys, shown, text in ("c.txt", "m f", "한글", "한글"), ("d.txt", "n r F9", "1…", "한국"):
-        tmux("new-window", PROGRAM, "--vi", *clean_vim, name)
+        open_window(PROGRAM, "--vi", *clean_vim, name)
         wait_until(lambda: "[New]" in screen())
         press("i", "INSERT")
         press("C-Space g k s r", "한ㄱ")
@@ -94,7 +94,7 @@ try:
     # tmux holds an attached client's Escape back, and sends it together with the next key.
     with open("e.txt", "w", encoding="utf-8") as file:
         file.write("첫 줄\n둘째 줄\n")
-    tmux("new-window", PROGRAM, "--vi", *clean_vim, "e.txt")
+    open_window(PROGRAM, "--vi", *clean_vim, "e.txt")
     with Terminal("TERM=xterm", "tmux", "-u", "-S", "socket", "attach", program="env") as client:
         client.wait_for("둘째")
         client.type(f"A\0 s{F9}")
@@ -102,10 +102,8 @@ try:
         client.type("\x1b")
         time.sleep(0.3)
         client.type("dd\x1b")
-        client.wait_until(lambda: "INSERT" not in screen())
+        client.read_until(lambda: "INSERT" not in screen())
         time.sleep(1)
         client.type(":w\r")
         client.wait_for("written")
         expect(contents("e.txt").decode(), "첫 줄 ㄴㅇㅇ\n둘째 줄\n")
-finally:
-    tmux("kill-server")

@@ -1,8 +1,8 @@
 """Opens the list over a real vim in tmux, and compares the screen with that of vim alone."""
 import time
 
-from harness import PROGRAM
-from tmux_harness import press, screen, tmux, wait_until
+from harness import PROGRAM, wait_until
+from tmux_harness import open_window, press, screen, set_size, tmux
 
 VIM = ["vim", "-u", "NONE", "-N", "-i", "NONE", "-n", "--cmd", "set encoding=utf-8 showmode"]
 
@@ -22,12 +22,12 @@ def check_list_leaves_nothing(*options, ambiwidth="single"):
         file.write(("가나다라 “그건…” " * 3 + "\n" + "가나다" * 13 + "x\n") * 15)
     colors = "hi Word cterm=bold ctermfg=1 ctermbg=11 | match Word /나다/"
     vim = [*VIM, "--cmd", f"set ambiwidth={ambiwidth}", "-c", colors, "colored.txt"]
-    tmux("set", "-g", "default-size", "80x24")
+    set_size(80, 24)
 
     # In the first column, in the last, and on the search line.
     for keys, shown in ("i", "INSERT"), ("jA", "\n79,1\n"), ("/", "\n1,23\n"):
-        tmux("new-window", "-k", "-t", ":1", *vim)
-        tmux("new-window", "-k", "-t", ":0", PROGRAM, *options, "--vi", *vim)
+        open_window(*vim, window=":1")
+        open_window(PROGRAM, *options, "--vi", *vim)
         wait_until(lambda: "그건" in screen(":0") and "그건" in screen(":1"))
         on_both("send-keys", keys)
         wait_until(lambda: shown in screen())

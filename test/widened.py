@@ -4,8 +4,9 @@ window that had the editor alone."""
 import random
 import sys
 
+from harness import wait_until
 from resize_harness import resize_both, shown, start_both
-from tmux_harness import press, skip_without, tmux, wait_until
+from tmux_harness import press, skip_without, tmux, tmux_server
 
 skip_without("tmux")
 
@@ -22,7 +23,7 @@ def check(output, size, new_sizes):
     try:
         wait_until(lambda: shown(":0") == shown(":1"))
     except AssertionError as error:
-        raise AssertionError(f"after {output!r} at {size} and {new_sizes}, expected\n{shown(':1')}{error}")
+        raise AssertionError(f"after {output!r} at {size} and {new_sizes}, expected\n{shown(':1')}") from error
 
 
 def drawn_line(columns):
@@ -30,8 +31,7 @@ def drawn_line(columns):
 
 
 random.seed(SEED)
-tmux("new-session", "-d", "sleep 600")
-try:
+with tmux_server():
     for _ in range(COUNT):
         columns, rows = random.randint(6, 11), random.choice([4, 8, 30])
         output = "\n".join(drawn_line(columns) for _ in range(random.choice([1, 1, 2, 4, 12, 100])))
@@ -40,5 +40,3 @@ try:
         width = random.choice([2 * columns, 2 * columns - 1, 3 * columns - 1, random.randint(columns + 1, 40)])
         sizes = [(width, random.choice([rows, rows, rows + 3, rows - 1])), (width + random.randint(1, 9), rows + 3)]
         check(output, (columns, rows), sizes[: random.randint(1, 2)])
-finally:
-    tmux("kill-server")
