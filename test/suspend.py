@@ -132,7 +132,8 @@ def test_ctrl_c_still_drops_the_line_and_a_quoted_ctrl_z_is_a_key():
 
 def line_after_stop_and_signal(setup, key):
     """Types 한 at a program that reads a line, stops and resumes it, and then types the key and 글."""
-    with Shell(PROGRAM, "sh", "-c", f"{setup}; echo re''ady; head -n 1 > line") as shell:
+    # The child says when it's ready, since sh hangs if it's stopped in vfork, even with no relay.
+    with Shell(PROGRAM, "sh", "-c", f"{setup}; (echo re''ady; exec head -n 1 > line)") as shell:
         shell.wait_for("ready")
         shell.suspend("gks")
         shell.resume()
