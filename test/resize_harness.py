@@ -2,23 +2,22 @@
 from harness import PROGRAM, contents, wait_until
 from tmux_harness import open_window, set_size, tmux, wait_for_title
 
-# It notes each resize, which the relay passes on once it has followed it.
-EDITOR = r"""
-trap 'echo >> resized' WINCH
-stty -echo
-cat output - < /dev/tty &
-while kill -0 $!; do wait; done
-"""
 
-
-def start(window, *command):
-    open_window(*command, "sh", "-c", EDITOR, window=window)
+def start(script, *relay, window=":0"):
+    """Runs a script as the editor, and waits for it to set the title to "ready"."""
+    # It notes each resize, which the relay passes on once it has followed it.
+    editor = f"trap 'echo >> resized' WINCH; ({script}) < /dev/tty & while kill -0 $!; do wait; done"
+    open_window(*relay, "sh", "-c", editor, window=window)
     wait_for_title("ready")
 
 
-def resize(window, columns, rows):
+def resize(window, *sizes):
+    """tmux goes through all the sizes, but tells the window's program only of the last."""
     before = contents("resized")
-    tmux("resize-window", "-t", window, "-x", str(columns), "-y", str(rows))
+    words = []
+    for columns, rows in sizes:
+        words += ["resize-window", "-t", window, "-x", str(columns), "-y", str(rows), ";"]
+    tmux(*words)
     wait_until(lambda: contents("resized") != before)
 
 
@@ -33,11 +32,12 @@ def start_both(output, size):
     with open("output", "w", encoding="utf-8") as file:
         file.write(output + "\x1b]2;ready\a")
     set_size(*size)
-    start(":1")
-    start(":0", PROGRAM)
+    script = "stty -echo; cat output -"
+    start(script, window=":1")
+    start(script, PROGRAM)
 
 
 def resize_both(*sizes):
     for size in sizes:
-        resize(":1", *size)
-        resize(":0", *size)
+        resize(":1", size)
+        resize(":0", size)

@@ -1,19 +1,18 @@
 #!/usr/bin/env python3
 """Resizes a real terminal (tmux) under the preview, with an editor that never redraws."""
 from harness import PROGRAM, contents, expect, wait_until
-from tmux_harness import open_window, press, set_size, skip_without, tmux, tmux_server, wait_for_title
+from resize_harness import resize, start
+from tmux_harness import press, set_size, skip_without, tmux, tmux_server
 
 skip_without("tmux")
 
 DIGITS = "1234567890" * 6
+ROWS = 12
 
-# It echoes as cat does, and notes each resize, which the relay passes on once it has followed it.
-EDITOR = r"""
-trap 'echo >> resized' WINCH
-cat > typed < /dev/tty &
-printf '\033]2;ready\007'
-while kill -0 $!; do wait; done
-"""
+
+def start_cat(columns):
+    set_size(columns, ROWS)
+    start(r"printf '\033]2;ready\007'; cat > typed", PROGRAM)
 
 
 def rows():
@@ -21,23 +20,15 @@ def rows():
     return tmux("capture-pane", "-p", "-S", "-").strip().split("\n")
 
 
-def resize(*widths):
-    """tmux goes through all the widths, but tells the relay only of the last."""
-    before = contents("resized")
-    tmux(*(word for columns in widths for word in ("resize-window", "-x", str(columns), ";")))
-    wait_until(lambda: contents("resized") != before)
-
-
 def check(text, widths, expected):
     """Types the text and 한, resizes, erases 한 and types a dot."""
     print(text, widths, flush=True)
-    open_window(PROGRAM, "sh", "-c", EDITOR)
-    wait_for_title("ready")
+    start_cat(40)
     # tmux scrolls to make room for a new row, so the text starts lower down.
     tmux("send-keys", "Enter", "Enter", "Enter", ";", "send-keys", "-l", text)
     press("g k s", "한")
     for columns in widths:
-        resize(columns)
+        resize(":0", (columns, ROWS))
         wait_until(lambda: "한" in rows()[-1])
     press("BSpace", "하")
     press("BSpace", "ㅎ")
@@ -50,18 +41,16 @@ def check(text, widths, expected):
 def check_cut_line(text, columns, widths, expected):
     """Does the same with a line that tmux cuts in two, at some widths."""
     print(text, widths, flush=True)
-    set_size(columns, 12)
-    open_window(PROGRAM, "sh", "-c", EDITOR)
-    wait_for_title("ready")
+    start_cat(columns)
     tmux("send-keys", "-l", text)
     press("g k s", "한")
-    resize(*widths)
+    resize(":0", *((width, ROWS) for width in widths))
     press("BSpace BSpace", "ㅎ")
     tmux("send-keys", "BSpace")
     wait_until(lambda: rows() == expected)
 
 
-with tmux_server((40, 12)):
+with tmux_server():
     # Well inside a row, and each way that the preview can meet the old edge or the new one.
     for size in 30, 18, 19, 20, 38, 39, 40, 41:
         text = DIGITS[:size]

@@ -7,6 +7,7 @@ import termios
 import time
 
 from harness import F9, PATIENCE, PROGRAM, Terminal, contents, expect, raw, run_all
+from shell_harness import Shell
 
 
 def recovering(name):
@@ -126,10 +127,9 @@ def test_an_editor_that_ignores_the_hangup_doesnt_hold_the_relay():
 
 
 def shell_with_stopped_editor(script):
-    terminal = Terminal("--norc", "--noediting", "+o", "history", "-i", program="bash")
-    terminal.type(f"'{PROGRAM}' sh -c '{script}'\n")
-    terminal.wait_for("Stopped")
-    return terminal
+    shell = Shell(PROGRAM, "sh", "-c", script)
+    shell.wait_for("Stopped")
+    return shell
 
 
 def test_the_relay_stops_with_the_editor_and_resumes_with_it():
@@ -143,10 +143,8 @@ def test_the_relay_stops_with_the_editor_and_resumes_with_it():
 
 
 def test_the_shell_gets_neither_the_preview_nor_bracketed_paste():
-    terminal = Terminal("--norc", "--noediting", "+o", "history", "-i", program="bash")
-    with terminal:
-        script = r'printf "re%sdy\r" a; until [ -e stop ]; do sleep 0.05; done; kill -STOP 0; head -n 1 > later'
-        terminal.type(f"'{PROGRAM}' sh -c '{script}'\n")
+    script = r'printf "re%sdy\r" a; until [ -e stop ]; do sleep 0.05; done; kill -STOP 0; head -n 1 > later'
+    with Shell(PROGRAM, "sh", "-c", script) as terminal:
         terminal.wait_for("ready")
         terminal.type("gks")
         terminal.wait_for("한")
