@@ -6,6 +6,7 @@ import os
 from harness import PROGRAM, Terminal, contents, expect, run_all, wait_until
 from shell_harness import Shell, own_processes
 from tmux_harness import skip_without
+from vim_harness import VIM_WITH_DEFAULTS
 
 skip_without("vim")
 
@@ -13,7 +14,7 @@ skip_without("vim")
 def test_a_backup_that_vim_started_is_made_after_it_quits():
     with open("a.txt", "w") as file:
         file.write("draft\n")
-    with Shell("env", "TERM=xterm", PROGRAM, "--vi", "vim", "--clean", "a.txt") as shell:
+    with Shell("env", "TERM=xterm", PROGRAM, "--vi", *VIM_WITH_DEFAULTS, "a.txt") as shell:
         shell.wait_for("draft")
         shell.send(":!(sleep 3; cp a.txt backup.txt) &\r", "Press ENTER")
         shell.send(":q\r", "prompt> ")

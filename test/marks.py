@@ -6,7 +6,7 @@ import unicodedata
 
 from harness import PROGRAM, contents, expect, run_all, wait_until
 from tmux_harness import open_window, press, screen, set_size, skip_without, tmux, tmux_server
-from vim_harness import check_list_leaves_nothing
+from vim_harness import VIM, check_list_leaves_nothing
 
 skip_without("tmux", "vim", "gcc")
 
@@ -37,8 +37,7 @@ def cursor():
 def test_the_preview_leaves_nothing_anywhere_in_a_line_with_wide_marks():
     with open("chapter.txt", "w", encoding="utf-8") as file:
         file.write(LINE + "\n")
-    options = "set encoding=utf-8 ambiwidth=double showmode"
-    start(40, "--wide-marks", "--vi", "vim", "-u", "NONE", "-N", "-i", "NONE", "-n", "--cmd", options, "chapter.txt")
+    start(40, "--wide-marks", "--vi", *VIM, "--cmd", "set ambiwidth=double", "chapter.txt")
     wait_until(lambda: LINE in screen())
     press("i C-Space", "INSERT")
     column = 0

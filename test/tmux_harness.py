@@ -7,6 +7,8 @@ import sys
 
 from harness import wait_until
 
+TMUX = ["tmux", "-u", "-S", "socket", "-f", os.devnull]
+
 
 def skip_without(*programs):
     if not all(shutil.which(program) for program in programs):
@@ -16,8 +18,7 @@ def skip_without(*programs):
 
 
 def tmux(*words, env=None):
-    command = ["tmux", "-u", "-S", "socket", "-f", os.devnull, *words]
-    return subprocess.run(command, env=env, check=True, capture_output=True, encoding="utf-8").stdout
+    return subprocess.run([*TMUX, *words], env=env, check=True, capture_output=True, encoding="utf-8").stdout
 
 
 def screen(window=":"):

@@ -3,8 +3,9 @@
 import shlex
 import time
 
-from harness import F9, PROGRAM, Terminal, contents, expect, wait_until
-from tmux_harness import open_window, press, screen, skip_without, tmux, tmux_server
+from harness import F9, PROGRAM, Terminal, contents, expect, run_all, wait_until
+from tmux_harness import TMUX, open_window, press, screen, skip_without, tmux, tmux_server
+from vim_harness import VIM, VIM_WITH_DEFAULTS
 
 skip_without("tmux", "vim")
 
@@ -29,23 +30,29 @@ def enter(line, shown):
     press("Enter", shown)
 
 
-with open("chapter.txt", "w", encoding="utf-8") as file:
-    file.write(f"{FIRST_LINE}\n{FULL_LINE}\n")
-
-vim = ["vim", "-u", "NONE", "-N", "-i", "NONE", "-n", "--cmd", "set encoding=utf-8 showmode backspace=2"]
-colors = "hi Door cterm=bold,underline ctermfg=1 ctermbg=11 | match Door /door/"
-with tmux_server((40, 8)):
-    open_window(PROGRAM, "--vi", *vim, "-c", colors, "chapter.txt")
+def open_chapter():
+    with open("chapter.txt", "w", encoding="utf-8") as file:
+        file.write(f"{FIRST_LINE}\n{FULL_LINE}\n")
+    colors = "hi Door cterm=bold,underline ctermfg=1 ctermbg=11 | match Door /door/"
+    open_window(PROGRAM, "--vi", *VIM, "--cmd", "set backspace=2", "-c", colors, "chapter.txt")
     wait_until(lambda: FULL_LINE in screen())
 
-    # Over colored text, over half of a wide character, and at the right edge.
+
+def test_the_preview_leaves_nothing_on_colors_on_half_a_wide_character_or_at_the_edge():
+    open_chapter()
     press("f d i", "INSERT")
     check_preview_leaves_nothing("그는 한or를")
     press("Right Right Right", "INSERT")
     check_preview_leaves_nothing("그는 doo한  열었다.")
     press("Down End", "INSERT")
     check_preview_leaves_nothing("하" + "x" * 10 + "한")
+    tmux("send-keys", "Escape", ":w unchanged.txt", "Enter")
+    wait_until(lambda: contents("unchanged.txt") == contents("chapter.txt"))
 
+
+def test_vim_saves_what_was_typed_erased_and_pasted():
+    open_chapter()
+    press("j A", "INSERT")
     press("Enter C-Space e k f r k r k s", "달가간")
     press("BSpace BSpace BSpace BSpace f k", "달라")
     tmux("set-buffer", "pasted 글", ";", "paste-buffer", "-p")
@@ -54,9 +61,10 @@ with tmux_server((40, 8)):
     expected = f"{FIRST_LINE}\n{FULL_LINE}\n달라pasted 글끝\n".encode()
     wait_until(lambda: contents("chapter.txt") == expected)
 
-    # Ctrl-Z goes to the shell, and fg comes back.
+
+def test_ctrl_z_goes_from_vim_to_the_shell_and_fg_comes_back():
     open_window("env", "PS1=prompt> ", "bash", "--norc", "+o", "history")
-    enter(shlex.join([PROGRAM, "--vi", *vim, "a.txt"]), "[New]")
+    enter(shlex.join([PROGRAM, "--vi", *VIM, "a.txt"]), "[New]")
     press("i C-Space g k s", "한")
     press("Escape C-z", "Stopped")
     enter("clear; echo o''k", "ok\nprompt>")
@@ -68,8 +76,9 @@ with tmux_server((40, 8)):
     enter("echo code $?", "code 0")
     expect(contents("a.txt"), "한글\n".encode())
 
-    # Quotes are curled in the text, and straight in vim's commands.
-    open_window(PROGRAM, "--vi", "--curly-quotes", *vim, "b.txt")
+
+def test_quotes_are_curled_in_the_text_and_straight_in_vims_commands():
+    open_window(PROGRAM, "--vi", "--curly-quotes", *VIM, "b.txt")
     wait_until(lambda: "[New]" in screen())
     press('i C-Space " d h o ? "', "“왜?”")
     tmux("send-keys", "Escape")
@@ -77,10 +86,10 @@ with tmux_server((40, 8)):
     tmux("send-keys", '"ayy"ap:wq', "Enter")
     wait_until(lambda: contents("b.txt") == "“왜?”\n“왜?”\n".encode())
 
-    # Leaving insert mode with Ctrl-C keeps the syllable, even if its list is open.
-    clean_vim = ["vim", "--clean", "--cmd", "set encoding=utf-8"]
+
+def test_leaving_insert_mode_with_ctrl_c_keeps_the_syllable_even_if_its_list_is_open():
     for name, keys, shown, text in ("c.txt", "m f", "한글", "한글"), ("d.txt", "n r F9", "1…", "한국"):
-        open_window(PROGRAM, "--vi", *clean_vim, name)
+        open_window(PROGRAM, "--vi", *VIM_WITH_DEFAULTS, name)
         wait_until(lambda: "[New]" in screen())
         press("i", "INSERT")
         press("C-Space g k s r", "한ㄱ")
@@ -91,11 +100,13 @@ with tmux_server((40, 8)):
         wait_until(lambda: contents(name))
         expect(contents(name).decode(), f"{text}\n")
 
+
+def test_the_lists_escape_doesnt_reach_vim_from_an_attached_tmux_client():
     # tmux holds an attached client's Escape back, and sends it together with the next key.
     with open("e.txt", "w", encoding="utf-8") as file:
         file.write("첫 줄\n둘째 줄\n")
-    open_window(PROGRAM, "--vi", *clean_vim, "e.txt")
-    with Terminal("TERM=xterm", "tmux", "-u", "-S", "socket", "attach", program="env") as client:
+    open_window(PROGRAM, "--vi", *VIM_WITH_DEFAULTS, "e.txt")
+    with Terminal("TERM=xterm", *TMUX, "attach", program="env") as client:
         client.wait_for("둘째")
         client.type(f"A\0 s{F9}")
         client.wait_for("「")
@@ -107,3 +118,7 @@ with tmux_server((40, 8)):
         client.type(":w\r")
         client.wait_for("written")
         expect(contents("e.txt").decode(), "첫 줄 ㄴㅇㅇ\n둘째 줄\n")
+
+
+with tmux_server((40, 8)):
+    run_all(globals())

@@ -1,10 +1,11 @@
-"""Opens the list over a real vim in tmux, and compares the screen with that of vim alone."""
+"""Has vim's command lines, and compares its screen in tmux after a list with that of vim alone."""
 import time
 
 from harness import PROGRAM, wait_until
 from tmux_harness import open_window, press, screen, set_size, tmux
 
 VIM = ["vim", "-u", "NONE", "-N", "-i", "NONE", "-n", "--cmd", "set encoding=utf-8 showmode"]
+VIM_WITH_DEFAULTS = ["vim", "--clean", "--cmd", "set encoding=utf-8"]
 
 
 def on_both(command, *words):
