@@ -239,7 +239,8 @@ spec fn Press.switches_rightly(self) -> Bool {
 }
 
 // Returns the bytes for the editor. `wants_markers` is whether it has asked for bracketed paste.
-pub fn Keyboard.press(edit self, input: Input, wants_markers: Bool) -> List<u8> {
+// This and `send_after_syllable` are inline because they run for each byte of a paste.
+pub inline fn Keyboard.press(edit self, input: Input, wants_markers: Bool) -> List<u8> {
   claim Press { before: old self, input, wants_markers, sent: result, after: self }.keeps_rules()
 
   // A quote is never lost, doubled or of the other kind, and is straight unless I asked otherwise.
@@ -280,8 +281,8 @@ fn Keyboard.switch_mode(edit self, input: Input) {
 }
 
 // Returns the unfinished syllable, and then what the editor gets for a command key or a paste.
-fn Keyboard.send_after_syllable(edit self, input: Input) -> List<u8> {
-  var bytes = @noted(@finish())
+inline fn Keyboard.send_after_syllable(edit self, input: Input) -> List<u8> {
+  var bytes = if @pending() is none { [] } else { @noted(@finish()) }
   if @quote_for(input) is some(quote) { return bytes + @noted(copy quote.bytes) }
   if @curls_quotes { @context.add_input(input) }
   if @is_passed_on(input) { bytes.extend(input.bytes) }
