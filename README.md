@@ -1,16 +1,29 @@
 # hanrelay
 
-Korean typing for any terminal editor, on a Linux machine that has no Korean input. It runs the
-editor on a pseudo-terminal, shows the unfinished syllable underlined at the cursor, and sends the
-editor each finished one. The terminal and the editor have to use UTF-8.
+hanrelay lets you type Korean in any terminal editor, on a Linux machine that has no Korean input. It's
+a relay that sits between your terminal and the editor, and composes syllables from the keys of the
+standard two-set (Dubeolsik) layout. It shows the unfinished syllable as an underlined preview at the
+cursor, and sends the editor each finished one. The terminal and the editor have to use UTF-8.
 
-    stet release -o out/hanrelay                       # builds it
+## A first example
+In this folder, build the program, and then start vim behind it:
+
+    stet release -o out/hanrelay
     out/hanrelay --vi vim chapter.txt
-    out/hanrelay --toggle ctrl-t --tables tables/dubeolsik.txt cat
 
-Type `gksrmf` for 한글. **Ctrl-Space** switches between Korean and Latin. Options go before the editor.
-Ctrl-C, Ctrl-Z and `fg` work as they do with the editor alone. An editor that's waiting for keys keeps
-the unfinished syllable, and a busy one is still interrupted within a second.
+1. Press `i` to enter vim's insert mode.
+2. Press **Ctrl-Space** to switch from Latin to Korean.
+3. Type `gksrmf`. The screen shows 한글, with 글 underlined because it's unfinished.
+4. Press Escape, which finishes 글 and switches back to Latin.
+5. Type `:wq` and press Enter.
+
+Now `cat chapter.txt` prints 한글.
+
+## Running it
+The command is `hanrelay [OPTIONS] EDITOR [ARGUMENTS]`. Typing starts in Korean unless you give `--vi`,
+and Ctrl-Space toggles between Korean and Latin. Backspace takes one letter off the unfinished syllable.
+A command key, such as Enter, an arrow or Ctrl-S, sends that syllable first and then does its usual job.
+Pasted text goes to the editor as it is.
 
 | Option | What it does |
 |-|-|
@@ -29,15 +42,21 @@ To see whether you need `--wide-marks`, run this in the terminal, and inside tmu
 If the two bars line up, you need it, and vim needs `:set ambiwidth=double`. If the first bar is above
 the 5, you don't.
 
-It exits with the editor's code, with 126 or 127 if the editor can't be started, and with 2 for a
-wrong option, wrong tables or choices, or no terminal. [NOTES.md](NOTES.md) has the finer rules.
+Ctrl-C, Ctrl-Z and `fg` work as they do with the editor alone. An editor that's waiting for keys keeps
+the unfinished syllable, and a busy one is still interrupted within a second.
+
+The relay exits with the editor's code. It exits with 126 or 127 if the editor can't be started, and
+with 2 for a wrong option, wrong tables or choices, or no terminal.
 
 Jobs that the editor started in the background live on when it quits, and the relay doesn't wait for
 them. Their terminal has gone, though, so what they then print to it may be lost or fail. Send that to
 a file.
 
+[NOTES.md](NOTES.md) has the finer rules, and the known limits that this page doesn't give.
+
 ## Marks and Hanja
-**F9** lists the choices for the unfinished syllable. These are built in:
+**F9** is the pick key, which lists the choices for the unfinished syllable. If that ends in a consonant,
+the consonant's choices come first. These marks are built in:
 
 | Letter | Key | Choices |
 |-|-|-|
@@ -58,6 +77,14 @@ For 劍氣, start with `--choices hanja.txt`, where that file has these lines:
 
 Type `rja` F9, Space to get past ㅁ's marks, and `1`. Then type `rl` F9 `1`.
 
+### A limit on closing the list with Escape
+While the list is open, Escape and the key after it count as two keys, however close together they come.
+So does a key with Alt, if the terminal sends it as Escape and that key.
+
+But bytes that make a whole escape sequence still count as that sequence. So Escape, `O` and `C` together
+are the right arrow. A key with Alt that comes as one sequence, such as `ESC [1;3A`, sends the syllable
+and reaches the editor. tmux may make that sequence of Escape and an arrow within half a second.
+
 ## Curly quotes
 With `--curly-quotes`, type `"dkssud."` for “안녕.” Whether a quote opens or closes goes by what the
 editor was sent just before it, which may be the syllable that the quote finishes. It opens:
@@ -66,8 +93,8 @@ editor was sent just before it, which may be the syllable that the quote finishe
 - after one of ( [ { “ ‘ 「 『 〈 《 【 〔;
 - after a key that types no text, such as an arrow, Ctrl-S or a click, except Backspace.
 
-Otherwise it closes. A paste counts by its last character. The terminal's answers, key releases, mouse
-moves and changes of focus don't count.
+Otherwise it closes, even after another blank such as U+2003. A paste counts by its last character. The
+terminal's answers, key releases, mouse moves and changes of focus don't count.
 
 The relay can't see your text, so this is a guess. If you move to a line's end and get an opening
 quote, erase it and type it again for a closing one.
@@ -76,20 +103,14 @@ For a straight quote, switch to Latin. Quotes in a paste or a choice stay as the
 the tables give a letter still types that letter.
 
 ## What's proved
-Typing, with any tables and choices:
+The compiler proves these rules for every input. They rely on some jobs that aren't proved, such as
+telling which key an escape sequence stands for, and the next section lists those.
+
+These rules of typing hold with any tables and choices:
 - What the terminal sends is split into keys with none lost, doubled or reordered, and the editor is
   sent just what comes of each key, in order. The one exception is that each time the relay asks where
   the cursor is, it keeps one answer for itself.
-- The pick key lists the choices for the unfinished syllable's last consonant, if it has an ending, and
-  then the syllable's own. The list's keys do as described above, never reach the editor, and never
-  change the mode.
-- The syllable stays whole until you pick. A pick sends the choice, after the rest of the syllable if
-  it's the consonant's. The syllable and the list are then gone.
-- While the list is open, the two bytes of Escape and a key never count as that key with Alt. Longer
-  runs of keys after Escape are only tested.
-- While the editor is waiting for a cursor position, one that comes is passed on, and leaves the
-  syllable, the list and the next quote as they were. Counting its questions is only tested.
-- Any other key closes the list. The next four rules are about those keys.
+- Plain letters, digits, signs and Backspace are recognized, when no escape sequence arrives with them.
 - In Korean, each key that the tables have types its letter. That letter becomes the syllable's next
   part, or joins its last part as the tables say, or else finishes it. A vowel after an ending pulls
   just the last consonant into the new syllable. No letter is lost, doubled or reordered, and no two
@@ -100,73 +121,89 @@ Typing, with any tables and choices:
   follows unchanged, unless the key is the toggle or a curled quote.
 - A quote key that isn't a letter is curled just when `--curly-quotes` is set and Korean is on. It then
   sends exactly one quote, of its own kind, which opens or closes by the rule above.
-- Only the terminal's paste markers begin and end a paste. Once one has begun, nothing in it is taken
-  for a key, however slowly it comes. That a marker is noticed is proved only if it arrives by itself.
+- Only the terminal's paste markers begin and end a paste, and a marker that arrives by itself always
+  does. Once a paste has begun, nothing in it is taken for a key, however slowly it comes.
 - Only the toggle changes the mode, except that with `--vi`, Escape or a key with Alt switches to Latin.
+- While the editor is waiting for a cursor position, one that comes is passed on, and leaves the
+  syllable, the list and the next quote as they were.
 - Drawing, resizing and suspending don't change the unfinished syllable, its list or the mode.
 
-These rules hold once the relay has told which key you pressed. That's proved for plain letters, digits,
-signs and Backspace, when no escape sequence arrives with them. It's only tested for all other keys,
-and for telling a key from a mouse move or an answer of the terminal's. So is reading the options.
+A key that opens or works the list follows these rules instead:
+- The pick key lists the choices for the unfinished syllable's last consonant, if it has an ending, and
+  then the syllable's own. The list's keys do as described above, never reach the editor, and never
+  change the mode. Any other key closes the list.
+- The syllable stays whole until you pick. A pick sends the choice, after the rest of the syllable if
+  it's the consonant's. The syllable and the list are then gone.
+- While the list is open, the two bytes of Escape and a key never count as that key with Alt.
 
-Telling keys apart has a limit. While the list is open, Escape and the key after it are two keys,
-however close they come, and so is a key with Alt. But bytes that make a whole sequence still count as
-that sequence. So Escape, `O` and `C` together are the right arrow, and a key with Alt that the terminal
-sends as one sequence, such as `ESC [1;3A`, reaches the editor. [NOTES.md](NOTES.md) has the other limits.
-
-The screen:
+These rules hold for the screen:
 - The relay picks nothing to show but the unfinished syllable and the open list's page, whose entries
   are those that 1 to 9 pick, in order. It never places them past the right edge, and uses a second row
-  only on the alternate screen, where editors such as vim draw. That they do appear, and how they look,
-  is only tested.
-- `--wide-marks` only ever makes a character of one cell count as two. Which ones is only tested.
-- No ASCII control code in the editor's output is taken for text, and turning paste markers on never
-  cuts into one of the editor's characters or sequences. Finding where those end is only tested.
+  only on the alternate screen, where editors such as vim draw.
+- `--wide-marks` only ever makes a character of one cell count as two.
+- No ASCII control code in the editor's output is taken for text. Turning paste markers on waits until
+  the relay has seen the end of the editor's character or sequence.
 - No keys, editor's output or window size can make the code that composes, follows the screen and
-  draws the preview crash or loop for ever. How much time and memory it takes isn't proved.
+  draws the preview crash or loop for ever.
 
-Sending, stopping and ending:
+These rules hold for sending, stopping and ending:
 - Only what comes of your keys is queued for the editor. It stays in the queue until it has been
   written, or the editor's terminal has closed. No write goes past a pause, where the editor has to
-  catch up before an interrupt. Where pauses go, and when they end, is only tested.
+  catch up before an interrupt.
 - At a resize, the relay's copy of the screen gets the new size before the editor is told of it.
-- Before the relay stops for the shell, it takes its step for tidying the terminal. That this removes
-  the preview and turns paste markers off is only tested.
-- Before it hangs up on the editor, it queues the unfinished syllable. That the editor reads it in time
-  is only tested.
-
-That the relay acts on each key, signal and timeout at the right time is only tested.
+- Before the relay stops for the shell, it takes its step for tidying the terminal.
+- Before it hangs up on the editor, it queues the unfinished syllable.
 
 ## What's only tested
-- The built-in tables and the reading of others, and that each syllable is the character that Unicode
-  gives it: all 11,172 are typed.
-- The built-in marks, and reading and looking up `--choices`. 300,000 lines take about 0.1 seconds.
-- Which escape sequence is which key, or an answer from the terminal, and that the answer which is kept
+For typing, tests check:
+- that options, tables and `--choices` are read rightly, and that choices are looked up rightly. A file
+  of 300,000 lines takes about 0.1 seconds.
+- that the built-in tables and marks are right, and that each syllable is the character that Unicode
+  gives it. All 11,172 are typed.
+- that every key other than the plain ones above is recognized, and is told from a mouse move or an
+  answer of the terminal's, and that a paste marker is noticed among other bytes.
+- that the list's Escape stays apart from a longer run of keys after it.
+- that the editor's questions about the cursor are counted rightly, and that the answer which is kept
   from the editor is the relay's own.
-- That the editor's output reaches the terminal whole, and can't stop it from marking pastes.
-- That the preview and the list leave nothing behind. Generated output, with emoji and 24-bit colors,
+
+For the screen, tests check:
+- that the preview and the list do appear, and how they look.
+- that the editor's output reaches the terminal whole, that the relay finds where its characters and
+  sequences end, and that none of it stops the terminal from marking pastes.
+- that the preview and the list leave nothing behind. Generated output, with emoji and 24-bit colors,
   is shown on an independent terminal emulator with and without them, and that's resized under them.
   For the preview, the output is also cut at any byte. In tmux, drawn output is compared in the same
-  way, vim is run, with wide marks too, and drawn lines are widened under a preview. xterm is only
-  emulated. [NOTES.md](NOTES.md) lists the cases that still leave a trace.
-- The width that `--wide-marks` gives each character, against Python's copy of Unicode's data.
-- The loop as a whole: timeouts, a paste of 10 MB, resizing, signals, and a closed or frozen terminal.
-  Scripts in test/ run it on real pseudo-terminals.
-- That the editor stops just when it would alone, with a shell or none, that no letter is lost there,
-  and that the relay leaves none of its own processes behind.
-- That a waiting editor keeps the syllable whichever key follows it, that a stuck one is interrupted in
-  time, and that the editor's jobs live on.
+  way, vim is run, with wide marks too, and drawn lines are widened under a preview.
+  [NOTES.md](NOTES.md) lists the cases that still leave a trace.
+- which characters `--wide-marks` widens, against Python's copy of Unicode's data.
 
-A few of the system's answers, such as that an exit code fits in a byte, are checked at run time.
+For sending, stopping and ending, tests check:
+- that the relay acts on each key, signal, resize and timeout at the right time, and copes with a paste
+  of 10 MB and a closed or frozen terminal. Scripts in test/ run it on real pseudo-terminals.
+- that pauses go in the right places and end in time. So a waiting editor keeps the syllable whichever
+  key follows it, and a stuck one is still interrupted.
+- that the editor stops just when it would alone, with a shell or none, and that no letter is lost there.
+- that tidying the terminal for the shell removes the preview and turns paste markers off.
+- that the editor reads the last syllable before it's hung up on, that its jobs live on when it quits,
+  and that the relay leaves none of its own processes behind.
+
+How much time and memory the relay takes isn't proved. A few of the system's answers, such as that an
+exit code fits in a byte, are checked at run time.
 
 Nobody has tried the relay with a real xterm, kitty, nano or Emacs, or on a terminal that has wide marks
 of its own.
 
-## The code
-Keys go through `decoder`, `input`, `keyboard` and `composer`. `menu` is the open list of `choices`,
-and `page` lays out its line. `quotes` says whether a quote opens. The editor's output goes through
-`display`, which follows it with `lexer` and `screen` so that `preview` can paint cells back. `widths`
-says how wide a character is, and `wrapping`, `rejoining` and `resizing` follow the terminal to a new
-size. `session` joins the two directions, and `outbox` holds what it makes for the editor. `leader` is
-the process between the relay and the editor. Only it, `main`, `relay`, `editor` and `output` use the
-operating system.
+## Working on the code
+To check a change, run `stet prove --thorough` and then `stet test --thorough --scripts`. The scripts
+need Python, and those that use tmux, vim or gcc are skipped without them.
+
+- Keys go through `decoder`, `input`, `keyboard` and `composer`. `menu` is the open list of `choices`,
+  and `page` lays out its line. `quotes` says whether a quote opens.
+- The editor's output goes through `display`, which follows it with `lexer` and `screen` so that
+  `preview` can paint cells back. `widths` says how wide a character is, and `wrapping`, `rejoining` and
+  `resizing` follow the terminal to a new size.
+- `session` joins the two directions, and `outbox` holds what it makes for the editor. `protection`
+  decides how to keep a signal from destroying a syllable.
+- Only the following modules use the operating system. `main` reads the options, `relay` is the loop,
+  and `editor` and `output` are its two ends. Through `leader_link`, the relay starts the `leader`
+  process, whose `launcher` becomes the editor. `copies` has what those three processes share.
