@@ -255,12 +255,7 @@ fn Session.begins_with_list_escape(self, input: Input) -> Bool {
 fn Session.queue_byte_by_byte(edit self, edit sent: Outbox, bytes: [u8], signal_keys: [u8]) {
   claim @has_queued(old self, each_as_key(bytes), old sent.bytes, sent.bytes)
 
-  keys = each_as_key(bytes)
-  for at, key in keys {
-    invariant @has_queued(old self, keys[..at], old sent.bytes, sent.bytes)
-
-    @queue_input(edit sent, key, signal_keys)
-  }
+  for key in each_as_key(bytes) { @queue_input(edit sent, key, signal_keys) }
 }
 
 // Adds what comes of one input to `sent`, with a pause if it needs one.
