@@ -9,7 +9,7 @@ cursor, and sends the editor each finished one. The terminal and the editor have
 In this folder, build the program, and then start vim behind it:
 
     stet release -o out/hanrelay
-    out/hanrelay --vi vim chapter.txt
+    out/hanrelay --vi vim --cmd 'set encoding=utf-8' chapter.txt
 
 1. Press `i` to enter vim's insert mode.
 2. Press **Ctrl-Space** to switch from Latin to Korean.
