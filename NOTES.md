@@ -131,6 +131,8 @@ Interrupting, stopping and ending:
   would throw away. So `stty` may show `noflsh` afterwards, but Ctrl-C still throws that text away. An
   editor that's too busy to read for 50 ms, or half a second after a syllable, and drops its unread keys
   itself when it resumes, still loses them.
+- Once the relay has set `noflsh` for a Ctrl-Z, it clears that at each Ctrl-C or Ctrl-Backslash, even if
+  the editor has since set it itself. If only the editor ever set it, it stays.
 - If another program stops the relay itself, the preview stays, and `fg` may paint old text on the
   shell's line.
 - The editor gets no `STET_` variables, and its errors go to the terminal despite `2>file`. A script with
